@@ -8,4 +8,14 @@ pub table Goods | measure: Str {
   honey         | "pot"
 }
 
-pub type Person = potter | weaver | priest | baker | ferryman
+pub fn Goods.counted(self, count: Int) -> Text {
+  "{count.with_noun(@measure, "{@measure}s")} of {@name}"
+}
+
+pub table Person | home: Str {
+  potter         | "yard"
+  weaver         | "loft"
+  priest         | "shrine"
+  baker          | "kitchen"
+  ferryman       | "boat"
+}

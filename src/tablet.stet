@@ -1,0 +1,34 @@
+// The evidence: all that the player can see on a tablet, and in the note that came with it.
+import ./script { Group }
+import ./terms { Goods, Person }
+
+// A broken line has lost its end, which may be all of it.
+pub data Line { groups: List<Group>, is_broken: Bool = false }
+
+// Something that the excavators found with a tablet.
+pub type Clue =
+  | home(Person)              // whose place it was in
+  | stock(Goods, Int)         // all that the receipt lists
+  | lot(Goods, Int?, Person)  // one line's goods, counted if possible, and whose seal they bore
+  | spoiled(Goods, Int)       // one line's goods, which had been thrown out
+
+// The first line is a heading. The last is below a ruled line, and the rest are entries.
+pub data Tablet { lines: List<Line>, clues: List<Clue> }
+
+pub fn Tablet.is_intact(self) -> Bool { not @lines.any(line => line.is_broken) }
+
+// Returns the clue as a sentence of the excavators' note.
+pub fn Clue.sentence(self) -> Text {
+  match self {
+    :home(person) => "Found in the {person.name}'s {person.home}."
+    :stock(goods, count) => "Beside it, {goods.counted(count)}."
+    :lot(goods, some(count), sender) => "{goods.counted(count)} bore the {sender.name}'s seal."
+    :lot(goods, none, sender) =>
+      "Some {goods.name}, ruined past counting, bore the {sender.name}'s seal."
+    :spoiled(goods, count) => "{goods.counted(count)}, spoiled on arrival, lay on the rubbish heap."
+  }
+}
+
+expect Clue.home(:ferryman).sentence() == "Found in the ferryman's boat."
+expect Clue.stock(:oil, 3).sentence() == "Beside it, 3 jars of oil."
+expect Clue.lot(:wool, 1, :baker).sentence() == "1 bale of wool bore the baker's seal."
