@@ -1,0 +1,60 @@
+import codec
+import sha256
+
+fn meaning(box: TabletBox, group: Group) -> Text {
+  box.key.meanings.get(group) else panic("that group isn't a word")
+}
+
+// Returns each line of each tablet in English, with the broken one made whole.
+fn in_english(box: TabletBox) -> List<List<List<Text>>> {
+  var tablets = box.tablets()
+  for index, lost in box.missing { tablets[box.intact.size].lines[index].groups.extend(lost) }
+  tablets.map(whole => whole.lines.map(line => line.groups.map(group => meaning(box, group))))
+}
+
+fn amount(line: [Text]) -> Int {
+  sum = line.filter_map(word => word.to_int()).sum()
+  if line.has("less") { -sum } else { sum }
+}
+
+test "read sign by sign, every tablet adds up" (number: BoxNumber) {
+  for lines in in_english(TabletBox.new(number)) {
+    [_, .., total] = lines else panic("a tablet has a heading and a total")
+    expect total.has("total") and amount(total) > 0
+    expect lines[..lines.size - 1].sum(line => amount(line)) == amount(total)
+  }
+}
+
+test "every group of the last tablet, lost or not, is on an intact one" (number: BoxNumber) {
+  box = TabletBox.new(number)
+  seen = Set.of(box.intact.flat_map(whole => whole.lines.flat_map(line => line.groups)))
+  for index, line in box.broken.lines {
+    expect line.is_broken == (index < 3) and line.is_broken != box.missing[index].is_empty()
+    expect (line.groups + box.missing[index]).all(group => seen.has(group))
+  }
+}
+
+test "the key comes out for the missing text, and not for a near miss" (number: BoxNumber) {
+  box = TabletBox.new(number)
+  expect box.judge(box.missing) == box.key
+
+  var backward = copy box.missing
+  backward[0].reverse()
+  expect box.judge(backward) is none
+  expect box.judge(List.filled(box.missing.size, List<Group>())) is none
+}
+
+// A saved game holds only its box's number, so a change here would change the language under it.
+test "box 1 never changes" {
+  box = TabletBox.new(1)
+  expect in_english(box)[10].map(line => line.join(" ")) == [
+    "to ferryman",
+    "54 18 6 1 honey from potter",
+    "54 18 18 wool from weaver",
+    "less 18 18 honey",
+    "total 54 54 18 6 1",
+  ]
+
+  contents = "{box.tablets().map(whole => whole.lines)} {box.key.meanings}"
+  expect codec.hex(sha256.sha256(contents)[..8]) == "9f0fa51934b1bcbb"
+}
