@@ -1,0 +1,25 @@
+test "numbers are understood in digits or in words" {
+  expect of(each("24", " 24? ", "twenty-four", "Twenty four")) == :number(24)
+  expect of(each("12", "twelve", "a dozen")) == :number(12)
+  expect of("sixty") == :number(60)
+}
+
+test "a known word is found in a phrase" {
+  expect of(each("oil", "OIL?", "2 jars of oil")) == :goods(:oil)
+  expect of("the potter's") == :person(:potter)
+  expect of(each("less", "-", "spoiled goods")) == :less
+}
+
+test "anything unclear has no sense" {
+  expect of(each("", "?", "toil", "oil or honey", "from the potter", "é", "1.5")) is none
+  expect of(each("twenty twelve", "4 or 5", "99999999999999999999")) is none
+}
+
+test "guesses agree if they read alike or mean the same" {
+  expect agree("4", "Four?") and agree("Goat", "goat?") and agree("grain", "barley")
+  expect not agree("4", "5") and not agree("goat", "sheep") and not agree("oil", "goat")
+}
+
+test "any text agrees with itself, whichever comes first" (a: Text, b: Text) {
+  expect agree(a, a) and agree(a, b) == agree(b, a)
+}
