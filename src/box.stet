@@ -4,12 +4,9 @@ import random
 import ./archive { Archive, Record }
 import ./language { Language }
 import ./script { Group }
-import ./tablet { Line, Tablet }
+import ./tablet { Line, Restoration, Tablet }
 
 pub type BoxNumber = Int where 1 <= it <= 999_999
-
-// For each line of the broken tablet, the groups that go on its end.
-pub type Restoration = List<List<Group>>
 
 // What the player is told once she has won.
 pub data Key { meanings: Map<Group, Text> }

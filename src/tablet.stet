@@ -15,6 +15,9 @@ pub type Clue =
 // The first line is a heading. The last is below a ruled line, and the rest are entries.
 pub data Tablet { lines: List<Line>, clues: List<Clue> }
 
+// For each line of the broken tablet, the groups that go on its end.
+pub type Restoration = List<List<Group>>
+
 pub fn Tablet.is_intact(self) -> Bool { not @lines.any(line => line.is_broken) }
 
 // Returns the clue as a sentence of the excavators' note.

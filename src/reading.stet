@@ -1,0 +1,78 @@
+// The tablets as the player reads them: the evidence, with her guesses laid under it.
+import ./notebook { Gloss, Notebook, Spot }
+import ./script { Group }
+import ./sense { Sense }
+import ./tablet { Clue, Restoration, Tablet }
+
+// `is_restored` marks a group that the player has put in a gap.
+pub data Cell { spot: Spot, group: Group, gloss: Gloss, sense: Sense?, is_restored: Bool }
+
+pub data ReadLine { cells: List<Cell>, is_broken: Bool }
+
+pub data Reading { lines: List<ReadLine>, clues: List<Clue> }
+
+// An intact tablet has no use for `restoration`.
+pub fn read_all(tablets: [Tablet], book: Notebook, restoration: Restoration) -> List<Reading> {
+  List.filled_by(tablets.size, index => read_tablet(tablets[index], index, book, restoration))
+}
+
+fn read_tablet(source: Tablet, index: Size, book: Notebook, restoration: Restoration) -> Reading {
+  var lines = List<ReadLine>()
+  for row, line in source.lines {
+    groups = if line.is_broken { line.groups + restoration[row] } else { line.groups }
+    var cells = List<Cell>()
+    for position, group in groups {
+      spot = Spot { tablet: index, line: row, position }
+      gloss = book.gloss(spot, group)
+      is_restored = position >= line.groups.size
+      cells.push(Cell { spot, group, gloss, sense: sense.of(gloss.words()), is_restored })
+    }
+
+    lines.push(ReadLine { cells, is_broken: line.is_broken })
+  }
+
+  Reading { lines, clues: source.clues }
+}
+
+pub fn Reading.cells(self) -> List<Cell> { @lines.flat_map(line => line.cells) }
+
+pub fn Reading.total_row(self) -> Size { @lines.size - 1 }
+
+pub fn Reading.entries(self) -> [ReadLine] { @lines[1..@total_row()] }
+
+pub fn Reading.total(self) -> i128? { @lines[@total_row()].amount() }
+
+// Returns what she reads each entry as adding to the total, once she can read all of them.
+pub fn Reading.addends(self) -> List<i128>? {
+  amounts = @entries().filter_map(line => line.signed_amount())
+  if amounts.size == @entries().size { amounts } else { none }
+}
+
+// Returns none until she can read every amount on the tablet.
+pub fn Reading.adds_up(self) -> Bool? { (try @addends()).sum() == try @total() }
+
+pub fn ReadLine.has_empty_gap(self) -> Bool {
+  @is_broken and not @cells.any(cell => cell.is_restored)
+}
+
+// Adds up the numbers that she reads on this line. It's none if there are no round signs, if she
+// hasn't read them all as numbers, or if more may have been lost.
+pub fn ReadLine.amount(self) -> i128? {
+  if @has_empty_gap() or not @cells.any(cell => script.is_numeral(cell.group)) { return none }
+
+  var sum: i128 = 0
+  for cell in @cells {
+    if cell.sense is some(:number(value)) {
+      sum += value
+    } else if script.is_numeral(cell.group) {
+      return none
+    }
+  }
+
+  sum
+}
+
+pub fn ReadLine.signed_amount(self) -> i128? {
+  size = try @amount()
+  if @cells.any(cell => cell.sense == :less) { -size } else { size }
+}
