@@ -1,20 +1,49 @@
 // Finds where the player's reading contradicts itself or the evidence. It's given only what she can
 // see, so a warning can't know whether a guess is right.
-import ./reading { Reading }
+import ./reading { Cell, ReadLine, Reading }
+import ./sense { Sense }
+import ./tablet { Clue }
+import ./terms { Goods, Person }
 
-pub type Ground = total
+pub type Ground = rival | total | note
 
-pub data Conflict { tablet: Size, line: Size, ground: Ground, message: Text }
+// A conflict with a note has no line if it can't tell which one is at fault.
+pub data Conflict { tablet: Size, line: Size?, ground: Ground, message: Text }
 
 pub fn find(readings: [Reading]) -> List<Conflict> {
-  var found = List<Conflict>()
+  var found = rivals(readings)
   for index, read_as in readings {
     if wrong_total(read_as) is some(message) {
       found.push(Conflict { tablet: index, line: read_as.total_row(), ground: :total, message })
     }
+
+    for clue in read_as.clues {
+      if against_note(read_as, clue) is some((line, message)) {
+        found.push(Conflict { tablet: index, line, ground: :note, message })
+      }
+    }
   }
 
   found
+}
+
+// Finds each group that she has inked one way here, and another way elsewhere.
+fn rivals(readings: [Reading]) -> List<Conflict> {
+  inked = readings.flat_map(read_as => read_as.cells()).filter(cell => cell.gloss is :ink(_))
+  inked.filter_map(cell => {
+    other = try inked.first_where(other => are_rivals(cell, other))
+    Conflict {
+      tablet: cell.spot.tablet,
+      line: cell.spot.line,
+      ground: :rival,
+      message: "You read one group as “{cell.gloss.words()}” here, but “{other.gloss.words()}” on "
+        + "tablet {other.spot.tablet + 1}. Ctrl-E on either uses it everywhere.",
+    }
+  })
+}
+
+fn are_rivals(a: Cell, b: Cell) -> Bool {
+  a.group == b.group and not sense.agree(a.gloss.words(), b.gloss.words())
 }
 
 fn wrong_total(read_as: Reading) -> Text? {
@@ -24,4 +53,64 @@ fn wrong_total(read_as: Reading) -> Text? {
 
   working = addends.map(addend => "{addend}").join(" + ").replace("+ -", "- ")
   "As you read it, {working} = {addends.sum()}, but the total is {total}."
+}
+
+// Returns the line at fault, if that's known, and a message. A word that she hasn't read could be
+// anything, so it never contradicts a note.
+fn against_note(read_as: Reading, clue: Clue) -> (Size?, Text)? {
+  match clue {
+    :home(person) => {
+      other = try other_person(read_as.lines[0], person)
+      (
+        0,
+        "It was found in the {person.name}'s {person.home}, but you read {other.name} at the top.",
+      )
+    }
+    :stock(goods, count) => against_stock(read_as, goods, count)
+    :lot(goods, count, sender) => {
+      if read_as.entries().any(line => may_list(line, goods, count, sender)) { return none }
+      what = if count is some(known) { goods.counted(known) } else { goods.name }
+      (none, "As you read it, no line can be the note's {what} from the {sender.name}.")
+    }
+    :spoiled(goods, count) => {
+      if read_as.entries().any(line => may_list(line, goods, count, none)) { return none }
+      (none, "As you read it, no line can be the note's {goods.counted(count)}.")
+    }
+  }
+}
+
+fn against_stock(read_as: Reading, goods: Goods, count: Int) -> (Size?, Text)? {
+  if read_as.total() is some(total) and total != count {
+    return (read_as.total_row(), "The note counts {count}, but you read the total as {total}.")
+  }
+
+  for row, line in read_as.lines {
+    if other_goods(line, goods) is some(other) {
+      return (row, "Only {goods.name} was found with this tablet, but you read {other.name}.")
+    }
+  }
+
+  none
+}
+
+fn may_list(line: ReadLine, goods: Goods, count: Int?, sender: Person?) -> Bool {
+  if count is some(found) and line.amount() is some(amount) and amount != found { return false }
+  if sender is some(person) and other_person(line, person) is not none { return false }
+  other_goods(line, goods) is none
+}
+
+fn other_goods(line: ReadLine, expected: Goods) -> Goods? {
+  for cell in line.cells {
+    if cell.sense is some(:goods(goods)) and goods != expected { return goods }
+  }
+
+  none
+}
+
+fn other_person(line: ReadLine, expected: Person) -> Person? {
+  for cell in line.cells {
+    if cell.sense is some(:person(person)) and person != expected { return person }
+  }
+
+  none
 }

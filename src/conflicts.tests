@@ -1,6 +1,6 @@
 import ./notebook { Guess, Notebook, Spot }
 import ./script { Group, Sign }
-import ./tablet { Clue, Line, Tablet }
+import ./tablet { Line, Tablet }
 
 // Makes a tablet of one-sign groups from the signs' names, with a semicolon between lines. A line
 // that ends in # is broken.
@@ -34,7 +34,11 @@ fn guessed(tablets: [Tablet], guesses: Str) -> List<Reading> {
 fn warnings(tablets: [Tablet], guesses: Str, ground: Ground) -> List<Text> {
   find(guessed(tablets, guesses))
     .filter(conflict => conflict.ground == ground)
-    .map(conflict => "{conflict.tablet + 1}.{conflict.line + 1} {conflict.message}")
+    .map(conflict => "{place_of(conflict)} {conflict.message}")
+}
+
+fn place_of(conflict: Conflict) -> Text {
+  "{conflict.tablet + 1}" + if conflict.line is some(row) { ".{row + 1}" } else { "" }
 }
 
 const carry = clay("hut; pin pin pin net; pin pin net; ring pin")
@@ -64,4 +68,35 @@ test "a total isn't judged while a gap is empty" {
 
 test "the largest numbers don't overflow" {
   expect warnings([carry], "pin=9223372036854775807 ring=-9223372036854775808", :total).size == 1
+}
+
+test "two readings of one group are rivals, unless they agree" {
+  expect warnings([carry], each("net=oil", "net=oil net=Oil?", "pin=1 pin=one"), :rival) == []
+  expect warnings([carry], "net=oil net=goat", :rival).map(text => text.cut(',').0)
+    == ["1.2 You read one group as “oil” here", "1.3 You read one group as “goat” here"]
+}
+
+test "a note about the whole receipt exposes its keeper, its goods and its total" {
+  noted = [Tablet { ..carry, clues: [:home(:priest), :stock(:oil, 5)] }]
+  expect warnings(noted, each("", "hut=priest net=oil pin=1 ring=4", "net=goat"), :note) == []
+  expect warnings(noted, "hut=baker", :note)
+    == ["1.1 It was found in the priest's shrine, but you read baker at the top."]
+  expect warnings(noted, "net=salt", :note)
+    == ["1.2 Only oil was found with this tablet, but you read salt."]
+  expect warnings(noted, "pin=2 ring=8", :note)
+    == ["1.4 The note counts 5, but you read the total as 10."]
+}
+
+test "a note about one lot is contradicted only when no line is left for it" {
+  noted = [clay("hut; comb pin pin net; tree pin fork; pin pin pin", [:lot(:oil, 2, :baker)])]
+  expect warnings(noted, each("net=salt", "pin=1 fork=oil", "pin=2 comb=potter"), :note) == []
+  expect warnings(noted, each("pin=1 net=salt", "pin=1 comb=potter", "pin=3"), :note)
+    == ["1 As you read it, no line can be the note's 2 jars of oil from the baker."]
+}
+
+test "so is a note about spoiled goods" {
+  noted = [clay("hut; pin pin pin net; flag pin net; pin pin", [:spoiled(:oil, 1)])]
+  expect warnings(noted, "pin=1 net=oil", :note) == []
+  expect warnings(noted, "net=wool", :note)
+    == ["1 As you read it, no line can be the note's 1 jar of oil."]
 }
