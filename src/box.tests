@@ -1,5 +1,8 @@
 import codec
 import sha256
+import ./conflicts
+import ./notebook { Guess, Notebook }
+import ./reading
 
 fn meaning(box: TabletBox, group: Group) -> Text {
   box.key.meanings.get(group) else panic("that group isn't a word")
@@ -42,6 +45,27 @@ test "the key comes out for the missing text, and not for a near miss" (number: 
   backward[0].reverse()
   expect box.judge(backward) is none
   expect box.judge(List.filled(box.missing.size, List<Group>())) is none
+}
+
+// The one thing that right guesses can be warned of is a total whose `less` hasn't been read.
+test "right guesses draw no warning, in whatever order they're made" (number: BoxNumber) {
+  box = TabletBox.new(number)
+  var book = Notebook.new(), rng = random.new(number)
+  var cells = reading.read_all(box.tablets(), book, box.missing).flat_map(whole => whole.cells())
+  rng.shuffle(edit cells)
+  for cell in cells {
+    if cell.is_restored or book.latest_for(cell.group) is not none { continue }
+    book.write(Guess { spot: cell.spot, group: cell.group, words: meaning(box, cell.group) })
+    readings = reading.read_all(box.tablets(), book, box.missing)
+    for conflict in conflicts.find(readings) {
+      expect conflict.ground is :total
+      expect readings[conflict.tablet].cells().any(unread => {
+        unread.gloss is :blank and meaning(box, unread.group) == "less"
+      })
+    }
+  }
+
+  expect book.guesses.size == 18
 }
 
 // A saved game holds only its box's number, so a change here would change the language under it.

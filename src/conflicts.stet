@@ -1,11 +1,12 @@
 // Finds where the player's reading contradicts itself or the evidence. It's given only what she can
 // see, so a warning can't know whether a guess is right.
 import ./reading { Cell, ReadLine, Reading }
-import ./sense { Sense }
+import ./sense
 import ./tablet { Clue }
 import ./terms { Goods, Person }
+import ./word_order { Oddity }
 
-pub type Ground = rival | total | note
+pub type Ground = rival | total | note | order
 
 // A conflict with a note has no line if it can't tell which one is at fault.
 pub data Conflict { tablet: Size, line: Size?, ground: Ground, message: Text }
@@ -24,7 +25,18 @@ pub fn find(readings: [Reading]) -> List<Conflict> {
     }
   }
 
-  found
+  found + word_order.oddities(readings).map(oddity => out_of_order(oddity))
+}
+
+fn out_of_order(oddity: Oddity) -> Conflict {
+  Oddity { here, opposite } = oddity
+  Conflict {
+    tablet: here.tablet,
+    line: here.line,
+    ground: :order,
+    message: "You read {here.order.first.label} before {here.order.second.label} here, but the "
+      + "other way round on tablet {opposite.tablet + 1}, line {opposite.line + 1}.",
+  }
 }
 
 // Finds each group that she has inked one way here, and another way elsewhere.

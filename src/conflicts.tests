@@ -100,3 +100,17 @@ test "so is a note about spoiled goods" {
   expect warnings(noted, "net=wool", :note)
     == ["1 As you read it, no line can be the note's 1 jar of oil."]
 }
+
+test "a guess in the wrong slot is exposed by word order" {
+  tablets = [carry, clay("hut; comb pin net; tree pin net; pin pin")]
+  expect warnings(tablets, "pin=1 net=oil comb=potter", :order) == []
+  expect warnings(tablets, "pin=1 net=oil comb=salt", :order)
+    == ["2.2 You read goods before a number here, but the other way round on tablet 1, line 2."]
+}
+
+test "when two orders are as common as each other, both are marked" {
+  tablets = [clay("hut; ring pin; pin bowl; ring")]
+  expect warnings(tablets, "pin=4 ring=12 bowl=1", :order) == []
+  expect warnings(tablets, "pin=1 ring=12 bowl=4", :order).map(text => text.cut(' ').0)
+    == ["1.2", "1.3"]
+}
