@@ -3,6 +3,7 @@ import sha256
 import ./conflicts
 import ./notebook { Guess, Notebook }
 import ./reading
+import ./scholar
 
 fn meaning(box: TabletBox, group: Group) -> Text {
   box.key.meanings.get(group) else panic("that group isn't a word")
@@ -66,6 +67,21 @@ test "right guesses draw no warning, in whatever order they're made" (number: Bo
   }
 
   expect book.guesses.size == 18
+}
+
+fn is_won_by_deduction(number: BoxNumber) -> Bool {
+  box = TabletBox.new(number)
+  player = scholar.decipher(box.intact)
+  box.key.meanings.all((group, words) => player.words_for(group) == words)
+    and box.judge(player.restore(box.intact, box.broken)) is not none
+}
+
+test "the evidence is enough to work out every word, and the ending" (number: BoxNumber) {
+  expect is_won_by_deduction(number)
+}
+
+test "that holds for each of the first thousand boxes" {
+  for number in 1..=1000 { expect is_won_by_deduction(number) }
 }
 
 // A saved game holds only its box's number, so a change here would change the language under it.
