@@ -1,0 +1,102 @@
+// One game: a box, and the player's work on it. This module knows nothing about the screen.
+import unicode
+import ./box { BoxNumber, Key, TabletBox }
+import ./notebook { Guess, Notebook, Spot }
+import ./reading { Reading }
+import ./script { Group }
+import ./tablet { Restoration }
+
+// How many signs the clay has room for. No scribe's line is longer.
+const max_line_signs = 9
+
+pub type Game {
+  pub readonly box: TabletBox,
+  pub readonly notebook: Notebook,
+  pub readonly restoration: Restoration,
+  pub readonly attempts: Size = 0,
+  // She has this once she has won.
+  pub readonly key: Key? = none,
+}
+  // **The language stays fixed,** and so do the tablets, whatever she does.
+  claim every method { identical(@box, old @box) }
+
+  // **A game is won only by the missing text.**
+  claim @key is none or @box.judge(@restoration) is not none
+
+pub table Refusal | message: Str {
+  no_group        | "There's no group of signs there."
+  no_gap          | "Nothing is missing from that line."
+  unattested      | "Those signs aren't on any intact tablet."
+  no_room         | "There's no room on the clay for that."
+  unfinished      | "Every gap in the last tablet needs some signs first."
+  already_won     | "The tablet is already restored."
+}
+
+pub fn Game.new(number: BoxNumber) -> Game {
+  opened = TabletBox.new(number)
+  restoration = opened.broken.lines.map(_ => List<Group>())
+  Game { box: opened, notebook: Notebook.new(), restoration }
+}
+
+pub fn Game.readings(self) -> List<Reading> {
+  reading.read_all(@box.tablets(), @notebook, @restoration)
+}
+
+// Returns each group on the intact tablets, in the order that they first appear.
+pub fn Game.vocabulary(self) -> List<Group> {
+  Set.of(@box.intact.flat_map(whole => whole.lines.flat_map(line => line.groups))).keys()
+}
+
+// Returns the group that the scribe wrote at a spot, which is none in a gap.
+pub fn Game.group_at(self, spot: Spot) -> Group? {
+  tablets = @box.tablets()
+  line = try (try tablets.get(spot.tablet)).lines.get(spot.line)
+  line.groups.get(spot.position)
+}
+
+// Writing nothing erases what was there.
+pub fn Game.write(edit self, spot: Spot, words: Str) {
+  group = @group_at(spot) else fail Refusal.no_group
+  trimmed = unicode.trim(words)
+  if trimmed.is_empty() { return @notebook.erase(spot) }
+  @notebook.write(Guess { spot, group, words: trimmed })
+}
+
+// Makes what shows at this spot her reading of that group on every tablet.
+pub fn Game.use_everywhere(edit self, spot: Spot) {
+  group = @group_at(spot) else fail Refusal.no_group
+  gloss = @notebook.gloss(spot, group)
+  if gloss is not :blank { @notebook.revise(group, gloss.words()) }
+}
+
+// Adds a group to the end of a broken line.
+pub fn Game.press(edit self, row: Size, group: Group) {
+  if @key is not none { fail Refusal.already_won }
+  line = @box.broken.lines.get(row) else fail Refusal.no_gap
+  if not line.is_broken { fail Refusal.no_gap }
+  if not @vocabulary().has(group) { fail Refusal.unattested }
+
+  signs = (line.groups + @restoration[row]).sum(pressed => pressed.size)
+  if signs + group.size > max_line_signs { fail Refusal.no_room }
+  @restoration[row].push(group)
+}
+
+// Takes back the last group that she added to a line, if there's one.
+pub fn Game.smooth(edit self, row: Size) {
+  if @key is not none { fail Refusal.already_won }
+  edit groups = @restoration.get(row) else fail Refusal.no_gap
+  _ = groups.pop()
+}
+
+// Asks for the verdict, which doesn't say what was wrong.
+pub fn Game.submit(edit self) {
+  claim if succeeds { (@key is not none) == (@box.judge(@restoration) is not none) }
+
+  if @key is not none { fail Refusal.already_won }
+  for row, line in @box.broken.lines {
+    if line.is_broken and @restoration[row].is_empty() { fail Refusal.unfinished }
+  }
+
+  @attempts += 1
+  @key = @box.judge(@restoration)
+}
