@@ -6,7 +6,9 @@ import ./language { Language }
 import ./script { Group }
 import ./tablet { Line, Restoration, Tablet }
 
-pub type BoxNumber = Int where 1 <= it <= 999_999
+pub const max_number = 999_999
+
+pub type BoxNumber = Int where 1 <= it <= max_number
 
 // What the player is told once she has won.
 pub data Key { meanings: Map<Group, Text> }

@@ -1,0 +1,115 @@
+// Draws a tablet. Each line has two rows of signs, and then a row for the player's words.
+import unicode
+import extra/tui { Color, Frame, Style }
+import ./desk { Desk }
+import ./notebook { Gloss }
+import ./reading { Cell, ReadLine, Reading }
+import ./script { Group }
+
+const sign_width = 3
+const space_width = 2
+const left_margin = 3
+const right_margin = 6
+
+const clay = Color.numbered(180)
+const lit_clay = Color.numbered(223)
+const plaster = Color.numbered(252)
+
+const impressed = Style { color: :numbered(52) }
+const inked = Style { color: :numbered(18), bold: true }
+const faint = Style { color: :numbered(235), dim: true, italic: true }
+
+pub fn draw(edit frame: Frame, state: Desk, read_as: Reading) {
+  // Besides its lines, a tablet has two edges and the ruled line.
+  line_height = if frame.rows >= 4 * read_as.lines.size + 3 { 4 } else { 3 }
+  draw_slab(edit frame, read_as.lines.size * line_height + 3)
+
+  for row, line in read_as.lines {
+    var top = 1 + row * line_height
+    if row == read_as.total_row() {
+      frame.put(2, top, "─".repeat(frame.columns - 4), on(clay, impressed))
+      top += 1
+    }
+
+    draw_line(edit frame, state, line, row, top)
+  }
+}
+
+fn draw_slab(edit frame: Frame, height: Size) {
+  edge = Style { color: clay }
+  frame.put(1, 0, "▄".repeat(frame.columns - 2), edge)
+  for row in 1..height - 1 {
+    frame.put(0, row, " ".repeat(frame.columns), on(clay, Style {}))
+  }
+
+  frame.put(1, height - 1, "▀".repeat(frame.columns - 2), edge)
+}
+
+fn draw_line(edit frame: Frame, state: Desk, line: ReadLine, row: Size, top: Int) {
+  selected = state.game.group_at(state.cursor)
+  widths = cell_widths(line.cells, frame.columns - left_margin - right_margin)
+  var left = left_margin
+  for index, cell in line.cells {
+    is_current = cell.spot == state.cursor
+    ground = if cell.group == selected { lit_clay } else { clay }
+    draw_signs(edit frame, left, top, cell.group, on(ground, impressed))
+
+    words = if cell.gloss is :blank {
+      "·".repeat(signs_width(cell.group))
+    } else {
+      cell.gloss.words()
+    }
+
+    style = if is_current { Style { ..inked, reverse: true } } else { gloss_style(cell.gloss) }
+    frame.put(left, top + 2, unicode.fit(words, widths[index]), on(clay, style))
+    left += widths[index] + space_width
+  }
+
+  if line.is_broken {
+    draw_gap(edit frame, left, top, state.cursor.line == row and selected is none)
+  }
+}
+
+// The museum has filled the break with plaster, out to the tablet's edge.
+fn draw_gap(edit frame: Frame, left: Int, top: Int, is_current: Bool) {
+  filling = "░".repeat(frame.columns - left)
+  for row in top..top + 3 {
+    frame.put(left, row, filling, on(plaster, Style { color: clay }))
+  }
+
+  if is_current {
+    frame.put(left, top + 2, " ? ", on(plaster, Style { ..inked, reverse: true }))
+  }
+}
+
+pub fn draw_signs(edit frame: Frame, left: Int, top: Int, group: Group, style: Style) {
+  for index, sign in group {
+    frame.put(left + index * sign_width, top, sign.top, style)
+    frame.put(left + index * sign_width, top + 1, sign.bottom, style)
+  }
+}
+
+fn gloss_style(gloss: Gloss) -> Style {
+  if gloss is :ink(_) { inked } else { faint }
+}
+
+fn on(background: Color, style: Style) -> Style { Style { ..style, background } }
+
+fn signs_width(group: Group) -> Int { group.size * sign_width }
+
+// Each cell is as wide as its words, if there's room. Otherwise the longest words are cut, but a
+// cell is never narrower than its signs.
+fn cell_widths(cells: [Cell], room: Int) -> List<Int> {
+  var limit = room
+  loop {
+    widths = cells.map(cell => {
+      max(signs_width(cell.group), min(unicode.display_width(cell.gloss.words()), limit))
+    })
+
+    if limit <= sign_width or widths.sum() + (cells.size - 1) * space_width <= room {
+      return widths
+    }
+
+    limit -= 1
+  }
+}
