@@ -46,28 +46,48 @@ fn draw_slab(edit frame: Frame, height: Size) {
 }
 
 fn draw_line(edit frame: Frame, state: Desk, line: ReadLine, row: Size, top: Int) {
-  selected = state.game.group_at(state.cursor)
-  widths = cell_widths(line.cells, frame.columns - left_margin - right_margin)
+  selected = state.group()
+  var cells = copy line.cells
+  if state.mode is :writing(words) and state.cursor.line == row {
+    // The space is for the terminal's cursor.
+    cells[state.cursor.position].gloss = :ink("{words} ")
+  }
+
+  widths = cell_widths(cells, frame.columns - left_margin - right_margin)
   var left = left_margin
-  for index, cell in line.cells {
-    is_current = cell.spot == state.cursor
+  for index, cell in cells {
     ground = if cell.group == selected { lit_clay } else { clay }
     draw_signs(edit frame, left, top, cell.group, on(ground, impressed))
-
-    words = if cell.gloss is :blank {
-      "·".repeat(signs_width(cell.group))
+    if cell.spot != state.cursor {
+      frame.put(left, top + 2, fitted(cell.gloss, widths[index]), on(clay, gloss_style(cell.gloss)))
+    } else if state.mode is :writing(words) {
+      draw_typing(edit frame, left, top + 2, words, widths[index])
     } else {
-      cell.gloss.words()
+      frame.put(left, top + 2, fitted(cell.gloss, widths[index]), highlighted(cell.gloss))
     }
 
-    style = if is_current { Style { ..inked, reverse: true } } else { gloss_style(cell.gloss) }
-    frame.put(left, top + 2, unicode.fit(words, widths[index]), on(clay, style))
     left += widths[index] + space_width
   }
 
   if line.is_broken {
     draw_gap(edit frame, left, top, state.cursor.line == row and selected is none)
   }
+}
+
+// Shows the end of what she's typing, with the terminal's cursor after it.
+fn draw_typing(edit frame: Frame, left: Int, row: Int, words: Str, width: Int) {
+  tail = unicode.truncate_start(words, width - 1)
+  frame.put(left, row, unicode.fit(tail, width), on(lit_clay, inked))
+  frame.cursor = (left + unicode.display_width(tail), row)
+}
+
+pub fn fitted(gloss: Gloss, width: Int) -> Text {
+  if gloss is :blank { "·".repeat(width) } else { unicode.fit(gloss.words(), width) }
+}
+
+// A draft is still in italics under the cursor.
+fn highlighted(gloss: Gloss) -> Style {
+  on(lit_clay, Style { ..gloss_style(gloss), color: inked.color, dim: false, reverse: true })
 }
 
 // The museum has filled the break with plaster, out to the tablet's edge.

@@ -1,10 +1,28 @@
 // The state of the interface, and what the player can do to it.
+import unicode
 import ./game { Game }
-import ./notebook { Spot }
+import ./notebook { Gloss, Spot }
+import ./script { Group }
 import ./tablet { Line, Tablet }
 
-// The cursor is on a group, or on a broken line's gap, which comes after its last group.
-pub data Desk { game: Game, cursor: Spot = Spot { tablet: 0, line: 0, position: 0 } }
+// While she's writing, her words aren't in the notebook yet.
+pub type Mode = browsing | writing(Text)
+
+pub data Desk {
+  game: Game,
+  // This is on a group, or on a broken line's gap, which comes after its last group.
+  cursor: Spot = Spot { tablet: 0, line: 0, position: 0 },
+  mode: Mode = :browsing,
+  // The reply to her last key, if it needed one.
+  notice: Text = "",
+}
+
+// Returns none in a gap.
+pub fn Desk.group(self) -> Group? { @game.group_at(@cursor) }
+
+pub fn Desk.gloss(self) -> Gloss {
+  if @group() is some(group) { @game.notebook.gloss(@cursor, group) } else { :blank }
+}
 
 fn Desk.tablet(self) -> Tablet { @game.box.tablets()[@cursor.tablet] }
 
@@ -34,4 +52,50 @@ pub fn Desk.move_by_group(edit self, step: Int) {
 
   here = stops.find(@cursor) else panic("the cursor is off the tablet")
   if stops.get(here + step) is some(next) { @cursor = next }
+}
+
+// Returns every spot where the scribes wrote the group under the cursor.
+pub fn Desk.copies(self) -> List<Spot> {
+  cells = @game.readings().flat_map(read_as => read_as.cells())
+  cells.filter(cell => cell.group == @group() and not cell.is_restored).map(cell => cell.spot)
+}
+
+// Goes to the next tablet that has this group, and wraps around.
+pub fn Desk.follow(edit self) {
+  copies = @copies()
+  @cursor = copies.first_where(spot => spot.tablet > @cursor.tablet) else copies.first() else return
+}
+
+// Typing starts a new guess, as it would in a spreadsheet.
+pub fn Desk.type_text(edit self, text: Str) {
+  if @mode is :browsing and not text.is_blank() { @mode = :writing("") }
+  if edit @mode is :writing(words) {
+    for c in text.chars {
+      words.push_char(if c.is_unsafe_to_print() { ' ' } else { c })
+    }
+  }
+}
+
+// Starts writing from the words that already show.
+pub fn Desk.reopen(edit self) { @mode = :writing(@gloss().words()) }
+
+pub fn Desk.backspace(edit self) {
+  if @mode is :browsing { @reopen() }
+  if edit @mode is :writing(words) {
+    words = unicode.first_graphemes(words, unicode.grapheme_count(words) - 1)
+  }
+}
+
+// Keeps whatever she was writing.
+pub fn Desk.finish(edit self) {
+  if replace(edit @mode, :browsing) is :writing(words) { @game.write(@cursor, words) }
+}
+
+pub fn Desk.erase(edit self) {
+  @mode = :browsing
+  if @gloss() is :draft(_) {
+    @notice = "That's only a draft. Type over it, or erase it where it's in ink."
+  }
+
+  @game.write(@cursor, "")
 }

@@ -1,9 +1,40 @@
 // What each key does.
-import extra/tui { Key, Mods }
+import extra/tui { Event, Key, Mods }
 import ./desk { Desk }
 
-// Returns false for a key that it has no use for.
-pub fn press(edit state: Desk, key: Key, mods: Mods) -> Bool {
+// Returns false for an event that it has no use for.
+pub fn handle(edit state: Desk, event: Event) -> Bool {
+  state.notice.clear()
+  on_tablet(edit state, event) catch refusal {
+    state.notice = refusal.message
+    true
+  }
+}
+
+fn on_tablet(edit state: Desk, event: Event) -> Bool {
+  // There's nothing to write under in a gap.
+  if state.group() is none {
+    return event is :key(key, mods) and command(edit state, key, mods)
+  }
+
+  match event {
+    :paste(text) => state.type_text(text)
+    :key(:char(c), :plain) => state.type_text("{c}")
+    :key(:backspace, _) | :key(:char('h'), :ctrl) => state.backspace()
+    :key(:delete, _) => state.erase()
+    :key(:escape, _) => state.mode = :browsing
+    :key(:enter, _) => if state.mode is :browsing { state.reopen() } else { state.finish() }
+    :key(key, mods) => {
+      state.finish()
+      return command(edit state, key, mods)
+    }
+    else => return false
+  }
+
+  true
+}
+
+fn command(edit state: Desk, key: Key, mods: Mods) -> Bool {
   match (key, mods) {
     (:left, _) => state.move_by_group(-1)
     (:right, _) => state.move_by_group(1)
@@ -11,6 +42,8 @@ pub fn press(edit state: Desk, key: Key, mods: Mods) -> Bool {
     (:down, _) => state.move_by_line(1)
     (:tab, :shift) | (:page_up, _) => state.turn(-1)
     (:tab, _) | (:page_down, _) => state.turn(1)
+    (:char('f'), :ctrl) => state.follow()
+    (:char('e'), :ctrl) => state.game.use_everywhere(state.cursor)
     else => return false
   }
 

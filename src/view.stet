@@ -15,7 +15,7 @@ const heading = Style { color: :yellow, bold: true }
 const muted = Style { dim: true }
 
 pub fn show(edit state: Desk) {
-  ui.intercept_keys(event => event is :key(key, mods) and keys.press(edit state, key, mods))
+  ui.intercept_keys(event => keys.handle(edit state, event))
   if ui.is_pressed(:char('q'), mods: :ctrl) { ui.quit() }
 
   ui.with_size((columns, rows) => {
@@ -35,11 +35,22 @@ fn workbench(state: Desk) {
   ui.label("")
   ui.row(height: :fill, gap: 2, () => {
     ui.canvas((edit frame) => clay.draw(edit frame, state, current))
-    ui.column(width: :fixed(side_width), padding: (0, 1), () => note(current))
+    ui.column(width: :fixed(side_width), padding: (0, 1), () => {
+      note(current)
+      ui.label("")
+      concordance(state)
+    })
   })
 
-  ui.column(height: :fixed(3), () => {})
-  ui.label("Arrows move   Tab next tablet   Ctrl-Q quit", style: muted)
+  ui.column(height: :fixed(3), () => ui.text(state.notice))
+  ui.label(key_hints(state), style: muted)
+}
+
+fn key_hints(state: Desk) -> Str {
+  match state.mode {
+    :browsing => "Type to guess   Arrows move   Tab next tablet   Ctrl-Q quit"
+    :writing(_) => "Enter or an arrow keeps it   Esc cancels"
+  }
 }
 
 fn title_bar(state: Desk, readings: [Reading]) {
@@ -59,5 +70,21 @@ fn note(read_as: Reading) {
     ui.text("None came with this one.", style: muted)
   } else {
     ui.text(read_as.clues.map(clue => clue.sentence()).join(" "))
+  }
+}
+
+// Says where else the group under the cursor appears, and shows her words for it in full.
+fn concordance(state: Desk) {
+  group = state.group() else return
+  copies = state.copies()
+  tablets = Set.of(copies.map(spot => "{spot.tablet + 1}")).keys()
+  ui.label("This group", style: heading)
+  ui.text("Seen {copies.size.with_noun("time", "times")}, on {tablets.join(" ")}.")
+  match state.gloss() {
+    :blank => {}
+    :ink(words) => ui.text("You wrote “{words}”.")
+    :draft(words) => if state.game.notebook.latest_for(group) is some(source) {
+      ui.text("“{words}” is a draft from tablet {source.spot.tablet + 1}.", style: muted)
+    }
   }
 }

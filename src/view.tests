@@ -12,6 +12,8 @@ const down = "\x1b[B"
 const right = "\x1b[C"
 const left = "\x1b[D"
 const shift_tab = "\x1b[Z"
+const delete = "\x1b[3~"
+const ctrl_f = "\x06"
 
 type Sitting { state: Desk, session: ui.Session }
 
@@ -57,4 +59,56 @@ test "Tab goes round the tablets, and the last is broken" {
 test "a small window says what it needs" {
   var sitting = sit_down((79, 24))
   expect sitting.after("").contains("80 by 24")
+}
+
+// Returns the style of the first run on the tablet that has this text.
+fn Sitting.style_of(edit self, text: Str) -> Style {
+  runs = @frame().runs().flat_map(row => row).filter(run => run.style.background is not :usual)
+  (runs.first_where(run => run.text.contains(text)) else panic("{text} isn't on the clay")).style
+}
+
+test "a guess is in ink where it's typed, and faint on the next tablet" {
+  var sitting = sit_down()
+  _ = sitting.after("handed to" + down)
+  expect sitting.style_of("handed to").bold and not sitting.style_of("handed to").dim
+
+  expect sitting.after("\t" + down).contains("handed to")
+  expect sitting.style_of("handed to").dim and not sitting.style_of("handed to").bold
+  expect sitting.after(up).contains("from tablet 1")
+}
+
+test "typing replaces a guess, Backspace edits it, Esc cancels and Delete erases" {
+  var sitting = sit_down()
+  expect sitting.after("oil\rsalt\r").contains("You wrote “salt”")
+  expect sitting.after("\x7f\x7fge\r").contains("You wrote “sage”")
+  expect sitting.after("\r tea e\u{301}\x7f\r").contains("You wrote “sage tea”")
+  expect sitting.after("wool\x1b").contains("You wrote “sage tea”")
+  expect not sitting.after(delete).contains("sage")
+}
+
+test "a draft can't be erased, but it can be inked" {
+  var sitting = sit_down()
+  expect sitting.after("to\t" + delete).contains("only a draft")
+  expect sitting.after("\r\r").contains("You wrote “to”")
+}
+
+test "long words are cut so that every sign stays on the clay" {
+  var sitting = sit_down()
+  screen = sitting.after(down + "a very long guess ".repeat(9) + right + "漢字".repeat(30) + right)
+  last = sitting.state.game.box.intact[0].lines[1].groups[3]
+  expect screen.contains("a very long g…") and screen.contains(last.map(sign => sign.top).join(""))
+}
+
+test "a paste goes on one line" {
+  var sitting = sit_down()
+  expect sitting.after("\x1b[200~olive\noil\x1b[201~\r").contains("“olive oil”")
+}
+
+test "Ctrl-F follows a group through the tablets that have it" {
+  var sitting = sit_down()
+  expect sitting.after(down + right).contains("on 1 3 7 9.")
+  _ = sitting.after(ctrl_f)
+  expect sitting.state.cursor == Spot { tablet: 2, line: 1, position: 3 }
+  _ = sitting.after(ctrl_f.repeat(3))
+  expect sitting.state.cursor == Spot { tablet: 0, line: 1, position: 1 }
 }
