@@ -1,6 +1,7 @@
 // Draws a tablet. Each line has two rows of signs, and then a row for the player's words.
 import unicode
 import extra/tui { Color, Frame, Style }
+import ./conflicts { Conflict }
 import ./desk { Desk }
 import ./notebook { Gloss }
 import ./reading { Cell, ReadLine, Reading }
@@ -18,8 +19,10 @@ const plaster = Color.numbered(252)
 const impressed = Style { color: :numbered(52) }
 const inked = Style { color: :numbered(18), bold: true }
 const faint = Style { color: :numbered(235), dim: true, italic: true }
+const alarm = Style { color: :numbered(231), background: :numbered(160), bold: true }
 
-pub fn draw(edit frame: Frame, state: Desk, read_as: Reading) {
+// `warnings` has this tablet's conflicts.
+pub fn draw(edit frame: Frame, state: Desk, read_as: Reading, warnings: [Conflict]) {
   // Besides its lines, a tablet has two edges and the ruled line.
   line_height = if frame.rows >= 4 * read_as.lines.size + 3 { 4 } else { 3 }
   draw_slab(edit frame, read_as.lines.size * line_height + 3)
@@ -32,7 +35,18 @@ pub fn draw(edit frame: Frame, state: Desk, read_as: Reading) {
     }
 
     draw_line(edit frame, state, line, row, top)
+    draw_amount(edit frame, read_as, row, top + 2)
+    if warnings.any(warning => warning.line == row) { frame.put(1, top + 2, "!", alarm) }
   }
+}
+
+// Does her arithmetic for her in the margin, and ticks a total that agrees with it.
+fn draw_amount(edit frame: Frame, read_as: Reading, row: Size, top: Int) {
+  is_total = row == read_as.total_row()
+  amount = (if is_total { read_as.total() } else { read_as.lines[row].signed_amount() }) else return
+  tick = if is_total and read_as.adds_up() == true { "✓" } else { " " }
+  digits = unicode.truncate("{amount}", right_margin - 2).pad_start(right_margin - 2)
+  frame.put(frame.columns - right_margin + 1, top, digits + tick, on(clay, impressed))
 }
 
 fn draw_slab(edit frame: Frame, height: Size) {

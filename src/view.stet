@@ -2,6 +2,7 @@
 import extra/term_ui as ui
 import extra/tui { Run, Style }
 import ./clay
+import ./conflicts { Conflict }
 import ./desk { Desk }
 import ./keys
 import ./reading { Reading }
@@ -12,6 +13,7 @@ const max_columns = 104
 const side_width = 25
 
 const heading = Style { color: :yellow, bold: true }
+const alarm = Style { color: :red, bold: true }
 const muted = Style { dim: true }
 
 pub fn show(edit state: Desk) {
@@ -31,10 +33,13 @@ pub fn show(edit state: Desk) {
 fn workbench(state: Desk) {
   readings = state.game.readings()
   current = readings[state.cursor.tablet]
-  title_bar(state, readings)
+  all_warnings = conflicts.find(readings)
+  warnings = all_warnings.filter(warning => warning.tablet == state.cursor.tablet)
+
+  title_bar(state, readings, all_warnings)
   ui.label("")
   ui.row(height: :fill, gap: 2, () => {
-    ui.canvas((edit frame) => clay.draw(edit frame, state, current))
+    ui.canvas((edit frame) => clay.draw(edit frame, state, current, warnings))
     ui.column(width: :fixed(side_width), padding: (0, 1), () => {
       note(current)
       ui.label("")
@@ -42,8 +47,25 @@ fn workbench(state: Desk) {
     })
   })
 
-  ui.column(height: :fixed(3), () => ui.text(state.notice))
+  ui.column(height: :fixed(3), () => messages(state, warnings))
   ui.label(key_hints(state), style: muted)
+}
+
+// Shows the reply to her last key, or else one warning, preferably about the cursor's line.
+fn messages(state: Desk, warnings: [Conflict]) {
+  if not state.notice.is_empty() { return ui.text(state.notice, style: heading) }
+
+  shown = warnings.first_where(warning => warning.line == state.cursor.line)
+    else warnings.first_where(warning => warning.line is none)
+    else warnings.first()
+    else return
+  place = if shown.line is some(row) { "Line {row + 1}" } else { "The note" }
+  more = if warnings.size > 1 { " ({warnings.size - 1} more on this tablet)" } else { "" }
+  ui.styled_text([
+    Run { text: "! {place}: ", style: alarm },
+    Run { text: shown.message },
+    Run { text: more, style: muted },
+  ])
 }
 
 fn key_hints(state: Desk) -> Str {
@@ -53,15 +75,26 @@ fn key_hints(state: Desk) -> Str {
   }
 }
 
-fn title_bar(state: Desk, readings: [Reading]) {
+fn title_bar(state: Desk, readings: [Reading], warnings: [Conflict]) {
   ui.row(() => {
     ui.label("Tablets From Nowhere", style: heading)
     ui.label("  box {state.game.box.number}", style: muted)
     ui.spacer()
-    for index in 0..readings.size {
-      ui.label(" {index + 1} ", style: Style { reverse: index == state.cursor.tablet })
+    for index, read_as in readings {
+      (mark, style) = tab_mark(read_as, warnings.any(warning => warning.tablet == index))
+      ui.label(" {index + 1}{mark}", style: Style {
+        ..style,
+        reverse: index == state.cursor.tablet,
+      })
     }
   })
+}
+
+// A tick means that the tablet is fully read with no conflict, and not that it's read rightly.
+fn tab_mark(read_as: Reading, has_warning: Bool) -> (Text, Style) {
+  if has_warning { return ("!", alarm) }
+  is_read = read_as.adds_up() == true and read_as.cells().all(cell => cell.gloss is not :blank)
+  if is_read { ("✓", Style { color: :green }) } else { (" ", Style {}) }
 }
 
 fn note(read_as: Reading) {

@@ -13,6 +13,7 @@ const right = "\x1b[C"
 const left = "\x1b[D"
 const shift_tab = "\x1b[Z"
 const delete = "\x1b[3~"
+const ctrl_e = "\x05"
 const ctrl_f = "\x06"
 
 type Sitting { state: Desk, session: ui.Session }
@@ -111,4 +112,22 @@ test "Ctrl-F follows a group through the tablets that have it" {
   expect sitting.state.cursor == Spot { tablet: 2, line: 1, position: 3 }
   _ = sitting.after(ctrl_f.repeat(3))
   expect sitting.state.cursor == Spot { tablet: 0, line: 1, position: 1 }
+}
+
+test "a wrong number is flagged on a tablet that she hasn't opened, until it's mended" {
+  var sitting = sit_down()
+  expect sitting.after(down + "1\r").contains("3✓")
+  expect sitting.after("\t\t" + down + "10\r").contains(" 2! 3 ")
+  expect sitting.after(shift_tab)
+    .contains("! Line 4: As you read it, 3 + 4 = 7, but the total is 11.")
+
+  screen = sitting.after("\t" + down + "six\r")
+  expect not screen.contains("!") and sitting.after(shift_tab).contains("7✓")
+}
+
+test "Ctrl-E settles two readings of one group" {
+  var sitting = sit_down()
+  expect sitting.after("dear\tto\r").contains("“to” here, but “dear” on tablet 1")
+  expect not sitting.after(ctrl_e).contains("!")
+  expect sitting.after(shift_tab).contains("You wrote “to”")
 }
