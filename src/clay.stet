@@ -35,7 +35,7 @@ pub fn draw(edit frame: Frame, state: Desk, read_as: Reading, warnings: [Conflic
     }
 
     draw_line(edit frame, state, line, row, top)
-    draw_amount(edit frame, read_as, row, top + 2)
+    draw_amount(edit frame, read_as, row, top + 1)
     if warnings.any(warning => warning.line == row) { frame.put(1, top + 2, "!", alarm) }
   }
 }
@@ -46,7 +46,8 @@ fn draw_amount(edit frame: Frame, read_as: Reading, row: Size, top: Int) {
   amount = (if is_total { read_as.total() } else { read_as.lines[row].signed_amount() }) else return
   tick = if is_total and read_as.adds_up() == true { "✓" } else { " " }
   digits = unicode.truncate("{amount}", right_margin - 2).pad_start(right_margin - 2)
-  frame.put(frame.columns - right_margin + 1, top, digits + tick, on(clay, impressed))
+  ground = if read_as.lines[row].is_broken { plaster } else { clay }
+  frame.put(frame.columns - right_margin + 1, top, digits + tick, on(ground, inked))
 }
 
 fn draw_slab(edit frame: Frame, height: Size) {
@@ -68,23 +69,26 @@ fn draw_line(edit frame: Frame, state: Desk, line: ReadLine, row: Size, top: Int
   }
 
   widths = cell_widths(cells, frame.columns - left_margin - right_margin)
-  var left = left_margin
-  for index, cell in cells {
-    ground = if cell.group == selected { lit_clay } else { clay }
-    draw_signs(edit frame, left, top, cell.group, on(ground, impressed))
-    if cell.spot != state.cursor {
-      frame.put(left, top + 2, fitted(cell.gloss, widths[index]), on(clay, gloss_style(cell.gloss)))
-    } else if state.mode is :writing(words) {
-      draw_typing(edit frame, left, top + 2, words, widths[index])
-    } else {
-      frame.put(left, top + 2, fitted(cell.gloss, widths[index]), highlighted(cell.gloss))
+  lefts = List.filled_by(cells.size + 1, n => left_margin + widths[..n].sum() + n * space_width)
+  if line.is_broken {
+    draw_plaster(edit frame, lefts[cells.count(cell => not cell.is_restored)] - 1, top)
+    if state.cursor.line == row and selected is none {
+      draw_gap_cursor(edit frame, state, lefts[cells.size], top + 2)
     }
-
-    left += widths[index] + space_width
   }
 
-  if line.is_broken {
-    draw_gap(edit frame, left, top, state.cursor.line == row and selected is none)
+  for index, cell in cells {
+    (left, width) = (lefts[index], widths[index])
+    ground = if cell.is_restored { plaster } else { clay }
+    signs_ground = if cell.group == selected { lit_clay } else { ground }
+    draw_signs(edit frame, left, top, cell.group, on(signs_ground, impressed))
+    if cell.is_restored or cell.spot != state.cursor {
+      frame.put(left, top + 2, fitted(cell.gloss, width), on(ground, gloss_style(cell.gloss)))
+    } else if state.mode is :writing(words) {
+      draw_typing(edit frame, left, top + 2, words, width)
+    } else {
+      frame.put(left, top + 2, fitted(cell.gloss, width), highlighted(cell.gloss))
+    }
   }
 }
 
@@ -95,7 +99,7 @@ fn draw_typing(edit frame: Frame, left: Int, row: Int, words: Str, width: Int) {
   frame.cursor = (left + unicode.display_width(tail), row)
 }
 
-pub fn fitted(gloss: Gloss, width: Int) -> Text {
+fn fitted(gloss: Gloss, width: Int) -> Text {
   if gloss is :blank { "·".repeat(width) } else { unicode.fit(gloss.words(), width) }
 }
 
@@ -105,18 +109,46 @@ fn highlighted(gloss: Gloss) -> Style {
 }
 
 // The museum has filled the break with plaster, out to the tablet's edge.
-fn draw_gap(edit frame: Frame, left: Int, top: Int, is_current: Bool) {
+fn draw_plaster(edit frame: Frame, left: Int, top: Int) {
   filling = "░".repeat(frame.columns - left)
   for row in top..top + 3 {
     frame.put(left, row, filling, on(plaster, Style { color: clay }))
   }
+}
 
-  if is_current {
-    frame.put(left, top + 2, " ? ", on(plaster, Style { ..inked, reverse: true }))
+fn draw_gap_cursor(edit frame: Frame, state: Desk, left: Int, row: Int) {
+  if state.mode is :choosing(open) {
+    width = min(max(unicode.display_width(open.query) + 1, sign_width), frame.columns - left)
+    draw_typing(edit frame, left, row, open.query, width)
+  } else {
+    frame.put(left, row, " + ", highlighted(:blank))
   }
 }
 
-pub fn draw_signs(edit frame: Frame, left: Int, top: Int, group: Group, style: Style) {
+// Draws one group on a chip of clay that's three rows high, with her words under it.
+pub fn draw_chip(
+  edit frame: Frame,
+  at: (Int, Int),
+  width: Int,
+  group: Group,
+  gloss: Gloss,
+  is_chosen: Bool,
+) {
+  (left, top) = at
+  ground = if is_chosen { lit_clay } else { clay }
+  for row in top..top + 3 {
+    frame.put(left, row, " ".repeat(width), on(ground, Style {}))
+  }
+
+  draw_signs(edit frame, left + (width - signs_width(group)) / 2, top, group, on(ground, impressed))
+  words = unicode.center(
+    unicode.truncate(if gloss is :blank { "···" } else { gloss.words() }, width),
+    width,
+  )
+  frame.put(left, top + 2, words, on(ground, Style { ..inked, reverse: is_chosen }))
+}
+
+fn draw_signs(edit frame: Frame, left: Int, top: Int, group: Group, style: Style) {
   for index, sign in group {
     frame.put(left + index * sign_width, top, sign.top, style)
     frame.put(left + index * sign_width, top + 1, sign.bottom, style)

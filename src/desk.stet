@@ -4,9 +4,11 @@ import ./game { Game }
 import ./notebook { Gloss, Spot }
 import ./script { Group }
 import ./tablet { Line, Tablet }
+import ./tray { Tray }
 
-// While she's writing, her words aren't in the notebook yet.
-pub type Mode = browsing | writing(Text)
+// While she's writing, her words aren't in the notebook yet. She writes only under a group, and
+// chooses only in a gap.
+pub type Mode = browsing | writing(Text) | choosing(Tray)
 
 pub data Desk {
   game: Game,
@@ -36,15 +38,17 @@ pub fn Desk.turn(edit self, step: Int) {
   @cursor = Spot { tablet: (@cursor.tablet + step).floor_mod(count), line: 0, position: 0 }
 }
 
-// Moves up or down, and stops at the tablet's edge.
+// Moves up or down, and stops at the tablet's edge. From a gap, it goes to the end of the line.
 pub fn Desk.move_by_line(edit self, step: Int) {
   row = @cursor.line + step
   line = @tablet().lines.get(row) else return
-  @cursor = Spot { ..@cursor, line: row, position: min(@cursor.position, last_position(line)) }
+  end = last_position(line)
+  position = if @group() is none { end } else { min(@cursor.position, end) }
+  @cursor = Spot { ..@cursor, line: row, position }
 }
 
 // Moves through the groups in reading order, and stops at the tablet's first and last.
-pub fn Desk.move_by_group(edit self, step: Int) {
+fn Desk.move_by_group(edit self, step: Int) {
   var stops = List<Spot>()
   for row, line in @tablet().lines {
     for position in 0..=last_position(line) { stops.push(Spot { ..@cursor, line: row, position }) }
@@ -66,24 +70,61 @@ pub fn Desk.follow(edit self) {
   @cursor = copies.first_where(spot => spot.tablet > @cursor.tablet) else copies.first() else return
 }
 
-// Typing starts a new guess, as it would in a spreadsheet.
-pub fn Desk.type_text(edit self, text: Str) {
-  if @mode is :browsing and not text.is_blank() { @mode = :writing("") }
-  if edit @mode is :writing(words) {
-    for c in text.chars {
-      words.push_char(if c.is_unsafe_to_print() { ' ' } else { c })
+// Typing starts a new guess, as it would in a spreadsheet. In a gap, it searches the tray.
+pub fn Desk.type_char(edit self, c: Char) {
+  if @mode is :browsing {
+    if c.is_space() { return }
+    @mode = if @group() is none { :choosing(Tray {}) } else { :writing("") }
+  }
+
+  typed = if c.is_unsafe_to_print() { ' ' } else { c }
+  if edit @mode is :writing(words) { words.push_char(typed) }
+  if @mode is :choosing(open) {
+    if typed == ' ' and open.is_whole_word(@game) { return @press_chosen(open) }
+    @mode = :choosing(Tray { query: "{open.query}{typed}" })
+  }
+}
+
+// Opens the words that already show, or the tray, or else accepts what's open.
+pub fn Desk.enter(edit self) {
+  match @mode {
+    :browsing => @mode = if @group() is none {
+      :choosing(Tray {})
+    } else {
+      :writing(@gloss().words())
+    }
+    :writing(_) => @finish()
+    :choosing(open) => @press_chosen(open)
+  }
+}
+
+fn Desk.press_chosen(edit self, open: Tray) {
+  group = open.chosen(@game) else return
+  @mode = :browsing
+  @game.press(@cursor.line, group)
+}
+
+pub fn Desk.backspace(edit self) {
+  match @mode {
+    :browsing if @group() is none => @game.smooth(@cursor.line)
+    :browsing => @mode = :writing(without_last(@gloss().words()))
+    :writing(words) => @mode = :writing(without_last(words))
+    :choosing(open) => {
+      query = without_last(open.query)
+      @mode = if query.is_empty() { :browsing } else { :choosing(Tray { query }) }
     }
   }
 }
 
-// Starts writing from the words that already show.
-pub fn Desk.reopen(edit self) { @mode = :writing(@gloss().words()) }
+fn without_last(text: Str) -> Text {
+  unicode.first_graphemes(text, unicode.grapheme_count(text) - 1)
+}
 
-pub fn Desk.backspace(edit self) {
-  if @mode is :browsing { @reopen() }
-  if edit @mode is :writing(words) {
-    words = unicode.first_graphemes(words, unicode.grapheme_count(words) - 1)
-  }
+// Left and Right move through the tray while it's open.
+pub fn Desk.move_sideways(edit self, step: Int) {
+  if edit @mode is :choosing(open) { return open.move(@game, step) }
+  @finish()
+  @move_by_group(step)
 }
 
 // Keeps whatever she was writing.
@@ -93,9 +134,19 @@ pub fn Desk.finish(edit self) {
 
 pub fn Desk.erase(edit self) {
   @mode = :browsing
+  if @group() is none { return @game.smooth(@cursor.line) }
   if @gloss() is :draft(_) {
     @notice = "That's only a draft. Type over it, or erase it where it's in ink."
   }
 
   @game.write(@cursor, "")
+}
+
+pub fn Desk.submit(edit self) {
+  @game.submit()
+  @notice = if @game.key is none {
+    "The curator reads it twice, and shakes her head. “Not as the scribe wrote it.”"
+  } else {
+    "The curator reads it twice, and smiles."
+  }
 }

@@ -12,18 +12,15 @@ pub fn handle(edit state: Desk, event: Event) -> Bool {
 }
 
 fn on_tablet(edit state: Desk, event: Event) -> Bool {
-  // There's nothing to write under in a gap.
-  if state.group() is none {
-    return event is :key(key, mods) and command(edit state, key, mods)
-  }
-
   match event {
-    :paste(text) => state.type_text(text)
-    :key(:char(c), :plain) => state.type_text("{c}")
+    :paste(text) => for c in text.chars { state.type_char(c) }
+    :key(:char(c), :plain) => state.type_char(c)
     :key(:backspace, _) | :key(:char('h'), :ctrl) => state.backspace()
     :key(:delete, _) => state.erase()
     :key(:escape, _) => state.mode = :browsing
-    :key(:enter, _) => if state.mode is :browsing { state.reopen() } else { state.finish() }
+    :key(:enter, _) => state.enter()
+    :key(:left, _) => state.move_sideways(-1)
+    :key(:right, _) => state.move_sideways(1)
     :key(key, mods) => {
       state.finish()
       return command(edit state, key, mods)
@@ -36,14 +33,13 @@ fn on_tablet(edit state: Desk, event: Event) -> Bool {
 
 fn command(edit state: Desk, key: Key, mods: Mods) -> Bool {
   match (key, mods) {
-    (:left, _) => state.move_by_group(-1)
-    (:right, _) => state.move_by_group(1)
     (:up, _) => state.move_by_line(-1)
     (:down, _) => state.move_by_line(1)
     (:tab, :shift) | (:page_up, _) => state.turn(-1)
     (:tab, _) | (:page_down, _) => state.turn(1)
     (:char('f'), :ctrl) => state.follow()
     (:char('e'), :ctrl) => state.game.use_everywhere(state.cursor)
+    (:char('r'), :ctrl) => state.submit()
     else => return false
   }
 

@@ -6,11 +6,13 @@ import ./conflicts { Conflict }
 import ./desk { Desk }
 import ./keys
 import ./reading { Reading }
+import ./tray { Tray }
 
 const min_columns = 80
 const min_rows = 24
 const max_columns = 104
 const side_width = 25
+const chip_width = 9
 
 const heading = Style { color: :yellow, bold: true }
 const alarm = Style { color: :red, bold: true }
@@ -47,7 +49,10 @@ fn workbench(state: Desk) {
     })
   })
 
-  ui.column(height: :fixed(3), () => messages(state, warnings))
+  ui.column(height: :fixed(3), () => {
+    if state.mode is :choosing(open) { tray_strip(state, open) } else { messages(state, warnings) }
+  })
+
   ui.label(key_hints(state), style: muted)
 }
 
@@ -68,8 +73,32 @@ fn messages(state: Desk, warnings: [Conflict]) {
   ])
 }
 
+// Shows as many of the matching groups as fit, a page at a time.
+fn tray_strip(state: Desk, open: Tray) {
+  groups = open.matches(state.game)
+  if groups.is_empty() {
+    return ui.text("You haven't read any group that way. A number goes in one sign at a time.")
+  }
+
+  ui.canvas((edit frame) => {
+    per_page = max((frame.columns - 1) / (chip_width + 1), 1)
+    first = open.index / per_page * per_page
+    for slot, group in groups[first..].first_items(per_page) {
+      gloss = state.game.notebook.draft(group)
+      at = (1 + slot * (chip_width + 1), 0)
+      clay.draw_chip(edit frame, at, chip_width, group, gloss, first + slot == open.index)
+    }
+
+    if first > 0 { frame.put(0, 1, "‹", heading) }
+    if first + per_page < groups.size { frame.put(per_page * (chip_width + 1), 1, "›", heading) }
+  })
+}
+
 fn key_hints(state: Desk) -> Str {
   match state.mode {
+    :browsing if state.group() is none =>
+      "Type or Enter to add signs   Backspace removes   Ctrl-R show the curator"
+    :choosing(_) => "Type your word, or choose with ← →   Enter presses it in   Esc cancels"
     :browsing => "Type to guess   Arrows move   Tab next tablet   Ctrl-Q quit"
     :writing(_) => "Enter or an arrow keeps it   Esc cancels"
   }

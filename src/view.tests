@@ -6,6 +6,7 @@
 //     total 1 1 1
 import ./game { Game }
 import ./notebook { Spot }
+import ./scholar
 
 const up = "\x1b[A"
 const down = "\x1b[B"
@@ -15,6 +16,7 @@ const shift_tab = "\x1b[Z"
 const delete = "\x1b[3~"
 const ctrl_e = "\x05"
 const ctrl_f = "\x06"
+const ctrl_r = "\x12"
 
 type Sitting { state: Desk, session: ui.Session }
 
@@ -130,4 +132,49 @@ test "Ctrl-E settles two readings of one group" {
   expect sitting.after("dear\tto\r").contains("“to” here, but “dear” on tablet 1")
   expect not sitting.after(ctrl_e).contains("!")
   expect sitting.after(shift_tab).contains("You wrote “to”")
+}
+
+// Types the right word under each group that's still blank, and ends on the broken tablet.
+fn Sitting.read_everything(edit self) {
+  player = scholar.decipher(@state.game.box.intact)
+  for whole in copy @state.game.box.intact {
+    for group in whole.lines.flat_map(line => line.groups) {
+      _ = @after((if @state.gloss() is :blank { player.words_for(group) } else { "" }) + right)
+    }
+
+    _ = @after("\t")
+  }
+}
+
+test "a whole game, in which a wrong restoration is exposed and mended" {
+  var sitting = sit_down()
+  sitting.read_everything()
+  expect sitting.after("").contains(" 1✓ 2✓ 3✓ 4✓ 5✓ 6✓ 7✓ 8✓ 9✓ 10✓ 11\n")
+  expect sitting.after(ctrl_r).contains("Every gap")
+
+  _ = sitting.after("to ferry\r" + down + "potter\r" + down)
+  expect sitting.after("54 18 wool from weaver\r")
+    .contains("79 + 72 - 36 = 115, but the total is 133")
+  expect sitting.after(ctrl_r).contains("shakes her head") and sitting.state.game.key is none
+
+  expect sitting.after("\x7f\x7f\x7fwool 18 from weaver\r").contains("goods before a number")
+  expect sitting.after("\x7f\x7f\x7f\x7f18 wool from weaver\r").contains(" 11✓")
+  _ = sitting.after(ctrl_r)
+  expect sitting.state.game.key is not none
+}
+
+test "a group that she hasn't read can be chosen from the tray" {
+  var sitting = sit_down()
+  expect sitting.after(shift_tab + "oil\r").contains("You haven't read any group that way")
+  _ = sitting.after("\x1b")
+  _ = sitting.after("\r" + right + "\r\r" + left + "\r")
+  known = sitting.state.game.vocabulary()
+  expect sitting.state.game.restoration[0] == [known[1], known[17]]
+}
+
+test "a space in a gap goes on with a phrase, if she has one" {
+  var sitting = sit_down()
+  _ = sitting.after("to" + right + "to be seen\r" + shift_tab + "to be\rto\r")
+  known = sitting.state.game.vocabulary()
+  expect sitting.state.game.restoration[0] == [known[1], known[0]]
 }
