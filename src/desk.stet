@@ -1,5 +1,6 @@
 // The state of the interface, and what the player can do to it.
 import unicode
+import ./box { Key }
 import ./game { Game }
 import ./notebook { Gloss, Spot }
 import ./script { Group }
@@ -10,8 +11,11 @@ import ./tray { Tray }
 // chooses only in a gap.
 pub type Mode = browsing | writing(Text) | choosing(Tray)
 
+pub type Page = letter | tablets | signs | ending(Key)
+
 pub data Desk {
   game: Game,
+  page: Page = :letter,
   // This is on a group, or on a broken line's gap, which comes after its last group.
   cursor: Spot = Spot { tablet: 0, line: 0, position: 0 },
   mode: Mode = :browsing,
@@ -142,11 +146,12 @@ pub fn Desk.erase(edit self) {
   @game.write(@cursor, "")
 }
 
+// After she has won, this shows the ending again.
 pub fn Desk.submit(edit self) {
-  @game.submit()
-  @notice = if @game.key is none {
-    "The curator reads it twice, and shakes her head. “Not as the scribe wrote it.”"
+  if @game.key is none { @game.submit() }
+  if @game.key is some(key) {
+    @page = :ending(key)
   } else {
-    "The curator reads it twice, and smiles."
+    @notice = "The curator tries it against the imprint, and shakes her head. It doesn't fit yet."
   }
 }

@@ -5,15 +5,28 @@ import ./desk { Desk }
 // Returns false for an event that it has no use for.
 pub fn handle(edit state: Desk, event: Event) -> Bool {
   state.notice.clear()
+  if state.page is not :tablets { return on_page(edit state, event) }
+
   on_tablet(edit state, event) catch refusal {
     state.notice = refusal.message
     true
   }
 }
 
+fn on_page(edit state: Desk, event: Event) -> Bool {
+  match event {
+    :key(:char('g'), :ctrl) if state.page is not :signs => state.page = :signs
+    :key(:char('g'), :ctrl) | :key(:enter | :escape | :char(' '), _) => state.page = :tablets
+    else => return false
+  }
+
+  true
+}
+
 fn on_tablet(edit state: Desk, event: Event) -> Bool {
   match event {
     :paste(text) => for c in text.chars { state.type_char(c) }
+    :key(:char('?'), :plain) if state.mode is :browsing => state.page = :letter
     :key(:char(c), :plain) => state.type_char(c)
     :key(:backspace, _) | :key(:char('h'), :ctrl) => state.backspace()
     :key(:delete, _) => state.erase()
@@ -40,6 +53,8 @@ fn command(edit state: Desk, key: Key, mods: Mods) -> Bool {
     (:char('f'), :ctrl) => state.follow()
     (:char('e'), :ctrl) => state.game.use_everywhere(state.cursor)
     (:char('r'), :ctrl) => state.submit()
+    (:char('g'), :ctrl) => state.page = :signs
+    (:function(1), _) => state.page = :letter
     else => return false
   }
 

@@ -5,7 +5,9 @@ import ./clay
 import ./conflicts { Conflict }
 import ./desk { Desk }
 import ./keys
+import ./pages
 import ./reading { Reading }
+import ./styles { alarm, heading, muted }
 import ./tray { Tray }
 
 const min_columns = 80
@@ -13,10 +15,6 @@ const min_rows = 24
 const max_columns = 104
 const side_width = 25
 const chip_width = 9
-
-const heading = Style { color: :yellow, bold: true }
-const alarm = Style { color: :red, bold: true }
-const muted = Style { dim: true }
 
 pub fn show(edit state: Desk) {
   ui.intercept_keys(event => keys.handle(edit state, event))
@@ -27,9 +25,21 @@ pub fn show(edit state: Desk) {
       ui.text("The tablets need a window of {min_columns} by {min_rows}. Ctrl-Q quits.")
     } else {
       margin = max(columns - max_columns, 0) / 2
-      ui.column(height: :fill, padding: (margin, 0), () => workbench(state))
+      ui.column(height: :fill, padding: (margin, 0), () => {
+        match state.page {
+          :tablets => workbench(state)
+          :letter => page(() => pages.letter())
+          :signs => page(() => pages.sign_list(state.game))
+          :ending(key) => page(() => pages.ending(state.game, key))
+        }
+      })
     }
   })
+}
+
+fn page(contents: fn()) {
+  ui.column(width: :fixed(min_columns), height: :fill, gap: 1, padding: (1, 0), () => contents())
+  ui.label(" Press Enter for the tablets.", style: muted)
 }
 
 fn workbench(state: Desk) {
@@ -99,7 +109,7 @@ fn key_hints(state: Desk) -> Str {
     :browsing if state.group() is none =>
       "Type or Enter to add signs   Backspace removes   Ctrl-R show the curator"
     :choosing(_) => "Type your word, or choose with ← →   Enter presses it in   Esc cancels"
-    :browsing => "Type to guess   Arrows move   Tab next tablet   Ctrl-Q quit"
+    :browsing => "Type to guess   Arrows move   Tab next tablet   Ctrl-F find   ? help"
     :writing(_) => "Enter or an arrow keeps it   Esc cancels"
   }
 }

@@ -16,12 +16,13 @@ const shift_tab = "\x1b[Z"
 const delete = "\x1b[3~"
 const ctrl_e = "\x05"
 const ctrl_f = "\x06"
+const ctrl_g = "\x07"
 const ctrl_r = "\x12"
 
 type Sitting { state: Desk, session: ui.Session }
 
 fn sit_down(size: (Int, Int) = (80, 24)) -> Sitting {
-  Sitting { state: Desk { game: Game.new(1) }, session: ui.Session.new(size) }
+  Sitting { state: Desk { game: Game.new(1), page: :tablets }, session: ui.Session.new(size) }
 }
 
 fn Sitting.frame(edit self) -> tui.Frame {
@@ -159,8 +160,11 @@ test "a whole game, in which a wrong restoration is exposed and mended" {
 
   expect sitting.after("\x7f\x7f\x7fwool 18 from weaver\r").contains("goods before a number")
   expect sitting.after("\x7f\x7f\x7f\x7f18 wool from weaver\r").contains(" 11✓")
-  _ = sitting.after(ctrl_r)
-  expect sitting.state.game.key is not none
+  ending = sitting.after(ctrl_r)
+  expect ending.contains("54 18 18 wool from weaver") and ending.contains("in 2 tries")
+  expect sitting.after(ctrl_g).count("ferryman") == 2
+  expect sitting.after("\r\x7f").contains("already restored")
+  expect sitting.after(ctrl_r) == ending
 }
 
 test "a group that she hasn't read can be chosen from the tray" {
@@ -177,4 +181,18 @@ test "a space in a gap goes on with a phrase, if she has one" {
   _ = sitting.after("to" + right + "to be seen\r" + shift_tab + "to be\rto\r")
   known = sitting.state.game.vocabulary()
   expect sitting.state.game.restoration[0] == [known[1], known[0]]
+}
+
+test "? shows the whole letter, unless it's part of a guess" {
+  var sitting = sit_down()
+  letter = sitting.after("?")
+  expect letter.contains("Dear cataloger") and letter.contains("Ctrl-Q  quit")
+  expect not letter.contains("…")
+  expect sitting.after("\roil?\r").contains("You wrote “oil?”")
+}
+
+test "the list of signs has her words, and no meanings before she has won" {
+  var sitting = sit_down()
+  list = sitting.after("hello" + ctrl_g)
+  expect list.contains("hello") and list.count("···") == 17 and not list.contains("ferryman")
 }
