@@ -13,7 +13,7 @@ pub type Game {
   pub readonly box: TabletBox,
   pub readonly notebook: Notebook,
   pub readonly restoration: Restoration,
-  pub readonly attempts: Size = 0,
+  pub readonly attempts: Size,
   // She has this once she has won.
   pub readonly key: Key? = none,
 }
@@ -32,10 +32,10 @@ pub table Refusal | message: Str {
   already_won     | "The tablet is already restored."
 }
 
-pub fn Game.new(number: BoxNumber) -> Game {
+pub fn Game.new(number: BoxNumber, attempts: Size = 0) -> Game {
   opened = TabletBox.new(number)
   restoration = opened.broken.lines.map(_ => List<Group>())
-  Game { box: opened, notebook: Notebook.new(), restoration }
+  Game { box: opened, notebook: Notebook.new(), restoration, attempts }
 }
 
 pub fn Game.readings(self) -> List<Reading> {

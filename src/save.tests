@@ -1,0 +1,37 @@
+import ./scholar
+
+fn restored_game() -> Game {
+  var current = Game.new(7)
+  answer = scholar.decipher(current.box.intact).restore(current.box.intact, current.box.broken)
+  for row, groups in answer {
+    for group in groups { current.press(row, group) }
+  }
+
+  current
+}
+
+test "guesses come back as they were, and in order" (number: BoxNumber, guesses: List<(u8, Text)>) {
+  var current = Game.new(number)
+  spots = current.readings().flat_map(whole => whole.cells()).map(cell => cell.spot)
+  for (choice, words) in guesses { current.write(spots[choice % spots.size], words) }
+  expect decode(encode(current)) == current
+}
+
+test "a restoration comes back, and is won only if it was handed in" {
+  var current = restored_game()
+  expect decode(encode(current)) == current and current.key is none
+  current.submit()
+  expect decode(encode(current)) == current and current.key is not none
+}
+
+test "a file can't break the rules" {
+  var current = restored_game()
+  current.write(Spot { tablet: 9, line: 0, position: 0 }, "to")
+  current.smooth(0)
+  current.submit()
+  text = encode(current)
+  expect decode(text.replace(`"is_won":false`, `"is_won":true`)) fails FalseWin {}
+  expect decode(text.replace(`"tablet":9`, `"tablet":11`)) fails game.Refusal.no_group
+  expect decode(text.replace(`[],[]]`, `[],[],[["hut"]]]`)) fails game.Refusal.no_gap
+  expect decode(text.replace(`"box":7`, `"box":0`)) fails json.Error { .. }
+}
