@@ -13,14 +13,19 @@ pub type Mode = browsing | writing(Text) | choosing(Tray)
 
 pub type Page = letter | tablets | signs | ending(Key)
 
+// Where her work is kept, or why it can't be.
+pub type Storage = memory | file | failing(Text)
+
 pub data Desk {
   game: Game,
+  storage: Storage = :memory,
   page: Page = :letter,
   // This is on a group, or on a broken line's gap, which comes after its last group.
   cursor: Spot = Spot { tablet: 0, line: 0, position: 0 },
   mode: Mode = :browsing,
   // The reply to her last key, if it needed one.
   notice: Text = "",
+  is_asked_to_quit: Bool = false,
 }
 
 // Returns none in a gap.
@@ -154,4 +159,12 @@ pub fn Desk.submit(edit self) {
   } else {
     @notice = "The curator tries it against the imprint, and shakes her head. It doesn't fit yet."
   }
+}
+
+// Returns true if she may go, and otherwise asks her to confirm that she wants to lose her work.
+pub fn Desk.leave(edit self) -> Bool {
+  has_work =
+    not @game.notebook.guesses.is_empty() or @game.restoration.any(groups => groups.size > 0)
+  @is_asked_to_quit = @storage is :memory and has_work and @game.key is none
+  not @is_asked_to_quit
 }

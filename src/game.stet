@@ -23,13 +23,17 @@ pub type Game {
   // **A game is won only by the missing text.**
   claim @key is none or @box.judge(@restoration) is not none
 
-pub table Refusal | message: Str {
+pub table Refusal | message: LogLine {
   no_group        | "There's no group of signs there."
   no_gap          | "Nothing is missing from that line."
   unattested      | "Those signs aren't on any intact tablet."
   no_room         | "There's no room on the clay for that."
   unfinished      | "Every gap in the last tablet needs some signs first."
   already_won     | "The tablet is already restored."
+}
+
+pub Refusal is Shown {
+  fn text(self) -> LogLine { "{@message}" }
 }
 
 pub fn Game.new(number: BoxNumber, attempts: Size = 0) -> Game {

@@ -8,7 +8,7 @@ pub fn handle(edit state: Desk, event: Event) -> Bool {
   if state.page is not :tablets { return on_page(edit state, event) }
 
   on_tablet(edit state, event) catch refusal {
-    state.notice = refusal.message
+    state.notice = "{refusal}"
     true
   }
 }

@@ -1,4 +1,4 @@
-// tablets [--box NUMBER]
+// tablets [FILE] [--box NUMBER]
 //
 // Tablets From Nowhere, a game of decipherment.
 import cli
@@ -9,40 +9,93 @@ import extra/term_ui as ui
 import ./box { BoxNumber }
 import ./desk { Desk }
 import ./game { Game }
+import ./save
+import ./save_file { SaveFile }
 import ./view
 
 // Decipher a box of clay receipts, and restore the broken one.
 data Options {
+  file: cli.File?,  // keep the game in this file, and carry on from it if it's there
   box: BoxNumber?,  // open this box, and not one at random
 }
 
-Options is cli.Cli { box as "--box NUMBER" }
+Options is cli.Cli { file as "FILE", box as "--box NUMBER" }
 
 // How long the program has to finish after a signal such as SIGTERM.
 const time_to_stop = 5s
+const save_interval = 1s
 
-// Takes over the terminal, runs the view until it ends, and then puts the terminal back.
-fn run_on_screen(edit state: Desk) -> ui.Ending {
+type Failure { message: LogLine }
+
+type Sitting { desk: Desk, file: SaveFile? }
+
+fn sit_down(options: Options) -> Sitting {
+  var file: SaveFile? = none, saved: Game? = none
+  if options.file is some(named) {
+    {
+      opened = SaveFile.open(named.path())
+      saved = opened.game()
+      file = opened
+    } catch e {
+      fail Failure { message: "can't read the saved game: {e}" }
+    }
+  }
+
+  if saved is some(resumed) {
+    if options.box is some(number) and number != resumed.box.number {
+      fail Failure {
+        message: "that file has box {resumed.box.number}, so name another for box {number}",
+      }
+    }
+
+    return Sitting { desk: Desk { game: resumed, page: :tablets, storage: :file }, file }
+  }
+
+  number = options.box else (1 + Random.below(box.max_number))
+  storage: desk.Storage = if file is none { :memory } else { :file }
+  Sitting { desk: Desk { game: Game.new(number), storage }, file }
+}
+
+// She can play on after a failure, and the save is tried again.
+fn autosave(edit sitting: Sitting) {
+  if edit sitting.file is some(file) and ui.every("save", save_interval) {
+    sitting.desk.storage = :file
+    file.keep(sitting.desk.game) catch e { sitting.desk.storage = :failing("{e}") }
+  }
+}
+
+fn play(options: Options) -> ui.Ending {
+  var sitting = sit_down(options)
   (ending, received) = terminal.full_screen(time_to_stop, screen => with ScreenIo = screen.io() {
     ui.run(
-      edit state,
+      edit sitting,
       ui.Options { uses_mouse: false, uses_alt: false },
-      (edit draft, edit provider) => with ui.View = edit provider { view.show(edit draft) },
+      (edit draft, edit provider) => with ui.View = edit provider {
+        view.show(edit draft.desk)
+        autosave(edit draft)
+      },
     )
-  })
+  }) catch e {
+    fail Failure { message: "can't use the terminal: {e}" }
+  }
 
   // If a signal stopped the program, it exits by that signal once main has returned.
   if received is some(signal) { Signals.exit_with_signal(signal) }
+
+  if edit sitting.file is some(file) {
+    sitting.desk.finish() catch _ { panic("she was writing where there's no group") }
+    file.keep(sitting.desk.game) catch e {
+      Console.print(save.encode(sitting.desk.game))
+      fail Failure { message: "can't save the game, so it's printed above: {e}" }
+    }
+  }
+
   ending
 }
 
 fn main() -> u8 {
   options = cli.read<Options>("tablets") catch e { return cli.report(e) }
-  var state = Desk { game: Game.new(options.box else (1 + Random.below(box.max_number))) }
-  ending = run_on_screen(edit state) catch e {
-    return io.report(1, "tablets: can't use the terminal: {e}")
-  }
-
+  ending = play(options) catch failure { return io.report(1, "tablets: {failure.message}") }
   match ending {
     :quit => 0
     :interrupted => 130  // as a shell reports Ctrl-C

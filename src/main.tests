@@ -1,9 +1,13 @@
 // These tests run the real main on a fake terminal. Time is simulated, so waiting takes no time.
 import sockets { FakeSignals }
-import system { FakeEnv, FakeLog, FakeStdin, FakeStdout }
+import system { FakeDisk, FakeEnv, FakeLog, FakeStdin, FakeStdout }
+import tasks
 import unix { FakeTerminal }
+import extra/tui
+import ./notebook
 
 with Env = FakeEnv.new(),
+  Fs, Disk, FileInfo, FileControl = FakeDisk.new(),
   Log = FakeLog.new(),
   Signals = FakeSignals.new(),
   Stdin = FakeStdin { input: [], stays_open: true },
@@ -35,4 +39,64 @@ test "the terminal is put back after SIGTERM" {
 test "it says so if there's no terminal" {
   Terminal.attached = false
   expect main() == 1 and Log.lines.any(line => line.contains("can't use the terminal"))
+}
+
+fn saved_words() -> List<Text> {
+  saved = SaveFile.open("game.json").game() else return []
+  saved.notebook.guesses.map(guess => guess.words)
+}
+
+test "a game carries on from its file, even after SIGTERM in the middle of a word" {
+  run_as_written()
+  Env.arguments = ["game.json", "--box", "1"]
+  Stdin.after(1s, "\rhanded")
+  Signals.after(1100ms, :term)
+  _ = main()
+  expect saved_words() == ["handed"]
+
+  Env.arguments = ["game.json"]
+  Stdin.after(1s, "\x1b[Cbaker\x11")
+  expect main() == 0 and saved_words() == ["handed", "baker"]
+}
+
+test "a file that isn't a game, or has another box, is left alone" {
+  run_as_written()
+  contents = each("shopping list", save.encode(Game.new(2)))
+  Fs.files["game.json"] = copy contents.bytes
+  Env.arguments = ["game.json", "--box", "1"]
+  expect main() == 1 and Fs.files["game.json"] == contents
+}
+
+// Returns what the terminal showed just before the program left the full screen.
+fn last_screen() -> Text {
+  var screen = tui.Pane.new(80, 24, 0)
+  _ = screen.push(Stdout.out.cut_bytes("\x1b[?1049l").0)
+  screen.frame(0).text()
+}
+
+test "a game that can't be saved says so, and is printed at the end" {
+  run_as_written()
+  Fs.free_bytes = 0
+  Env.arguments = ["game.json"]
+  Stdin.after(1s, "\roil\r")
+  Stdin.after(5s, "\x11")
+  expect main() == 1
+  expect last_screen().contains(`Not saved: "game.json": the disk is full`)
+  expect Stdout.out.contains(`"words":"oil"`)
+}
+
+fn keep_guess(take file: SaveFile, words: Str) -> Bool {
+  var current = Game.new(1)
+  current.write(notebook.Spot { tablet: 0, line: 0, position: 0 }, words)
+  file.keep(current) catch io.Error { reason: :changed, .. } { return false }
+  true
+}
+
+test "of two sittings that save at once, the second is refused" {
+  run_as_written()
+  file = SaveFile.open("game.json")
+  guesses: List<Text> = ["oil", "salt"]
+  kept = tasks.map(guesses, words => keep_guess(file, words))
+  expect (kept == [true, false] and saved_words() == ["oil"])
+    or (kept == [false, true] and saved_words() == ["salt"])
 }

@@ -20,7 +20,7 @@ Saved is Json { is_saved = true }
 
 pub data FalseWin {}
 
-FalseWin is Shown {
+pub FalseWin is Shown {
   fn text(self) -> LogLine { "it says that the game is won, but it isn't" }
 }
 

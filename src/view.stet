@@ -17,8 +17,8 @@ const side_width = 25
 const chip_width = 9
 
 pub fn show(edit state: Desk) {
-  ui.intercept_keys(event => keys.handle(edit state, event))
-  if ui.is_pressed(:char('q'), mods: :ctrl) { ui.quit() }
+  ui.intercept_keys(event => not state.is_asked_to_quit and keys.handle(edit state, event))
+  if ui.is_pressed(:char('q'), mods: :ctrl) and state.leave() { ui.quit() }
 
   ui.with_size((columns, rows) => {
     if columns < min_columns or rows < min_rows {
@@ -35,6 +35,17 @@ pub fn show(edit state: Desk) {
       })
     }
   })
+
+  if state.is_asked_to_quit { quit_dialog(edit state) }
+}
+
+fn quit_dialog(edit state: Desk) {
+  ui.dialog("quit", "Quit, and lose your guesses?", gap: 1, () => {
+    ui.text("A game is only kept if you start it with the name of a file.")
+    if ui.is_pressed(:char('y'), help: "quit") { ui.quit() }
+    if ui.is_pressed(:escape, help: "play on") { state.is_asked_to_quit = false }
+    ui.key_help()
+  })
 }
 
 fn page(contents: fn()) {
@@ -49,7 +60,7 @@ fn workbench(state: Desk) {
   warnings = all_warnings.filter(warning => warning.tablet == state.cursor.tablet)
 
   title_bar(state, readings, all_warnings)
-  ui.label("")
+  ui.label(if state.storage is :failing(reason) { "Not saved: {reason}" } else { "" }, style: alarm)
   ui.row(height: :fill, gap: 2, () => {
     ui.canvas((edit frame) => clay.draw(edit frame, state, current, warnings))
     ui.column(width: :fixed(side_width), padding: (0, 1), () => {

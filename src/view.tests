@@ -17,6 +17,7 @@ const delete = "\x1b[3~"
 const ctrl_e = "\x05"
 const ctrl_f = "\x06"
 const ctrl_g = "\x07"
+const ctrl_q = "\x11"
 const ctrl_r = "\x12"
 
 type Sitting { state: Desk, session: ui.Session }
@@ -195,4 +196,12 @@ test "the list of signs has her words, and no meanings before she has won" {
   var sitting = sit_down()
   list = sitting.after("hello" + ctrl_g)
   expect list.contains("hello") and list.count("···") == 17 and not list.contains("ferryman")
+}
+
+test "she's asked before she quits a game that isn't kept" {
+  var sitting = sit_down()
+  expect sitting.after("oil" + ctrl_q).contains("lose your guesses?")
+  expect sitting.after("\x1b").contains("You wrote “oil”") and not sitting.session.has_quit()
+  _ = sitting.after(ctrl_q + "y")
+  expect sitting.session.has_quit()
 }
