@@ -17,13 +17,13 @@ const side_width = 25
 const chip_width = 9
 
 pub fn show(edit state: Desk) {
-  ui.intercept_keys(event => not state.is_asked_to_quit and keys.handle(edit state, event))
   if ui.is_pressed(:char('q'), mods: :ctrl) and state.leave() { ui.quit() }
 
   ui.with_size((columns, rows) => {
     if columns < min_columns or rows < min_rows {
       ui.text("The tablets need a window of {min_columns} by {min_rows}. Ctrl-Q quits.")
     } else {
+      ui.intercept_keys(event => not state.is_asked_to_quit and keys.handle(edit state, event))
       margin = max(columns - max_columns, 0) / 2
       ui.column(height: :fill, padding: (margin, 0), () => {
         match state.page {

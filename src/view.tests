@@ -6,6 +6,7 @@
 //     total 1 1 1
 import ./game { Game }
 import ./notebook { Spot }
+import ./save
 import ./scholar
 
 const up = "\x1b[A"
@@ -61,9 +62,10 @@ test "Tab goes round the tablets, and the last is broken" {
   expect not sitting.after("\t\t").contains("░") and sitting.state.cursor.tablet == 1
 }
 
-test "a small window says what it needs" {
+test "a small window says what it needs, and takes no blind guesses" {
   var sitting = sit_down((79, 24))
-  expect sitting.after("").contains("80 by 24")
+  expect sitting.after("oil\r").contains("80 by 24")
+  expect sitting.state.game.notebook.guesses.is_empty()
 }
 
 // Returns the style of the first run on the tablet that has this text.
@@ -204,4 +206,46 @@ test "she's asked before she quits a game that isn't kept" {
   expect sitting.after("\x1b").contains("You wrote “oil”") and not sitting.session.has_quit()
   _ = sitting.after(ctrl_q + "y")
   expect sitting.session.has_quit()
+}
+
+table Press   | keys: Str {
+  go_up       | up
+  go_down     | down
+  go_left     | left
+  go_right    | right
+  next_tablet | "\t"
+  last_tablet | shift_tab
+  enter       | "\r"
+  backspace   | "\x7f"
+  erase       | delete
+  escape      | "\x1b"
+  everywhere  | ctrl_e
+  follow      | ctrl_f
+  list        | ctrl_g
+  submit      | ctrl_r
+  space       | " "
+  digit       | "1"
+  word        | "oil"
+  wide        | "漢e\u{301}"
+  fill_gap    | "\r\r\r\r\r\r\r\r\r\r"
+}
+
+test "no keys at any size lose the cursor, or a game that can be saved" (
+  presses: List<Press>,
+  columns: u8,
+  rows: u8,
+  starts_at_end: Bool,
+) {
+  var sitting = sit_down((60 + columns % 80, 20 + rows % 20))
+  if starts_at_end { _ = sitting.after(shift_tab) }
+  for press in presses.first_items(40) {
+    _ = sitting.after(press.keys)
+    cursor = sitting.state.cursor
+    line = sitting.state.game.box.tablets()[cursor.tablet].lines[cursor.line]
+    expect cursor.position < line.groups.size + if line.is_broken { 1 } else { 0 }
+    if sitting.state.mode is :writing(_) { expect sitting.state.group() is not none }
+    if sitting.state.mode is :choosing(_) { expect sitting.state.group() is none }
+  }
+
+  expect save.decode(save.encode(sitting.state.game)) == sitting.state.game
 }
