@@ -44,7 +44,7 @@ pub fn Archive.invent(edit rng: Rng, numbers: Numbers) -> Archive {
     with_count(scribe.draw(ann, [(cat, third), (bob, fourth), (dan, fifth)], to_middle)),
     // This one doesn't add up until `less` is understood.
     with_loss(scribe.draw(bob, [(cat, second), (:ferryman, second)], to_middle.with_loss())),
-    // No note counts as high as the largest number, so it has to come from the totals.
+    // No intact tablet's note counts as high as the largest number, so it comes from a total.
     unnoted(scribe.draw(dan, [(ann, fourth), (:ferryman, fifth)], to_large)),
     with_count(scribe.draw(cat, [(:ferryman, fourth), (dan, third), (ann, first)], to_middle)),
     unnoted(scribe.draw(:ferryman, [(bob, fifth), (cat, third)], to_large.with_loss())),

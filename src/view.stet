@@ -77,21 +77,22 @@ fn workbench(state: Desk) {
   ui.label(key_hints(state), style: muted)
 }
 
-// Shows the reply to her last key, or else one warning, preferably about the cursor's line.
+// Shows the reply to her last key, or else as many warnings as fit, starting with the cursor's
+// line.
 fn messages(state: Desk, warnings: [Conflict]) {
   if not state.notice.is_empty() { return ui.text(state.notice, style: heading) }
 
-  shown = warnings.first_where(warning => warning.line == state.cursor.line)
-    else warnings.first_where(warning => warning.line is none)
-    else warnings.first()
-    else return
-  place = if shown.line is some(row) { "Line {row + 1}" } else { "The note" }
-  more = if warnings.size > 1 { " ({warnings.size - 1} more on this tablet)" } else { "" }
-  ui.styled_text([
-    Run { text: "! {place}: ", style: alarm },
-    Run { text: shown.message },
-    Run { text: more, style: muted },
-  ])
+  nearest_first =
+    warnings.sorted_by(warning => (warning.line != state.cursor.line, warning.line is not none))
+  var runs = List<Run>()
+  for warning in nearest_first {
+    if not runs.is_empty() { runs.push(Run { text: "\n" }) }
+    place = if warning.line is some(row) { "Line {row + 1}" } else { "The note" }
+    runs.push(Run { text: "! {place}: ", style: alarm })
+    runs.push(Run { text: warning.message })
+  }
+
+  ui.styled_text(runs)
 }
 
 // Shows as many of the matching groups as fit, a page at a time.
@@ -162,7 +163,7 @@ fn concordance(state: Desk) {
   copies = state.copies()
   tablets = Set.of(copies.map(spot => "{spot.tablet + 1}")).keys()
   ui.label("This group", style: heading)
-  ui.text("Seen {copies.size.with_noun("time", "times")}, on {tablets.join(" ")}.")
+  ui.text("Seen {copies.size} times, on tablets {tablets.join(", ")}.")
   match state.gloss() {
     :blank => {}
     :ink(words) => ui.text("You wrote “{words}”.")

@@ -113,7 +113,7 @@ test "a paste goes on one line" {
 
 test "Ctrl-F follows a group through the tablets that have it" {
   var sitting = sit_down()
-  expect sitting.after(down + right).contains("on 1 3 7 9.")
+  expect sitting.after(down + right).contains("1, 3, 7, 9.")
   _ = sitting.after(ctrl_f)
   expect sitting.state.cursor == Spot { tablet: 2, line: 1, position: 3 }
   _ = sitting.after(ctrl_f.repeat(3))
@@ -126,6 +126,8 @@ test "a wrong number is flagged on a tablet that she hasn't opened, until it's m
   expect sitting.after("\t\t" + down + "10\r").contains(" 2! 3 ")
   expect sitting.after(shift_tab)
     .contains("! Line 4: As you read it, 3 + 4 = 7, but the total is 11.")
+
+  expect sitting.after("").contains("! Line 4: The note counts 7, but you read the total as 11.")
 
   screen = sitting.after("\t" + down + "six\r")
   expect not screen.contains("!") and sitting.after(shift_tab).contains("7✓")
