@@ -80,18 +80,26 @@ pub fn Desk.follow(edit self) {
 }
 
 // Typing starts a new guess, as it would in a spreadsheet. In a gap, it searches the tray.
-pub fn Desk.type_char(edit self, c: Char) {
+pub fn Desk.type_text(edit self, text: Str) {
   if @mode is :browsing {
-    if c.is_space() { return }
+    if text.is_blank() { return }
     @mode = if @group() is none { :choosing(Tray {}) } else { :writing("") }
   }
 
-  typed = if c.is_unsafe_to_print() { ' ' } else { c }
-  if edit @mode is :writing(words) { words.push_char(typed) }
+  if edit @mode is :writing(words) { words.add(on_one_line(text)) }
   if @mode is :choosing(open) {
-    if typed == ' ' and open.is_whole_word(@game) { return @press_chosen(open) }
-    @mode = :choosing(Tray { query: "{open.query}{typed}" })
+    if text == " " and open.is_whole_word(@game) { return @press_chosen(open) }
+    @mode = :choosing(Tray { query: open.query + on_one_line(text) })
   }
+}
+
+fn on_one_line(text: Str) -> Text {
+  var line = ""
+  for c in text.chars {
+    line.push_char(if c.is_unsafe_to_print() { ' ' } else { c })
+  }
+
+  line
 }
 
 // Opens the words that already show, or the tray, or else accepts what's open.

@@ -25,9 +25,9 @@ fn on_page(edit state: Desk, event: Event) -> Bool {
 
 fn on_tablet(edit state: Desk, event: Event) -> Bool {
   match event {
-    :paste(text) => for c in text.chars { state.type_char(c) }
+    :paste(text) => state.type_text(text)
     :key(:char('?'), :plain) if state.mode is :browsing => state.page = :letter
-    :key(:char(c), :plain) => state.type_char(c)
+    :key(:char(c), :plain) => state.type_text("{c}")
     :key(:backspace, _) | :key(:char('h'), :ctrl) => state.backspace()
     :key(:delete, _) => state.erase()
     :key(:escape, _) => state.mode = :browsing

@@ -13,10 +13,21 @@ pub data Reading { lines: List<ReadLine>, clues: List<Clue> }
 
 // An intact tablet has no use for `restoration`.
 pub fn read_all(tablets: [Tablet], book: Notebook, restoration: Restoration) -> List<Reading> {
-  List.filled_by(tablets.size, index => read_tablet(tablets[index], index, book, restoration))
+  // A guess may show in dozens of places, so it's only made sense of once.
+  senses = Map.of(book.guesses, guess => (guess.words, sense.of(guess.words)))
+  List.filled_by(
+    tablets.size,
+    index => read_tablet(tablets[index], index, book, senses, restoration),
+  )
 }
 
-fn read_tablet(source: Tablet, index: Size, book: Notebook, restoration: Restoration) -> Reading {
+fn read_tablet(
+  source: Tablet,
+  index: Size,
+  book: Notebook,
+  senses: Map<Text, Sense?>,
+  restoration: Restoration,
+) -> Reading {
   var lines = List<ReadLine>()
   for row, line in source.lines {
     groups = if line.is_broken { line.groups + restoration[row] } else { line.groups }
@@ -25,7 +36,8 @@ fn read_tablet(source: Tablet, index: Size, book: Notebook, restoration: Restora
       spot = Spot { tablet: index, line: row, position }
       gloss = book.gloss(spot, group)
       is_restored = position >= line.groups.size
-      cells.push(Cell { spot, group, gloss, sense: sense.of(gloss.words()), is_restored })
+      meant = if gloss is :blank { none } else { senses[gloss.words()] }
+      cells.push(Cell { spot, group, gloss, sense: meant, is_restored })
     }
 
     lines.push(ReadLine { cells, is_broken: line.is_broken })
