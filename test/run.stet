@@ -31,9 +31,14 @@ fn main() {
   wait_for(terminal, edit screen, "Dear cataloger")
   terminal.add("\r".bytes)
   wait_for(terminal, edit screen, "Found in the")
-  terminal.add("\t\t".bytes)
+
+  // Every heading has one group in common, so one of these shows as a draft on tablet 3.
+  terminal.add("hello\x1b[Chello\t\t".bytes)
   wait_for(terminal, edit screen, "None came")
+  wait_for(terminal, edit screen, "hello")
   terminal.add("\x11".bytes)
+  wait_for(terminal, edit screen, "lose your guesses?")
+  terminal.add("y".bytes)
 
   // Read to the end, since it can't end while the terminal's buffer is full.
   while tasks.limit_waits(10s, () => terminal.next()) is not none {}
