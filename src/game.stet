@@ -92,14 +92,22 @@ pub fn Game.smooth(edit self, row: Size) {
   _ = groups.pop()
 }
 
+fn Game.has_empty_gap(self) -> Bool {
+  for row, line in @box.broken.lines {
+    if line.is_broken and @restoration[row].is_empty() { return true }
+  }
+
+  false
+}
+
 // Asks for the verdict, which doesn't say what was wrong.
 pub fn Game.submit(edit self) {
+  claim identical(@restoration, old @restoration)
+  claim succeeds == (old @key is none and not (old self).has_empty_gap())
   claim if succeeds { (@key is not none) == (@box.judge(@restoration) is not none) }
 
   if @key is not none { fail Refusal.already_won }
-  for row, line in @box.broken.lines {
-    if line.is_broken and @restoration[row].is_empty() { fail Refusal.unfinished }
-  }
+  if @has_empty_gap() { fail Refusal.unfinished }
 
   @attempts += 1
   @key = @box.judge(@restoration)
