@@ -3,7 +3,7 @@
 
 // Each sign is drawn in two rows of three cells. The round ones are kept for numbers.
 pub table Sign | is_round: Bool | top: Str | bottom: Str {
-  ring         | true           | "╭─╮"    | "╰─╯"
+  ring         | true           | "╭─╮"    | "╰●╯"
   pin          | true           | " ● "    | " ╵ "
   arch         | true           | "╭─╮"    | "○ ○"
   bowl         | true           | " ○ "    | "╰─╯"

@@ -50,7 +50,7 @@ fn quit_dialog(edit state: Desk) {
 
 fn page(contents: fn()) {
   ui.column(width: :fixed(min_columns), height: :fill, gap: 1, padding: (1, 0), () => contents())
-  ui.label(" Press Enter for the tablets.", style: muted)
+  ui.label(" Press Enter for the tablets, or Ctrl-Q to quit.", style: muted)
 }
 
 fn workbench(state: Desk) {
