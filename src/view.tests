@@ -188,6 +188,74 @@ test "a space in a gap goes on with a phrase, if she has one" {
   expect sitting.state.game.restoration[0] == [known[1], known[0]]
 }
 
+// Returns a sitting with every group read rightly, and the cursor in the last tablet's third line,
+// which is all gap.
+fn sit_at_gap() -> Sitting {
+  var sitting = sit_down()
+  sitting.read_everything()
+  _ = sitting.after(down + down)
+  sitting
+}
+
+// Returns her words for the groups that she has pressed into that line.
+fn Sitting.pressed_in(self) -> Text {
+  @state.game.restoration[2].map(group => "{@state.game.notebook.draft(group).words()}").join(" ")
+}
+
+fn pasted(text: Str) -> Text { "\x1b[200~{text}\x1b[201~" }
+
+const not_found = "You haven't read any group that way. A number goes in one sign at a time."
+
+test "a number that has no sign stays in the gap, with the words after it, until Esc" {
+  var sitting = sit_at_gap()
+  empty = sitting.after("")
+  screen = sitting.after("90 wool from weaver\r")
+  expect sitting.pressed_in() == ""
+  expect screen.contains("90 wool from weaver") and screen.contains(not_found)
+  expect sitting.after("\x1b") == empty
+}
+
+test "a slip stays in the gap, and Backspace mends it" {
+  var sitting = sit_at_gap()
+  screen = sitting.after("54 18 18 wool frm weaver\r")
+  expect sitting.pressed_in() == "54 18 18 wool"
+  expect screen.contains("frm weaver")
+  _ = sitting.after("\x7f".repeat(10) + "from weaver\r")
+  expect sitting.pressed_in() == "54 18 18 wool from weaver"
+}
+
+test "a paste of several words stays in the gap" {
+  var sitting = sit_at_gap()
+  text = each("54 18 18 wool", "- eighteen")
+  screen = sitting.after(pasted(text) + "\r")
+  expect sitting.pressed_in() == ""
+  expect screen.contains(text) and screen.contains(not_found)
+}
+
+test "a number or a known word finds the guess that means the same" {
+  var sitting = sit_at_gap()
+  _ = sitting.after("fifty-four eighteen 18 fleece from Weaver?\r")
+  expect sitting.pressed_in() == "54 18 18 wool from weaver"
+}
+
+test "a phrase of hers is found by any part of it, but not by more than it" {
+  var sitting = sit_at_gap()
+  cells = sitting.state.game.readings().flat_map(read_as => read_as.cells())
+  wool = cells.first_where(cell => cell.gloss == :ink("wool")) else panic("she has read wool")
+  sitting.state.game.write(wool.spot, "bales of wool")
+
+  _ = sitting.after(each("wool ", "bales of wool ", "bal\r", "Of wool?\r"))
+  expect sitting.state.game.restoration[2] == [wool.group]
+  expect sitting.after("2 bales of wool\r").contains("2 bales of wool")
+  expect sitting.state.game.restoration[2] == [wool.group]
+}
+
+test "no text finds a group that she hasn't read" {
+  var sitting = sit_down()
+  expect sitting.after(shift_tab + "\r?\r").contains(not_found)
+  expect sitting.state.game.restoration[0].is_empty()
+}
+
 test "? shows the whole letter, unless it's part of a guess" {
   var sitting = sit_down()
   letter = sitting.after("?")
