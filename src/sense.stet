@@ -40,6 +40,22 @@ pub fn of(words: Str) -> Sense? {
 // Returns true if two guesses say the same thing, as "4" and "Four?" do.
 pub fn agree(a: Str, b: Str) -> Bool { plain(a) == plain(b) or (of(a) is some(it) and of(b) == it) }
 
+// Returns true if a guess can take the place of some text with no word lost. They have to agree,
+// and a phrase has to be part of the guess, since the words around its known word count for nothing
+// in `agree`.
+pub fn restates(guess: Str, words: Str) -> Bool {
+  text = plain(words)
+  not guess.is_empty()
+    and agree(guess, words)
+    and (is_one_term(text) or plain(guess).contains(text))
+}
+
+// `number` would overlook a dash at either end, which may be a word of its own.
+fn is_one_term(text: Str) -> Bool {
+  if text == "-" or text.to_int() is not none or keyword(text) is not none { return true }
+  number(text) is not none and text.trim_chars("-") == text
+}
+
 fn plain(words: Str) -> Text { unicode.lower(unicode.trim(words)).trim_chars("?").trim() }
 
 fn keyword(word: Str) -> Sense? {

@@ -20,6 +20,14 @@ test "guesses agree if they read alike or mean the same" {
   expect not agree("4", "5") and not agree("goat", "sheep") and not agree("oil", "goat")
 }
 
+test "a guess restates a number, one known word or a part of itself, and nothing longer" {
+  expect restates("54", each("Fifty-four?", "fifty four", "+54")) and restates("-4", "-04")
+  expect restates("minus", "-") and restates("a dozen", "12") and restates("12", "a dozen")
+  expect restates("bales of wool", each("fleece", " Wool? ", "of wool?"))
+  expect not restates("bales of wool", each("90 wool", "90wool", "wool!", "bales of fleece"))
+  expect not restates("six", each("-six", "six -")) and not restates("", each("?", " "))
+}
+
 test "any text agrees with itself, whichever comes first" (a: Text, b: Text) {
   expect agree(a, a) and agree(a, b) == agree(b, a)
 }

@@ -9,11 +9,12 @@ import ./sense
 pub data Tray { query: Text = "", index: Size = 0 }
 
 // Her very words come first, then words that mean the same, and then words that contain the query.
+// A group takes the place of the whole query, so each match has to account for all of it.
 pub fn Tray.matches(self, current: Game) -> List<Group> {
   if @query.is_empty() { return current.vocabulary() }
 
   partial = containing(current, @query)
-  alike = current.vocabulary().filter(group => sense.agree(words_for(current, group), @query))
+  alike = current.vocabulary().filter(group => sense.restates(words_for(current, group), @query))
   exact = alike.filter(group => unicode.equals_no_case(words_for(current, group), @query))
   Set.of(exact + alike.filter(group => partial.has(group)) + alike + partial).keys()
 }
