@@ -15,6 +15,8 @@ const right = "\x1b[C"
 const left = "\x1b[D"
 const shift_tab = "\x1b[Z"
 const delete = "\x1b[3~"
+const home = "\x1b[H"
+const f1 = "\x1bOP"
 const ctrl_e = "\x05"
 const ctrl_f = "\x06"
 const ctrl_g = "\x07"
@@ -254,6 +256,50 @@ test "no text finds a group that she hasn't read" {
   var sitting = sit_down()
   expect sitting.after(shift_tab + "\r?\r").contains(not_found)
   expect sitting.state.game.restoration[0].is_empty()
+}
+
+test "text waits in its gap while she looks elsewhere" {
+  var sitting = sit_at_gap()
+  before = sitting.after("54 frm weaver")
+  (away, back) = each(
+    (up, down),
+    (down, left.repeat(4)),
+    ("\t", shift_tab + down + down),
+    (ctrl_g, "\r"),
+    (f1, "\x1b"),
+    (ctrl_q, "\x1b"),
+    (ctrl_r, home),
+  )
+
+  _ = sitting.after(away)
+  expect sitting.after(back) == before
+}
+
+test "each gap shows its own text, and the curator's reply is seen over it" {
+  var sitting = sit_at_gap()
+  screen = sitting.after("90 wool" + up + "pottr" + up)
+  expect screen.contains("90 wool") and screen.contains("pottr")
+  expect sitting.after("to fery" + ctrl_r).contains("Every gap")
+}
+
+test "a word that there's no room for stays in the gap" {
+  var sitting = sit_at_gap()
+  expect sitting.after("1 ".repeat(9) + "54" + each(" ", "\r")).contains("no room")
+  _ = sitting.after(up + up + down + down)
+  expect sitting.state.mode is :choosing(open) and open.query.trim() == "54"
+  expect sitting.state.game.restoration[2].size == 9
+}
+
+test "Delete clears the text in a gap before it takes a group out" {
+  var sitting = sit_at_gap()
+  expect not sitting.after("54 18 frm" + delete).contains("frm") and sitting.pressed_in() == "54 18"
+  _ = sitting.after(delete)
+  expect sitting.pressed_in() == "54"
+}
+
+test "text in a gap counts as work that quitting would lose" {
+  var sitting = sit_down()
+  expect sitting.after(shift_tab + "oil" + ctrl_q).contains("lose your guesses?")
 }
 
 test "? shows the whole letter, unless it's part of a guess" {
