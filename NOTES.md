@@ -13,6 +13,7 @@
 4. I can always finish: every sign that the ending needs is on an intact tablet, and the evidence is enough to work it out.
 5. My guess shows as a draft wherever else its group appears, and nothing that I typed is changed unless I ask.
 6. I win when I restore exactly the missing text, and not otherwise.
+7. Nothing that I type in a gap is dropped unless I ask.
 
 ## Other rules that a player would notice
 - A box's number gives the same box in every release, because a saved game holds only that number.
@@ -23,6 +24,7 @@
 - Where her guesses give two word orders, the rarer is marked, or both if they tie.
 - A tick on a tab means that the tablet is fully read, adds up and has no warning. It doesn't mean that it's right.
 - A broken line has room for nine signs in all. A restoration has to match the scribe's order of words and of number signs.
+- Text in a gap also stays if its group is refused, as it is on a full line. Delete clears that text, as Esc does, and takes a group out only when there's none. The verdict, the warnings and the saved game have only the groups that are pressed in.
 - She can ask for the verdict any number of times. After she has won, the restoration can't be changed, but guesses can.
 - A game with a file is saved within a second of each change, and at exit. A file that isn't a game, has another box than `--box` asks for, or was written by something else meanwhile is never overwritten. If the last save fails, the game is printed and the exit code is 1.
-- Without a file, Ctrl-Q asks before it drops an unfinished game's guesses. Ctrl-C doesn't ask.
+- Without a file, Ctrl-Q asks before it drops an unfinished game's guesses, or its text in a gap. Ctrl-C doesn't ask.

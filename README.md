@@ -33,7 +33,7 @@ The curator's letter explains the rest, and `?` brings it back.
 
 In a gap of the broken tablet, type your own words to press in their signs, or press Enter to choose from a tray. Backspace takes the last group out.
 
-Text in a gap finds a group only if the whole of it is your guess for that group, a part of that guess, or a number or single known word that means the same, as "fifty-four" does for 54 and "fleece" for wool. Any other text stays in the gap, where Backspace mends it and Esc clears it. A number goes in one sign at a time.
+Text in a gap finds a group only if the whole of it is your guess for that group, a part of that guess, or a number or single known word that means the same, as "fifty-four" does for 54 and "fleece" for wool. Any other text stays in the gap, even while you look elsewhere. Backspace mends it, and Esc clears it. A number goes in one sign at a time.
 
 ## What's proved
 

@@ -72,8 +72,11 @@ fn draw_line(edit frame: Frame, state: Desk, line: ReadLine, row: Size, top: Int
   lefts = List.filled_by(cells.size + 1, n => left_margin + widths[..n].sum() + n * space_width)
   if line.is_broken {
     draw_plaster(edit frame, lefts[cells.count(cell => not cell.is_restored)] - 1, top)
+    gap = lefts[cells.size]
     if state.cursor.line == row and selected is none {
-      draw_gap_cursor(edit frame, state, lefts[cells.size], top + 2)
+      draw_gap_cursor(edit frame, state, gap, top + 2)
+    } else if state.waiting.get(row) is some(text) {
+      frame.put(gap, top + 2, unicode.truncate(text, frame.columns - gap), on(lit_clay, inked))
     }
   }
 

@@ -23,6 +23,8 @@ pub data Desk {
   // This is on a group, or on a broken line's gap, which comes after its last group.
   cursor: Spot = Spot { tablet: 0, line: 0, position: 0 },
   mode: Mode = :browsing,
+  // The text in each gap that she has moved away from, by line. The open tray holds its own.
+  waiting: Map<Size, Text> = Map(),
   // The reply to her last key, if it needed one.
   notice: Text = "",
   is_asked_to_quit: Bool = false,
@@ -87,9 +89,10 @@ pub fn Desk.type_text(edit self, text: Str) {
   }
 
   if edit @mode is :writing(words) { words.add(on_one_line(text)) }
-  if @mode is :choosing(open) {
-    if text == " " and open.is_whole_word(@game) { return @press_chosen(open) }
+  if copy @mode is :choosing(open) {
+    // A space goes in first, so that it stays with its word if the group is refused.
     @mode = :choosing(Tray { query: open.query + on_one_line(text) })
+    if text == " " and open.is_whole_word(@game) { @press_chosen(open) }
   }
 }
 
@@ -104,21 +107,25 @@ fn on_one_line(text: Str) -> Text {
 
 // Opens the words that already show, or the tray, or else accepts what's open.
 pub fn Desk.enter(edit self) {
-  match @mode {
+  match copy @mode {
     :browsing => @mode = if @group() is none {
       :choosing(Tray {})
     } else {
       :writing(@gloss().words())
     }
     :writing(_) => @finish()
-    :choosing(open) => @press_chosen(open)
+    :choosing(open) => {
+      // If the group is refused, the tray stays open only to keep her text.
+      if open.query.is_empty() { @mode = :browsing }
+      @press_chosen(open)
+    }
   }
 }
 
 fn Desk.press_chosen(edit self, open: Tray) {
   group = open.chosen(@game) else return
-  @mode = :browsing
   @game.press(@cursor.line, group)
+  @mode = :browsing
 }
 
 pub fn Desk.backspace(edit self) {
@@ -144,13 +151,28 @@ pub fn Desk.move_sideways(edit self, step: Int) {
   @move_by_group(step)
 }
 
-// Keeps whatever she was writing.
+// Keeps whatever she was typing, so that the cursor can move.
 pub fn Desk.finish(edit self) {
-  if replace(edit @mode, :browsing) is :writing(words) { @game.write(@cursor, words) }
+  match replace(edit @mode, :browsing) {
+    :browsing => {}
+    :writing(words) => @game.write(@cursor, words)
+    :choosing(open) => if not open.query.is_empty() { @waiting[@cursor.line] = open.query }
+  }
 }
 
+// Opens the tray again if the cursor is in a gap where she left some text.
+pub fn Desk.resume(edit self) {
+  if @group() is none and @waiting.swap_remove(@cursor.line) is some(query) {
+    @mode = :choosing(Tray { query })
+  }
+}
+
+fn Desk.has_query(self) -> Bool { @mode is :choosing(open) and not open.query.is_empty() }
+
 pub fn Desk.erase(edit self) {
+  had_query = @has_query()
   @mode = :browsing
+  if had_query { return }
   if @group() is none { return @game.smooth(@cursor.line) }
   if @gloss() is :draft(_) {
     @notice = "That's only a draft. Type over it, or erase it where it's in ink."
@@ -171,8 +193,10 @@ pub fn Desk.submit(edit self) {
 
 // Returns true if she may go, and otherwise asks her to confirm that she wants to lose her work.
 pub fn Desk.leave(edit self) -> Bool {
-  has_work =
-    not @game.notebook.guesses.is_empty() or @game.restoration.any(groups => groups.size > 0)
+  has_work = not @game.notebook.guesses.is_empty()
+    or @game.restoration.any(groups => groups.size > 0)
+    or @has_query()
+    or not @waiting.is_empty()
   @is_asked_to_quit = @storage is :memory and has_work and @game.key is none
   not @is_asked_to_quit
 }

@@ -7,10 +7,13 @@ pub fn handle(edit state: Desk, event: Event) -> Bool {
   state.notice.clear()
   if state.page is not :tablets { return on_page(edit state, event) }
 
-  on_tablet(edit state, event) catch refusal {
+  is_handled = on_tablet(edit state, event) catch refusal {
     state.notice = "{refusal}"
     true
   }
+
+  state.resume()
+  is_handled
 }
 
 fn on_page(edit state: Desk, event: Event) -> Bool {

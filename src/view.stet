@@ -71,7 +71,11 @@ fn workbench(state: Desk) {
   })
 
   ui.column(height: :fixed(3), () => {
-    if state.mode is :choosing(open) { tray_strip(state, open) } else { messages(state, warnings) }
+    if state.mode is :choosing(open) and state.notice.is_empty() {
+      tray_strip(state, open)
+    } else {
+      messages(state, warnings)
+    }
   })
 
   ui.label(key_hints(state), style: muted)
