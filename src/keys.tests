@@ -6,16 +6,14 @@ import ./scholar
 
 // Every group is read rightly, some in a phrase, except that the baker is left unread.
 fn deciphered() -> Game {
-  var current = Game.new(1)
-  player = scholar.decipher(current.box.intact)
-  for cell in current.readings().flat_map(read_as => read_as.cells()) {
-    if current.notebook.latest_for(cell.group) is not none { continue }
-    current.write(cell.spot, match player.words_for(cell.group) {
-      "baker" => ""
-      "wool" => "Bales of wool"
-      "total" => "in all"
-      else => player.words_for(cell.group)
-    })
+  var current = scholar.read_rightly(1)
+  for guess in copy current.notebook.guesses {
+    match guess.words {
+      "baker" => current.write(guess.spot, "")
+      "wool" => current.write(guess.spot, "Bales of wool")
+      "total" => current.write(guess.spot, "in all")
+      else => {}
+    }
   }
 
   current

@@ -1,5 +1,7 @@
 // A careful player, who deciphers a box from nothing but its tablets and notes. She panics if the
 // evidence ever leaves her a choice.
+import ./box { BoxNumber }
+import ./game { Game }
 import ./script { Group }
 import ./tablet { Line, Restoration, Tablet }
 
@@ -22,6 +24,19 @@ pub fn decipher(tablets: [Tablet]) -> Scholar {
 pub fn Scholar.words_for(self, group: Group) -> Text {
   if @values.get(group) is some(value) { return "{value}" }
   @names.get(group) else panic("she never worked out {group}")
+}
+
+// Returns a game in which each group has its right word, in ink where it first appears.
+pub fn read_rightly(number: BoxNumber) -> Game {
+  var current = Game.new(number)
+  player = decipher(current.box.intact)
+  for cell in current.readings().flat_map(read_as => read_as.cells()) {
+    if current.notebook.latest_for(cell.group) is none {
+      current.write(cell.spot, player.words_for(cell.group))
+    }
+  }
+
+  current
 }
 
 fn only<T: Copy>(choices: [T]) -> T {

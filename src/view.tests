@@ -4,6 +4,7 @@
 //     1 oil from priest
 //     1 1 oil from potter
 //     total 1 1 1
+import ./box { BoxNumber }
 import ./game { Game }
 import ./notebook { Spot }
 import ./save
@@ -190,12 +191,16 @@ test "a space in a gap goes on with a phrase, if she has one" {
   expect sitting.state.game.restoration[0] == [known[1], known[0]]
 }
 
-// Returns a sitting with every group read rightly, and the cursor in the last tablet's third line,
-// which is all gap.
-fn sit_at_gap() -> Sitting {
+fn sit_with_right_reading(number: BoxNumber = 1) -> Sitting {
   var sitting = sit_down()
-  sitting.read_everything()
-  _ = sitting.after(down + down)
+  sitting.state.game = scholar.read_rightly(number)
+  sitting
+}
+
+// The cursor is in the last tablet's third line, which is all gap.
+fn sit_at_gap() -> Sitting {
+  var sitting = sit_with_right_reading()
+  _ = sitting.after(shift_tab + down + down)
   sitting
 }
 
