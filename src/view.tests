@@ -4,6 +4,7 @@
 //     1 oil from priest
 //     1 1 oil from potter
 //     total 1 1 1
+import unicode
 import ./box { BoxNumber }
 import ./game { Game }
 import ./notebook { Spot }
@@ -305,6 +306,47 @@ test "Delete clears the text in a gap before it takes a group out" {
 test "text in a gap counts as work that quitting would lose" {
   var sitting = sit_down()
   expect sitting.after(shift_tab + "oil" + ctrl_q).contains("lose your guesses?")
+}
+
+// Returns the text under "This group" on a screen of 80 columns, unwrapped.
+fn side(screen: Str) -> Text {
+  rows =
+    screen.lines()[2..20].map(row => "{row[unicode.truncate(row, 80 - side_width, "").size..]}")
+  text = rows.join(" ").words().list().join(" ")
+  text.cut_text("This group").1 else ""
+}
+
+fn marked_tabs(screen: Str) -> Int { screen.lines()[0].count("!") }
+
+const unknown = "Not a word that the curator knows."
+
+test "the side says which word of a phrase the warnings went by" {
+  var sitting = sit_with_right_reading()
+  misread = sitting.after(down.repeat(3) + "adds up to\r")
+  expect side(misread).contains("Taken as “to”.") and marked_tabs(misread) == 11
+  mended = sitting.after("in all\r")
+  expect side(mended).contains("Taken as “total”.") and marked_tabs(mended) == 0
+}
+
+test "the side says that a word is unknown, in ink and as a draft" {
+  var sitting = sit_with_right_reading()
+  to_tablet_5 = "\t".repeat(4) + down.repeat(3)
+  to_tablet_8 = "\t".repeat(3) + down.repeat(3)
+  expect side(sitting.after(to_tablet_5 + "discarded\r")).contains(unknown)
+  draft = side(sitting.after(to_tablet_8))
+  expect draft.contains(unknown) and draft.contains("“discarded” is a draft from tablet 5.")
+
+  ink = sitting.after("\t".repeat(4) + to_tablet_5 + "minus\r")
+  expect side(ink).contains("Taken as “less”.") and marked_tabs(ink) == 0
+  expect side(sitting.after(to_tablet_8)).contains("Taken as “less”.")
+}
+
+test "a guess is taken by its words alone, and no guess is taken as nothing" {
+  var sitting = sit_with_right_reading()
+  expect side(sitting.after(right)).contains("Taken as “baker”.")
+  expect side(sitting.after(down + "the baker\r")).contains("Taken as “baker”.")
+  expect side(sitting.after("Twenty four?\r")).contains("Taken as 24.")
+  expect side(sitting.after(delete)) == " Seen 5 times, on tablets 1, 3, 7, 9."
 }
 
 test "? shows the whole letter, unless it's part of a guess" {
