@@ -349,6 +349,50 @@ test "a guess is taken by its words alone, and no guess is taken as nothing" {
   expect side(sitting.after(delete)) == " Seen 5 times, on tablets 1, 3, 7, 9."
 }
 
+// `plainly` is the simplest guess that the sentence describes.
+table Wording | words: Str             | sentence: Str                    | plainly: Str {
+  goods       | "bales of Fleece"      | "Taken as “wool”."               | "wool"
+  person      | "the boatman's"        | "Taken as “ferryman”."           | "ferryman"
+  from        | "sent by"              | "Taken as “from”."               | "from"
+  to          | "adds up to"           | "Taken as “to”."                 | "to"
+  total       | "in all"               | "Taken as “total”."              | "total"
+  less        | "-"                    | "Taken as “less”."               | "less"
+  number      | "a dozen"              | "Taken as 12."                   | "12"
+  widest      | "-9223372036854775808" | "Taken as -9223372036854775808." | "-9223372036854775808"
+  strange     | "漢字 discarded"       | unknown                          | "x"
+  mixed       | "oil or honey"         | unknown                          | "x"
+}
+
+fn warned_places(current: Game) -> List<(Size, Size?, conflicts.Ground)> {
+  conflicts.find(current.readings()).map(warning => (warning.tablet, warning.line, warning.ground))
+}
+
+test "any guess is explained in full, wherever it shows, as the warnings take it" (
+  number: BoxNumber,
+  place: u16,
+  wording: Wording,
+  padding: u8,
+) {
+  var sitting = sit_with_right_reading(number)
+  cells = sitting.state.game.readings().flat_map(read_as => read_as.cells())
+  spot = cells[place % cells.size].spot
+  sitting.state.game.write(spot, wording.words + "?".repeat(3 * Int(padding)))
+
+  // The last copy is usually a draft, and is often beside the longest note.
+  sitting.state.cursor = spot
+  last = sitting.state.copies().last() else panic("the group is somewhere")
+  for shown in [spot, last] {
+    sitting.state.cursor = shown
+    if shown != spot and sitting.state.gloss() is :ink(_) { continue }
+    text = side(sitting.after(""))
+    expect text.contains(wording.sentence) and text.count("Taken as") + text.count(unknown) == 1
+  }
+
+  warned = warned_places(sitting.state.game)
+  sitting.state.game.write(spot, wording.plainly)
+  expect warned_places(sitting.state.game) == warned
+}
+
 test "? shows the whole letter, unless it's part of a guess" {
   var sitting = sit_down()
   letter = sitting.after("?")
