@@ -7,6 +7,7 @@ import ./desk { Desk }
 import ./keys
 import ./pages
 import ./reading { Reading }
+import ./sense { Sense }
 import ./styles { alarm, heading, muted }
 import ./tray { Tray }
 
@@ -66,7 +67,7 @@ fn workbench(state: Desk) {
     ui.column(width: :fixed(side_width), padding: (0, 1), () => {
       note(current)
       ui.label("")
-      concordance(state)
+      concordance(state, current)
     })
   })
 
@@ -161,18 +162,42 @@ fn note(read_as: Reading) {
   }
 }
 
-// Says where else the group under the cursor appears, and shows her words for it in full.
-fn concordance(state: Desk) {
+// Says where else the group under the cursor appears, what her guess is taken to mean, and what she
+// wrote.
+fn concordance(state: Desk, read_as: Reading) {
   group = state.group() else return
   copies = state.copies()
   tablets = Set.of(copies.map(spot => "{spot.tablet + 1}")).keys()
   ui.label("This group", style: heading)
   ui.text("Seen {copies.size} times, on tablets {tablets.join(", ")}.")
-  match state.gloss() {
-    :blank => {}
-    :ink(words) => ui.text("You wrote “{words}”.")
-    :draft(words) => if state.game.notebook.latest_for(group) is some(source) {
-      ui.text("“{words}” is a draft from tablet {source.spot.tablet + 1}.", style: muted)
+
+  // The warnings are drawn from this same cell.
+  cell = read_as.lines[state.cursor.line].cells[state.cursor.position]
+  if cell.gloss is not :blank { ui.text(taken_as(cell.sense)) }
+
+  // Her words get only the room that's left, or a long guess would squeeze the sentences above it.
+  ui.column(height: :fill, () => {
+    match cell.gloss {
+      :blank => {}
+      :ink(words) => ui.text("You wrote “{words}”.")
+      :draft(words) => if state.game.notebook.latest_for(group) is some(source) {
+        ui.text("“{words}” is a draft from tablet {source.spot.tablet + 1}.", style: muted)
+      }
     }
+  })
+}
+
+fn taken_as(meant: Sense?) -> Text {
+  known = meant else return "Not a word that the curator knows."
+  word = match known {
+    :number(value) => return "Taken as {value}."
+    :goods(goods) => goods.name
+    :person(person) => person.name
+    :from => "from"
+    :to => "to"
+    :total => "total"
+    :less => "less"
   }
+
+  "Taken as “{word}”."
 }

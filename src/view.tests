@@ -393,6 +393,19 @@ test "any guess is explained in full, wherever it shows, as the warnings take it
   expect warned_places(sitting.state.game) == warned
 }
 
+// The last tablet has the longest note, and its commonest group has the longest list of tablets.
+test "the sentence fits on the fullest side, however long the guess is" (number: BoxNumber) {
+  var sitting = sit_with_right_reading(number)
+  cells = sitting.state.game.readings().flat_map(read_as => read_as.cells())
+  commonest = cells
+      .filter(cell => cell.spot.tablet == 10)
+      .max_by(cell => cells.count(other => other.group == cell.group))
+    else panic("the last tablet has groups")
+  sitting.state.cursor = commonest.spot
+  sitting.state.game.write(commonest.spot, "a very long guess ".repeat(20))
+  expect side(sitting.after("")).contains("{unknown} You wrote “a very")
+}
+
 test "? shows the whole letter, unless it's part of a guess" {
   var sitting = sit_down()
   letter = sitting.after("?")
