@@ -1,30 +1,29 @@
 # Notes
 
 ## Open questions about the spec
-- **Who decides what a group of signs is?** The scribe does, by leaving a space around each word. The player links her words to a group by typing under it, and can't split or join groups.
-- **How can a warning understand free text?** The game knows a little plain English: numbers, and words for the goods, trades, links and sums that a receipt might have. Any other text is kept and spreads as a draft, but says nothing about totals, notes or word order.
-- **Should a game be saved?** The spec doesn't say. It is, but only in a file that the player names.
-- **Is the verdict on the broken tablet a warning?** No. It's the only thing that consults the answer, it comes only when the player asks, and it says only yes or no.
+- **Does quitting count as asking to drop the text in a gap?** It does here. A saved game has the groups that are pressed in, but not text that's still waiting in a gap.
 
 ## Rules that must always hold
 1. The language never changes under me: a group has one meaning, and the word order and the numbers are the same on every tablet.
 2. Every receipt's total is right, and the notes about what was found are true.
-3. A warning never gives the answer away. It comes only from my guesses and from what I can see, and a full, right reading gets none.
+3. A warning never gives the answer away. It comes only from my guesses and from what I can see, and a full, right reading gets none, so long as its words are taken as I meant them.
 4. I can always finish: every sign that the ending needs is on an intact tablet, and the evidence is enough to work it out.
 5. My guess shows as a draft wherever else its group appears, and nothing that I typed is changed unless I ask.
 6. I win when I restore exactly the missing text, and not otherwise.
 7. Nothing that I type in a gap is dropped unless I ask.
+8. What the game says it has taken a guess to mean is what the warnings use. It depends on my words alone, and never on what the group really means.
 
 ## Other rules that a player would notice
 - A box's number gives the same box in every release, because a saved game holds only that number.
 - Every box has ten intact tablets, of which six have notes, and 18 words. The signs, numbers, word order, amounts and cast vary, but the plot doesn't.
+- The scribe decides what a group is, by leaving a space around each word. The player can't split or join groups.
 - A draft is the latest guess for its group. Two guesses that disagree both stay in ink, and both are marked.
-- Case and question marks don't matter when guesses are compared. A number has to be the whole guess, in digits, or in words up to ninety-nine. A phrase with two known words of different meanings counts as neither.
+- Case and question marks don't matter when guesses are compared.
 - A total is checked once all the round signs on its tablet are read as numbers. A line is subtracted only if she reads one of its groups as "less" or the like, so a total can be marked while her numbers are right.
 - Where her guesses give two word orders, the rarer is marked, or both if they tie.
 - A tick on a tab means that the tablet is fully read, adds up and has no warning. It doesn't mean that it's right.
 - A broken line has room for nine signs in all. A restoration has to match the scribe's order of words and of number signs.
-- Text in a gap also stays if its group is refused, as it is on a full line. Delete clears that text, as Esc does, and takes a group out only when there's none. The verdict, the warnings and the saved game have only the groups that are pressed in.
-- She can ask for the verdict any number of times. After she has won, the restoration can't be changed, but guesses can.
+- Text in a gap also stays if its group is refused, as it is on a full line. Delete clears that text, as Esc does, and takes a group out only when there's none. The verdict and the warnings go only by the groups that are pressed in.
+- The verdict is the only thing that consults the answer. It comes only when she asks, and says only yes or no. She can ask any number of times. After she has won, the restoration can't be changed, but guesses can.
 - A game with a file is saved within a second of each change, and at exit. A file that isn't a game, has another box than `--box` asks for, or was written by something else meanwhile is never overwritten. If the last save fails, the game is printed and the exit code is 1.
 - Without a file, Ctrl-Q asks before it drops an unfinished game's guesses, or its text in a gap. Ctrl-C doesn't ask.

@@ -35,6 +35,24 @@ In a gap of the broken tablet, type your own words to press in their signs, or p
 
 Text in a gap finds a group only if the whole of it is your guess for that group, a part of that guess, or a number or single known word that means the same, as "fifty-four" does for 54 and "fleece" for wool. Any other text stays in the gap, even while you look elsewhere. Backspace mends it, and Esc clears it. A number goes in one sign at a time.
 
+## The English that the curator knows
+
+You can write anything under a group, and it will spread, but the warnings understand only these words.
+
+| Taken as | Words |
+|-|-|
+| A number | Digits, zero to ninety-nine in words, dozen, a dozen |
+| Goods | barley (or grain), oil, wool (or fleece), salt, honey |
+| A person | potter, weaver, priest, baker, ferryman (or boatman) |
+| from | from, by |
+| to | to, for |
+| total | total, sum, altogether, all |
+| less | less, minus, subtract, deduct, spoiled, spoilt, lost, loss, rubbish, or a lone - |
+
+Case doesn't matter, and nor does a question mark at either end. A number has to be the whole guess. A phrase is taken as the known word in it, and the rest is ignored, so "jars of oil" is oil, but "adds up to" is "to". A phrase with no known word, or with two that mean different things, isn't understood. It's still compared with your other guesses for that group.
+
+Under "This group", the game says how it has taken the guess at the cursor: `Taken as “to”.`, `Taken as 24.` or `Not a word that the curator knows.` A full, right reading gets no warning only if its words are taken as you meant them. "discarded" is a fair reading of the word for less, but its line won't be subtracted. So look at that sentence before you give up a guess that's marked.
+
 ## What's proved
 
 - When a receipt is put into words, the numbers on its total line equal those on its entries, less any line that's marked "less". Spelling those words in signs is only tested.
@@ -50,5 +68,7 @@ Each time a box is made, the program checks that every missing group is on an in
 
 - Each word has one spelling of its own, every tablet adds up when it's read sign by sign, and the notes are true.
 - The evidence is enough. A simulated player who sees only the tablets and the notes works out every word and wins, in the first thousand boxes and in random others.
-- The warnings. Their code is given only the tablets, the notes and the player's work, and never the language. Right guesses draw none, apart from a total whose word for "less" is still unread.
+- The warnings. Their code is given only the tablets, the notes and the player's work, and never the language. Right guesses that are taken as they were meant draw none, apart from a total whose word for "less" is still unread.
+- What the game says it has taken a guess to mean is what the warnings use, and it's in full view at 80 by 24.
+- Text stays in a gap until you erase it, or until it goes in as a group whose guess accounts for all of it.
 - The screen and the keys, including a whole game, and saving and loading.
