@@ -70,5 +70,5 @@ Each time a box is made, the program checks that every missing group is on an in
 - The evidence is enough. A simulated player who sees only the tablets and the notes works out every word and wins, in the first thousand boxes and in random others.
 - The warnings. Their code is given only the tablets, the notes and the player's work, and never the language. Right guesses that are taken as they were meant draw none, apart from a total whose word for "less" is still unread.
 - What the game says it has taken a guess to mean is what the warnings use, and it's in full view at 80 by 24.
-- Text stays in a gap until you erase it, or until it goes in as a group whose guess accounts for all of it.
+- Text stays in a gap until you erase it or quit, or until it goes in as a group whose guess accounts for all of it.
 - The screen and the keys, including a whole game, and saving and loading.
