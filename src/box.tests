@@ -98,3 +98,27 @@ test "box 1 never changes" {
   contents = "{box.tablets().map(whole => whole.lines)} {box.key.meanings}"
   expect codec.hex(sha256.sha256(contents)[..8]) == "9f0fa51934b1bcbb"
 }
+
+// Returns a short hash of all that's in these boxes: the signs, the notes, the missing text and the
+// meanings.
+fn fingerprint(numbers: [BoxNumber]) -> Text {
+  var contents = ""
+  for number in numbers {
+    box = TabletBox.new(number)
+    for whole in box.tablets() {
+      contents.add("{whole.lines.map(line => (line.groups, line.is_broken))} {whole.clues}\n")
+    }
+
+    contents.add("{box.missing} {box.key.meanings}\n")
+  }
+
+  codec.hex(sha256.sha256(contents)[..8])
+}
+
+// One box can't show two choices being swapped, if it happens to make both the same way. If this
+// fails, mend the code: a new hash would spoil the games that players have saved.
+test "nor does any other box, or its notes" {
+  first_thousand = List.filled_by(1000, index => BoxNumber(index + 1))
+  far_apart = List.filled_by(200, index => BoxNumber(max_number - 4999 * index))
+  expect fingerprint(first_thousand + far_apart) == "f7a7e4bf020cb209"
+}

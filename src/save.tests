@@ -35,3 +35,15 @@ test "a file can't break the rules" {
   expect decode(text.replace(`[],[]]`, `[],[],[["hut"]]]`)) fails game.Refusal.no_gap
   expect decode(text.replace(`"box":7`, `"box":0`)) fails json.Error { .. }
 }
+
+// An earlier release wrote this file.
+const won_earlier = `{"box":2,"guesses":[{"spot":{"tablet":0,"line":0,"position":0},"words":"to"}],`
+  + `"restoration":[[["chest"],["darts","nails"]],[["darts","horns"]],[["hut","hourglass"],["pin"],`
+  + `["knot"],["knot"],["knot"],["rain"],["darts","stair"]],[],[]],"attempts":1,"is_won":true}`
+
+test "a game that was won in an earlier release is still won, and its guess still right" {
+  resumed = decode(won_earlier)
+  key = resumed.key else panic("it was won")
+  expect resumed.notebook.guesses.map(guess => key.meanings.get(guess.group)) == ["to"]
+  expect encode(resumed) == won_earlier
+}
