@@ -7,39 +7,12 @@
 import unicode
 import ./box { BoxNumber }
 import ./game { Game }
+import ./harness { Sitting, sit_down, sit_with_right_reading }
+import ./harness { up, down, right, left, shift_tab, delete, home, f1 }
+import ./harness { ctrl_e, ctrl_f, ctrl_g, ctrl_q, ctrl_r }
 import ./notebook { Spot }
 import ./save
 import ./scholar
-
-const up = "\x1b[A"
-const down = "\x1b[B"
-const right = "\x1b[C"
-const left = "\x1b[D"
-const shift_tab = "\x1b[Z"
-const delete = "\x1b[3~"
-const home = "\x1b[H"
-const f1 = "\x1bOP"
-const ctrl_e = "\x05"
-const ctrl_f = "\x06"
-const ctrl_g = "\x07"
-const ctrl_q = "\x11"
-const ctrl_r = "\x12"
-
-type Sitting { state: Desk, session: ui.Session }
-
-fn sit_down(size: (Int, Int) = (80, 24)) -> Sitting {
-  Sitting { state: Desk { game: Game.new(1), page: :tablets }, session: ui.Session.new(size) }
-}
-
-fn Sitting.frame(edit self) -> tui.Frame {
-  @session.render((edit provider) => with ui.View = edit provider { show(edit @state) })
-}
-
-// Returns the text on the screen after these keys.
-fn Sitting.after(edit self, typed: Str) -> Text {
-  @session.send_keys(typed, uses_alt: false)
-  @frame().text()
-}
 
 test "a tablet is shown with its note" {
   var sitting = sit_down()
@@ -190,12 +163,6 @@ test "a space in a gap goes on with a phrase, if she has one" {
   _ = sitting.after("to" + right + "to be seen\r" + shift_tab + "to be\rto\r")
   known = sitting.state.game.vocabulary()
   expect sitting.state.game.restoration[0] == [known[1], known[0]]
-}
-
-fn sit_with_right_reading(number: BoxNumber = 1) -> Sitting {
-  var sitting = sit_down()
-  sitting.state.game = scholar.read_rightly(number)
-  sitting
 }
 
 // The cursor is in the last tablet's third line, which is all gap.

@@ -1,0 +1,44 @@
+// Types into the view and reads its screen, with no terminal.
+import extra/term_ui as ui
+import extra/tui
+import ./box { BoxNumber }
+import ./desk { Desk }
+import ./game { Game }
+import ./scholar
+import ./view
+
+pub const up = "\x1b[A"
+pub const down = "\x1b[B"
+pub const right = "\x1b[C"
+pub const left = "\x1b[D"
+pub const shift_tab = "\x1b[Z"
+pub const delete = "\x1b[3~"
+pub const home = "\x1b[H"
+pub const f1 = "\x1bOP"
+pub const ctrl_e = "\x05"
+pub const ctrl_f = "\x06"
+pub const ctrl_g = "\x07"
+pub const ctrl_q = "\x11"
+pub const ctrl_r = "\x12"
+
+pub data Sitting { state: Desk, session: ui.Session }
+
+pub fn sit_down(size: (Int, Int) = (80, 24)) -> Sitting {
+  Sitting { state: Desk { game: Game.new(1), page: :tablets }, session: ui.Session.new(size) }
+}
+
+pub fn Sitting.frame(edit self) -> tui.Frame {
+  @session.render((edit provider) => with ui.View = edit provider { view.show(edit @state) })
+}
+
+// Returns the text on the screen after these keys.
+pub fn Sitting.after(edit self, typed: Str) -> Text {
+  @session.send_keys(typed, uses_alt: false)
+  @frame().text()
+}
+
+pub fn sit_with_right_reading(number: BoxNumber = 1) -> Sitting {
+  var sitting = sit_down()
+  sitting.state.game = scholar.read_rightly(number)
+  sitting
+}
