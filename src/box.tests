@@ -5,12 +5,14 @@ import ./notebook { Guess, Notebook }
 import ./reading
 import ./scholar
 
-fn meaning(box: TabletBox, group: Group) -> Text {
+pub fn meaning(box: TabletBox, group: Group) -> Text {
   box.key.meanings.get(group) else panic("that group isn't a word")
 }
 
+pub fn missing_text(box: TabletBox) -> Restoration { box.missing }
+
 // Returns each line of each tablet in English, with the broken one made whole.
-fn in_english(box: TabletBox) -> List<List<List<Text>>> {
+pub fn in_english(box: TabletBox) -> List<List<List<Text>>> {
   var tablets = box.tablets()
   for index, lost in box.missing { tablets[box.intact.size].lines[index].groups.extend(lost) }
   tablets.map(whole => whole.lines.map(line => line.groups.map(group => meaning(box, group))))

@@ -5,6 +5,7 @@ import ./box { BoxNumber }
 import ./desk { Desk }
 import ./game { Game }
 import ./scholar
+import ./tablet { Restoration }
 import ./view
 
 pub const up = "\x1b[A"
@@ -41,4 +42,10 @@ pub fn sit_with_right_reading(number: BoxNumber = 1) -> Sitting {
   var sitting = sit_down()
   sitting.state.game = scholar.read_rightly(number)
   sitting
+}
+
+pub fn Sitting.press_all(edit self, restoration: Restoration) {
+  for row, groups in restoration {
+    for group in groups { @state.game.press(row, group) }
+  }
 }

@@ -35,3 +35,9 @@ pub fn Clue.sentence(self) -> Text {
 expect Clue.home(:ferryman).sentence() == "Found in the ferryman's boat."
 expect Clue.stock(:oil, 3).sentence() == "Beside it, 3 jars of oil."
 expect Clue.lot(:wool, 1, :baker).sentence() == "1 bale of wool bore the baker's seal."
+
+expect Clue.lot(:salt, none, :potter).sentence()
+  == "Some salt, ruined past counting, bore the potter's seal."
+
+expect Clue.spoiled(:honey, 2).sentence()
+  == "2 pots of honey, spoiled on arrival, lay on the rubbish heap."

@@ -1,0 +1,144 @@
+// These tests read the tablets and the notes off the screen, as the player does. They know what
+// each group means, and use none of the game's own wording or arithmetic.
+import ./box { BoxNumber, TabletBox }
+import ./game { Game }
+import ./harness { sit_down }
+import ./script { Sign }
+
+type English = List<List<Text>>
+
+// The clay is on the left, and the side starts at the heading of the note.
+data Screen { clay: List<List<Char>>, side: List<Text> }
+
+fn text_of(chars: [Char]) -> Text { chars.map(c => "{c}").join("") }
+
+fn Screen.new(text: Str) -> Screen {
+  rows = text.lines()[3..]
+  (before, some(_)) = rows[0].cut_text("The excavators' note") else panic("there's no note")
+  edge = before.char_count()
+  cells = rows[..rows.size - 4].map(row => row.pad_end(edge).char_list())
+  Screen { clay: cells.map(row => copy row[..edge]), side: cells.map(row => text_of(row[edge..])) }
+}
+
+fn Screen.sign_at(self, column: Int, row: Int) -> Sign {
+  top = text_of(@clay[row][column..column + 3])
+  bottom = text_of(@clay[row + 1][column..column + 3])
+  Sign.all.first_where(sign => sign.top == top and sign.bottom == bottom)
+    else panic("{top} over {bottom} isn't a sign")
+}
+
+// A group that she hasn't read has a row of dots under it, which shows where it starts and ends.
+fn Screen.translated(self, opened: TabletBox) -> English {
+  var lines = English()
+  for row, cells in @clay {
+    if not cells.has('·') { continue }
+    var words = List<Text>(), column = 0
+    for run in cells.chunks_by(c => c == '·') {
+      if run[0] == '·' {
+        group = List.filled_by(run.size / 3, index => @sign_at(column + 3 * index, row - 2))
+        words.push(box.meaning(opened, group))
+      }
+
+      column += run.size
+    }
+
+    lines.push(words)
+  }
+
+  lines
+}
+
+// Returns the note's sentences, without their full stops.
+fn Screen.note(self) -> List<Text> {
+  end = @side.find_where(row => row.is_blank()) else panic("the note has no end")
+  text = @side[1..end].join(" ").words().list().join(" ")
+  "{text} ".split_text(". ").filter(part => not part.is_empty()).map(part => "{part}")
+}
+
+fn amount(line: [Text]) -> Int {
+  sum = line.filter_map(word => word.to_int()).sum()
+  if line.has("less") { -sum } else { sum }
+}
+
+table home_of(word: Str) -> Str? {
+  "potter"   => "yard"
+  "weaver"   => "loft"
+  "priest"   => "shrine"
+  "baker"    => "kitchen"
+  "ferryman" => "boat"
+  else       => none
+}
+
+table measure_of(word: Str) -> Str? {
+  "barley" => "sack"
+  "oil"    => "jar"
+  "wool"   => "bale"
+  "salt"   => "cake"
+  "honey"  => "pot"
+  else     => none
+}
+
+fn person_on(line: [Text]) -> Text {
+  line.first_where(word => home_of(word) is not none) else panic("{line} names nobody")
+}
+
+fn goods_on(line: [Text]) -> Text {
+  line.first_where(word => measure_of(word) is not none) else panic("{line} has no goods")
+}
+
+fn counted(count: Int, goods: Str) -> Text {
+  "{count} {measure_of(goods) else "?"}{if count == 1 { "" } else { "s" }} of {goods}"
+}
+
+// Returns everything that a note could truly say of this receipt.
+fn truths(lines: English) -> List<Text> {
+  keeper = person_on(lines[0])
+  var found: List<Text> = ["Found in the {keeper}'s {home_of(keeper) else "?"}"]
+  entries = lines[1..lines.size - 1]
+  for line in entries {
+    (goods, count) = (goods_on(line), amount(line))
+    if count < 0 {
+      found.push("{counted(-count, goods)}, spoiled on arrival, lay on the rubbish heap")
+    } else {
+      found.push("{counted(count, goods)} bore the {person_on(line)}'s seal")
+      found.push("Some {goods}, ruined past counting, bore the {person_on(line)}'s seal")
+    }
+
+    if entries.all(other => goods_on(other) == goods) {
+      found.push("Beside it, {counted(entries.sum(other => amount(other)), goods)}")
+    }
+  }
+
+  found
+}
+
+table Window | size: (Int, Int) {
+  smallest   | (80, 24)
+  roomy      | (120, 40)
+}
+
+test "on the screen, every tablet is whole and adds up, and its note is true" (
+  number: BoxNumber,
+  window: Window,
+) {
+  opened = TabletBox.new(number)
+  var sitting = sit_down(window.size)
+  sitting.state.game = Game.new(number)
+  sitting.press_all(box.missing_text(opened))
+
+  var noted = List<Int>()
+  for index, written in box.in_english(opened) {
+    screen = Screen(sitting.after(if index == 0 { "" } else { "\t" }))
+    lines = screen.translated(opened)
+    expect lines == written
+    expect lines[..lines.size - 1].sum(line => amount(line)) == amount(lines[lines.size - 1])
+
+    note = screen.note()
+    if note == ["None came with this one"] { continue }
+    noted.push(index + 1)
+    expect note.size == opened.tablets()[index].clues.size
+    for sentence in note { expect truths(lines).has(sentence) }
+  }
+
+  expect noted == [1, 2, 4, 5, 7, 9, 11]
+}
