@@ -1,9 +1,10 @@
 // These tests read the tablets and the notes off the screen, as the player does. They know what
 // each group means, and use none of the game's own wording or arithmetic.
 import ./box { BoxNumber, TabletBox }
+import ./conflicts
 import ./game { Game }
-import ./harness { sit_down }
-import ./script { Sign }
+import ./harness { down, sit_down, sit_with_right_reading }
+import ./script { Group, Sign }
 
 type English = List<List<Text>>
 
@@ -141,4 +142,93 @@ test "on the screen, every tablet is whole and adds up, and its note is true" (
   }
 
   expect noted == [1, 2, 4, 5, 7, 9, 11]
+}
+
+// Returns what's in the margin beside a line, in the smallest window.
+fn Screen.margin(self, line: Int, is_total: Bool) -> Text {
+  row = @clay[3 * line + if is_total { 2 } else { 1 }]
+  text_of(row.last_items(7)).replace("░", "").trim()
+}
+
+// Returns the mark on each tab, or a space.
+fn tab_marks(screen: Str) -> List<Text> {
+  tabs = screen.lines()[0].words().list().last_items(11)
+  tabs.map(tab => "{tab.trim_chars(ascii_set("0123456789")).pad_end(1)}")
+}
+
+test "the margin shows a line that she reads as less with its minus sign" {
+  var sitting = sit_with_right_reading()
+  screen = Screen(sitting.after("\t".repeat(10)))
+  expect screen.margin(3, false) == "-36" and screen.margin(4, true) == "133"
+}
+
+test "a tablet that adds up isn't ticked until all its groups are read" {
+  var sitting = sit_down()
+  screen = sitting.after(down + "1\r")
+  expect Screen(screen).margin(3, true) == "3✓" and tab_marks(screen)[0] == " "
+}
+
+table Slip | words: Str {
+  unread   | ""
+  strange  | "goat"
+  one      | "1"
+  seven    | "7"
+  less     | "less"
+}
+
+// Returns what her numbers on a line come to, once she reads all its round signs as numbers.
+fn her_amount(groups: [Group], her_words: Map<Group, Text>) -> Int? {
+  round = groups.filter(group => group[0].is_round)
+  if round.is_empty() or round.any(group => her_words[group].to_int() is none) { return none }
+  amount(groups.map(group => her_words[group]))
+}
+
+test "the margins and the tabs follow her own reading, right or wrong" (
+  number: BoxNumber,
+  slips: List<(u8, Slip)>,
+  is_restored: Bool,
+) {
+  var sitting = sit_with_right_reading(number)
+  opened = TabletBox.new(number)
+  guesses = copy sitting.state.game.notebook.guesses
+  var her_words = Map.of(guesses, guess => (guess.group, guess.words))
+  for (choice, slip) in slips.first_items(3) {
+    guess = guesses[choice % guesses.size]
+    sitting.state.game.write(guess.spot, slip.words)
+    her_words[guess.group] = slip.words
+  }
+
+  missing = box.missing_text(opened)
+  if is_restored { sitting.press_all(missing) }
+  warnings = conflicts.find(sitting.state.game.readings())
+
+  for index, whole in opened.tablets() {
+    text = sitting.after(if index == 0 { "" } else { "\t" })
+    screen = Screen(text)
+    lines = List.filled_by(whole.lines.size, row => {
+      if not whole.lines[row].is_broken { return whole.lines[row].groups }
+      if is_restored { whole.lines[row].groups + missing[row] } else { List<Group>() }
+    })
+
+    last = lines.size - 1
+    amounts = lines.map(groups => her_amount(groups, her_words))
+    for row in 0..last {
+      expect screen.margin(row, false) == (amounts[row].map(value => "{value}") else "")
+    }
+
+    // The total is never taken off, even if she reads a word beside it as less.
+    total = amounts[last].map(value => value.abs())
+    addends = amounts[1..last].filter_map(value => value)
+    adds_up = addends.size == last - 1 and total == addends.sum()
+    tick = if adds_up { "✓" } else { "" }
+    expect screen.margin(last, true) == (total.map(value => "{value}{tick}") else "")
+
+    is_read = lines.all(groups => {
+      not groups.is_empty() and groups.all(group => not her_words[group].is_empty())
+    })
+
+    is_marked = warnings.any(warning => warning.tablet == index)
+    expect tab_marks(text)[index]
+      == if is_marked { "!" } else if is_read and adds_up { "✓" } else { " " }
+  }
 }
