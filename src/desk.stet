@@ -195,6 +195,7 @@ pub fn Desk.submit(edit self) {
 pub fn Desk.leave(edit self) -> Bool {
   has_work = not @game.notebook.guesses.is_empty()
     or @game.restoration.any(groups => groups.size > 0)
+    or (@mode is :writing(words) and not words.is_blank())
     or @has_query()
     or not @waiting.is_empty()
   @is_asked_to_quit = @storage is :memory and has_work and @game.key is none

@@ -275,6 +275,31 @@ test "text in a gap counts as work that quitting would lose" {
   expect sitting.after(shift_tab + "oil" + ctrl_q).contains("lose your guesses?")
 }
 
+// Each of these is the only work in a new game.
+table Work     | keys: Text {
+  guess        | "oil\r"
+  half_typed   | "oil"
+  pressed      | shift_tab + "\r\r"
+  in_open_gap  | shift_tab + "oil"
+  in_other_gap | shift_tab + "oil" + down
+  left_behind  | shift_tab + "oil\t"
+  under_a_page | shift_tab + "oil" + ctrl_g
+}
+
+test "with no file, Ctrl-Q asks before it drops any work, even once the window is too small" {
+  var sitting = sit_down()
+  _ = sitting.after(each(Work.all).keys)
+  sitting.session.resize(each((80, 24), (60, 20)))
+  expect sitting.after(ctrl_q).contains("lose your guesses?") and not sitting.session.has_quit()
+}
+
+test "Ctrl-Q doesn't ask if there's no work left" {
+  var sitting = sit_down()
+  _ = sitting.after(each("", "oil\x1b", "oil\r" + delete, shift_tab + "oil" + down + up + delete))
+  _ = sitting.after(ctrl_q)
+  expect sitting.session.has_quit()
+}
+
 // Returns the text under "This group" on a screen of 80 columns, unwrapped.
 fn side(screen: Str) -> Text {
   rows =
