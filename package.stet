@@ -5,4 +5,10 @@ limits src/main.stet
   may edit $1
   // These keep the answers away from the warnings and the screen.
   only src/box may use src/language.Language.invent
+  only src/language may use src/numbers.Numbers.invent
+  only src/box may use src/archive.stet
   only src/game may use src/box.TabletBox.judge
+  // A verdict comes only from Ctrl-R, or from loading a game that was won.
+  only src/desk, src/save may use src/game.Game.submit
+  only src/keys may use src/desk.Desk.submit
+  only src/save_file may use src/save.decode

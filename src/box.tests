@@ -11,6 +11,19 @@ pub fn meaning(box: TabletBox, group: Group) -> Text {
 
 pub fn missing_text(box: TabletBox) -> Restoration { box.missing }
 
+// Returns a box with the same tablets and notes, but another missing text and other meanings.
+pub fn with_other_answer(box: TabletBox) -> TabletBox {
+  groups = box.key.meanings.keys()
+  meanings = Map.of_pairs(
+    List.filled_by(groups.size, at => (groups[at], meaning(box, groups[(at + 7) % groups.size])))
+  )
+
+  var missing = copy box.missing
+  missing.swap(0, 2)
+  missing[1] = [groups[0], groups[0]]
+  TabletBox { ..box, missing, key: Key { meanings } }
+}
+
 // Returns each line of each tablet in English, with the broken one made whole.
 pub fn in_english(box: TabletBox) -> List<List<List<Text>>> {
   var tablets = box.tablets()

@@ -9,6 +9,10 @@ fn Game.press_answer(edit self) {
   }
 }
 
+pub fn with_other_answer(game: Game) -> Game {
+  Game { ..game, box: box.with_other_answer(game.box) }
+}
+
 test "a guess is ink in one place, and a draft under every other copy" (number: BoxNumber) {
   var game = Game.new(number)
   game.write(first_spot, "  my guess ")

@@ -1,9 +1,13 @@
 // What each key does.
 import extra/tui { Event, Key, Mods }
+import ./box { TabletBox }
 import ./desk { Desk }
 
 // Returns false for an event that it has no use for.
 pub fn handle(edit state: Desk, event: Event) -> Bool {
+  // **The answer is consulted only when she asks for the verdict.**
+  claim if event is not :key(:char('r'), :ctrl) { TabletBox.judge never called }
+
   state.notice.clear()
   if state.page is not :tablets { return on_page(edit state, event) }
 

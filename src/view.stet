@@ -1,6 +1,7 @@
 // The screen: a row of tabs, one tablet with its note beside it, and a line of help.
 import extra/term_ui as ui
 import extra/tui { Run, Style }
+import ./box { TabletBox }
 import ./clay
 import ./conflicts { Conflict }
 import ./desk { Desk }
@@ -18,13 +19,16 @@ const side_width = 25
 const chip_width = 9
 
 pub fn show(edit state: Desk) {
+  // **Drawing never consults the answer,** even through a copy of the game.
+  claim never uses TabletBox.judge except [take_keys]
+
   if ui.is_pressed(:char('q'), mods: :ctrl) and state.leave() { ui.quit() }
 
   ui.with_size((columns, rows) => {
     if columns < min_columns or rows < min_rows {
       ui.text("The tablets need a window of {min_columns} by {min_rows}. Ctrl-Q quits.")
     } else {
-      ui.intercept_keys(event => not state.is_asked_to_quit and keys.handle(edit state, event))
+      take_keys(edit state)
       margin = max(columns - max_columns, 0) / 2
       ui.column(height: :fill, padding: (margin, 0), () => {
         match state.page {
@@ -38,6 +42,10 @@ pub fn show(edit state: Desk) {
   })
 
   if state.is_asked_to_quit { quit_dialog(edit state) }
+}
+
+fn take_keys(edit state: Desk) {
+  ui.intercept_keys(event => not state.is_asked_to_quit and keys.handle(edit state, event))
 }
 
 fn quit_dialog(edit state: Desk) {

@@ -461,3 +461,42 @@ test "no keys at any size lose the cursor, or a game that can be saved" (
 
   expect save.decode(save.encode(sitting.state.game)) == sitting.state.game
 }
+
+type Progress = untouched | read | restored_blind | restored | one_short
+
+// Types the same keys in two games that differ only in their answers. The claims cover `judge`, but
+// this also notices any other way in which the answer might get out.
+fn expect_answer_hidden(number: BoxNumber, progress: Progress, keys_typed: [Text]) {
+  var real = sit_with_right_reading(number), twin = sit_down()
+  if progress is :untouched | :restored_blind { real.state.game = Game.new(number) }
+  if progress is not :untouched | :read { real.press_all(box.missing_text(real.state.game.box)) }
+  if progress is :one_short { real.state.game.smooth(2) }
+  twin.state.game = game.with_other_answer(real.state.game)
+
+  for typed in keys_typed {
+    real.session.send_keys(typed, uses_alt: false)
+    twin.session.send_keys(typed, uses_alt: false)
+    (seen, twin_seen) = (real.frame(), twin.frame())
+    if real.state.game.key is not none {
+      expect typed == ctrl_r
+      return
+    }
+
+    expect seen.runs() == twin_seen.runs()
+    expect save.encode(real.state.game) == save.encode(twin.state.game)
+  }
+}
+
+test "until she wins, no page or tablet depends on the answer, and nor does a no" {
+  pages_and_tray: List<Text> = [ctrl_g, "\r", f1, "\r", "\r", "\x1b", down, down, down, ctrl_r]
+  expect_answer_hidden(1, each(Progress.all), List.filled(10, "\t") + pages_and_tray)
+}
+
+test "that holds in any box, for any keys" (
+  number: BoxNumber,
+  progress: Progress,
+  presses: List<Press>,
+) {
+  typed = presses.first_items(8).map(press => "{press.keys}")
+  expect_answer_hidden(number, progress, [shift_tab] + typed)
+}
