@@ -3,6 +3,7 @@
 import random
 import ./archive { Archive, Record }
 import ./language { Language }
+import ./notebook { Spot }
 import ./script { Group }
 import ./tablet { Line, Restoration, Tablet }
 
@@ -73,6 +74,13 @@ fn break_corner(take whole: Tablet) -> (Tablet, Restoration) {
 
 // Returns every tablet, with the broken one last.
 pub fn TabletBox.tablets(self) -> List<Tablet> { @intact + [@broken] }
+
+// Returns the group that the scribe wrote at a spot, which is none in a gap.
+pub fn TabletBox.group_at(self, spot: Spot) -> Group? {
+  tablets = @tablets()
+  line = try (try tablets.get(spot.tablet)).lines.get(spot.line)
+  line.groups.get(spot.position)
+}
 
 pub fn TabletBox.judge(self, restoration: Restoration) -> Key? {
   // **Only the missing text wins, and it always does.**

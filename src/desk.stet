@@ -33,9 +33,7 @@ pub data Desk {
 // Returns none in a gap.
 pub fn Desk.group(self) -> Group? { @game.group_at(@cursor) }
 
-pub fn Desk.gloss(self) -> Gloss {
-  if @group() is some(group) { @game.notebook.gloss(@cursor, group) } else { :blank }
-}
+pub fn Desk.gloss(self) -> Gloss { @game.gloss_at(@cursor) }
 
 fn Desk.tablet(self) -> Tablet { @game.box.tablets()[@cursor.tablet] }
 

@@ -1,7 +1,7 @@
 // One game: a box, and the player's work on it. This module knows nothing about the screen.
 import unicode
 import ./box { BoxNumber, Key, TabletBox }
-import ./notebook { Guess, Notebook, Spot }
+import ./notebook { Gloss, Guess, Notebook, Spot }
 import ./reading { Reading }
 import ./script { Group }
 import ./tablet { Restoration }
@@ -22,6 +22,9 @@ pub type Game {
 
   // **A game is won only by the missing text.**
   claim @key is none or @box.judge(@restoration) is not none
+
+  // Each guess is for the group that the scribe wrote at its spot.
+  claim every guess in @notebook.guesses { @box.group_at(guess.spot) == guess.group }
 
 pub table Refusal | message: LogLine {
   no_group        | "There's no group of signs there."
@@ -51,15 +54,37 @@ pub fn Game.vocabulary(self) -> List<Group> {
   Set.of(@box.intact.flat_map(whole => whole.lines.flat_map(line => line.groups))).keys()
 }
 
-// Returns the group that the scribe wrote at a spot, which is none in a gap.
-pub fn Game.group_at(self, spot: Spot) -> Group? {
-  tablets = @box.tablets()
-  line = try (try tablets.get(spot.tablet)).lines.get(spot.line)
-  line.groups.get(spot.position)
+pub fn Game.group_at(self, spot: Spot) -> Group? { @box.group_at(spot) }
+
+// Returns what shows under the scribe's group at a spot.
+pub fn Game.gloss_at(self, spot: Spot) -> Gloss {
+  if @group_at(spot) is some(group) { @notebook.gloss(spot, group) } else { :blank }
+}
+
+// True if these words are in ink at the spot, and a draft under each copy of its group without ink.
+pub spec fn Game.has_spread(self, spot: Spot, words: Str) -> Bool {
+  @gloss_at(spot) is :ink(inked) and inked == words and every other: Spot {
+    if @group_at(other) == @group_at(spot) and @notebook.ink_at(other) is none {
+      @gloss_at(other) is :draft(drafted) and drafted == words
+    }
+  }
 }
 
 // Writing nothing erases what was there.
 pub fn Game.write(edit self, spot: Spot, words: Str) {
+  claim fails == (@group_at(spot) is none)
+  claim if fails { identical(self, old self) }
+
+  // **Her guess spreads,** and all her other ink stays as it was.
+  claim if succeeds and not unicode.trim(words).is_empty() {
+    @has_spread(spot, unicode.trim(words))
+  }
+
+  claim if succeeds and unicode.trim(words).is_empty() { @notebook.ink_at(spot) is none }
+  claim every other: Spot {
+    other == spot or @notebook.ink_at(other) == (old @notebook).ink_at(other)
+  }
+
   group = @group_at(spot) else fail Refusal.no_group
   trimmed = unicode.trim(words)
   if trimmed.is_empty() { return @notebook.erase(spot) }
@@ -68,6 +93,22 @@ pub fn Game.write(edit self, spot: Spot, words: Str) {
 
 // Makes what shows at this spot her reading of that group on every tablet.
 pub fn Game.use_everywhere(edit self, spot: Spot) {
+  claim fails == (@group_at(spot) is none)
+
+  // **Every copy shows those words,** and no other group changes.
+  claim every other: Spot {
+    if @group_at(other) == @group_at(spot) {
+      @gloss_at(other).words() == (old self).gloss_at(spot).words()
+    } else {
+      @gloss_at(other) == (old self).gloss_at(other)
+    }
+  }
+
+  // No ink is added or lost.
+  claim every other: Spot {
+    (@notebook.ink_at(other) is none) == ((old @notebook).ink_at(other) is none)
+  }
+
   group = @group_at(spot) else fail Refusal.no_group
   gloss = @notebook.gloss(spot, group)
   if gloss is not :blank { @notebook.revise(group, gloss.words()) }

@@ -49,6 +49,9 @@ pub fn Notebook.write(edit self, guess: Guess) {
   // **Nothing else is lost,** and nothing else is inked.
   claim every other in (old self).guesses { other.spot == guess.spot or @guesses.has(other) }
   claim every kept in @guesses { kept == guess or (old self).guesses.has(kept) }
+  claim every spot: Spot {
+    spot == guess.spot or @ink_at(spot) == (old self).ink_at(spot)
+  }
 
   @erase(guess.spot)
   @guesses.push(guess)
@@ -57,12 +60,20 @@ pub fn Notebook.write(edit self, guess: Guess) {
 pub fn Notebook.erase(edit self, spot: Spot) {
   claim @ink_at(spot) is none
   claim @guesses == (old self).guesses.filter(guess => guess.spot != spot)
+  claim every other: Spot { other == spot or @ink_at(other) == (old self).ink_at(other) }
 
   @guesses.retain(guess => guess.spot != spot)
 }
 
 // Rewrites all the ink for a group, for when she has changed her mind.
 pub fn Notebook.revise(edit self, group: Group, words: Str) {
+  claim @guesses.size == (old self).guesses.size
+  claim every at, guess in (old self).guesses {
+    @guesses[at].spot == guess.spot
+      and @guesses[at].group == guess.group
+      and @guesses[at].words == if guess.group == group { words } else { guess.words }
+  }
+
   for edit guess in @guesses {
     if guess.group == group { guess.words = words }
   }
