@@ -1,12 +1,42 @@
 // What each key does.
+import unicode
 import extra/tui { Event, Key, Mods }
 import ./box { TabletBox }
 import ./desk { Desk }
+import ./notebook { Spot }
 
 // Returns false for an event that it has no use for.
 pub fn handle(edit state: Desk, event: Event) -> Bool {
   // **The answer is consulted only when she asks for the verdict.**
   claim if event is not :key(:char('r'), :ctrl) { TabletBox.judge never called }
+
+  spec before = old state
+  spec is_ctrl_e = event is :key(:char('e'), :ctrl)
+  spec is_on_group = before.page is :tablets and before.group() is not none
+
+  // **Enter, an arrow, Tab or Ctrl-E keeps what she typed, and spreads it.**
+  spec is_keeping = is_ctrl_e or event is :key(:enter | :left | :right | :up | :down | :tab, _)
+  claim if is_on_group and is_keeping and before.mode is :writing(words) {
+    unicode.trim(words).is_empty() or state.game.has_spread(before.cursor, unicode.trim(words))
+  }
+
+  // **Ctrl-E puts the words at the cursor under every copy of its group.**
+  claim if is_on_group and is_ctrl_e {
+    state.cursor == before.cursor
+      and (before.mode is :writing(_) or state.gloss() == before.gloss())
+      and every spot: Spot {
+        if before.game.group_at(spot) == before.group() {
+          state.game.gloss_at(spot).words() == state.gloss().words()
+        }
+      }
+  }
+
+  // **No key changes ink away from the cursor,** except Ctrl-E under copies of the cursor's group.
+  claim every spot: Spot {
+    spot == before.cursor
+      or (is_ctrl_e and before.game.group_at(spot) == before.group())
+      or state.game.notebook.ink_at(spot) == before.game.notebook.ink_at(spot)
+  }
 
   state.notice.clear()
   if state.page is not :tablets { return on_page(edit state, event) }
