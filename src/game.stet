@@ -46,6 +46,14 @@ pub fn Game.new(number: BoxNumber, attempts: Size = 0) -> Game {
 }
 
 pub fn Game.readings(self) -> List<Reading> {
+  // **The screen and the warnings get each group where the scribe wrote it, with her guess.**
+  claim every spot: Spot {
+    if @group_at(spot) is some(group) {
+      cell = result[spot.tablet].lines[spot.line].cells[spot.position]
+      cell.spot == spot and cell.group == group and cell.gloss == @gloss_at(spot)
+    }
+  }
+
   reading.read_all(@box.tablets(), @notebook, @restoration)
 }
 

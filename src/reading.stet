@@ -11,8 +11,21 @@ pub data ReadLine { cells: List<Cell>, is_broken: Bool }
 
 pub data Reading { lines: List<ReadLine>, clues: List<Clue> }
 
+// True if the cell has the notebook's guess for its place, and the sense of those words alone.
+spec fn is_faithful(cell: Cell, book: Notebook) -> Bool {
+  cell.gloss == book.gloss(cell.spot, cell.group)
+    and cell.sense == if cell.gloss is :blank { none } else { sense.of(cell.gloss.words()) }
+}
+
 // An intact tablet has no use for `restoration`.
 pub fn read_all(tablets: [Tablet], book: Notebook, restoration: Restoration) -> List<Reading> {
+  // **What a guess is taken to mean depends only on its words.**
+  claim every read_as in result {
+    every line in read_as.lines {
+      every cell in line.cells { is_faithful(cell, book) }
+    }
+  }
+
   // A guess may show in dozens of places, so it's only made sense of once.
   senses = Map.of(book.guesses, guess => (guess.words, sense.of(guess.words)))
   List.filled_by(
