@@ -44,9 +44,7 @@ pub fn TabletBox.new(number: BoxNumber) -> TabletBox {
     panic("the ending needs a sign that's on no intact tablet")
   }
 
-  var meanings = Map<Group, Text>()
-  for word, group in tongue.lexicon { meanings[group] = tongue.translate(word) }
-  TabletBox { number, intact, broken, missing, key: Key { meanings } }
+  TabletBox { number, intact, broken, missing, key: Key { meanings: tongue.meanings() } }
 }
 
 fn inscribe(tongue: Language, record: Record) -> Tablet {

@@ -22,6 +22,14 @@ pub type Language {
   pub readonly grammar: Grammar,
   pub readonly lexicon: Map<Word, Group>,
 }
+  // **A group has one meaning.**
+  claim is_unambiguous(@lexicon)
+
+spec fn is_unambiguous(lexicon: Map<Word, Group>) -> Bool {
+  every word, group in lexicon {
+    every other, other_group in lexicon { word == other or group != other_group }
+  }
+}
 
 pub fn Language.invent(edit rng: Rng) -> Language {
   Language {
@@ -44,27 +52,98 @@ fn invent_grammar(edit rng: Rng) -> Grammar {
 // Every word has a sign of its own, so no two are spelled alike. As in real cuneiform, all the
 // people share a second sign, which a sharp eye may notice. The other long words share three.
 fn invent_lexicon(edit rng: Rng) -> Map<Word, Group> {
-  var round = Sign.all.filter(sign => sign.is_round)
-  var wedges = Sign.all.filter(sign => not sign.is_round)
-  rng.shuffle(edit round)
-  rng.shuffle(edit wedges)
+  claim is_unambiguous(result)
 
+  var round = Deck.shuffled(edit rng, true), wedges = Deck.shuffled(edit rng, false)
   var lexicon = Map<Word, Group>()
-  for rank in Rank.all { lexicon[:number(rank)] = [deal(edit round)] }
-  for link in [Word.from, Word.to] { lexicon[link] = [deal(edit wedges)] }
+  for rank in Rank.all {
+    invariant is_unambiguous(lexicon)
+      and round.is_unused_in(lexicon)
+      and wedges.is_unused_in(lexicon)
+    invariant every sign in round.signs { sign.is_round }
 
-  person_sign = deal(edit wedges)
-  for person in Person.all { lexicon[:person(person)] = [person_sign, deal(edit wedges)] }
+    coin(edit lexicon, :number(rank), [], edit round, [])
+  }
 
-  endings = List.filled_by(3, _ => deal(edit wedges))
+  for link in [Word.from, Word.to] {
+    invariant is_unambiguous(lexicon) and wedges.is_unused_in(lexicon)
+
+    coin(edit lexicon, link, [], edit wedges, [])
+  }
+
+  person_sign = wedges.deal()
+  for person in Person.all {
+    invariant is_unambiguous(lexicon) and wedges.is_unused_in(lexicon)
+    invariant not wedges.signs.has(person_sign)
+
+    coin(edit lexicon, :person(person), [person_sign], edit wedges, [])
+  }
+
+  endings = [wedges.deal(), wedges.deal(), wedges.deal()]
   for word in Goods.all.map(goods => Word.goods(goods)) + [Word.total, Word.less] {
-    lexicon[word] = [deal(edit wedges), endings[rng.below(endings.size)]]
+    invariant is_unambiguous(lexicon) and wedges.is_unused_in(lexicon)
+    invariant every ending in endings { not wedges.signs.has(ending) }
+
+    coin(edit lexicon, word, [], edit wedges, [endings[rng.below(endings.size)]])
   }
 
   lexicon
 }
 
-fn deal(edit signs: List<Sign>) -> Sign { signs.pop() else panic("the script has too few signs") }
+// Spells a word with a new sign from the deck, between any signs that it shares with other words.
+fn coin(
+  edit lexicon: Map<Word, Group>,
+  word: Word,
+  prefix: [Sign],
+  edit deck: Deck,
+  suffix: [Sign],
+) {
+  proved require is_unambiguous(lexicon) and deck.is_unused_in(lexicon)
+  proved require every sign in prefix + suffix { not deck.signs.has(sign) }
+
+  claim is_unambiguous(lexicon) and deck.is_unused_in(lexicon)
+  claim every sign in deck.signs { (old deck).signs.has(sign) }
+  claim lexicon.has(word)
+  claim every sign in lexicon[word] {
+    prefix.has(sign) or (old deck).signs.has(sign) or suffix.has(sign)
+  }
+
+  claim every other: Word {
+    other == word or lexicon.get(other) == (old lexicon).get(other)
+  }
+
+  own = deck.deal()
+  lexicon[word] = prefix + [own] + suffix
+}
+
+// The signs that haven't been dealt yet.
+type Deck { signs: List<Sign> }
+  claim @signs.all_distinct(sign => sign)
+
+fn Deck.shuffled(edit rng: Rng, is_round: Bool) -> Deck {
+  claim every sign in result.signs { sign.is_round == is_round }
+
+  var signs = Sign.all.filter(sign => sign.is_round == is_round)
+  prove Sign.all.all_distinct(sign => sign)
+  prove signs.all_distinct(sign => sign)
+  spec in_order = signs
+  rng.shuffle(edit signs)
+  proof permutation_distinct(signs, in_order, sign => sign)
+  Deck { signs }
+}
+
+fn Deck.deal(edit self) -> Sign {
+  claim (old @signs).has(result) and not @signs.has(result)
+  claim every sign in @signs { (old @signs).has(sign) }
+
+  @signs.pop() else panic("the script has too few signs")
+}
+
+spec fn Deck.is_unused_in(self, lexicon: Map<Word, Group>) -> Bool {
+  every _, group in lexicon {
+    every sign in group { not @signs.has(sign) }
+  }
+}
 
 fn flip(edit rng: Rng) -> Bool { rng.below(2) == 0 }
 
@@ -83,4 +162,11 @@ pub fn Language.translate(self, word: Word) -> Text {
     :total => "total"
     :less => "less"
   }
+}
+
+// Returns what each group means in English.
+pub fn Language.meanings(self) -> Map<Group, Text> {
+  claim every word, group in @lexicon { result.get(group) == @translate(word) }
+
+  Map.of(@lexicon.entry_list(), entry => (entry.value, @translate(entry.key)))
 }
