@@ -2,8 +2,9 @@
 // this module, and come out only in exchange for the right restoration.
 import random
 import ./archive { Archive, Record }
-import ./language { Language }
+import ./language { Language, Word }
 import ./notebook { Spot }
+import ./receipt
 import ./script { Group }
 import ./tablet { Line, Restoration, Tablet }
 
@@ -27,6 +28,34 @@ pub type TabletBox {
   }
   claim every whole in @intact { whole.is_intact() }
 
+  // **Every total is right,** when the signs on the clay are read with the one key to the box.
+  claim every whole in @intact { @key.adds_up(text_of(whole)) }
+  claim @key.adds_up(mended(@broken, @missing))
+
+spec fn text_of(whole: Tablet) -> [[Group]] { whole.lines.map(line => line.groups) }
+
+spec fn mended(broken: Tablet, missing: Restoration) -> [[Group]] {
+  range_list(0, broken.lines.size).map(row => broken.lines[row].groups + (missing.get(row) else []))
+}
+
+// The number that a group means, or 0 if it's some other word.
+spec fn Key.value(self, group: Group) -> Int {
+  if @meanings.get(group) is some(text) { parsed_int(text) else 0 } else { 0 }
+}
+
+spec fn Key.worth(self, line: [Group]) -> Int { line.sum(group => @value(group)) }
+
+spec fn Key.contribution(self, line: [Group]) -> Int {
+  if line.any(group => @meanings.get(group) == "less") { -@worth(line) } else { @worth(line) }
+}
+
+// True if the key has every group, and the lines between the first and the last add up to the last.
+spec fn Key.adds_up(self, lines: [[Group]]) -> Bool {
+  lines.size >= 2
+    and lines.all(line => line.all(group => @meanings.has(group)))
+    and lines[1..lines.size - 1].sum(line => @contribution(line)) == @worth(lines[lines.size - 1])
+}
+
 fn is_attested(tablets: [Tablet], group: Group) -> Bool {
   tablets.any(whole => whole.lines.any(line => line.groups.has(group)))
 }
@@ -44,17 +73,47 @@ pub fn TabletBox.new(number: BoxNumber) -> TabletBox {
     panic("the ending needs a sign that's on no intact tablet")
   }
 
-  TabletBox { number, intact, broken, missing, key: Key { meanings: tongue.meanings() } }
+  TabletBox { number, intact, broken, missing, key: key_to(tongue) }
 }
 
 fn inscribe(tongue: Language, record: Record) -> Tablet {
-  lines = record.receipt.wording(tongue).lines().map(words => Line { groups: tongue.spell(words) })
+  claim key_to(tongue).adds_up(text_of(result))
+
+  lines = record.receipt.wording(tongue).lines().map(words => spelled(tongue, words))
   Tablet { lines, clues: record.clues }
+}
+
+fn spelled(tongue: Language, words: [Word]) -> Line {
+  spec key = key_to(tongue)
+  claim every group in result.groups { key.meanings.has(group) }
+  claim key.worth(result.groups) == receipt.worth(tongue.numbers, words)
+  claim key.contribution(result.groups) == receipt.contribution(tongue.numbers, words)
+
+  groups = tongue.spell(words)
+  prove every at, word in words {
+    key.value(groups[at]) == receipt.word_worth(tongue.numbers, word)
+  }
+
+  prove every at, word in words { (key.meanings.get(groups[at]) == "less") == (word is :less) }
+  Line { groups }
+}
+
+fn key_to(tongue: Language) -> Key {
+  claim every word, group in tongue.lexicon {
+    result.meanings.has(group)
+      and result.value(group) == receipt.word_worth(tongue.numbers, word)
+      and (result.meanings.get(group) == "less") == (word is :less)
+  }
+
+  Key { meanings: tongue.meanings() }
 }
 
 // Breaks off the heading, the last group of the first entry and all of the second. The first entry
 // keeps enough to show which of the note's two finds it is.
 fn break_corner(take whole: Tablet) -> (Tablet, Restoration) {
+  // **The missing text is just what broke off.**
+  claim mended(result.0, result.1) == text_of(old whole)
+
   var missing = Restoration()
   for index, edit line in whole.lines {
     kept = match index {

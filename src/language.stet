@@ -148,11 +148,21 @@ spec fn Deck.is_unused_in(self, lexicon: Map<Word, Group>) -> Bool {
 fn flip(edit rng: Rng) -> Bool { rng.below(2) == 0 }
 
 pub fn Language.spell(self, words: [Word]) -> List<Group> {
+  claim result.size == words.size
+  claim every at, word in words { @lexicon.get(word) == result[at] }
+
   words.map(word => @lexicon.get(word) else panic("every word has a spelling"))
 }
 
 // Returns the word in English.
 pub fn Language.translate(self, word: Word) -> Text {
+  claim match word {
+    :number(rank) => parsed_int(result) == @numbers.value(rank)
+    else => parsed_int(result) is none
+  }
+
+  claim (result == "less") == (word is :less)
+
   match word {
     :number(rank) => "{@numbers.value(rank)}"
     :goods(goods) => goods.name

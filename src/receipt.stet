@@ -17,15 +17,17 @@ pub fn Wording.lines(self) -> List<List<Word>> { [@heading] + @entries + [@total
 
 pub fn Receipt.total(self) -> Int { @lots.sum(lot => lot.amount) - (@loss?.amount else 0) }
 
-spec fn word_worth(numbers: Numbers, word: Word) -> Int {
+pub spec fn word_worth(numbers: Numbers, word: Word) -> Int {
   if word is :number(rank) { numbers.value(rank) } else { 0 }
 }
 
 // What the number signs on a line add up to.
-spec fn worth(numbers: Numbers, line: [Word]) -> Int { line.sum(word => word_worth(numbers, word)) }
+pub spec fn worth(numbers: Numbers, line: [Word]) -> Int {
+  line.sum(word => word_worth(numbers, word))
+}
 
 // What someone who knows the language would add to the total for this line.
-spec fn contribution(numbers: Numbers, line: [Word]) -> Int {
+pub spec fn contribution(numbers: Numbers, line: [Word]) -> Int {
   if line.has(:less) { -worth(numbers, line) } else { worth(numbers, line) }
 }
 
