@@ -28,9 +28,17 @@ pub type TabletBox {
   }
   claim every whole in @intact { whole.is_intact() }
 
+  // A line shows a gap just where something is missing.
+  claim has_gaps_for(@broken, @missing)
+
   // **Every total is right,** when the signs on the clay are read with the one key to the box.
   claim every whole in @intact { @key.adds_up(text_of(whole)) }
   claim @key.adds_up(mended(@broken, @missing))
+
+spec fn has_gaps_for(broken: Tablet, missing: Restoration) -> Bool {
+  missing.size == broken.lines.size
+    and every row, line in broken.lines { line.is_broken == (missing[row].size > 0) }
+}
 
 spec fn text_of(whole: Tablet) -> [[Group]] { whole.lines.map(line => line.groups) }
 
@@ -113,6 +121,7 @@ fn key_to(tongue: Language) -> Key {
 fn break_corner(take whole: Tablet) -> (Tablet, Restoration) {
   // **The missing text is just what broke off.**
   claim mended(result.0, result.1) == text_of(old whole)
+  claim has_gaps_for(result.0, result.1)
 
   var missing = Restoration()
   for index, edit line in whole.lines {

@@ -181,6 +181,8 @@ pub fn Desk.erase(edit self) {
 
 // After she has won, this shows the ending again.
 pub fn Desk.submit(edit self) {
+  claim (@game.key is not none) == (@game.box.judge(@game.restoration) is not none)
+
   if @game.key is none { @game.submit() }
   if @game.key is some(key) {
     @page = :ending(key)

@@ -22,6 +22,7 @@ pub type Game {
 
   // **A game is won only by the missing text.**
   claim @key is none or @box.judge(@restoration) is not none
+  claim every method { old @key is none or @key is not none }
 
   // Each guess is for the group that the scribe wrote at its spot.
   claim every guess in @notebook.guesses { @box.group_at(guess.spot) == guess.group }
@@ -82,6 +83,7 @@ pub spec fn Game.has_spread(self, spot: Spot, words: Str) -> Bool {
 pub fn Game.write(edit self, spot: Spot, words: Str) {
   claim fails == (@group_at(spot) is none)
   claim if fails { identical(self, old self) }
+  claim identical(@restoration, old @restoration) and identical(@key, old @key)
 
   // **Her guess spreads,** and all her other ink stays as it was.
   claim if succeeds and not unicode.trim(words).is_empty() {
@@ -102,6 +104,7 @@ pub fn Game.write(edit self, spot: Spot, words: Str) {
 // Makes what shows at this spot her reading of that group on every tablet.
 pub fn Game.use_everywhere(edit self, spot: Spot) {
   claim fails == (@group_at(spot) is none)
+  claim identical(@restoration, old @restoration) and identical(@key, old @key)
 
   // **Every copy shows those words,** and no other group changes.
   claim every other: Spot {
@@ -124,6 +127,10 @@ pub fn Game.use_everywhere(edit self, spot: Spot) {
 
 // Adds a group to the end of a broken line.
 pub fn Game.press(edit self, row: Size, group: Group) {
+  claim identical(@notebook, old @notebook) and identical(@key, old @key)
+  claim if succeeds { @restoration[row] == (old @restoration)[row] + [group] }
+  claim if fails { identical(self, old self) }
+
   if @key is not none { fail Refusal.already_won }
   line = @box.broken.lines.get(row) else fail Refusal.no_gap
   if not line.is_broken { fail Refusal.no_gap }
@@ -136,6 +143,8 @@ pub fn Game.press(edit self, row: Size, group: Group) {
 
 // Takes back the last group that she added to a line, if there's one.
 pub fn Game.smooth(edit self, row: Size) {
+  claim identical(@notebook, old @notebook) and identical(@key, old @key)
+
   if @key is not none { fail Refusal.already_won }
   edit groups = @restoration.get(row) else fail Refusal.no_gap
   _ = groups.pop()
@@ -154,6 +163,9 @@ pub fn Game.submit(edit self) {
   claim identical(@restoration, old @restoration)
   claim succeeds == (old @key is none and not (old self).has_empty_gap())
   claim if succeeds { (@key is not none) == (@box.judge(@restoration) is not none) }
+
+  // **The missing text is never turned away.**
+  claim if @box.judge(@restoration) is not none { @key is not none }
 
   if @key is not none { fail Refusal.already_won }
   if @has_empty_gap() { fail Refusal.unfinished }

@@ -38,6 +38,7 @@ test "the right restoration fits on the clay, wins, and then stays put" (number:
   game.submit()
   expect game.key is not none and game.attempts == 1
   expect game.smooth(0) fails :already_won
+  expect game.press(0, game.vocabulary()[0]) fails :already_won
   expect game.submit() fails :already_won
 }
 

@@ -14,6 +14,15 @@ pub fn handle(edit state: Desk, event: Event) -> Bool {
   spec is_ctrl_e = event is :key(:char('e'), :ctrl)
   spec is_on_group = before.page is :tablets and before.group() is not none
 
+  // **No key changes the box.**
+  claim identical(state.game.box, before.game.box)
+
+  // **Ctrl-R wins with the missing text.** She never writes in a gap.
+  spec is_asked = before.page is :tablets and event is :key(:char('r'), :ctrl)
+  claim if is_asked and (is_on_group or before.mode is not :writing(_)) {
+    before.game.box.judge(before.game.restoration) is none or state.game.key is not none
+  }
+
   // **Enter, an arrow, Tab or Ctrl-E keeps what she typed, and spreads it.**
   spec is_keeping = is_ctrl_e or event is :key(:enter | :left | :right | :up | :down | :tab, _)
   claim if is_on_group and is_keeping and before.mode is :writing(words) {
