@@ -30,6 +30,35 @@ pub data Desk {
   is_asked_to_quit: Bool = false,
 }
 
+// True if she writes only under a group and chooses only in a gap, and no text is left waiting in
+// the gap that she's in. That's so of a new desk, and each key keeps it so.
+pub spec fn Desk.is_settled(self) -> Bool {
+  if @group() is none {
+    @mode is not :writing(_) and not @waiting.has(@cursor.line)
+  } else {
+    @mode is not :choosing(_)
+  }
+}
+
+// The text in a line's gap, whether she's there or not.
+pub spec fn Desk.gap_text(self, row: Size) -> Str {
+  if @mode is :choosing(open) and @cursor.line == row {
+    open.query
+  } else {
+    @waiting.get(row) else ""
+  }
+}
+
+// True if the gap has all the text that it had, or a group was pressed in for it.
+pub spec fn Desk.has_kept_text(self, before: Desk, row: Size) -> Bool {
+  @gap_text(row).starts_with(before.gap_text(row))
+    or (before.is_in_gap(row) and @pressed_count(row) == before.pressed_count(row) + 1)
+}
+
+spec fn Desk.pressed_count(self, row: Size) -> Int { (@game.restoration.get(row) else []).size }
+
+pub spec fn Desk.is_in_gap(self, row: Size) -> Bool { @group() is none and @cursor.line == row }
+
 // Returns none in a gap.
 pub fn Desk.group(self) -> Group? { @game.group_at(@cursor) }
 
@@ -81,6 +110,10 @@ pub fn Desk.follow(edit self) {
 
 // Typing starts a new guess, as it would in a spreadsheet. In a gap, it searches the tray.
 pub fn Desk.type_text(edit self, text: Str) {
+  claim if (old self).is_settled() {
+    @is_settled() and every row: Size { @has_kept_text(old self, row) }
+  }
+
   if @mode is :browsing {
     if text.is_blank() { return }
     @mode = if @group() is none { :choosing(Tray {}) } else { :writing("") }
@@ -105,6 +138,10 @@ fn on_one_line(text: Str) -> Text {
 
 // Opens the words that already show, or the tray, or else accepts what's open.
 pub fn Desk.enter(edit self) {
+  claim if (old self).is_settled() {
+    @is_settled() and every row: Size { @has_kept_text(old self, row) }
+  }
+
   match copy @mode {
     :browsing => @mode = if @group() is none {
       :choosing(Tray {})
@@ -151,6 +188,11 @@ pub fn Desk.move_sideways(edit self, step: Int) {
 
 // Keeps whatever she was typing, so that the cursor can move.
 pub fn Desk.finish(edit self) {
+  claim @mode is :browsing
+  claim if (old self).is_settled() {
+    every row: Size { @gap_text(row) == (old self).gap_text(row) }
+  }
+
   match replace(edit @mode, :browsing) {
     :browsing => {}
     :writing(words) => @game.write(@cursor, words)
@@ -160,6 +202,11 @@ pub fn Desk.finish(edit self) {
 
 // Opens the tray again if the cursor is in a gap where she left some text.
 pub fn Desk.resume(edit self) {
+  claim identical(@game, old @game) and @cursor == old @cursor
+  claim if old @mode is :browsing or (old self).is_settled() {
+    @is_settled() and every row: Size { @gap_text(row) == (old self).gap_text(row) }
+  }
+
   if @group() is none and @waiting.swap_remove(@cursor.line) is some(query) {
     @mode = :choosing(Tray { query })
   }
@@ -193,6 +240,14 @@ pub fn Desk.submit(edit self) {
 
 // Returns true if she may go, and otherwise asks her to confirm that she wants to lose her work.
 pub fn Desk.leave(edit self) -> Bool {
+  // **With no file, she's asked before any work on an unfinished game is lost.**
+  claim if result and @storage is :memory and @game.key is none {
+    @game.notebook.guesses.is_empty()
+      and @game.restoration.all(groups => groups.is_empty())
+      and (if @mode is :writing(words) { words.is_blank() } else { true })
+      and every row: Size { @gap_text(row).is_empty() }
+  }
+
   has_work = not @game.notebook.guesses.is_empty()
     or @game.restoration.any(groups => groups.size > 0)
     or (@mode is :writing(words) and not words.is_blank())

@@ -17,9 +17,11 @@ pub fn handle(edit state: Desk, event: Event) -> Bool {
   // **No key changes the box.**
   claim identical(state.game.box, before.game.box)
 
-  // **Ctrl-R wins with the missing text.** She never writes in a gap.
+  claim if before.is_settled() { state.is_settled() }
+
+  // **Ctrl-R wins with the missing text.**
   spec is_asked = before.page is :tablets and event is :key(:char('r'), :ctrl)
-  claim if is_asked and (is_on_group or before.mode is not :writing(_)) {
+  claim if is_asked and before.is_settled() {
     before.game.box.judge(before.game.restoration) is none or state.game.key is not none
   }
 
@@ -45,6 +47,14 @@ pub fn handle(edit state: Desk, event: Event) -> Bool {
     spot == before.cursor
       or (is_ctrl_e and before.game.group_at(spot) == before.group())
       or state.game.notebook.ink_at(spot) == before.game.notebook.ink_at(spot)
+  }
+
+  // **Text stays in its gap,** unless she's there and erases it, or a group is pressed in for it.
+  spec is_erasing = event is :key(:backspace | :delete | :escape, _) | :key(:char('h'), :ctrl)
+  claim if before.is_settled() {
+    every row: Size {
+      state.has_kept_text(before, row) or (is_erasing and before.is_in_gap(row))
+    }
   }
 
   state.notice.clear()
@@ -91,6 +101,8 @@ fn on_tablet(edit state: Desk, event: Event) -> Bool {
 }
 
 fn command(edit state: Desk, key: Key, mods: Mods) -> Bool {
+  claim state.mode == old state.mode and identical(state.waiting, old state.waiting)
+
   match (key, mods) {
     (:up, _) => state.move_by_line(-1)
     (:down, _) => state.move_by_line(1)
