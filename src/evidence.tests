@@ -3,7 +3,8 @@
 import ./box { BoxNumber, TabletBox }
 import ./conflicts
 import ./game { Game }
-import ./harness { down, sit_down, sit_with_right_reading }
+import ./harness { Sitting, ctrl_g, ctrl_r, down, right, shift_tab }
+import ./harness { sit_down, sit_with_right_reading }
 import ./script { Group, Sign }
 
 type English = List<List<Text>>
@@ -183,13 +184,9 @@ fn her_amount(groups: [Group], her_words: Map<Group, Text>) -> Int? {
   amount(groups.map(group => her_words[group]))
 }
 
-test "the margins and the tabs follow her own reading, right or wrong" (
-  number: BoxNumber,
-  slips: List<(u8, Slip)>,
-  is_restored: Bool,
-) {
+// Returns a right reading with a few slips in it, and her words for each group.
+fn sit_with_slips(number: BoxNumber, slips: [(u8, Slip)]) -> (Sitting, Map<Group, Text>) {
   var sitting = sit_with_right_reading(number)
-  opened = TabletBox.new(number)
   guesses = copy sitting.state.game.notebook.guesses
   var her_words = Map.of(guesses, guess => (guess.group, guess.words))
   for (choice, slip) in slips.first_items(3) {
@@ -198,6 +195,17 @@ test "the margins and the tabs follow her own reading, right or wrong" (
     her_words[guess.group] = slip.words
   }
 
+  (sitting, her_words)
+}
+
+test "the margins and the tabs follow her own reading, right or wrong" (
+  number: BoxNumber,
+  slips: List<(u8, Slip)>,
+  is_restored: Bool,
+) {
+  (start, her_words) = sit_with_slips(number, slips)
+  var sitting = start
+  opened = TabletBox.new(number)
   missing = box.missing_text(opened)
   if is_restored { sitting.press_all(missing) }
   warnings = conflicts.find(sitting.state.game.readings())
@@ -231,4 +239,86 @@ test "the margins and the tabs follow her own reading, right or wrong" (
     expect tab_marks(text)[index]
       == if is_marked { "!" } else if is_read and adds_up { "✓" } else { " " }
   }
+}
+
+// Returns each word in a row of the clay, with its column. Plaster and the gap's cursor aren't
+// words.
+fn Screen.words_in(self, row: Int) -> List<(Int, Text)> {
+  var found = List<(Int, Text)>(), column = 0
+  for run in @clay[row].chunks_by(c => c is ' ' | '░' | '+' | '!') {
+    if run[0] is not ' ' | '░' | '+' | '!' { found.push((column, text_of(run))) }
+    column += run.size
+  }
+
+  found
+}
+
+fn shows(shown: Str, words: Str) -> Bool {
+  if words.is_empty() { return shown.chars.all(c => c == '·') }
+  shown == words or (shown.strip_suffix("…") is some(start) and words.starts_with(start))
+}
+
+test "her word is under every copy of its group, and a ! is beside each line that's warned of" (
+  number: BoxNumber,
+  slips: List<(u8, Slip)>,
+) {
+  (start, her_words) = sit_with_slips(number, slips)
+  var sitting = start
+  opened = TabletBox.new(number)
+  missing = box.missing_text(opened)
+  sitting.press_all(missing)
+  warnings = conflicts.find(sitting.state.game.readings())
+
+  for index, whole in opened.tablets() {
+    screen = Screen(sitting.after(if index == 0 { "" } else { "\t" }))
+    for row, line in whole.lines {
+      groups = if line.is_broken { line.groups + missing[row] } else { line.groups }
+      top = 3 * row + if row == whole.lines.size - 1 { 1 } else { 0 }
+      shown = screen.words_in(top + 2)
+      expect shown.size == groups.size
+      for position, (column, words) in shown {
+        expect screen.sign_at(column, top) == groups[position][0]
+        expect shows(words, her_words[groups[position]])
+      }
+
+      is_warned = warnings.any(warning => warning.tablet == index and warning.line == row)
+      expect screen.clay[top + 2].has('!') == is_warned
+    }
+  }
+}
+
+test "a warning that can't tell which line is at fault is put down to the note" {
+  var sitting = sit_with_right_reading()
+  honey = sitting.state.game.notebook.guesses.first_where(guess => guess.words == "honey")
+    else panic("she has read honey")
+  sitting.state.game.write(honey.spot, "oil")
+
+  // While the third line is empty, it could be the one that the note means.
+  screen = sitting.after(shift_tab + down + down + "1\r")
+  expect screen.contains("! The note: As you read it, no line can be the note's 79 pots of honey")
+}
+
+test "the list of signs has her word under each group, and its meaning once she has won" {
+  var sitting = sit_with_right_reading()
+  opened = TabletBox.new(1)
+  sitting.press_all(box.missing_text(opened))
+  _ = sitting.after("mine" + ctrl_r)
+  rows = sitting.after(ctrl_g).lines().map(row => row.pad_end(80).char_list())
+  for index, group in sitting.state.game.vocabulary() {
+    (left, top) = (1 + index % 6 * 13, 2 + index / 6 * 6)
+    chip = rows[top..top + 4].map(row => "{text_of(row[left..left + 11]).trim()}")
+    expect chip[0] == group.map(sign => sign.top).join("").trim()
+    expect chip[2] == if index == 0 { "mine" } else { box.meaning(opened, group) }
+    expect chip[3] == box.meaning(opened, group)
+  }
+}
+
+test "the tray highlights her word for the group that Enter presses in" {
+  var sitting = sit_with_right_reading()
+  _ = sitting.after(shift_tab + "\r" + right.repeat(each(0..18)))
+  chosen =
+    sitting.frame().runs()[22].filter(run => run.style.reverse).map(run => "{run.text.trim()}")
+  _ = sitting.after("\r")
+  [group] = sitting.state.game.restoration[0] else panic("she pressed one group in")
+  expect chosen == [box.meaning(sitting.state.game.box, group)]
 }
