@@ -44,6 +44,36 @@ test "read sign by sign, every tablet adds up" (number: BoxNumber) {
   }
 }
 
+table part_of_speech(word: Str) -> Str {
+  "from" or "to"    => "link"
+  "total" or "less" => "marker"
+  "barley" or "oil" or "wool" or "salt" or "honey" => "goods"
+  "potter" or "weaver" or "priest" or "baker" or "ferryman" => "person"
+  else              => "number"
+}
+
+// Two different numbers count as a smaller and a larger one.
+fn kinds(first: Str, second: Str) -> (Text, Text) {
+  if first.to_int() is some(a) and second.to_int() is some(b) {
+    return if a < b { ("smaller", "larger") } else { ("larger", "smaller") }
+  }
+
+  (part_of_speech(first), part_of_speech(second))
+}
+
+test "no two kinds of word come in both orders, anywhere in a box" (number: BoxNumber) {
+  var orders = Set<(Text, Text)>()
+  for line in in_english(TabletBox.new(number)).flat_map(lines => lines) {
+    for at, first in line {
+      for second in line[at + 1..] {
+        if first != second { orders.add(kinds(first, second)) }
+      }
+    }
+  }
+
+  for (first, second) in orders { expect not orders.has((second, first)) }
+}
+
 test "every group of the last tablet, lost or not, is on an intact one" (number: BoxNumber) {
   box = TabletBox.new(number)
   seen = Set.of(box.intact.flat_map(whole => whole.lines.flat_map(line => line.groups)))

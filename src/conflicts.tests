@@ -94,6 +94,13 @@ test "a note about one lot is contradicted only when no line is left for it" {
     == ["1 As you read it, no line can be the note's 2 jars of oil from the baker."]
 }
 
+test "so is a note about goods that couldn't be counted" {
+  noted = [clay("hut; comb pin pin net; tree pin fork; pin pin pin", [:lot(:oil, none, :baker)])]
+  expect warnings(noted, each("pin=9", "net=salt", "net=salt tree=baker"), :note) == []
+  expect warnings(noted, "net=salt tree=potter", :note)
+    == ["1 As you read it, no line can be the note's oil from the baker."]
+}
+
 test "so is a note about spoiled goods" {
   noted = [clay("hut; pin pin pin net; flag pin net; pin pin", [:spoiled(:oil, 1)])]
   expect warnings(noted, "pin=1 net=oil", :note) == []
@@ -113,4 +120,9 @@ test "when two orders are as common as each other, both are marked" {
   expect warnings(tablets, "pin=4 ring=12 bowl=1", :order) == []
   expect warnings(tablets, "pin=1 ring=12 bowl=4", :order).map(text => text.cut(' ').0)
     == ["1.2", "1.3"]
+}
+
+test "an order that's commoner by just one line isn't marked" {
+  tablets = [clay("hut; ring pin; pin bowl; ring pin")]
+  expect warnings(tablets, "pin=1 ring=12 bowl=4", :order).map(text => text.cut(' ').0) == ["1.3"]
 }
