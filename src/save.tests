@@ -24,6 +24,17 @@ test "a restoration comes back, and is won only if it was handed in" {
   expect decode(encode(current)) == current and current.key is not none
 }
 
+test "wrong attempts are still counted when a game comes back" {
+  var current = restored_game()
+  current.press(0, current.vocabulary()[0])
+  current.submit()
+  expect decode(encode(current)) == current and current.attempts == 1
+
+  current.smooth(0)
+  current.submit()
+  expect decode(encode(current)) == current and current.attempts == 2
+}
+
 test "a file can't break the rules" {
   var current = restored_game()
   current.write(Spot { tablet: 9, line: 0, position: 0 }, "to")
@@ -31,6 +42,7 @@ test "a file can't break the rules" {
   current.submit()
   text = encode(current)
   expect decode(text.replace(`"is_won":false`, `"is_won":true`)) fails FalseWin {}
+  expect decode(won_earlier.replace(`"attempts":1`, `"attempts":0`)) fails FalseWin {}
   expect decode(text.replace(`"tablet":9`, `"tablet":11`)) fails game.Refusal.no_group
   expect decode(text.replace(`[],[]]`, `[],[],[["hut"]]]`)) fails game.Refusal.no_gap
   expect decode(text.replace(`"box":7`, `"box":0`)) fails json.Error { .. }

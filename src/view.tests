@@ -300,6 +300,14 @@ test "Ctrl-Q doesn't ask if there's no work left" {
   expect sitting.session.has_quit()
 }
 
+test "once she has won she can still change a guess, and Ctrl-Q doesn't ask" {
+  var sitting = sit_down()
+  sitting.press_all(box.missing_text(sitting.state.game.box))
+  expect sitting.after(ctrl_r + "\roil\r").contains("You wrote “oil”")
+  _ = sitting.after(ctrl_q)
+  expect sitting.state.game.key is not none and sitting.session.has_quit()
+}
+
 // Returns the text under "This group" on a screen of 80 columns, unwrapped.
 fn side(screen: Str) -> Text {
   rows =

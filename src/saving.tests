@@ -1,0 +1,74 @@
+// These tests run whole sittings on a simulated machine, where one can be killed, or overlap
+// another.
+import tasks
+import extra/tui
+import server/scenarios { HostProcess, becomes_true, start_command }
+import ./game { Game }
+import ./main
+import ./save
+
+fn screen_of(app: HostProcess) -> Text {
+  var pane = tui.Pane.new(80, 24, 0)
+  _ = pane.push(app.terminal_output().bytes)
+  pane.frame(0).text()
+}
+
+// Types the keys, and waits for the screen to show the text.
+fn press(app: HostProcess, keys: Str, expected: Str) {
+  app.type_text(keys)
+  expect becomes_true(2s, () => screen_of(app).contains(expected))
+}
+
+test "a guess outlives a kill that comes a second later" with scenarios {
+  scenarios.run(main.main, autostart: false, () => {
+    first = start_command("game.json --box 12", has_terminal: true)
+    press(first, "\r", "box 12")
+    press(first, "mine\r", "You wrote “mine”")
+    _ = tasks.sleep(1100ms)
+    first.signal(:kill)
+
+    second = start_command("game.json", has_terminal: true)
+    press(second, "", "You wrote “mine”")
+    expect screen_of(second).contains("box 12")
+    second.type_text("\x11")
+    expect second.wait_for_exit(2s) == 0
+  })
+}
+
+test "a sitting never overwrites what another has saved since it began" with scenarios {
+  scenarios.run(main.main, autostart: false, () => {
+    scenarios.write_file("game.json", save.encode(Game.new(1)))
+    first = start_command("game.json", has_terminal: true)
+    second = start_command("game.json", has_terminal: true)
+    press(second, "", "box 1")
+    press(first, "oil\r", "You wrote “oil”")
+    first.type_text("\x11")
+    expect first.wait_for_exit(2s) == 0
+
+    kept = scenarios.read_file("game.json") else ""
+    press(second, "salt\r", "Not saved")
+    second.type_text("\x11")
+    expect second.wait_for_exit(2s) == 1 and second.terminal_output().contains(`"words":"salt"`)
+    expect kept.contains(`"words":"oil"`) and scenarios.read_file("game.json") == kept
+  })
+}
+
+test "a save that failed is tried again, and then the warning goes" with scenarios {
+  scenarios.run(main.main, autostart: false, () => {
+    scenarios.main_host().edit_disk((edit disk) => disk.free_bytes = 0)
+    app = start_command("game.json", has_terminal: true)
+    press(app, "\roil\r", "Not saved")
+    scenarios.main_host().edit_disk((edit disk) => disk.free_bytes = 1_000_000)
+    expect becomes_true(2s, () => not screen_of(app).contains("Not saved"))
+    expect (scenarios.read_file("game.json") else "").contains(`"words":"oil"`)
+  })
+}
+
+test "a game with no file knows that it isn't kept" with scenarios {
+  scenarios.run(main.main, autostart: false, () => {
+    app = start_command("", has_terminal: true)
+    press(app, "\roil\x11", "lose your guesses?")
+    app.type_text("y")
+    expect app.wait_for_exit(2s) == 0
+  })
+}
