@@ -97,13 +97,7 @@ fn spelled(tongue: Language, words: [Word]) -> Line {
   claim key.worth(result.groups) == receipt.worth(tongue.numbers, words)
   claim key.contribution(result.groups) == receipt.contribution(tongue.numbers, words)
 
-  groups = tongue.spell(words)
-  prove every at, word in words {
-    key.value(groups[at]) == receipt.word_worth(tongue.numbers, word)
-  }
-
-  prove every at, word in words { (key.meanings.get(groups[at]) == "less") == (word is :less) }
-  Line { groups }
+  Line { groups: tongue.spell(words) }
 }
 
 fn key_to(tongue: Language) -> Key {

@@ -57,6 +57,7 @@ fn invent_lexicon(edit rng: Rng) -> Map<Word, Group> {
   var round = Deck.shuffled(edit rng, true), wedges = Deck.shuffled(edit rng, false)
   var lexicon = Map<Word, Group>()
   for rank in Rank.all {
+    // A sign that's still in a deck is in no word yet, so each new spelling differs from the rest.
     invariant is_unambiguous(lexicon)
       and round.is_unused_in(lexicon)
       and wedges.is_unused_in(lexicon)
@@ -65,23 +66,15 @@ fn invent_lexicon(edit rng: Rng) -> Map<Word, Group> {
     coin(edit lexicon, :number(rank), [], edit round, [])
   }
 
-  for link in [Word.from, Word.to] {
-    invariant is_unambiguous(lexicon) and wedges.is_unused_in(lexicon)
-
-    coin(edit lexicon, link, [], edit wedges, [])
-  }
+  for link in [Word.from, Word.to] { coin(edit lexicon, link, [], edit wedges, []) }
 
   person_sign = wedges.deal()
   for person in Person.all {
-    invariant is_unambiguous(lexicon) and wedges.is_unused_in(lexicon)
-    invariant not wedges.signs.has(person_sign)
-
     coin(edit lexicon, :person(person), [person_sign], edit wedges, [])
   }
 
   endings = [wedges.deal(), wedges.deal(), wedges.deal()]
   for word in Goods.all.map(goods => Word.goods(goods)) + [Word.total, Word.less] {
-    invariant is_unambiguous(lexicon) and wedges.is_unused_in(lexicon)
     invariant every ending in endings { not wedges.signs.has(ending) }
 
     coin(edit lexicon, word, [], edit wedges, [endings[rng.below(endings.size)]])
@@ -124,11 +117,8 @@ fn Deck.shuffled(edit rng: Rng, is_round: Bool) -> Deck {
   claim every sign in result.signs { sign.is_round == is_round }
 
   var signs = Sign.all.filter(sign => sign.is_round == is_round)
-  prove Sign.all.all_distinct(sign => sign)
   prove signs.all_distinct(sign => sign)
-  spec in_order = signs
   rng.shuffle(edit signs)
-  proof permutation_distinct(signs, in_order, sign => sign)
   Deck { signs }
 }
 
