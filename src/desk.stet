@@ -40,6 +40,10 @@ pub spec fn Desk.is_settled(self) -> Bool {
   }
 }
 
+pub proof fn new_desk_is_settled(game: Game, storage: Storage, page: Page) {
+  claim Desk { game, storage, page }.is_settled()
+}
+
 // The text in a line's gap, whether she's there or not.
 pub spec fn Desk.gap_text(self, row: Size) -> Str {
   if @mode is :choosing(open) and @cursor.line == row {

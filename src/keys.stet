@@ -17,6 +17,7 @@ pub fn handle(edit state: Desk, event: Event) -> Bool {
   // **No key changes the box.**
   claim identical(state.game.box, before.game.box)
 
+  // The claims that assume this hold for every key of a sitting, since a new desk is settled.
   claim if before.is_settled() { state.is_settled() }
 
   // **Ctrl-R wins with the missing text.**
