@@ -55,20 +55,30 @@ Under "This group", the game says how it has taken the guess at the cursor: `Tak
 
 ## What's proved
 
-- When a receipt is put into words, the numbers on its total line equal those on its entries, less any line that's marked "less". Spelling those words in signs is only tested.
-- No move changes the box, so its tablets and their meanings stay fixed during a game.
-- In the notebook, a new guess is the draft for its group at every spot that has no ink, and writing or erasing at one spot loses no guess at another. Ctrl-E and drawing the drafts are only tested.
-- A game is won only when the restoration is exactly the box's missing text, and handing that in with every gap filled wins. That the missing text is what broke off the tablet is only tested.
+The proofs run from a box's signs, and from each key, to the words that are handed to the screen. None of them covers the drawing, or says that the program can't panic.
+
+- **Every total is right.** When the signs on a tablet are read with the meanings that you're shown at the end, its entries add up to its total, less any line that's marked "less". That includes the broken tablet, once its missing text is put back. Every group on a tablet has a meaning, and no two words are spelled alike.
+- **No key changes the box,** so its tablets and their meanings stay fixed during a game.
+- **A guess spreads.** Enter, an arrow, Tab or Ctrl-E inks what you've typed, without the spaces around it, and makes it the draft under each other copy of that group that has no ink. That's of the groups that the scribes wrote. Drafts under the ones that you press into a gap are only tested.
+- **Ctrl-E** puts the words at the cursor under every copy of that group that the scribes wrote. It changes no other group's ink, and no other key changes ink away from the cursor.
+- **The sense of a guess** that's handed to the screen and the warnings depends on its words alone. Which words are known, and what the two then do with it, are only tested.
+- **No key drops the text in a gap,** unless you're in that gap and press Backspace, Delete or Esc, or a group is pressed in for it. That the group accounts for all of the text is only tested.
+- **You win with the missing text, and with nothing else.** Ctrl-R on the tablets wins whenever your restoration is exactly what broke off, and a win stays won. That the gaps have room for that text, and accept it, is only tested.
+- **The verdict is worked out only for Ctrl-R,** and never for another key. The compiler also checks that the code that draws can't reach it, even through a copy of the game. Loading a game that was won checks it again. That the answer gets out in no other way is only tested.
+- **With no file, you're not let go unasked** from an unfinished game that has a guess, a half-typed guess, a group pressed in or text in a gap. That Ctrl-Q goes by this decision, and shows its question, is only tested.
 
 ## What's checked as it runs
 
-Each time a box is made, the program checks that every missing group is on an intact tablet. It's proved that no box skips this check.
+Each time a box is made, the program checks that every missing group is on an intact tablet, and that every word has a spelling. It's proved that no box skips the first check. That neither ever fails is only tested.
 
 ## What's only tested
 
-- Each word has one spelling of its own, every tablet adds up when it's read sign by sign, and the notes are true.
+- The notes are true, the word order is the same on every tablet, and each sign is drawn where it belongs. The tests read the signs and the notes off the screen, and check each sentence against its tablet.
+- A box's number gives the same box in every release. The first thousand boxes and 200 others are pinned, with their notes, and so is one saved game.
 - The evidence is enough. A simulated player who sees only the tablets and the notes works out every word and wins, in the first thousand boxes and in random others.
+- Until you win, nothing on the screen or in the save depends on the answer. The tests type the same keys into two games that differ only in their missing text and meanings.
 - The warnings. Their code is given only the tablets, the notes and the player's work, and never the language. Right guesses that are taken as they were meant draw none, apart from a total whose word for "less" is still unread.
-- What the game says it has taken a guess to mean is what the warnings use, and it's in full view at 80 by 24.
-- Text stays in a gap until you erase it or quit, or until it goes in as a group whose guess accounts for all of it.
-- The screen and the keys, including a whole game, and saving and loading.
+- The curator knows every word in the table above. What the game says it has taken a guess to mean is what the warnings use, and it's in full view at 80 by 24.
+- The drafts, the sums in the margin, the ticks and the marks on the screen follow your reading, right or wrong.
+- The rest of the screen and the keys, including a whole game.
+- Saving and loading, including a kill, a full disk and two sittings with one file.
