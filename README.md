@@ -57,7 +57,7 @@ Under "This group", the game says how it has taken the guess at the cursor: `Tak
 
 The proofs run from a box's signs, and from each key, to the words that are handed to the screen. None of them covers the drawing, or says that the program can't panic.
 
-- **Every total is right.** When the signs on a tablet are read with the meanings that you're shown at the end, its entries add up to its total, less any line that's marked "less". That includes the broken tablet, once its missing text is put back. Every group on a tablet has a meaning, and no two words are spelled alike.
+- **Every total is right.** When the signs on a tablet are read with the meanings that the winning verdict hands over, its entries add up to its total, less any line that's marked "less". That includes the broken tablet, once its missing text is put back. Every group on a tablet has a meaning, and no two words are spelled alike.
 - **No key changes the box,** so its tablets and their meanings stay fixed during a game.
 - **A guess spreads.** Enter, an arrow, Tab or Ctrl-E inks what you've typed, without the spaces around it, and makes it the draft under each other copy of that group that has no ink. That's of the groups that the scribes wrote. Drafts under the ones that you press into a gap are only tested.
 - **Ctrl-E** puts the words at the cursor under every copy of that group that the scribes wrote. It changes no other group's ink, and no other key changes ink away from the cursor.
@@ -69,7 +69,7 @@ The proofs run from a box's signs, and from each key, to the words that are hand
 
 ## What's checked as it runs
 
-Each time a box is made, the program checks that every missing group is on an intact tablet, and that every word has a spelling. It's proved that no box skips the first check. That neither ever fails is only tested.
+Each time a box is made, the program checks that every missing group is on an intact tablet, and that every word that it writes has a spelling. It's proved that no box skips the first check. That neither ever fails is only tested.
 
 ## What's only tested
 

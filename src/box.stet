@@ -133,11 +133,7 @@ fn break_corner(take whole: Tablet) -> (Tablet, Restoration) {
 }
 
 // Returns every tablet, with the broken one last.
-pub fn TabletBox.tablets(self) -> List<Tablet> {
-  claim result == @intact + [@broken]
-
-  @intact + [@broken]
-}
+pub fn TabletBox.tablets(self) -> List<Tablet> { @intact + [@broken] }
 
 // Returns the group that the scribe wrote at a spot, which is none in a gap.
 pub fn TabletBox.group_at(self, spot: Spot) -> Group? {
@@ -156,6 +152,7 @@ pub fn TabletBox.group_at(self, spot: Spot) -> Group? {
 pub fn TabletBox.judge(self, restoration: Restoration) -> Key? {
   // **Only the missing text wins, and it always does.**
   claim (result is not none) == (restoration == @missing)
+  claim if result is some(key) { identical(key, @key) }
 
   if restoration == @missing { @key } else { none }
 }

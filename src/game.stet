@@ -55,6 +55,12 @@ pub fn Game.readings(self) -> List<Reading> {
     }
   }
 
+  claim every read_as in result {
+    every line in read_as.lines {
+      every cell in line.cells { reading.is_faithful(cell, @notebook) }
+    }
+  }
+
   reading.read_all(@box.tablets(), @notebook, @restoration)
 }
 

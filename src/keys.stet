@@ -14,8 +14,9 @@ pub fn handle(edit state: Desk, event: Event) -> Bool {
   spec is_ctrl_e = event is :key(:char('e'), :ctrl)
   spec is_on_group = before.page is :tablets and before.group() is not none
 
-  // **No key changes the box.**
+  // **No key changes the box,** or takes a win away.
   claim identical(state.game.box, before.game.box)
+  claim before.game.key is none or state.game.key is not none
 
   // The claims that assume this hold for every key of a sitting, since a new desk is settled.
   claim if before.is_settled() { state.is_settled() }

@@ -12,7 +12,7 @@ pub data ReadLine { cells: List<Cell>, is_broken: Bool }
 pub data Reading { lines: List<ReadLine>, clues: List<Clue> }
 
 // True if the cell has the notebook's guess for its place, and the sense of those words alone.
-spec fn is_faithful(cell: Cell, book: Notebook) -> Bool {
+pub spec fn is_faithful(cell: Cell, book: Notebook) -> Bool {
   cell.gloss == book.gloss(cell.spot, cell.group)
     and cell.sense == if cell.gloss is :blank { none } else { sense.of(cell.gloss.words()) }
 }
