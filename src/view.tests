@@ -70,6 +70,14 @@ test "typing replaces a guess, Backspace edits it, Esc cancels and Delete erases
   expect not sitting.after(delete).contains("sage")
 }
 
+// End, Ctrl-U and Ctrl-L are keys that a player's hands bring from a shell.
+test "a key that the game has no use for leaves a half-typed guess open" {
+  var sitting = sit_down()
+  stray = each("\x1b[F", "\x15", "\x0c")
+  expect sitting.after("jars of" + stray + " oil\r").contains("You wrote “jars of oil”")
+  expect sitting.after("x" + stray + "\x1b").contains("You wrote “jars of oil”")
+}
+
 test "a draft can't be erased, but it can be inked" {
   var sitting = sit_down()
   expect sitting.after("to\t" + delete).contains("only a draft")
