@@ -51,8 +51,21 @@ pub fn handle(edit state: Desk, event: Event) -> Bool {
       or state.game.notebook.ink_at(spot) == before.game.notebook.ink_at(spot)
   }
 
-  // **Text stays in its gap,** unless she's there and erases it, or a group is pressed in for it.
   spec is_erasing = event is :key(:backspace | :delete | :escape, _) | :key(:char('h'), :ctrl)
+  spec is_command = is_keeping
+    or event is :key(:page_up | :page_down | :function(1), _)
+    or event is :key(:char('f' | 'g' | 'r'), :ctrl)
+
+  // **Only the game's own keys change ink, or end the guess that she's typing.**
+  claim if not is_command and event is not :key(:delete, _) {
+    identical(state.game.notebook, before.game.notebook)
+  }
+
+  claim if not is_command and not is_erasing and is_on_group and before.mode is :writing(words) {
+    state.cursor == before.cursor and state.mode is :writing(longer) and longer.starts_with(words)
+  }
+
+  // **Text stays in its gap,** unless she's there and erases it, or a group is pressed in for it.
   claim if before.is_settled() {
     every row: Size {
       state.has_kept_text(before, row) or (is_erasing and before.is_in_gap(row))
