@@ -18,6 +18,7 @@
 - Every box has ten intact tablets, of which six have notes, and 18 words. The signs, numbers, word order, amounts and cast vary, but the plot doesn't.
 - The scribe decides what a group is, by leaving a space around each word. The player can't split or join groups.
 - A draft is the latest guess for its group. Two guesses that disagree both stay in ink, and both are marked.
+- A half-typed guess is also kept by turning to another tablet, and by Ctrl-E, Ctrl-F, Ctrl-G, Ctrl-R and F1. It stays open if she presses Ctrl-Q and then plays on.
 - Case and question marks don't matter when guesses are compared.
 - A total is checked once all the round signs on its tablet are read as numbers. A line is subtracted only if she reads one of its groups as "less" or the like, so a total can be marked while her numbers are right.
 - Where her guesses give two word orders, the rarer is marked, or both if they tie.

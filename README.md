@@ -22,7 +22,7 @@ The curator's letter explains the rest, and `?` brings it back.
 | Key | What it does |
 |-|-|
 | Arrows | Move among the groups of signs |
-| Tab, Shift-Tab | Go to the next or the previous tablet |
+| Tab, Shift-Tab | Go to the next or the previous tablet, as Page Down and Page Up do |
 | Any text | Write a guess. Enter or an arrow keeps it, and Esc cancels it |
 | Enter, Backspace, Delete | Edit or erase a guess |
 | Ctrl-F | Find this group on the next tablet that has it |
@@ -61,6 +61,7 @@ The proofs run from a box's signs, and from each key, to the words that are hand
 - **No key changes the box,** so its tablets and their meanings stay fixed during a game.
 - **A guess spreads.** Enter, an arrow, Tab or Ctrl-E inks what you've typed, without the spaces around it, and makes it the draft under each other copy of that group that has no ink. That's of the groups that the scribes wrote. Drafts under the ones that you press into a gap are only tested.
 - **Ctrl-E** puts the words at the cursor under every copy of that group that the scribes wrote. It changes no other group's ink, and no other key changes ink away from the cursor.
+- **A stray key does no harm.** Only the game's own keys change ink, or end the guess that you're typing. Others, such as End or Ctrl-L, leave it open.
 - **The sense of a guess** that's handed to the screen and the warnings depends on its words alone. Which words are known, and what the two then do with it, are only tested.
 - **No key drops the text in a gap,** unless you're in that gap and press Backspace, Delete or Esc, or a group is pressed in for it. That the group accounts for all of the text is only tested.
 - **You win with the missing text, and with nothing else.** Ctrl-R on the tablets wins whenever your restoration is exactly what broke off, and a win stays won. That the gaps have room for that text, and accept it, is only tested.

@@ -114,6 +114,8 @@ pub fn Desk.follow(edit self) {
 
 // Typing starts a new guess, as it would in a spreadsheet. In a gap, it searches the tray.
 pub fn Desk.type_text(edit self, text: Str) {
+  claim identical(@game.notebook, old @game.notebook) and @cursor == old @cursor
+  claim if old @mode is :writing(words) { @mode is :writing(longer) and longer.starts_with(words) }
   claim if (old self).is_settled() {
     @is_settled() and every row: Size { @has_kept_text(old self, row) }
   }

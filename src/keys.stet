@@ -2,7 +2,7 @@
 import unicode
 import extra/tui { Event, Key, Mods }
 import ./box { TabletBox }
-import ./desk { Desk }
+import ./desk { Desk, Page }
 import ./notebook { Spot }
 
 // Returns false for an event that it has no use for.
@@ -65,6 +65,9 @@ pub fn handle(edit state: Desk, event: Event) -> Bool {
     state.cursor == before.cursor and state.mode is :writing(longer) and longer.starts_with(words)
   }
 
+  // An unused key doesn't close the tray or move her choice in it either.
+  claim if not result and before.is_settled() { state.mode == before.mode }
+
   // **Text stays in its gap,** unless she's there and erases it, or a group is pressed in for it.
   claim if before.is_settled() {
     every row: Size {
@@ -106,8 +109,9 @@ fn on_tablet(edit state: Desk, event: Event) -> Bool {
     :key(:left, _) => state.move_sideways(-1)
     :key(:right, _) => state.move_sideways(1)
     :key(key, mods) => {
+      action = action_for(key, mods) else return false
       state.finish()
-      return command(edit state, key, mods)
+      perform(edit state, action)
     }
     else => return false
   }
@@ -115,21 +119,32 @@ fn on_tablet(edit state: Desk, event: Event) -> Bool {
   true
 }
 
-fn command(edit state: Desk, key: Key, mods: Mods) -> Bool {
+// Each of these keeps what she was typing before it does anything else.
+type Action = move_by_line(Int) | turn(Int) | follow | use_everywhere | submit | open(Page)
+
+table action_for(key: Key, mods: Mods) -> Action? {
+  :up                | _      => :move_by_line(-1)
+  :down              | _      => :move_by_line(1)
+  :tab               | :shift => :turn(-1)
+  :page_up           | _      => :turn(-1)
+  :tab or :page_down | _      => :turn(1)
+  :char('f')         | :ctrl  => :follow
+  :char('e')         | :ctrl  => :use_everywhere
+  :char('r')         | :ctrl  => :submit
+  :char('g')         | :ctrl  => :open(:signs)
+  :function(1)       | _      => :open(:letter)
+  _                  | _      => none
+}
+
+fn perform(edit state: Desk, action: Action) {
   claim state.mode == old state.mode and identical(state.waiting, old state.waiting)
 
-  match (key, mods) {
-    (:up, _) => state.move_by_line(-1)
-    (:down, _) => state.move_by_line(1)
-    (:tab, :shift) | (:page_up, _) => state.turn(-1)
-    (:tab, _) | (:page_down, _) => state.turn(1)
-    (:char('f'), :ctrl) => state.follow()
-    (:char('e'), :ctrl) => state.game.use_everywhere(state.cursor)
-    (:char('r'), :ctrl) => state.submit()
-    (:char('g'), :ctrl) => state.page = :signs
-    (:function(1), _) => state.page = :letter
-    else => return false
+  match action {
+    :move_by_line(step) => state.move_by_line(step)
+    :turn(step) => state.turn(step)
+    :follow => state.follow()
+    :use_everywhere => state.game.use_everywhere(state.cursor)
+    :submit => state.submit()
+    :open(page) => state.page = page
   }
-
-  true
 }

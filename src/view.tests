@@ -431,7 +431,9 @@ test "the list of signs has her words, and no meanings before she has won" {
 test "she's asked before she quits a game that isn't kept" {
   var sitting = sit_down()
   expect sitting.after("oil" + ctrl_q).contains("lose your guesses?")
-  expect sitting.after("\x1b").contains("You wrote “oil”") and not sitting.session.has_quit()
+  _ = sitting.after("\x1b")
+  expect sitting.after(" jars\r").contains("You wrote “oil jars”")
+    and not sitting.session.has_quit()
   _ = sitting.after(ctrl_q + "y")
   expect sitting.session.has_quit()
 }
