@@ -4,6 +4,7 @@ import tasks
 import extra/tui
 import server/scenarios { HostProcess, becomes_true, start_command }
 import ./game { Game }
+import ./harness { ctrl_q, down, shift_tab }
 import ./main
 import ./save
 
@@ -32,6 +33,26 @@ test "a guess outlives a kill that comes a second later" with scenarios {
     expect screen_of(second).contains("box 12")
     second.type_text("\x11")
     expect second.wait_for_exit(2s) == 0
+  })
+}
+
+test "text in a gap is there again after Ctrl-Q, or a kill that comes a second later"
+    with scenarios {
+  is_killed = each(false, true)
+  scenarios.run(main.main, autostart: false, () => {
+    first = start_command("game.json --box 1", has_terminal: true)
+    press(first, "\r" + shift_tab + "to the ferry" + down + down + "90 wool", "90 wool")
+    if is_killed {
+      _ = tasks.sleep(1100ms)
+      first.signal(:kill)
+    } else {
+      first.type_text(ctrl_q)
+      expect first.wait_for_exit(2s) == 0
+    }
+
+    second = start_command("game.json", has_terminal: true)
+    press(second, shift_tab, "90 wool")
+    press(second, "man", "to the ferryman")
   })
 }
 
