@@ -22,6 +22,28 @@ pub const ctrl_g = "\x07"
 pub const ctrl_q = "\x11"
 pub const ctrl_r = "\x12"
 
+pub table Press | keys: Str {
+  go_up         | up
+  go_down       | down
+  go_left       | left
+  go_right      | right
+  next_tablet   | "\t"
+  last_tablet   | shift_tab
+  enter         | "\r"
+  backspace     | "\x7f"
+  erase         | delete
+  escape        | "\x1b"
+  everywhere    | ctrl_e
+  follow        | ctrl_f
+  list          | ctrl_g
+  submit        | ctrl_r
+  space         | " "
+  digit         | "1"
+  word          | "oil"
+  wide          | "漢e\u{301}"
+  fill_gap      | "\r\r\r\r\r\r\r\r\r\r"
+}
+
 pub data Sitting { state: Desk, session: ui.Session }
 
 pub fn sit_down(size: (Int, Int) = (80, 24)) -> Sitting {

@@ -4,7 +4,7 @@ import tasks
 import extra/tui
 import server/scenarios { HostProcess, becomes_true, start_command }
 import ./game { Game }
-import ./harness { ctrl_q, down, shift_tab }
+import ./harness { Press, ctrl_q, down, f1, shift_tab }
 import ./main
 import ./save
 
@@ -53,6 +53,52 @@ test "text in a gap is there again after Ctrl-Q, or a kill that comes a second l
     second = start_command("game.json", has_terminal: true)
     press(second, shift_tab, "90 wool")
     press(second, "man", "to the ferryman")
+  })
+}
+
+// The pause keeps Esc apart from the next key, and lets the screen catch up.
+fn type_each(app: HostProcess, keys: [Text]) {
+  for typed in keys {
+    app.type_text(typed)
+    _ = tasks.sleep(200ms)
+  }
+}
+
+// Returns every tablet as it shows, whichever page or tablet she was on.
+fn look_round(app: HostProcess) -> Set<Text> {
+  type_each(app, [f1, "\r"])
+  var seen = Set<Text>()
+  for _ in 0..11 {
+    type_each(app, ["\t"])
+    seen.add(screen_of(app))
+  }
+
+  seen
+}
+
+type Departure = quit | interrupt | hang_up
+
+// This knows nothing of what a save holds, so it notices any kind of work that's left out.
+test "whatever she typed, she comes back to the tablets that she'd have seen by staying" (
+  presses: List<Press>,
+  departure: Departure,
+) with scenarios {
+  opening: List<Text> = ["\r", shift_tab]
+  keys = opening + presses.first_items(12).map(press => "{press.keys}")
+  scenarios.run(main.main, autostart: false, () => {
+    staying = start_command("--box 1", has_terminal: true)
+    leaving = start_command("game.json --box 1", has_terminal: true)
+    for app in [staying, leaving] { type_each(app, keys) }
+    match departure {
+      :quit => leaving.type_text(ctrl_q)
+      :interrupt => leaving.type_text("\x03")
+      :hang_up => leaving.signal(:hup)
+    }
+
+    expect leaving.wait_for_exit(2s) is not none
+    expected = look_round(staying)
+    expect expected.size == 11
+    expect look_round(start_command("game.json", has_terminal: true)) == expected
   })
 }
 

@@ -7,7 +7,7 @@
 import unicode
 import ./box { BoxNumber }
 import ./game { Game }
-import ./harness { Sitting, sit_down, sit_with_right_reading }
+import ./harness { Press, Sitting, sit_down, sit_with_right_reading }
 import ./harness { up, down, right, left, shift_tab, delete, home, f1 }
 import ./harness { ctrl_e, ctrl_f, ctrl_g, ctrl_q, ctrl_r }
 import ./notebook { Spot }
@@ -436,28 +436,6 @@ test "she's asked before she quits a game that isn't kept" {
     and not sitting.session.has_quit()
   _ = sitting.after(ctrl_q + "y")
   expect sitting.session.has_quit()
-}
-
-table Press   | keys: Str {
-  go_up       | up
-  go_down     | down
-  go_left     | left
-  go_right    | right
-  next_tablet | "\t"
-  last_tablet | shift_tab
-  enter       | "\r"
-  backspace   | "\x7f"
-  erase       | delete
-  escape      | "\x1b"
-  everywhere  | ctrl_e
-  follow      | ctrl_f
-  list        | ctrl_g
-  submit      | ctrl_r
-  space       | " "
-  digit       | "1"
-  word        | "oil"
-  wide        | "漢e\u{301}"
-  fill_gap    | "\r\r\r\r\r\r\r\r\r\r"
 }
 
 test "no keys at any size lose the cursor, or a game that can be saved" (
