@@ -33,7 +33,7 @@ The curator's letter explains the rest, and `?` brings it back.
 
 In a gap of the broken tablet, type your own words to press in their signs, or press Enter to choose from a tray. Backspace takes the last group out.
 
-Text in a gap finds a group only if the whole of it is your guess for that group, a part of that guess, or a number or single known word that means the same, as "fifty-four" does for 54 and "fleece" for wool. Any other text stays in the gap, even while you look elsewhere. Backspace mends it, and Esc clears it. A number goes in one sign at a time.
+Text in a gap finds a group only if the whole of it is your guess for that group, a part of that guess, or a number or single known word that means the same, as "fifty-four" does for 54 and "fleece" for wool. Any other text stays in the gap, even while you look elsewhere, and is saved with the game. Backspace mends it, and Esc clears it. A number goes in one sign at a time.
 
 ## The English that the curator knows
 
@@ -82,4 +82,4 @@ Each time a box is made, the program checks that every missing group is on an in
 - The curator knows every word in the table above. What the game says it has taken a guess to mean is what the warnings use, and it's in full view at 80 by 24.
 - The drafts, the sums in the margin, the ticks and the marks on the screen follow your reading, right or wrong.
 - The rest of the screen and the keys, including a whole game.
-- Saving and loading, including a kill, a full disk and two sittings with one file.
+- Saving and loading, including a kill, a full disk and two sittings with one file. Whatever keys you've pressed, you come back to the tablets that you left.

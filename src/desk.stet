@@ -44,8 +44,17 @@ pub proof fn new_desk_is_settled(game: Game, storage: Storage, page: Page) {
   claim Desk { game, storage, page }.is_settled()
 }
 
+// Opens a game from a file, with the text that she left in its gaps.
+pub fn Desk.reopened(game: Game, waiting: Map<Size, Text>) -> Desk {
+  claim result.is_settled()
+
+  var state = Desk { game, storage: :file, page: :tablets, waiting }
+  state.resume()
+  state
+}
+
 // The text in a line's gap, whether she's there or not.
-pub spec fn Desk.gap_text(self, row: Size) -> Str {
+pub fn Desk.gap_text(self, row: Size) -> Str {
   if @mode is :choosing(open) and @cursor.line == row {
     open.query
   } else {

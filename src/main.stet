@@ -30,11 +30,11 @@ type Failure { message: LogLine }
 type Sitting { desk: Desk, file: SaveFile? }
 
 fn sit_down(options: Options) -> Sitting {
-  var file: SaveFile? = none, saved: Game? = none
+  var file: SaveFile? = none, saved: Desk? = none
   if options.file is some(named) {
     {
       opened = SaveFile.open(named.path())
-      saved = opened.game()
+      saved = opened.desk()
       file = opened
     } catch e {
       fail Failure { message: "can't read the saved game: {e}" }
@@ -42,13 +42,13 @@ fn sit_down(options: Options) -> Sitting {
   }
 
   if saved is some(resumed) {
-    if options.box is some(number) and number != resumed.box.number {
+    if options.box is some(number) and number != resumed.game.box.number {
       fail Failure {
-        message: "that file has box {resumed.box.number}, so name another for box {number}",
+        message: "that file has box {resumed.game.box.number}, so name another for box {number}",
       }
     }
 
-    return Sitting { desk: Desk { game: resumed, page: :tablets, storage: :file }, file }
+    return Sitting { desk: resumed, file }
   }
 
   number = options.box else (1 + Random.below(box.max_number))
@@ -60,7 +60,7 @@ fn sit_down(options: Options) -> Sitting {
 fn autosave(edit sitting: Sitting) {
   if edit sitting.file is some(file) and ui.every("save", save_interval) {
     sitting.desk.storage = :file
-    file.keep(sitting.desk.game) catch e { sitting.desk.storage = :failing("{e}") }
+    file.keep(sitting.desk) catch e { sitting.desk.storage = :failing("{e}") }
   }
 }
 
@@ -84,8 +84,8 @@ fn play(options: Options) -> ui.Ending {
 
   if edit sitting.file is some(file) {
     sitting.desk.finish() catch _ { panic("she was writing where there's no group") }
-    file.keep(sitting.desk.game) catch e {
-      Console.print(save.encode(sitting.desk.game))
+    file.keep(sitting.desk) catch e {
+      Console.print(save.encode(sitting.desk))
       fail Failure { message: "can't save the game, so it's printed above: {e}" }
     }
   }

@@ -42,8 +42,8 @@ test "it says so if there's no terminal" {
 }
 
 fn saved_words() -> List<Text> {
-  saved = SaveFile.open("game.json").game() else return []
-  saved.notebook.guesses.map(guess => guess.words)
+  saved = SaveFile.open("game.json").desk() else return []
+  saved.game.notebook.guesses.map(guess => guess.words)
 }
 
 test "a game carries on from its file, even after SIGTERM in the middle of a word" {
@@ -61,7 +61,7 @@ test "a game carries on from its file, even after SIGTERM in the middle of a wor
 
 test "a file that isn't a game, or has another box, is left alone" {
   run_as_written()
-  contents = each("shopping list", save.encode(Game.new(2)))
+  contents = each("shopping list", save.encode(Desk { game: Game.new(2) }))
   Fs.files["game.json"] = copy contents.bytes
   Env.arguments = ["game.json", "--box", "1"]
   expect main() == 1 and Fs.files["game.json"] == contents
@@ -88,7 +88,7 @@ test "a game that can't be saved says so, and is printed at the end" {
 fn keep_guess(take file: SaveFile, words: Str) -> Bool {
   var current = Game.new(1)
   current.write(notebook.Spot { tablet: 0, line: 0, position: 0 }, words)
-  file.keep(current) catch io.Error { reason: :changed, .. } { return false }
+  file.keep(Desk { game: current }) catch io.Error { reason: :changed, .. } { return false }
   true
 }
 

@@ -2,11 +2,14 @@
 // in it but the player's own.
 import json { Json }
 import ./box { BoxNumber }
-import ./game { Game }
+import ./desk { Desk }
+import ./game { Game, Refusal }
 import ./notebook { Spot }
 import ./tablet { Restoration }
 
 data SavedGuess { spot: Spot, words: Text }
+
+data GapText { line: Size, text: Text }
 
 data Saved {
   box: BoxNumber,
@@ -14,9 +17,14 @@ data Saved {
   restoration: Restoration,
   attempts: Size,
   is_won: Bool,
+  gap_texts: List<GapText> = [],
 }
 
-Saved is Json { is_saved = true }
+// A game with no text in its gaps is written as it was before they were saved.
+Saved is Json {
+  is_saved = true
+  omits_defaults = true
+}
 
 pub data FalseWin {}
 
@@ -24,7 +32,11 @@ pub FalseWin is Shown {
   fn text(self) -> LogLine { "it says that the game is won, but it isn't" }
 }
 
-pub fn encode(current: Game) -> Text {
+pub fn encode(state: Desk) -> Text {
+  current = state.game
+  gap_texts =
+    List.filled_by(current.restoration.size, line => GapText { line, text: state.gap_text(line) })
+
   json.encode(Saved {
     box: current.box.number,
     guesses: current.notebook.guesses.map(guess => SavedGuess {
@@ -34,11 +46,12 @@ pub fn encode(current: Game) -> Text {
     restoration: current.restoration,
     attempts: current.attempts,
     is_won: current.key is not none,
+    gap_texts: gap_texts.filter(gap => not gap.text.is_empty()),
   })
 }
 
 // The file may have been edited, so each move in it is played again under the usual rules.
-pub fn decode(contents: [u8]) -> Game {
+pub fn decode(contents: [u8]) -> Desk {
   saved = json.decode_saved<Saved>(contents)
   failed_attempts = Size.of(saved.attempts - if saved.is_won { 1 } else { 0 }) else fail FalseWin {}
   var resumed = Game.new(saved.box, failed_attempts)
@@ -52,5 +65,9 @@ pub fn decode(contents: [u8]) -> Game {
     if resumed.key is none { fail FalseWin {} }
   }
 
-  resumed
+  for gap in saved.gap_texts {
+    if resumed.box.broken.lines.get(gap.line)?.is_broken != true { fail Refusal.no_gap }
+  }
+
+  Desk.reopened(resumed, Map.of(saved.gap_texts, gap => (gap.line, gap.text)))
 }

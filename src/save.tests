@@ -1,5 +1,7 @@
 import ./scholar
 
+fn reloaded(current: Game) -> Game { decode(encode(Desk { game: current })).game }
+
 fn restored_game() -> Game {
   var current = Game.new(7)
   answer = scholar.decipher(current.box.intact).restore(current.box.intact, current.box.broken)
@@ -14,25 +16,33 @@ test "guesses come back as they were, and in order" (number: BoxNumber, guesses:
   var current = Game.new(number)
   spots = current.readings().flat_map(whole => whole.cells()).map(cell => cell.spot)
   for (choice, words) in guesses { current.write(spots[choice % spots.size], words) }
-  expect decode(encode(current)) == current
+  expect reloaded(current) == current
+}
+
+test "any text comes back to its gap" (line: u8, text: Text) {
+  row = Size(line % 3)
+  resumed = decode(encode(Desk { game: Game.new(1), waiting: Map.of_pairs([(row, text)]) }))
+  for other in 0..3 {
+    expect resumed.gap_text(other) == if other == row { text } else { "" }
+  }
 }
 
 test "a restoration comes back, and is won only if it was handed in" {
   var current = restored_game()
-  expect decode(encode(current)) == current and current.key is none
+  expect reloaded(current) == current and current.key is none
   current.submit()
-  expect decode(encode(current)) == current and current.key is not none
+  expect reloaded(current) == current and current.key is not none
 }
 
 test "wrong attempts are still counted when a game comes back" {
   var current = restored_game()
   current.press(0, current.vocabulary()[0])
   current.submit()
-  expect decode(encode(current)) == current and current.attempts == 1
+  expect reloaded(current) == current and current.attempts == 1
 
   current.smooth(0)
   current.submit()
-  expect decode(encode(current)) == current and current.attempts == 2
+  expect reloaded(current) == current and current.attempts == 2
 }
 
 test "a file can't break the rules" {
@@ -40,11 +50,12 @@ test "a file can't break the rules" {
   current.write(Spot { tablet: 9, line: 0, position: 0 }, "to")
   current.smooth(0)
   current.submit()
-  text = encode(current)
+  text = encode(Desk { game: current, waiting: Map.of_pairs([(2, "90 wool")]) })
   expect decode(text.replace(`"is_won":false`, `"is_won":true`)) fails FalseWin {}
   expect decode(won_earlier.replace(`"attempts":1`, `"attempts":0`)) fails FalseWin {}
   expect decode(text.replace(`"tablet":9`, `"tablet":11`)) fails game.Refusal.no_group
   expect decode(text.replace(`[],[]]`, `[],[],[["hut"]]]`)) fails game.Refusal.no_gap
+  expect decode(text.replace(`"line":2`, each(`"line":3`, `"line":5`))) fails game.Refusal.no_gap
   expect decode(text.replace(`"box":7`, `"box":0`)) fails json.Error { .. }
 }
 
@@ -55,7 +66,7 @@ const won_earlier = `{"box":2,"guesses":[{"spot":{"tablet":0,"line":0,"position"
 
 test "a game that was won in an earlier release is still won, and its guess still right" {
   resumed = decode(won_earlier)
-  key = resumed.key else panic("it was won")
-  expect resumed.notebook.guesses.map(guess => key.meanings.get(guess.group)) == ["to"]
+  key = resumed.game.key else panic("it was won")
+  expect resumed.game.notebook.guesses.map(guess => key.meanings.get(guess.group)) == ["to"]
   expect encode(resumed) == won_earlier
 }

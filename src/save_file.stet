@@ -1,6 +1,6 @@
 // Keeps a game in the file that the player named.
 import io
-import ./game { Game }
+import ./desk { Desk }
 import ./save
 
 // `contents` is what the file held when it was last read or written, or none if it wasn't there.
@@ -15,11 +15,11 @@ pub fn SaveFile.open(path: Path) -> SaveFile {
 }
 
 // Returns none for a file that's yet to be made.
-pub fn SaveFile.game(self) -> Game? { save.decode(try @contents) }
+pub fn SaveFile.desk(self) -> Desk? { save.decode(try @contents) }
 
 // Fails if something else has written the file, since that may be another sitting's work.
-pub fn SaveFile.keep(edit self, current: Game) {
-  latest = save.encode(current).into_bytes()
+pub fn SaveFile.keep(edit self, state: Desk) {
+  latest = save.encode(state).into_bytes()
   if @contents == latest { return }
 
   io.update(@path, found => {

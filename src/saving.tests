@@ -3,6 +3,7 @@
 import tasks
 import extra/tui
 import server/scenarios { HostProcess, becomes_true, start_command }
+import ./desk { Desk }
 import ./game { Game }
 import ./harness { Press, ctrl_q, down, f1, shift_tab }
 import ./main
@@ -104,7 +105,7 @@ test "whatever she typed, she comes back to the tablets that she'd have seen by 
 
 test "a sitting never overwrites what another has saved since it began" with scenarios {
   scenarios.run(main.main, autostart: false, () => {
-    scenarios.write_file("game.json", save.encode(Game.new(1)))
+    scenarios.write_file("game.json", save.encode(Desk { game: Game.new(1) }))
     first = start_command("game.json", has_terminal: true)
     second = start_command("game.json", has_terminal: true)
     press(second, "", "box 1")

@@ -455,7 +455,7 @@ test "no keys at any size lose the cursor, or a game that can be saved" (
     if sitting.state.mode is :choosing(_) { expect sitting.state.group() is none }
   }
 
-  expect save.decode(save.encode(sitting.state.game)) == sitting.state.game
+  expect save.decode(save.encode(sitting.state)).game == sitting.state.game
 }
 
 type Progress = untouched | read | restored_blind | restored | one_short
@@ -479,7 +479,7 @@ fn expect_answer_hidden(number: BoxNumber, progress: Progress, keys_typed: [Text
     }
 
     expect seen.runs() == twin_seen.runs()
-    expect save.encode(real.state.game) == save.encode(twin.state.game)
+    expect save.encode(real.state) == save.encode(twin.state)
   }
 }
 
