@@ -132,6 +132,46 @@ test "a save that failed is tried again, and then the warning goes" with scenari
   })
 }
 
+test "a game whose file is removed or replaced after her last move isn't lost" with scenarios {
+  is_replaced = each(false, true)
+  scenarios.run(main.main, autostart: false, () => {
+    app = start_command("game.json", has_terminal: true)
+    press(app, "\roil\r", "You wrote “oil”")
+    _ = tasks.sleep(1100ms)
+    if is_replaced {
+      scenarios.write_file("game.json", "shopping list")
+    } else {
+      scenarios.main_host().edit_disk((edit disk) => { _ = disk.files.swap_remove("game.json") })
+    }
+
+    app.type_text(ctrl_q)
+    exit_code = app.wait_for_exit(2s)
+    contents = scenarios.read_file("game.json") else ""
+    if is_replaced {
+      expect exit_code == 1 and app.terminal_output().contains(`"words":"oil"`)
+      expect contents == "shopping list"
+    } else {
+      expect exit_code == 0 and contents.contains(`"words":"oil"`)
+    }
+  })
+}
+
+// The first sync is of the new file, and the second is of its folder, after the rename.
+test "a save that failed at its last step isn't taken for another sitting's" with scenarios {
+  scenarios.run(main.main, autostart: false, () => {
+    scenarios.write_file("game.json", save.encode(Desk { game: Game.new(1) }))
+    app = start_command("game.json", has_terminal: true)
+    scenarios.main_host().edit_disk((edit disk) => disk.syncs_before_failure = 1)
+    press(app, "oil\r", "Not saved")
+    expect (scenarios.read_file("game.json") else "").contains(`"words":"oil"`)
+
+    scenarios.main_host().edit_disk((edit disk) => disk.syncs_before_failure = none)
+    app.type_text("salt\r" + ctrl_q)
+    expect app.wait_for_exit(2s) == 0
+    expect (scenarios.read_file("game.json") else "").contains(`"words":"salt"`)
+  })
+}
+
 test "a game with no file knows that it isn't kept" with scenarios {
   scenarios.run(main.main, autostart: false, () => {
     app = start_command("", has_terminal: true)
