@@ -82,4 +82,4 @@ Each time a box is made, the program checks that every missing group is on an in
 - The curator knows every word in the table above. What the game says it has taken a guess to mean is what the warnings use, and it's in full view at 80 by 24.
 - The drafts, the sums in the margin, the ticks and the marks on the screen follow your reading, right or wrong.
 - The rest of the screen and the keys, including a whole game.
-- Saving and loading, including a kill, a full disk and two sittings with one file. Whatever keys you've pressed, you come back to the tablets that you left.
+- Saving and loading, including a kill, a full or failing disk, a file that's removed or replaced, and two sittings with one file. Whatever keys you've pressed, you come back to the tablets that you left.
