@@ -169,6 +169,12 @@ test "a tablet that adds up isn't ticked until all its groups are read" {
   expect Screen(screen).margin(3, true) == "3✓" and tab_marks(screen)[0] == " "
 }
 
+test "the broken tablet isn't ticked while its top line is still missing" {
+  var sitting = sit_with_right_reading()
+  screen = sitting.after(shift_tab + down + "potter\r" + down + "54 18 18 wool from weaver\r")
+  expect Screen(screen).margin(4, true) == "133✓" and tab_marks(screen)[10] == " "
+}
+
 table Slip | words: Str {
   unread   | ""
   strange  | "goat"
