@@ -204,16 +204,13 @@ fn sit_with_slips(number: BoxNumber, slips: [(u8, Slip)]) -> (Sitting, Map<Group
   (sitting, her_words)
 }
 
-test "the margins and the tabs follow her own reading, right or wrong" (
-  number: BoxNumber,
-  slips: List<(u8, Slip)>,
-  is_restored: Bool,
-) {
+// `is_filled` says which of the three gaps she has restored.
+fn expect_margins_and_tabs(number: BoxNumber, slips: [(u8, Slip)], is_filled: [Bool; 3]) {
   (start, her_words) = sit_with_slips(number, slips)
   var sitting = start
   opened = TabletBox.new(number)
   missing = box.missing_text(opened)
-  if is_restored { sitting.press_all(missing) }
+  sitting.press_all(List.filled_by(3, row => if is_filled[row] { missing[row] } else { [] }))
   warnings = conflicts.find(sitting.state.game.readings())
 
   for index, whole in opened.tablets() {
@@ -221,7 +218,7 @@ test "the margins and the tabs follow her own reading, right or wrong" (
     screen = Screen(text)
     lines = List.filled_by(whole.lines.size, row => {
       if not whole.lines[row].is_broken { return whole.lines[row].groups }
-      if is_restored { whole.lines[row].groups + missing[row] } else { List<Group>() }
+      if is_filled[row] { whole.lines[row].groups + missing[row] } else { List<Group>() }
     })
 
     last = lines.size - 1
@@ -245,6 +242,19 @@ test "the margins and the tabs follow her own reading, right or wrong" (
     expect tab_marks(text)[index]
       == if is_marked { "!" } else if is_read and adds_up { "✓" } else { " " }
   }
+}
+
+test "the margins and the tabs follow her own reading, right or wrong" (
+  number: BoxNumber,
+  slips: List<(u8, Slip)>,
+  is_filled: [Bool; 3],
+) {
+  expect_margins_and_tabs(number, slips, is_filled)
+}
+
+// A drawn reading is seldom right enough for a tick.
+test "they follow a right reading, whichever gaps are filled" {
+  expect_margins_and_tabs(1, [], [each(false, true), each(false, true), each(false, true)])
 }
 
 // Returns each word in a row of the clay, with its column. Plaster and the gap's cursor aren't
