@@ -22,7 +22,7 @@ None.
 - Case and question marks don't matter when guesses are compared.
 - A total is checked once all the round signs on its tablet are read as numbers. A line is subtracted only if she reads one of its groups as "less" or the like, so a total can be marked while her numbers are right.
 - Where her guesses give two word orders, the rarer is marked, or both if they tie.
-- A tick on a tab means that the tablet is fully read, adds up and has no warning. It doesn't mean that it's right.
+- A tick on a tab means that the tablet is fully read, has no empty gap, adds up and has no warning. It doesn't mean that it's right.
 - A broken line has room for nine signs in all. A restoration has to match the scribe's order of words and of number signs.
 - Text in a gap also stays if its group is refused, as it is on a full line. Delete clears that text, as Esc does, and takes a group out only when there's none. The verdict and the warnings go only by the groups that are pressed in.
 - The verdict is the only thing that consults the answer. It comes only when she asks, and says only yes or no. She can ask any number of times. After she has won, the restoration can't be changed, but guesses can.

@@ -80,6 +80,10 @@ pub fn ReadLine.has_empty_gap(self) -> Bool {
   @is_broken and not @cells.any(cell => cell.is_restored)
 }
 
+pub fn ReadLine.is_fully_read(self) -> Bool {
+  not @has_empty_gap() and @cells.all(cell => cell.gloss is not :blank)
+}
+
 // Adds up the numbers that she reads on this line. It's none if there are no round signs, if she
 // hasn't read them all as numbers, or if more may have been lost.
 pub fn ReadLine.amount(self) -> i128? {

@@ -157,7 +157,7 @@ fn title_bar(state: Desk, readings: [Reading], warnings: [Conflict]) {
 // A tick means that the tablet is fully read with no conflict, and not that it's read rightly.
 fn tab_mark(read_as: Reading, has_warning: Bool) -> (Text, Style) {
   if has_warning { return ("!", alarm) }
-  is_read = read_as.adds_up() == true and read_as.cells().all(cell => cell.gloss is not :blank)
+  is_read = read_as.adds_up() == true and read_as.lines.all(line => line.is_fully_read())
   if is_read { ("✓", Style { color: :green }) } else { (" ", Style {}) }
 }
 
