@@ -239,6 +239,12 @@ test "no text finds a group that she hasn't read" {
   expect sitting.state.game.restoration[0].is_empty()
 }
 
+test "Space presses nothing in when she has typed nothing" {
+  var sitting = sit_down()
+  _ = sitting.after(each("", "\r?\r") + shift_tab + "\r  ")
+  expect sitting.state.game.restoration[0].is_empty()
+}
+
 test "text waits in its gap while she looks elsewhere" {
   var sitting = sit_at_gap()
   before = sitting.after("54 frm weaver")
