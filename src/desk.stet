@@ -125,6 +125,11 @@ pub fn Desk.follow(edit self) {
 pub fn Desk.type_text(edit self, text: Str) {
   claim identical(@game.notebook, old @game.notebook) and @cursor == old @cursor
   claim if old @mode is :writing(words) { @mode is :writing(longer) and longer.starts_with(words) }
+
+  // **Typing presses a group in only for a word that she had typed.**
+  claim identical(@game.restoration, old @game.restoration)
+    or (old @mode is :choosing(open) and not open.query.is_blank())
+
   claim if (old self).is_settled() {
     @is_settled() and every row: Size { @has_kept_text(old self, row) }
   }
