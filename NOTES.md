@@ -24,6 +24,7 @@ None.
 - Where her guesses give two word orders, the rarer is marked, or both if they tie.
 - A tick on a tab means that the tablet is fully read, has no empty gap, adds up and has no warning. It doesn't mean that it's right.
 - A broken line has room for nine signs in all. A restoration has to match the scribe's order of words and of number signs.
+- In a gap, Space presses a group in only after a whole word of hers, and not if one of her phrases goes on from there. Enter presses in whichever group the tray highlights.
 - Text in a gap also stays if its group is refused, as it is on a full line. Delete clears that text, as Esc does, and takes a group out only when there's none. The verdict and the warnings go only by the groups that are pressed in.
 - The verdict is the only thing that consults the answer. It comes only when she asks, and says only yes or no. She can ask any number of times. After she has won, the restoration can't be changed, but guesses can.
 - A game with a file is saved within a second of each change, and at exit. That includes the text in its gaps, but a half-typed guess is saved only at exit. A file that isn't a game, has another box than `--box` asks for, or was written by something else meanwhile is never overwritten. A file that's removed meanwhile is made again, and one that's replaced draws "Not saved" even if she makes no move. If the last save fails, the game is printed and the exit code is 1.

@@ -29,6 +29,8 @@ pub fn Tray.move(edit self, current: Game, step: Int) {
 
 // Returns true if a space would end the word, because none of her phrases goes on from there.
 pub fn Tray.is_whole_word(self, current: Game) -> Bool {
+  if @query.is_blank() { return false }
+
   group = @chosen(current) else return false
   is_exact = sense.agree(words_for(current, group), @query)
   is_exact and containing(current, "{@query} ").is_empty()
