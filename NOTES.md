@@ -1,7 +1,10 @@
 # Notes
 
 ## Open questions about the spec
-None.
+- **Should Ctrl-R first press in a whole word that's still in a gap?** It doesn't. After `to ferryman` with no Space or Enter, the line looks finished but lacks its last group, so the verdict is no, and counts as a try. It could press the word in, or say that text is waiting.
+- **Should `?` be text in a gap?** It opens the letter unless she's partway through a word, and the letter ignores keys until Space, Enter or Esc. So `?to ferryman` gives just "ferryman". Rule 7 could be taken to forbid that, and F1 alone could open the letter there.
+- **Should an older guess for a group find it in a gap?** Only the latest does. With "from" in ink on one tablet and a later "via" on another, `from` is told "You haven't read any group that way".
+- **Should Ctrl-C ask, when there's no file?** It ends the game at once, and her work is lost. Ctrl-Q asks.
 
 ## Rules that must always hold
 1. The language never changes under me: a group has one meaning, and the word order and the numbers are the same on every tablet.
@@ -26,6 +29,7 @@ None.
 - A broken line has room for nine signs in all. A restoration has to match the scribe's order of words and of number signs.
 - In a gap, Space presses a group in only after a whole word of hers, and not if one of her phrases goes on from there. Enter presses in whichever group the tray highlights.
 - Text in a gap also stays if its group is refused, as it is on a full line. Delete clears that text, as Esc does, and takes a group out only when there's none. The verdict and the warnings go only by the groups that are pressed in.
+- While a gap has text, Left and Right move in its tray. So the arrows can't reach the signs before that gap until the text is pressed in or cleared.
 - The verdict is the only thing that consults the answer. It comes only when she asks, and says only yes or no. She can ask any number of times. After she has won, the restoration can't be changed, but guesses can.
 - A game with a file is saved within a second of each change, and at exit. That includes the text in its gaps, but a half-typed guess is saved only at exit. A file that isn't a game, has another box than `--box` asks for, or was written by something else meanwhile is never overwritten. A file that's removed meanwhile is made again, and one that's replaced draws "Not saved" even if she makes no move. If the last save fails, the game is printed and the exit code is 1.
-- Without a file, Ctrl-Q asks before it drops an unfinished game's guesses, or its text in a gap. Ctrl-C doesn't ask.
+- Without a file, Ctrl-Q asks before it drops an unfinished game's guesses, or its text in a gap.

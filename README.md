@@ -17,7 +17,7 @@ It needs a UTF-8 terminal of at least 80 by 24.
     tmp/main game.json   # a random box, which is kept in game.json and carries on from there
     tmp/main --box 1     # box 1, which is the same for everyone; with no file, nothing is kept
 
-The curator's letter explains the rest, and `?` brings it back.
+The curator's letter explains the rest, and `?` brings it back. To begin a guess with a question mark, press Enter first.
 
 | Key | What it does |
 |-|-|
@@ -63,10 +63,10 @@ The proofs run from a box's signs, and from each key, to the words that are hand
 - **Ctrl-E** puts the words at the cursor under every copy of that group that the scribes wrote. It changes no other group's ink, and no other key changes ink away from the cursor.
 - **A stray key does no harm.** Only the game's own keys change ink, or end the guess that you're typing. Others, such as End or Ctrl-L, leave it open.
 - **The sense of a guess** that's handed to the screen and the warnings depends on its words alone. Which words are known, and what the two then do with it, are only tested.
-- **No key drops the text in a gap,** unless you're in that gap and press Backspace, Delete or Esc, or a group is pressed in for it. That the group accounts for all of the text is only tested.
+- **No key drops the text in a gap,** unless you're in that gap and press Backspace, Delete or Esc, or a group is pressed in for it. That what you type gets into the gap, and that the group accounts for all of it, are only tested.
 - **You win with the missing text, and with nothing else.** Ctrl-R on the tablets wins whenever your restoration is exactly what broke off, and a win stays won. That the gaps have room for that text, and accept it, is only tested.
 - **The verdict is worked out only for Ctrl-R,** and never for another key. The compiler also checks that the code that draws can't reach it, even through a copy of the game. Loading a game that was won checks it again. That the answer gets out in no other way is only tested.
-- **With no file, you're not let go unasked** from an unfinished game that has a guess, a half-typed guess, a group pressed in or text in a gap. That Ctrl-Q goes by this decision, and shows its question, is only tested.
+- **With no file, Ctrl-Q asks first** in an unfinished game that has a guess, a half-typed guess, a group pressed in or text in a gap. The decision to ask is proved. That Ctrl-Q goes by it, and shows its question, is only tested. Ctrl-C never asks.
 
 ## What's checked as it runs
 
