@@ -5,9 +5,10 @@ import extra/tui
 import server/scenarios { HostProcess, becomes_true, start_command }
 import ./desk { Desk }
 import ./game { Game }
-import ./harness { Press, ctrl_q, down, f1, shift_tab }
+import ./harness { Press, ctrl_q, ctrl_r, down, f1, shift_tab }
 import ./main
 import ./save
+import ./scholar
 
 fn screen_of(app: HostProcess) -> Text {
   var pane = tui.Pane.new(80, 24, 0)
@@ -54,6 +55,22 @@ test "text in a gap is there again after Ctrl-Q, or a kill that comes a second l
     second = start_command("game.json", has_terminal: true)
     press(second, shift_tab, "90 wool")
     press(second, "man", "to the ferryman")
+  })
+}
+
+test "a game that's won is still won when it comes back with text in a gap" with scenarios {
+  scenarios.run(main.main, autostart: false, () => {
+    scenarios.write_file("game.json", save.encode(Desk { game: scholar.read_rightly(1) }))
+    first = start_command("game.json", has_terminal: true)
+    typed = shift_tab + "to ferryman" + down + "potter" + down + "54 18 18 wool from weaver"
+    press(first, typed + ctrl_r, "in 1 try")
+    press(first, "\rxyz", "xyz")
+    first.type_text(ctrl_q)
+    expect first.wait_for_exit(2s) == 0
+
+    second = start_command("game.json", has_terminal: true)
+    press(second, shift_tab, "xyz")
+    press(second, ctrl_r, "in 1 try")
   })
 }
 

@@ -284,6 +284,72 @@ test "Delete clears the text in a gap before it takes a group out" {
   expect sitting.pressed_in() == "54"
 }
 
+const will_wait = "The curator will wait until you press this text in or clear it."
+const top_gap = Spot { tablet: 10, line: 0, position: 0 }
+
+// Returns the keys that type into the three gaps, from the first tablet.
+fn in_gaps(top: Str, middle: Str, bottom: Str) -> Text {
+  shift_tab + top + down + middle + down + bottom
+}
+
+test "Ctrl-R presses in the last word of each gap, from any tablet" {
+  var sitting = sit_with_right_reading()
+  middle = each("potter\r", "potter")
+  screen = sitting.after(in_gaps("to ferryman", middle, "54 18 18 wool from weaver"))
+  expect not screen.contains("11✓")
+  expect sitting.after(each("\t", "") + ctrl_r).contains("in 1 try")
+}
+
+test "the curator waits at the topmost gap whose text isn't a whole word" {
+  var sitting = sit_with_right_reading()
+  screen = sitting.after(in_gaps("to ferry", "potter", "54 18 18 wool from weaver") + "\t" + ctrl_r)
+  expect screen.contains(will_wait) and sitting.state.game.attempts == 0
+  expect sitting.state.game.restoration[1..] == box.missing_text(sitting.state.game.box)[1..]
+  expect sitting.state.cursor == top_gap and sitting.state.gap_text(0) == "ferry"
+  expect sitting.after("\r" + ctrl_r).contains("in 1 try")
+}
+
+test "stray text holds up the tick and the verdict, but a space doesn't, and a win stays won" {
+  var sitting = sit_with_right_reading()
+  _ = sitting.after(in_gaps("to ferryman\r", "potter\r", "54 18 18 wool from weaver\r"))
+  expect not sitting.after("xyz").contains("11✓")
+  screen = sitting.after(ctrl_r)
+  expect screen.contains(will_wait) and screen.contains("xyz")
+  expect sitting.after("\x1b").contains("11✓")
+  expect sitting.after("\r" + each(" ", "\u{a0}", "\u{3000}")).contains("11✓")
+
+  ending = sitting.after(ctrl_r)
+  expect ending.contains("in 1 try")
+  expect sitting.after("\rxyz").contains("11✓")
+  expect sitting.after(ctrl_r) == ending
+}
+
+test "the curator asks about text before she asks about an empty gap, and neither is a try" {
+  var sitting = sit_with_right_reading()
+  (typed, reply, count) = each(("to baker", "Every gap", 2), ("to xyz", will_wait, 1))
+  expect sitting.after(shift_tab + typed + ctrl_r).contains(reply)
+  expect sitting.state.game.restoration[0].size == count and sitting.state.game.attempts == 0
+}
+
+test "Ctrl-R goes by the group that she has highlighted, as Space does" {
+  var sitting = sit_at_gap()
+  expect sitting.after("to" + right + ctrl_r).contains(will_wait)
+  _ = sitting.after("\r")
+  expect sitting.pressed_in() == "total"
+}
+
+test "Ctrl-R leaves a word that there's no room for" {
+  var sitting = sit_at_gap()
+  expect sitting.after("1 ".repeat(9) + "54" + ctrl_r).contains(will_wait)
+  expect sitting.state.gap_text(2) == "54" and sitting.state.game.restoration[2].size == 9
+}
+
+test "Ctrl-R inks a half-typed guess before it looks for the words in the gaps" {
+  var sitting = sit_down()
+  expect sitting.after(shift_tab + "dear\tdear" + ctrl_r).contains("Every gap")
+  expect sitting.state.game.restoration[0] == [sitting.state.game.vocabulary()[0]]
+}
+
 test "text in a gap counts as work that quitting would lose" {
   var sitting = sit_down()
   expect sitting.after(shift_tab + "oil" + ctrl_q).contains("lose your guesses?")
