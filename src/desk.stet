@@ -62,6 +62,11 @@ pub fn Desk.gap_text(self, row: Size) -> Str {
   }
 }
 
+// True if no gap has any text but spaces.
+pub spec fn Desk.has_clear_gaps(self) -> Bool {
+  every row in 0..@game.box.broken.lines.size { @gap_text(row).is_blank() }
+}
+
 // True if the gap has all the text that it had, or a group was pressed in for it.
 pub spec fn Desk.has_kept_text(self, before: Desk, row: Size) -> Bool {
   @gap_text(row).starts_with(before.gap_text(row))

@@ -204,10 +204,16 @@ fn sit_with_slips(number: BoxNumber, slips: [(u8, Slip)]) -> (Sitting, Map<Group
   (sitting, her_words)
 }
 
-// `is_filled` says which of the three gaps she has restored.
-fn expect_margins_and_tabs(number: BoxNumber, slips: [(u8, Slip)], is_filled: [Bool; 3]) {
+// `is_filled` says which of the three gaps she has restored, and `waiting` has the text in them.
+fn expect_margins_and_tabs(
+  number: BoxNumber,
+  slips: [(u8, Slip)],
+  is_filled: [Bool; 3],
+  waiting: Map<Size, Text> = Map(),
+) {
   (start, her_words) = sit_with_slips(number, slips)
   var sitting = start
+  sitting.state.waiting = waiting
   opened = TabletBox.new(number)
   missing = box.missing_text(opened)
   sitting.press_all(List.filled_by(3, row => if is_filled[row] { missing[row] } else { [] }))
@@ -238,9 +244,10 @@ fn expect_margins_and_tabs(number: BoxNumber, slips: [(u8, Slip)], is_filled: [B
       not groups.is_empty() and groups.all(group => not her_words[group].is_empty())
     })
 
+    has_text = index == 10 and waiting.any((_, left) => not left.is_blank())
     is_marked = warnings.any(warning => warning.tablet == index)
     expect tab_marks(text)[index]
-      == if is_marked { "!" } else if is_read and adds_up { "✓" } else { " " }
+      == if is_marked { "!" } else if is_read and adds_up and not has_text { "✓" } else { " " }
   }
 }
 
@@ -255,6 +262,11 @@ test "the margins and the tabs follow her own reading, right or wrong" (
 // A drawn reading is seldom right enough for a tick.
 test "they follow a right reading, whichever gaps are filled" {
   expect_margins_and_tabs(1, [], [each(false, true), each(false, true), each(false, true)])
+}
+
+test "they follow a right reading, whichever gap has text left in it" {
+  waiting = Map.of_pairs([(Size(each(0..3)), Text(each("x", " ", " 18")))])
+  expect_margins_and_tabs(1, [], [true, true, true], waiting)
 }
 
 // Returns each word in a row of the clay, with its column. Plaster and the gap's cursor aren't

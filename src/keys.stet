@@ -21,10 +21,23 @@ pub fn handle(edit state: Desk, event: Event) -> Bool {
   // The claims that assume this hold for every key of a sitting, since a new desk is settled.
   claim if before.is_settled() { state.is_settled() }
 
-  // **Ctrl-R wins with the missing text.**
+  // **Ctrl-R wins with the missing text and no other text in a gap,** and not otherwise.
   spec is_asked = before.page is :tablets and event is :key(:char('r'), :ctrl)
-  claim if is_asked and before.is_settled() {
-    before.game.box.judge(before.game.restoration) is none or state.game.key is not none
+  claim if before.is_settled() and before.game.key is none {
+    (state.game.key is not none)
+      == (is_asked
+        and state.game.box.judge(state.game.restoration) is not none
+        and state.has_clear_gaps())
+  }
+
+  // If she left no text in a gap, the verdict is on just the groups that she had pressed in.
+  claim if is_asked and before.is_settled() and before.has_clear_gaps() {
+    state.has_clear_gaps() and state.game.restoration == before.game.restoration
+  }
+
+  // **There's no verdict, and no try is counted, while text waits in a gap.**
+  claim if before.is_settled() and not state.has_clear_gaps() {
+    TabletBox.judge never called and state.game.attempts == before.game.attempts
   }
 
   // **Enter, an arrow, Tab or Ctrl-E keeps what she typed, and spreads it.**

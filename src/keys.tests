@@ -3,6 +3,8 @@ import unicode
 import ./game { Game }
 import ./notebook { Spot }
 import ./scholar
+import ./script { Group }
+import ./tray { Tray }
 
 // Every group is read rightly, some in a phrase, except that the baker is left unread.
 fn deciphered() -> Game {
@@ -132,6 +134,53 @@ fn handle_in_gap(edit state: Desk, event: Event, edit text: Text) {
   }
 }
 
+fn go_to_gap(edit state: Desk, row: Size) {
+  state.finish()
+  state.cursor = Spot {
+    tablet: 10,
+    line: row,
+    position: state.game.box.broken.lines[row].groups.size,
+  }
+
+  state.resume()
+}
+
+// Returns the groups that a gap would have if she went there and pressed Space.
+fn after_space(take state: Desk, row: Size) -> List<Group> {
+  if not is_in_gap(state) or state.cursor.line != row { go_to_gap(edit state, row) }
+  _ = handle(edit state, :key(:char(' '), :plain))
+  state.game.restoration[row]
+}
+
+// Presses Ctrl-R when the gaps hold `texts`, checks the reply, and brings those up to date.
+fn ask_curator(edit state: Desk, edit texts: List<Text>) {
+  before = copy state
+  _ = handle(edit state, :key(:char('r'), :ctrl))
+  restored = state.game.restoration
+  for row, edit text in texts {
+    expect restored[row] == after_space(before, row)
+    if restored[row] != before.game.restoration[row] {
+      expect covers(state.game.notebook.draft(restored[row][restored[row].size - 1]).words(), text)
+      text = ""
+    }
+
+    expect state.gap_text(row) == text
+  }
+
+  unfinished = texts.find_where(text => not text.is_blank())
+  is_judged = unfinished is none and restored[..3].all(groups => not groups.is_empty())
+  is_won = is_judged and restored == box.missing_text(state.game.box)
+  expect state.game.attempts == before.game.attempts + if is_judged { 1 } else { 0 }
+  expect (state.game.key is not none) == is_won
+  expect state.notice.contains("doesn't fit") == (is_judged and not is_won)
+  expect state.notice.contains("will wait") == (unfinished is not none)
+  if unfinished is some(row) {
+    expect is_in_gap(state) and state.cursor.line == row
+  } else {
+    expect state.cursor == before.cursor
+  }
+}
+
 test "text leaves a gap only if she erases it, or for a guess that covers it" (steps: List<Step>) {
   var texts = List.filled(3, Text())
   var state = Desk {
@@ -145,13 +194,57 @@ test "text leaves a gap only if she erases it, or for a guess that covers it" (s
     if not is_in_gap(state) and step is not :command(_) { continue }
     for event in step.events() {
       row = state.cursor.line
-      if is_in_gap(state) {
+      if state.page is :tablets and event is :key(:char('r'), :ctrl) {
+        ask_curator(edit state, edit texts)
+      } else if is_in_gap(state) {
         handle_in_gap(edit state, event, edit texts[row])
       } else {
         _ = handle(edit state, event)
       }
 
       if is_in_gap(state) { expect typed_in_gap(state) == texts[state.cursor.line] }
+    }
+  }
+}
+
+// The ways in which she may leave a gap.
+type Leftover = untouched | right | last_word | half_word | extra_word | slip | spaces | no_room
+
+// Fills a gap, and returns the text that's left in it.
+fn leave_gap(edit state: Desk, row: Size, leftover: Leftover) -> Text {
+  missing = box.missing_text(state.game.box)[row]
+  last_word = box.meaning(state.game.box, missing[missing.size - 1])
+  (count, text) = match leftover {
+    :untouched => (0, Text())
+    :right => (missing.size, "")
+    :last_word => (missing.size - 1, last_word)
+    :half_word => (missing.size - 1, last_word.first_bytes(4))
+    :extra_word | :no_room => (missing.size, "18")
+    :slip => (missing.size, "frm")
+    :spaces => (missing.size, "  ")
+  }
+
+  for group in missing[..count] { state.game.press(row, group) }
+  while leftover is :no_room {
+    state.game.press(row, state.game.vocabulary()[0]) catch :no_room { break }
+  }
+
+  go_to_gap(edit state, row)
+  state.mode = :choosing(Tray { query: text })
+  text
+}
+
+test "however she leaves the gaps, the curator judges all that's in them, or waits" {
+  read = scholar.read_rightly(1)
+  top = each(Leftover.all)
+  for middle in Leftover.all {
+    for bottom in Leftover.all {
+      var state = Desk { game: read, page: :tablets }, texts = List<Text>()
+      for row, leftover in [top, middle, bottom] {
+        texts.push(leave_gap(edit state, row, leftover))
+      }
+
+      ask_curator(edit state, edit texts)
     }
   }
 }
