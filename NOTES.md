@@ -1,7 +1,6 @@
 # Notes
 
 ## Open questions about the spec
-- **Should Ctrl-R first press in a whole word that's still in a gap?** It doesn't. After `to ferryman` with no Space or Enter, the line looks finished but lacks its last group, so the verdict is no, and counts as a try. It could press the word in, or say that text is waiting.
 - **Should `?` be text in a gap?** It opens the letter unless she's partway through a word, and the letter ignores keys until Space, Enter or Esc. So `?to ferryman` gives just "ferryman". Rule 7 could be taken to forbid that, and F1 alone could open the letter there.
 - **Should an older guess for a group find it in a gap?** Only the latest does. With "from" in ink on one tablet and a later "via" on another, `from` is told "You haven't read any group that way".
 - **Should Ctrl-C ask, when there's no file?** It ends the game at once, and her work is lost. Ctrl-Q asks.
@@ -12,9 +11,10 @@
 3. A warning never gives the answer away. It comes only from my guesses and from what I can see, and a full, right reading gets none, so long as its words are taken as I meant them.
 4. I can always finish: every sign that the ending needs is on an intact tablet, and the evidence is enough to work it out.
 5. My guess shows as a draft wherever else its group appears, and nothing that I typed is changed unless I ask.
-6. I win when I restore exactly the missing text, and not otherwise.
+6. I win when I show the curator exactly the missing text, with no other text left in a gap, and not otherwise.
 7. Nothing that I type in a gap is dropped unless I ask.
 8. What the game says it has taken a guess to mean is what the warnings use. It depends on my words alone, and never on what the group really means.
+9. The curator never says no to a tablet that still has text waiting in a gap.
 
 ## Other rules that a player would notice
 - A box's number gives the same box in every release, because a saved game holds only that number.
@@ -25,11 +25,12 @@
 - Case and question marks don't matter when guesses are compared.
 - A total is checked once all the round signs on its tablet are read as numbers. A line is subtracted only if she reads one of its groups as "less" or the like, so a total can be marked while her numbers are right.
 - Where her guesses give two word orders, the rarer is marked, or both if they tie.
-- A tick on a tab means that the tablet is fully read, has no empty gap, adds up and has no warning. It doesn't mean that it's right.
+- A tick on a tab means that the tablet is fully read, has no empty gap, adds up and has no warning. It doesn't mean that it's right. Until she has won, tab 11 isn't ticked while a gap holds text other than spaces.
 - A broken line has room for nine signs in all. A restoration has to match the scribe's order of words and of number signs.
 - In a gap, Space presses a group in only after a whole word of hers, and not if one of her phrases goes on from there. Enter presses in whichever group the tray highlights.
-- Text in a gap also stays if its group is refused, as it is on a full line. Delete clears that text, as Esc does, and takes a group out only when there's none. The verdict and the warnings go only by the groups that are pressed in.
+- Text in a gap also stays if its group is refused, as it is on a full line. Delete clears that text, as Esc does, and takes a group out only when there's none. The warnings go only by the groups that are pressed in.
+- Ctrl-R inks a half-typed guess, and then presses in, in each gap, the group that Space would. In the gap that she's in, that goes by the group that she has highlighted. If any gap still holds text other than spaces, the cursor goes to the topmost such gap, the curator says that she'll wait, and no try is counted. That comes before the complaint about an empty gap. The groups stay pressed in whatever the reply.
 - While a gap has text, Left and Right move in its tray. So the arrows can't reach the signs before that gap until the text is pressed in or cleared.
-- The verdict is the only thing that consults the answer. It comes only when she asks, and says only yes or no. She can ask any number of times. After she has won, the restoration can't be changed, but guesses can.
+- The verdict is the only thing that consults the answer. It comes only when she asks, and says only yes or no. She can ask any number of times. After she has won, the restoration can't be changed, but guesses can, and Ctrl-R shows the ending whatever is in the gaps.
 - A game with a file is saved within a second of each change, and at exit. That includes the text in its gaps, but a half-typed guess is saved only at exit. A file that isn't a game, has another box than `--box` asks for, or was written by something else meanwhile is never overwritten. A file that's removed meanwhile is made again, and one that's replaced draws "Not saved" even if she makes no move. If the last save fails, the game is printed and the exit code is 1.
 - Without a file, Ctrl-Q asks before it drops an unfinished game's guesses, or its text in a gap.

@@ -35,6 +35,8 @@ In a gap of the broken tablet, type your own words to press in their signs, or p
 
 Text in a gap finds a group only if the whole of it is your guess for that group, a part of that guess, or a number or single known word that means the same, as "fifty-four" does for 54 and "fleece" for wool. Any other text stays in the gap, even while you look elsewhere, and is saved with the game. Backspace mends it, and Esc clears it. A number goes in one sign at a time.
 
+Ctrl-R first presses in any word that Space would, in every gap. If other text is left, the curator waits until you press it in or clear it, and doesn't count a try.
+
 ## The English that the curator knows
 
 You can write anything under a group, and it will spread, but the warnings understand only these words.
@@ -63,8 +65,9 @@ The proofs run from a box's signs, and from each key, to the words that are hand
 - **Ctrl-E** puts the words at the cursor under every copy of that group that the scribes wrote. It changes no other group's ink, and no other key changes ink away from the cursor.
 - **A stray key does no harm.** Only the game's own keys change ink, or end the guess that you're typing. Others, such as End or Ctrl-L, leave it open.
 - **The sense of a guess** that's handed to the screen and the warnings depends on its words alone. Which words are known, and what the two then do with it, are only tested.
-- **No key drops the text in a gap,** unless you're in that gap and press Backspace, Delete or Esc, or a group is pressed in for it. That what you type gets into the gap, and that the group accounts for all of it, are only tested.
-- **You win with the missing text, and with nothing else.** Ctrl-R on the tablets wins whenever your restoration is exactly what broke off, and a win stays won. That the gaps have room for that text, and accept it, is only tested.
+- **No key drops the text in a gap,** unless you're in that gap and press Backspace, Delete or Esc, or a group is pressed in for it. Only Ctrl-R presses one in for the text of a gap that you've left. That what you type gets into the gap, and that the group accounts for all of it, are only tested.
+- **You win with the missing text, and with nothing else.** Ctrl-R on the tablets wins just when the groups that are then pressed in are exactly what broke off, and no gap has any text left but spaces. If you left no text, it presses nothing in. A win stays won. That the gaps have room for the missing text and accept it, and that Ctrl-R presses in what Space would, are only tested.
+- **The curator doesn't judge while text waits in a gap.** If a key leaves a gap with any text but spaces, no verdict was worked out for it and no try was counted. What she says, and where the cursor goes, are only tested.
 - **The verdict is worked out only for Ctrl-R,** and never for another key. The compiler also checks that the code that draws can't reach it, even through a copy of the game. Loading a game that was won checks it again. That the answer gets out in no other way is only tested.
 - **With no file, Ctrl-Q asks first** in an unfinished game that has a guess, a half-typed guess, a group pressed in or text in a gap. The decision to ask is proved. That Ctrl-Q goes by it, and shows its question, is only tested. Ctrl-C never asks.
 

@@ -53,6 +53,15 @@ pub fn Desk.reopened(game: Game, waiting: Map<Size, Text>) -> Desk {
   state
 }
 
+// Returns the tray as it would be if she were in a line's gap.
+fn Desk.tray_at(self, row: Size) -> Tray {
+  if @mode is :choosing(open) and @cursor.line == row {
+    open
+  } else {
+    Tray { query: @gap_text(row) }
+  }
+}
+
 // The text in a line's gap, whether she's there or not.
 pub fn Desk.gap_text(self, row: Size) -> Str {
   if @mode is :choosing(open) and @cursor.line == row {
@@ -62,15 +71,34 @@ pub fn Desk.gap_text(self, row: Size) -> Str {
   }
 }
 
+// Returns the topmost gap whose text holds up the verdict. Once she has won, none does.
+pub fn Desk.unfinished_gap(self) -> Size? {
+  claim (result is none) == (@game.key is not none or @has_clear_gaps())
+  claim if result is some(row) {
+    row < @game.box.broken.lines.size and not @gap_text(row).is_blank()
+  }
+
+  if @game.key is not none { return none }
+  for row in 0..@game.box.broken.lines.size {
+    if not @gap_text(row).is_blank() { return row }
+  }
+
+  none
+}
+
 // True if no gap has any text but spaces.
 pub spec fn Desk.has_clear_gaps(self) -> Bool {
   every row in 0..@game.box.broken.lines.size { @gap_text(row).is_blank() }
 }
 
-// True if the gap has all the text that it had, or a group was pressed in for it.
+// True if the gap has all the text that it had, or she was there and a group was pressed in for it.
 pub spec fn Desk.has_kept_text(self, before: Desk, row: Size) -> Bool {
   @gap_text(row).starts_with(before.gap_text(row))
-    or (before.is_in_gap(row) and @pressed_count(row) == before.pressed_count(row) + 1)
+    or (before.is_in_gap(row) and @has_pressed_one(before, row))
+}
+
+pub spec fn Desk.has_pressed_one(self, before: Desk, row: Size) -> Bool {
+  @pressed_count(row) == before.pressed_count(row) + 1
 }
 
 spec fn Desk.pressed_count(self, row: Size) -> Int { (@game.restoration.get(row) else []).size }
@@ -251,9 +279,36 @@ pub fn Desk.erase(edit self) {
   @game.write(@cursor, "")
 }
 
-// After she has won, this shows the ending again.
+// Asks for the verdict, unless there's text in a gap that Space wouldn't press in. After she has
+// won, this shows the ending again.
 pub fn Desk.submit(edit self) {
-  claim (@game.key is not none) == (@game.box.judge(@game.restoration) is not none)
+  claim if (old self).is_settled() and old @game.key is none {
+    (@game.key is not none)
+      == (@game.box.judge(@game.restoration) is not none and @has_clear_gaps())
+  }
+
+  claim if (old self).is_settled() {
+    (@mode is :browsing or @is_settled())
+      and (@has_clear_gaps() or @game.attempts == old @game.attempts)
+      and every row: Size {
+        (@gap_text(row) == (old self).gap_text(row)) or @has_pressed_one(old self, row)
+      }
+  }
+
+  claim if (old self).is_settled() and (old self).has_clear_gaps() {
+    @has_clear_gaps() and @game.restoration == old @game.restoration
+  }
+
+  // Leaving a tray forgets which group she had highlighted.
+  trays = List.filled_by(@game.box.broken.lines.size, row => @tray_at(row))
+  @finish()
+  @press_whole_words(trays)
+
+  if @unfinished_gap() is some(row) {
+    @go_to_gap(row, trays[row])
+    @notice = "The curator will wait until you press this text in or clear it."
+    return
+  }
 
   if @game.key is none { @game.submit() }
   if @game.key is some(key) {
@@ -261,6 +316,37 @@ pub fn Desk.submit(edit self) {
   } else {
     @notice = "The curator tries it against the imprint, and shakes her head. It doesn't fit yet."
   }
+}
+
+// Does what Space would in each gap, once she has left them. If a group is refused, its text stays.
+fn Desk.press_whole_words(edit self, trays: [Tray]) {
+  claim identical(@game.notebook, old @game.notebook) and identical(@game.key, old @game.key)
+  claim @game.attempts == old @game.attempts
+  claim if trays.all(open => open.query.is_blank()) { identical(self, old self) }
+  claim every row: Size {
+    @waiting.get(row) == (old @waiting).get(row)
+      or (not @waiting.has(row) and @has_pressed_one(old self, row))
+  }
+
+  for at, open in trays {
+    invariant every row: Size {
+      (@waiting.get(row) == (old @waiting).get(row)
+          and @pressed_count(row) == (old self).pressed_count(row))
+        or (row < at and not @waiting.has(row) and @has_pressed_one(old self, row))
+    }
+
+    if not open.is_whole_word(@game) { continue }
+    group = open.chosen(@game) else continue
+    @game.press(at, group) catch _ { continue }
+    _ = @waiting.swap_remove(at)
+  }
+}
+
+fn Desk.go_to_gap(edit self, row: Size, open: Tray) {
+  position = @game.box.broken.lines[row].groups.size
+  @cursor = Spot { tablet: @game.box.intact.size, line: row, position }
+  _ = @waiting.swap_remove(row)
+  @mode = :choosing(open)
 }
 
 // Returns true if she may go, and otherwise asks her to confirm that she wants to lose her work.

@@ -136,6 +136,9 @@ pub fn Game.press(edit self, row: Size, group: Group) {
   claim identical(@notebook, old @notebook) and identical(@key, old @key)
   claim if succeeds { @restoration[row] == (old @restoration)[row] + [group] }
   claim if fails { identical(self, old self) }
+  claim every other: Size {
+    other == row or @restoration.get(other) == (old @restoration).get(other)
+  }
 
   if @key is not none { fail Refusal.already_won }
   line = @box.broken.lines.get(row) else fail Refusal.no_gap

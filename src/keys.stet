@@ -82,9 +82,12 @@ pub fn handle(edit state: Desk, event: Event) -> Bool {
   claim if not result and before.is_settled() { state.mode == before.mode }
 
   // **Text stays in its gap,** unless she's there and erases it, or a group is pressed in for it.
+  // Only Ctrl-R does that in a gap where she isn't.
   claim if before.is_settled() {
     every row: Size {
-      state.has_kept_text(before, row) or (is_erasing and before.is_in_gap(row))
+      state.has_kept_text(before, row)
+        or (is_erasing and before.is_in_gap(row))
+        or (is_asked and state.has_pressed_one(before, row))
     }
   }
 
@@ -121,6 +124,7 @@ fn on_tablet(edit state: Desk, event: Event) -> Bool {
     :key(:enter, _) => state.enter()
     :key(:left, _) => state.move_sideways(-1)
     :key(:right, _) => state.move_sideways(1)
+    :key(:char('r'), :ctrl) => state.submit()
     :key(key, mods) => {
       action = action_for(key, mods) else return false
       state.finish()
@@ -133,7 +137,7 @@ fn on_tablet(edit state: Desk, event: Event) -> Bool {
 }
 
 // Each of these keeps what she was typing before it does anything else.
-type Action = move_by_line(Int) | turn(Int) | follow | use_everywhere | submit | open(Page)
+type Action = move_by_line(Int) | turn(Int) | follow | use_everywhere | open(Page)
 
 table action_for(key: Key, mods: Mods) -> Action? {
   :up                | _      => :move_by_line(-1)
@@ -143,7 +147,6 @@ table action_for(key: Key, mods: Mods) -> Action? {
   :tab or :page_down | _      => :turn(1)
   :char('f')         | :ctrl  => :follow
   :char('e')         | :ctrl  => :use_everywhere
-  :char('r')         | :ctrl  => :submit
   :char('g')         | :ctrl  => :open(:signs)
   :function(1)       | _      => :open(:letter)
   _                  | _      => none
@@ -157,7 +160,6 @@ fn perform(edit state: Desk, action: Action) {
     :turn(step) => state.turn(step)
     :follow => state.follow()
     :use_everywhere => state.game.use_everywhere(state.cursor)
-    :submit => state.submit()
     :open(page) => state.page = page
   }
 }

@@ -145,7 +145,9 @@ fn title_bar(state: Desk, readings: [Reading], warnings: [Conflict]) {
     ui.label("  box {state.game.box.number}", style: muted)
     ui.spacer()
     for index, read_as in readings {
-      (mark, style) = tab_mark(read_as, warnings.any(warning => warning.tablet == index))
+      has_warning = warnings.any(warning => warning.tablet == index)
+      has_text = index == state.game.box.intact.size and state.unfinished_gap() is not none
+      (mark, style) = tab_mark(read_as, has_warning, has_text)
       ui.label(" {index + 1}{mark}", style: Style {
         ..style,
         reverse: index == state.cursor.tablet,
@@ -155,10 +157,10 @@ fn title_bar(state: Desk, readings: [Reading], warnings: [Conflict]) {
 }
 
 // A tick means that the tablet is fully read with no conflict, and not that it's read rightly.
-fn tab_mark(read_as: Reading, has_warning: Bool) -> (Text, Style) {
+fn tab_mark(read_as: Reading, has_warning: Bool, has_text: Bool) -> (Text, Style) {
   if has_warning { return ("!", alarm) }
   is_read = read_as.adds_up() == true and read_as.lines.all(line => line.is_fully_read())
-  if is_read { ("✓", Style { color: :green }) } else { (" ", Style {}) }
+  if is_read and not has_text { ("✓", Style { color: :green }) } else { (" ", Style {}) }
 }
 
 fn note(read_as: Reading) {

@@ -266,7 +266,7 @@ test "each gap shows its own text, and the curator's reply is seen over it" {
   var sitting = sit_at_gap()
   screen = sitting.after("90 wool" + up + "pottr" + up)
   expect screen.contains("90 wool") and screen.contains("pottr")
-  expect sitting.after("to fery" + ctrl_r).contains("Every gap")
+  expect sitting.after("to fery" + ctrl_r).contains(will_wait)
 }
 
 test "a word that there's no room for stays in the gap" {
