@@ -233,6 +233,45 @@ test "a phrase of hers is found by any part of it, but not by more than it" {
   expect sitting.state.game.restoration[2] == [wool.group]
 }
 
+// Returns the words under the groups in the tray, in a window of 80 by 24.
+fn tray_words(screen: Str) -> Text { screen.lines()[22].words().list().join(" ") }
+
+test "a gap finds a group by an older guess that's still in ink" {
+  var sitting = sit_with_right_reading()
+  [from] = sitting.state.game.notebook.guesses.filter(guess => guess.words == "from")
+    else panic("she has read from once")
+  sitting.state.cursor = from.spot
+  expect sitting.after(ctrl_f + "via\r").contains("“from” on tablet 1")
+  expect tray_words(sitting.after(shift_tab + shift_tab + "from")) == "via"
+  _ = sitting.after(each(" ", "\r", ctrl_r))
+  expect sitting.state.game.restoration[0] == [from.group]
+}
+
+test "an older guess comes before a part of another, until it's erased" {
+  var sitting = sit_with_right_reading()
+  expect tray_words(sitting.after("\tat" + shift_tab + shift_tab + "to")) == "at total"
+  _ = sitting.after(" ")
+  expect sitting.state.game.restoration[0] == [sitting.state.game.vocabulary()[0]]
+  expect tray_words(sitting.after("\t" + delete + shift_tab + "to")) == "total"
+}
+
+test "a latest guess comes before an older one, and one that she typed over finds nothing" {
+  var sitting = sit_with_right_reading()
+  _ = sitting.after(down + right + "salt" + ctrl_f + "oil" + shift_tab.repeat(3) + down + down)
+  expect tray_words(sitting.after("salt")) == "salt oil"
+  _ = sitting.after(" ")
+  expect sitting.pressed_in() == "salt"
+  expect tray_words(sitting.after("\t" + down + right + "tar" + shift_tab + "salt")) == "salt"
+}
+
+test "Space waits for a phrase that goes on in an older guess" {
+  var sitting = sit_with_right_reading()
+  _ = sitting.after("to the\tto" + shift_tab + shift_tab + "to ")
+  expect sitting.state.game.restoration[0].is_empty()
+  _ = sitting.after("the ")
+  expect sitting.state.game.restoration[0] == [sitting.state.game.vocabulary()[0]]
+}
+
 test "no text finds a group that she hasn't read" {
   var sitting = sit_down()
   expect sitting.after(shift_tab + "\r?\r").contains(not_found)
