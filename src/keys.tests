@@ -6,7 +6,8 @@ import ./scholar
 import ./script { Group }
 import ./tray { Tray }
 
-// Every group is read rightly, some in a phrase, except that the baker is left unread.
+// Every group is read rightly, some in a phrase, except that the baker is left unread. The group
+// for "from" has a later guess as well.
 fn deciphered() -> Game {
   var current = scholar.read_rightly(1)
   for guess in copy current.notebook.guesses {
@@ -18,6 +19,9 @@ fn deciphered() -> Game {
     }
   }
 
+  cells = current.readings().flat_map(read_as => read_as.cells())
+  from = cells.first_where(cell => cell.gloss == :draft("from")) else panic("she has read from")
+  current.write(from.spot, "via")
   current
 }
 
@@ -53,6 +57,10 @@ fn covers(guess: Str, text: Str) -> Bool {
   } else {
     words.contains(bare) or same_as(bare) == words
   }
+}
+
+fn is_covered(state: Desk, group: Group, text: Str) -> Bool {
+  state.game.notebook.guesses.any(guess => guess.group == group and covers(guess.words, text))
 }
 
 table Command | key: Key   | mods: Mods {
@@ -126,7 +134,7 @@ fn handle_in_gap(edit state: Desk, event: Event, edit text: Text) {
   after = state.game.restoration[row]
   if after.size > before.size {
     expect after[..after.size - 1] == before
-    expect covers(state.game.notebook.draft(after[before.size]).words(), text)
+    expect text.is_empty() or is_covered(state, after[before.size], text)
     text = ""
   } else {
     expect after == before or (text.is_empty() and event is :key(:backspace | :delete, _))
@@ -160,7 +168,7 @@ fn ask_curator(edit state: Desk, edit texts: List<Text>) {
   for row, edit text in texts {
     expect restored[row] == after_space(before, row)
     if restored[row] != before.game.restoration[row] {
-      expect covers(state.game.notebook.draft(restored[row][restored[row].size - 1]).words(), text)
+      expect is_covered(state, restored[row][restored[row].size - 1], text)
       text = ""
     }
 

@@ -1,0 +1,110 @@
+// These tests compare the tray with a plain list of what she has in ink, in box 1.
+import ./notebook { Spot }
+
+table Wording | words: Str     | means: Str? {
+  to          | "to"           | "to"
+  capital     | "To"           | "to"
+  doubted     | "to?"          | "to"
+  synonym     | "for"          | "to"
+  longer      | "to the"       | "to"
+  total       | "total"        | "total"
+  phrase      | "jars of oil"  | "oil"
+  phrase_end  | "of oil"       | "oil"
+  mixed       | "of oil, salt" | none
+  oil         | "oil"          | "oil"
+  strange     | "tot"          | none
+}
+
+// How some text fits a guess, from best to worst.
+type Fit = same_words | same_meaning_within | same_meaning | part | no_fit
+
+fn fit(guess: Wording, text: Wording) -> Fit {
+  (guessed, typed) = (guess.words.lower_ascii(), text.words.lower_ascii())
+  is_alike = text.means is not none and text.means == guess.means
+  if guessed == typed { return :same_words }
+  if guessed.contains(typed) {
+    return if is_alike { :same_meaning_within } else { :part }
+  }
+
+  if is_alike and not typed.contains(" ") { :same_meaning } else { :no_fit }
+}
+
+// There are few places, so that her guesses often share a group or a spot.
+data Place { group: Int where 0 <= it < 3, occurrence: Int where 0 <= it < 3 }
+
+type Move = write(Place, Wording) | erase(Place) | use_everywhere(Place)
+
+data Ink { place: Place, wording: Wording }
+
+// Returns the game after these moves, and the ink that's left, with the oldest first.
+fn played(moves: [Move]) -> (Game, List<Ink>) {
+  var current = Game.new(1), inks = List<Ink>()
+  cells = current.readings().flat_map(read_as => read_as.cells())
+  spots: List<List<Spot>> = current.vocabulary().map(group => {
+    cells.filter(cell => cell.group == group).map(cell => cell.spot)
+  })
+
+  for move in moves {
+    match move {
+      :write(place, wording) => {
+        current.write(spots[place.group][place.occurrence], wording.words)
+        inks.retain(ink => ink.place != place)
+        inks.push(Ink { place, wording })
+      }
+      :erase(place) => {
+        current.write(spots[place.group][place.occurrence], "")
+        inks.retain(ink => ink.place != place)
+      }
+      :use_everywhere(place) => if copy inks.first_where(ink => ink.place == place) is some(used) {
+        current.use_everywhere(spots[place.group][place.occurrence])
+        for edit ink in inks {
+          if ink.place.group == place.group { ink.wording = used.wording }
+        }
+      }
+    }
+  }
+
+  (current, inks)
+}
+
+// Whole fits of a latest guess come first, then those of an older one, and then parts.
+fn rank(inks: [Ink], group: Int, text: Wording) -> (Int, Int)? {
+  fits = inks.filter(ink => ink.place.group == group).map(ink => Int(fit(ink.wording, text)))
+  (latest, best) = (try fits.last(), try fits.min())
+  if latest < Int(Fit.part) { return (0, latest) }
+  if best < Int(Fit.part) { return (1, best) }
+  if best == Int(Fit.part) { (2, 0) } else { none }
+}
+
+fn expect_tray_follows_ink(moves: [Move]) {
+  (current, inks) = played(moves)
+  for text in Wording.all {
+    ranked = [0, 1, 2].filter_map(group => rank(inks, group, text).map(order => (order, group)))
+    listed = ranked.sorted()
+    expect Tray { query: text.words }.matches(current)
+      == listed.map(((_, group)) => current.vocabulary()[group])
+
+    goes_on =
+      inks.any(ink => ink.wording.words.lower_ascii().contains("{text.words.lower_ascii()} "))
+    for index, ((tier, _), _) in listed {
+      expect Tray { query: text.words, index }.is_whole_word(current) == (tier < 2 and not goes_on)
+    }
+  }
+}
+
+test "the tray and Space go by all of her ink, and by nothing else" (moves: List<Move>) {
+  expect_tray_follows_ink(moves)
+}
+
+test "they do for any two guesses for one group, beside an older and a latest for others" {
+  first = each(Wording.all)
+  for second in Wording.all {
+    expect_tray_follows_ink([
+      :write(Place { group: 0, occurrence: 0 }, :synonym),
+      :write(Place { group: 0, occurrence: 1 }, :total),
+      :write(Place { group: 1, occurrence: 0 }, first),
+      :write(Place { group: 1, occurrence: 1 }, second),
+      :write(Place { group: 2, occurrence: 0 }, :doubted),
+    ])
+  }
+}
