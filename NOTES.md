@@ -2,7 +2,6 @@
 
 ## Open questions about the spec
 - **Should `?` be text in a gap?** It opens the letter unless she's partway through a word, and the letter ignores keys until Space, Enter or Esc. So `?to ferryman` gives just "ferryman". Rule 7 could be taken to forbid that, and F1 alone could open the letter there.
-- **Should an older guess for a group find it in a gap?** Only the latest does. With "from" in ink on one tablet and a later "via" on another, `from` is told "You haven't read any group that way".
 - **Should Ctrl-C ask, when there's no file?** It ends the game at once, and her work is lost. Ctrl-Q asks.
 
 ## Rules that must always hold
@@ -27,7 +26,8 @@
 - Where her guesses give two word orders, the rarer is marked, or both if they tie.
 - A tick on a tab means that the tablet is fully read, has no empty gap, adds up and has no warning. It doesn't mean that it's right. Until she has won, tab 11 isn't ticked while a gap holds text other than spaces.
 - A broken line has room for nine signs in all. A restoration has to match the scribe's order of words and of number signs.
-- In a gap, Space presses a group in only after a whole word of hers, and not if one of her phrases goes on from there. Enter presses in whichever group the tray highlights.
+- The tray lists first the groups whose latest guess matches the text as a whole, in the same words or with the same meaning. Next come those with an older guess that does. In each of the two, the same words come before the same meaning. Last, in the order that they first appear, are the groups where the text is only a part of a guess, latest or older. Each is listed once, with its latest guess under it.
+- In a gap, Space presses a group in only after a whole word of hers, and not if one of her phrases goes on from there. Both go by every guess that's still in ink. Enter presses in whichever group the tray highlights.
 - Text in a gap also stays if its group is refused, as it is on a full line. Delete clears that text, as Esc does, and takes a group out only when there's none. The warnings go only by the groups that are pressed in.
 - Ctrl-R inks a half-typed guess, and then presses in, in each gap, the group that Space would. In the gap that she's in, that goes by the group that she has highlighted. If any gap still holds text other than spaces, the cursor goes to the topmost such gap, the curator says that she'll wait, and no try is counted. That comes before the complaint about an empty gap. The groups stay pressed in whatever the reply.
 - While a gap has text, Left and Right move in its tray. So the arrows can't reach the signs before that gap until the text is pressed in or cleared.

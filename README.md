@@ -33,7 +33,7 @@ The curator's letter explains the rest, and `?` brings it back. To begin a guess
 
 In a gap of the broken tablet, type your own words to press in their signs, or press Enter to choose from a tray. Backspace takes the last group out.
 
-Text in a gap finds a group only if the whole of it is your guess for that group, a part of that guess, or a number or single known word that means the same, as "fifty-four" does for 54 and "fleece" for wool. Any other text stays in the gap, even while you look elsewhere, and is saved with the game. Backspace mends it, and Esc clears it. A number goes in one sign at a time.
+Text in a gap finds a group only if the whole of it is one of your guesses for that group, a part of that guess, or a number or single known word that means the same, as "fifty-four" does for 54 and "fleece" for wool. Any guess that's still in ink will do, though the tray shows the latest. Any other text stays in the gap, even while you look elsewhere, and is saved with the game. Backspace mends it, and Esc clears it. A number goes in one sign at a time.
 
 Ctrl-R first presses in any word that Space would, in every gap. If other text is left, the curator waits until you press it in or clear it, and doesn't count a try.
 
@@ -84,5 +84,6 @@ Each time a box is made, the program checks that every missing group is on an in
 - The warnings. Their code is given only the tablets, the notes and the player's work, and never the language. Right guesses that are taken as they were meant draw none, apart from a total whose word for "less" is still unread.
 - The curator knows every word in the table above. What the game says it has taken a guess to mean is what the warnings use, and it's in full view at 80 by 24.
 - The drafts, the sums in the margin, the ticks and the marks on the screen follow your reading, right or wrong.
+- The tray finds a group by each guess that's in ink, and by none that you've erased or typed over. The tests check its order, and what Space would do, against a plain list of your ink.
 - The rest of the screen and the keys, including a whole game.
 - Saving and loading, including a kill, a full or failing disk, a file that's removed or replaced, and two sittings with one file. Whatever keys you've pressed, you come back to the tablets that you left.

@@ -40,14 +40,23 @@ pub fn of(words: Str) -> Sense? {
 // Returns true if two guesses say the same thing, as "4" and "Four?" do.
 pub fn agree(a: Str, b: Str) -> Bool { plain(a) == plain(b) or (of(a) is some(it) and of(b) == it) }
 
-// Returns true if a guess can take the place of some text with no word lost. They have to agree,
-// and a phrase has to be part of the guess, since the words around its known word count for nothing
-// in `agree`.
-pub fn restates(guess: Str, words: Str) -> Bool {
+// Text to look for among her guesses. There may be hundreds of those, so it's made sense of once.
+pub type Sought { text: Text, meant: Sense?, is_one_term: Bool }
+
+pub fn Sought.new(words: Str) -> Sought {
   text = plain(words)
-  not guess.is_empty()
-    and agree(guess, words)
-    and (is_one_term(text) or plain(guess).contains(text))
+  Sought { text, meant: of(words), is_one_term: is_one_term(text) }
+}
+
+// Returns true if a guess can take the place of the text with no word lost. They have to agree, and
+// a phrase has to be part of the guess, since the words around its known word count for nothing in
+// its sense.
+pub fn Sought.is_restated_by(self, guess: Str) -> Bool {
+  if guess.is_empty() { return false }
+
+  guessed = plain(guess)
+  if guessed == @text { return true }
+  (@is_one_term or guessed.contains(@text)) and @meant is not none and of(guess) == @meant
 }
 
 // `number` would overlook a dash at either end, which may be a word of its own.

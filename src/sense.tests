@@ -75,6 +75,8 @@ test "guesses agree if they read alike or mean the same" {
   expect not agree("4", "5") and not agree("goat", "sheep") and not agree("oil", "goat")
 }
 
+fn restates(guess: Str, words: Str) -> Bool { Sought(words).is_restated_by(guess) }
+
 test "a guess restates a number, one known word or a part of itself, and nothing longer" {
   expect restates("54", each("Fifty-four?", "fifty four", "+54")) and restates("-4", "-04")
   expect restates("minus", "-") and restates("a dozen", "12") and restates("12", "a dozen")

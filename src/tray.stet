@@ -2,21 +2,25 @@
 // it.
 import unicode
 import ./game { Game }
+import ./notebook { Guess }
 import ./script { Group }
-import ./sense
+import ./sense { Sought }
 
 // `index` is the chosen one of the groups that match the query.
 pub data Tray { query: Text = "", index: Size = 0 }
 
-// Her very words come first, then words that mean the same, and then words that contain the query.
-// A group takes the place of the whole query, so each match has to account for all of it.
+// Any guess that's in ink finds its group. Latest guesses that match as a whole come first, then
+// older ones that do, and then guesses that only contain the query. A group takes the place of the
+// whole query, so each match has to account for all of it.
 pub fn Tray.matches(self, current: Game) -> List<Group> {
   if @query.is_empty() { return current.vocabulary() }
 
-  partial = containing(current, @query)
-  alike = current.vocabulary().filter(group => sense.restates(words_for(current, group), @query))
-  exact = alike.filter(group => unicode.equals_no_case(words_for(current, group), @query))
-  Set.of(exact + alike.filter(group => partial.has(group)) + alike + partial).keys()
+  inked = ink(current)
+  alike = restating(inked, @query)
+  exact = alike.filter(guess => unicode.equals_no_case(guess.words, @query))
+  whole = exact + containing(alike, @query) + alike
+  latest = whole.filter(guess => current.notebook.latest_for(guess.group) == guess)
+  Set.of((latest + whole + containing(inked, @query)).map(guess => guess.group)).keys()
 }
 
 pub fn Tray.chosen(self, current: Game) -> Group? { @matches(current).get(@index) }
@@ -32,14 +36,23 @@ pub fn Tray.is_whole_word(self, current: Game) -> Bool {
   if @query.is_blank() { return false }
 
   group = @chosen(current) else return false
-  is_exact = sense.agree(words_for(current, group), @query)
-  is_exact and containing(current, "{@query} ").is_empty()
+  inked = ink(current)
+  is_exact = restating(inked, @query).any(guess => guess.group == group)
+  is_exact and containing(inked, "{@query} ").is_empty()
 }
 
-fn containing(current: Game, text: Str) -> List<Group> {
-  current.vocabulary().filter(group => {
-    unicode.lower(words_for(current, group)).contains(unicode.lower(text))
-  })
+// Returns her guesses, in the order of their groups in the tray.
+fn ink(current: Game) -> List<Guess> {
+  guesses = current.notebook.guesses
+  current.vocabulary().flat_map(group => guesses.filter(guess => guess.group == group))
 }
 
-fn words_for(current: Game, group: Group) -> Text { current.notebook.draft(group).words() }
+fn restating(guesses: [Guess], text: Str) -> List<Guess> {
+  sought = Sought(text)
+  guesses.filter(guess => sought.is_restated_by(guess.words))
+}
+
+fn containing(guesses: [Guess], text: Str) -> List<Guess> {
+  wanted = unicode.lower(text)
+  guesses.filter(guess => unicode.lower(guess.words).contains(wanted))
+}
