@@ -15,6 +15,8 @@ pub const left = "\x1b[D"
 pub const shift_tab = "\x1b[Z"
 pub const delete = "\x1b[3~"
 pub const home = "\x1b[H"
+pub const page_up = "\x1b[5~"
+pub const page_down = "\x1b[6~"
 pub const f1 = "\x1bOP"
 pub const ctrl_e = "\x05"
 pub const ctrl_f = "\x06"

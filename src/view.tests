@@ -8,7 +8,7 @@ import unicode
 import ./box { BoxNumber }
 import ./game { Game }
 import ./harness { Press, Sitting, sit_down, sit_with_right_reading }
-import ./harness { up, down, right, left, shift_tab, delete, home, f1 }
+import ./harness { up, down, right, left, shift_tab, delete, home, page_up, page_down, f1 }
 import ./harness { ctrl_e, ctrl_f, ctrl_g, ctrl_q, ctrl_r }
 import ./notebook { Spot }
 import ./save
@@ -37,6 +37,12 @@ test "Tab goes round the tablets, and the last is broken" {
   var sitting = sit_down()
   expect sitting.after(shift_tab).contains("░░░")
   expect not sitting.after("\t\t").contains("░") and sitting.state.cursor.tablet == 1
+}
+
+test "Page Up goes to the previous tablet, and Page Down to the next" {
+  var sitting = sit_down()
+  expect sitting.after(page_up).contains("░░░") and sitting.state.cursor.tablet == 10
+  expect not sitting.after(page_down + page_down).contains("░") and sitting.state.cursor.tablet == 1
 }
 
 test "a small window says what it needs, and takes no blind guesses" {
@@ -531,6 +537,12 @@ test "? shows the whole letter, unless it's part of a guess" {
   expect letter.contains("Dear cataloger") and letter.contains("Ctrl-Q  quit")
   expect not letter.contains("…")
   expect sitting.after("\roil?\r").contains("You wrote “oil?”")
+}
+
+test "F1 shows the letter, and keeps a half-typed guess" {
+  var sitting = sit_down()
+  expect sitting.after("to" + f1).contains("Dear cataloger")
+  expect sitting.after("\r").contains("You wrote “to”")
 }
 
 test "the list of signs has her words, and no meanings before she has won" {
