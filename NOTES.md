@@ -1,8 +1,7 @@
 # Notes
 
 ## Open questions about the spec
-- **Should `?` be text in a gap?** It opens the letter unless she's partway through a word, and the letter ignores keys until Space, Enter or Esc. So `?to ferryman` gives just "ferryman". Rule 7 could be taken to forbid that, and F1 alone could open the letter there.
-- **Should Ctrl-C ask, when there's no file?** It ends the game at once, and her work is lost. Ctrl-Q asks.
+None.
 
 ## Rules that must always hold
 1. The language never changes under me: a group has one meaning, and the word order and the numbers are the same on every tablet.
@@ -30,7 +29,9 @@
 - In a gap, Space presses a group in only after a whole word of hers, and not if one of her phrases goes on from there. Both go by every guess that's still in ink. Enter presses in whichever group the tray highlights.
 - Text in a gap also stays if its group is refused, as it is on a full line. Delete clears that text, as Esc does, and takes a group out only when there's none. The warnings go only by the groups that are pressed in.
 - Ctrl-R inks a half-typed guess, and then presses in, in each gap, the group that Space would. In the gap that she's in, that goes by the group that she has highlighted. If any gap still holds text other than spaces, the cursor goes to the topmost such gap, the curator says that she'll wait, and no try is counted. That comes before the complaint about an empty gap. The groups stay pressed in whatever the reply.
+- `?` opens the letter whenever she isn't partway through typing, in a gap too. Keys pressed at the letter aren't text in a gap.
 - While a gap has text, Left and Right move in its tray. So the arrows can't reach the signs before that gap until the text is pressed in or cleared.
 - The verdict is the only thing that consults the answer. It comes only when she asks, and says only yes or no. She can ask any number of times. After she has won, the restoration can't be changed, but guesses can, and Ctrl-R shows the ending whatever is in the gaps.
 - A game with a file is saved within a second of each change, and at exit. That includes the text in its gaps, but a half-typed guess is saved only at exit. A file that isn't a game, has another box than `--box` asks for, or was written by something else meanwhile is never overwritten. A file that's removed meanwhile is made again, and one that's replaced draws "Not saved" even if she makes no move. If the last save fails, the game is printed and the exit code is 1.
 - Without a file, Ctrl-Q asks before it drops an unfinished game's guesses, or its text in a gap.
+- Ctrl-C ends the game without asking.

@@ -197,3 +197,12 @@ test "a game with no file knows that it isn't kept" with scenarios {
     expect app.wait_for_exit(2s) == 0
   })
 }
+
+test "Ctrl-C ends a game with no file, and doesn't ask" with scenarios {
+  scenarios.run(main.main, autostart: false, () => {
+    app = start_command("", has_terminal: true)
+    press(app, "\roil\r", "You wrote “oil”")
+    app.type_text("\x03")
+    expect app.wait_for_exit(2s) == 130
+  })
+}

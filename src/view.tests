@@ -539,6 +539,13 @@ test "? shows the whole letter, unless it's part of a guess" {
   expect sitting.after("\roil?\r").contains("You wrote “oil?”")
 }
 
+test "? shows the letter from a gap too, and keys pressed there aren't text in the gap" {
+  var sitting = sit_at_gap()
+  before = sitting.after("")
+  expect sitting.after("?to").contains("Dear cataloger")
+  expect sitting.after(" ") == before
+}
+
 test "F1 shows the letter, and keeps a half-typed guess" {
   var sitting = sit_down()
   expect sitting.after("to" + f1).contains("Dear cataloger")
