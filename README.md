@@ -33,7 +33,9 @@ The curator's letter explains the rest, and `?` brings it back. To begin a guess
 
 In a gap of the broken tablet, type your own words to press in their signs, or press Enter to choose from a tray. Backspace takes the last group out.
 
-Text in a gap finds a group only if the whole of it is one of your guesses for that group, a part of that guess, or a number or single known word that means the same, as "fifty-four" does for 54 and "fleece" for wool. Any guess that's still in ink will do, though the tray shows the latest. Any other text stays in the gap, even while you look elsewhere, and is saved with the game. Backspace mends it, and Esc clears it. A number goes in one sign at a time.
+Text in a gap finds a group only if the whole of it is one of your guesses for that group, a part of that guess, or a number or single known word that means the same, as "fifty-four" does for 54 and "fleece" for wool. Any other text stays in the gap, even while you look elsewhere, and is saved with the game. Backspace mends it, and Esc clears it. A number goes in one sign at a time.
+
+Every guess that's still in ink finds its group, though the tray shows only the latest.
 
 Ctrl-R first presses in any word that Space would, in every gap. If other text is left, the curator waits until you press it in or clear it, and doesn't count a try.
 

@@ -287,19 +287,19 @@ pub fn Desk.submit(edit self) {
       == (@game.box.judge(@game.restoration) is not none and @has_clear_gaps())
   }
 
+  claim if (old self).is_settled() { @mode is :browsing or @is_settled() }
+  claim if (old self).is_settled() { @has_clear_gaps() or @game.attempts == old @game.attempts }
   claim if (old self).is_settled() {
-    (@mode is :browsing or @is_settled())
-      and (@has_clear_gaps() or @game.attempts == old @game.attempts)
-      and every row: Size {
-        (@gap_text(row) == (old self).gap_text(row)) or @has_pressed_one(old self, row)
-      }
+    every row: Size {
+      @gap_text(row) == (old self).gap_text(row) or @has_pressed_one(old self, row)
+    }
   }
 
   claim if (old self).is_settled() and (old self).has_clear_gaps() {
     @has_clear_gaps() and @game.restoration == old @game.restoration
   }
 
-  // Leaving a tray forgets which group she had highlighted.
+  // These are taken first, since closing a tray forgets which group she had highlighted.
   trays = List.filled_by(@game.box.broken.lines.size, row => @tray_at(row))
   @finish()
   @press_whole_words(trays)

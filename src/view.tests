@@ -365,7 +365,7 @@ test "stray text holds up the tick and the verdict, but a space doesn't, and a w
 
   ending = sitting.after(ctrl_r)
   expect ending.contains("in 1 try")
-  expect sitting.after("\rxyz").contains("11✓")
+  expect sitting.after("\r" + each("xyz", "wool")).contains("11✓")
   expect sitting.after(ctrl_r) == ending
 }
 
