@@ -4,20 +4,27 @@
 None.
 
 ## Rules that must always hold
-1. The language never changes under me: a group has one meaning, and the word order and the numbers are the same on every tablet.
+1. The language never changes under me: a scribe's word has one meaning, and the word order and the numbers are the same on every tablet.
 2. Every receipt's total is right, and the notes about what was found are true.
 3. A warning never gives the answer away. It comes only from my guesses and from what I can see, and a full, right reading gets none, so long as its words are taken as I meant them.
 4. I can always finish: every sign that the ending needs is on an intact tablet, and the evidence is enough to work it out.
-5. My guess shows as a draft wherever else its group appears, and nothing that I typed is changed unless I ask.
-6. I win when I show the curator exactly the missing text, with no other text left in a gap, and not otherwise.
+5. My guess shows as a draft wherever else its group appears, unless it's set aside, and nothing that I typed is changed unless I ask.
+6. I win when I show the curator exactly the missing text, with no other text left in a gap, and not otherwise. In an unspaced game only the signs count, however I've grouped them.
 7. Nothing that I type in a gap is dropped unless I ask.
 8. What the game says it has taken a guess to mean is what the warnings use. It depends on my words alone, and never on what the group really means.
 9. The curator never says no to a tablet that still has text waiting in a gap.
+10. Tying and untying never lose a guess, a pressed sign or text in a gap. If I only change my ties and then change them back, every tablet is as it was.
+11. Until I win an unspaced game, nothing on its screen or in its file tells me where the scribe's words end, except the ends of lines and the edge of the break.
+12. A guess belongs to the signs that I wrote it under. While they aren't exactly one group it's set aside: it doesn't show, spread, draw a warning or find a group in a gap, and no key changes it.
 
 ## Other rules that a player would notice
 - A box's number gives the same box in every release, because a saved game holds only that number.
 - Every box has ten intact tablets, of which six have notes, and 18 words. The signs, numbers, word order, amounts and cast vary, but the plot doesn't.
-- The scribe decides what a group is, by leaving a space around each word. The player can't split or join groups.
+- In an ordinary game the scribe decides what a group is, by leaving a space around each word. In an unspaced game her ties do, and every other rule goes by her groups. A game never changes from one kind to the other.
+- Ctrl-T and Ctrl-U work only on the tablets, and the other pages ignore them. They say how many guesses they set aside only if there are some, and don't count those that come back or were aside already.
+- A guess that comes back has its old place among her guesses, so it's the draft only if none for its group is later. A Ctrl-E from while it was away hasn't changed it.
+- A half-typed guess stays open through Ctrl-T and Ctrl-U, and is inked under the group that the cursor is then on. If it's blank and that group has ink, it's closed, since keeping it would erase a guess that has just come back.
+- In an unspaced game, the tray and Ctrl-G don't list a group that only her pressed signs make. Ctrl-G's pages wrap around, and it opens at the first.
 - A draft is the latest guess for its group. Two guesses that disagree both stay in ink, and both are marked.
 - A half-typed guess is also kept by turning to another tablet, and by Ctrl-E, Ctrl-F, Ctrl-G, Ctrl-R and F1. It stays open if she presses Ctrl-Q and then plays on.
 - Case and question marks don't matter when guesses are compared.
@@ -31,7 +38,7 @@ None.
 - Ctrl-R inks a half-typed guess, and then presses in, in each gap, the group that Space would. In the gap that she's in, that goes by the group that she has highlighted. If any gap still holds text other than spaces, the cursor goes to the topmost such gap, the curator says that she'll wait, and no try is counted. That comes before the complaint about an empty gap. The groups stay pressed in whatever the reply.
 - `?` opens the letter whenever she isn't partway through typing, in a gap too. Keys pressed at the letter aren't text in a gap.
 - While a gap has text, Left and Right move in its tray. So the arrows can't reach the signs before that gap until the text is pressed in or cleared.
-- The verdict is the only thing that consults the answer. It comes only when she asks, and says only yes or no. She can ask any number of times. After she has won, the restoration can't be changed, but guesses can, and Ctrl-R shows the ending whatever is in the gaps.
-- A game with a file is saved within a second of each change, and at exit. That includes the text in its gaps, but a half-typed guess is saved only at exit. A file that isn't a game, has another box than `--box` asks for, or was written by something else meanwhile is never overwritten. A file that's removed meanwhile is made again, and one that's replaced draws "Not saved" even if she makes no move. If the last save fails, the game is printed and the exit code is 1.
-- Without a file, Ctrl-Q asks before it drops an unfinished game's guesses, or its text in a gap.
+- The verdict is the only thing that consults the answer. It comes only when she asks, and says only yes or no. She can ask any number of times. After she has won, the restoration's signs can't be changed, but guesses and ties can, and Ctrl-R shows the ending whatever is in the gaps.
+- A game with a file is saved within a second of each change, and at exit. That includes the text in its gaps, but a half-typed guess is saved only at exit. A file that isn't a game, has another box than `--box` asks for, has an ordinary game when `--unspaced` is given, or was written by something else meanwhile is never overwritten. A file that's removed meanwhile is made again, and one that's replaced draws "Not saved" even if she makes no move. If the last save fails, the game is printed and the exit code is 1.
+- Without a file, Ctrl-Q asks before it drops an unfinished game's guesses, even those that are set aside, its ties, or its text in a gap.
 - Ctrl-C ends the game without asking.
