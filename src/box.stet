@@ -3,7 +3,6 @@
 import random
 import ./archive { Archive, Record }
 import ./language { Language, Word }
-import ./notebook { Spot }
 import ./receipt
 import ./script { Group }
 import ./tablet { Line, Restoration, Tablet }
@@ -134,20 +133,6 @@ fn break_corner(take whole: Tablet) -> (Tablet, Restoration) {
 
 // Returns every tablet, with the broken one last.
 pub fn TabletBox.tablets(self) -> List<Tablet> { @intact + [@broken] }
-
-// Returns the group that the scribe wrote at a spot, which is none in a gap.
-pub fn TabletBox.group_at(self, spot: Spot) -> Group? {
-  // The claims about spreading rely on this to find every group.
-  claim match @tablets().get(spot.tablet) {
-    some(whole) if spot.line < whole.lines.size =>
-      result == whole.lines[spot.line].groups.get(spot.position)
-    else => result is none
-  }
-
-  tablets = @tablets()
-  line = try (try tablets.get(spot.tablet)).lines.get(spot.line)
-  line.groups.get(spot.position)
-}
 
 pub fn TabletBox.judge(self, restoration: Restoration) -> Key? {
   // **Only the missing text wins, and it always does.**

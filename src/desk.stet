@@ -110,7 +110,7 @@ pub fn Desk.group(self) -> Group? { @game.group_at(@cursor) }
 
 pub fn Desk.gloss(self) -> Gloss { @game.gloss_at(@cursor) }
 
-fn Desk.tablet(self) -> Tablet { @game.box.tablets()[@cursor.tablet] }
+fn Desk.tablet(self) -> Tablet { @game.tablets[@cursor.tablet] }
 
 fn last_position(line: Line) -> Size {
   if line.is_broken { line.groups.size } else { line.groups.size - 1 }
@@ -118,7 +118,7 @@ fn last_position(line: Line) -> Size {
 
 // Goes forward or back through the tablets, and wraps around.
 pub fn Desk.turn(edit self, step: Int) {
-  count = @game.box.tablets().size
+  count = @game.tablets.size
   @cursor = Spot { tablet: (@cursor.tablet + step).floor_mod(count), line: 0, position: 0 }
 }
 
@@ -142,7 +142,7 @@ fn Desk.move_by_group(edit self, step: Int) {
   if stops.get(here + step) is some(next) { @cursor = next }
 }
 
-// Returns every spot where the scribes wrote the group under the cursor.
+// Returns every spot where the surviving signs make the group under the cursor.
 pub fn Desk.copies(self) -> List<Spot> {
   cells = @game.readings().flat_map(read_as => read_as.cells())
   cells.filter(cell => cell.group == @group() and not cell.is_restored).map(cell => cell.spot)
@@ -343,8 +343,8 @@ fn Desk.press_whole_words(edit self, trays: [Tray]) {
 }
 
 fn Desk.go_to_gap(edit self, row: Size, open: Tray) {
-  position = @game.box.broken.lines[row].groups.size
-  @cursor = Spot { tablet: @game.box.intact.size, line: row, position }
+  last = @game.box.intact.size
+  @cursor = Spot { tablet: last, line: row, position: @game.tablets[last].lines[row].groups.size }
   _ = @waiting.swap_remove(row)
   @mode = :choosing(open)
 }

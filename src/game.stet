@@ -4,13 +4,18 @@ import ./box { BoxNumber, Key, TabletBox }
 import ./notebook { Gloss, Guess, Notebook, Spot }
 import ./reading { Reading }
 import ./script { Group }
-import ./tablet { Restoration }
+import ./tablet { Restoration, Tablet }
+import ./ties { Tie }
 
 // How many signs the clay has room for. No scribe's line is longer.
 const max_line_signs = 9
 
 pub type Game {
   pub readonly box: TabletBox,
+  pub readonly is_unspaced: Bool,
+  pub readonly ties: Set<Tie>,
+  // Every tablet, in the groups that she sees. The box's own show where the scribes' words end.
+  pub readonly tablets: List<Tablet>,
   pub readonly notebook: Notebook,
   pub readonly restoration: Restoration,
   pub readonly attempts: Size,
@@ -18,14 +23,17 @@ pub type Game {
   pub readonly key: Key? = none,
 }
   // **The language stays fixed,** and so do the tablets, whatever she does.
-  claim every method { identical(@box, old @box) }
+  claim every method {
+    identical(@box, old @box) and @is_unspaced == old @is_unspaced
+  }
+  claim @tablets == shown_tablets(@box, @is_unspaced, @ties)
 
   // **A game is won only by the missing text.**
   claim @key is none or @box.judge(@restoration) is not none
   claim every method { old @key is none or @key is not none }
 
-  // Each guess is for the group that the scribe wrote at its spot.
-  claim every guess in @notebook.guesses { @box.group_at(guess.spot) == guess.group }
+  // Each guess is for the group at its spot.
+  claim every guess in @notebook.guesses { group_in(@tablets, guess.spot) == guess.group }
 
 pub table Refusal | message: LogLine {
   no_group        | "There's no group of signs there."
@@ -40,14 +48,25 @@ pub Refusal is Shown {
   fn text(self) -> LogLine { "{@message}" }
 }
 
-pub fn Game.new(number: BoxNumber, attempts: Size = 0) -> Game {
+pub fn Game.new(number: BoxNumber, attempts: Size = 0, is_unspaced: Bool = false) -> Game {
   opened = TabletBox.new(number)
-  restoration = opened.broken.lines.map(_ => List<Group>())
-  Game { box: opened, notebook: Notebook.new(), restoration, attempts }
+  Game {
+    box: opened,
+    is_unspaced,
+    ties: Set(),
+    tablets: shown_tablets(opened, is_unspaced, Set()),
+    notebook: Notebook.new(),
+    restoration: opened.broken.lines.map(_ => List<Group>()),
+    attempts,
+  }
+}
+
+fn shown_tablets(opened: TabletBox, is_unspaced: Bool, tied: Set<Tie>) -> List<Tablet> {
+  if is_unspaced { ties.regroup(opened.tablets(), tied) } else { opened.tablets() }
 }
 
 pub fn Game.readings(self) -> List<Reading> {
-  // **The screen and the warnings get each group where the scribe wrote it, with her guess.**
+  // **The screen and the warnings get each group where it stands, with her guess.**
   claim every spot: Spot {
     if @group_at(spot) is some(group) {
       cell = result[spot.tablet].lines[spot.line].cells[spot.position]
@@ -61,17 +80,30 @@ pub fn Game.readings(self) -> List<Reading> {
     }
   }
 
-  reading.read_all(@box.tablets(), @notebook, @restoration)
+  reading.read_all(@tablets, @notebook, @restoration)
 }
 
-// Returns each group on the intact tablets, in the order that they first appear.
+// Returns each group that the surviving signs make, in the order that they first appear.
 pub fn Game.vocabulary(self) -> List<Group> {
-  Set.of(@box.intact.flat_map(whole => whole.lines.flat_map(line => line.groups))).keys()
+  Set.of(@tablets.flat_map(whole => whole.lines.flat_map(line => line.groups))).keys()
 }
 
-pub fn Game.group_at(self, spot: Spot) -> Group? { @box.group_at(spot) }
+// Returns none in a gap.
+pub fn Game.group_at(self, spot: Spot) -> Group? { group_in(@tablets, spot) }
 
-// Returns what shows under the scribe's group at a spot.
+fn group_in(tablets: [Tablet], spot: Spot) -> Group? {
+  // The claims about spreading rely on this to find every group.
+  claim match tablets.get(spot.tablet) {
+    some(whole) if spot.line < whole.lines.size =>
+      result == whole.lines[spot.line].groups.get(spot.position)
+    else => result is none
+  }
+
+  line = try (try tablets.get(spot.tablet)).lines.get(spot.line)
+  line.groups.get(spot.position)
+}
+
+// Returns what shows under the group at a spot.
 pub fn Game.gloss_at(self, spot: Spot) -> Gloss {
   if @group_at(spot) is some(group) { @notebook.gloss(spot, group) } else { :blank }
 }

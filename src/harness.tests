@@ -52,6 +52,12 @@ pub fn sit_down(size: (Int, Int) = (80, 24)) -> Sitting {
   Sitting { state: Desk { game: Game.new(1), page: :tablets }, session: ui.Session.new(size) }
 }
 
+pub fn sit_unspaced(number: BoxNumber = 1) -> Sitting {
+  var sitting = sit_down()
+  sitting.state.game = Game.new(number, is_unspaced: true)
+  sitting
+}
+
 pub fn Sitting.frame(edit self) -> tui.Frame {
   @session.render((edit provider) => with ui.View = edit provider { view.show(edit @state) })
 }

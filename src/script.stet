@@ -31,7 +31,7 @@ pub table Sign | is_round: Bool | top: Str | bottom: Str {
   rain         | false          | "═══"    | "▼▼▼"
 }
 
-// The signs of one word. The scribes left a space on each side of it.
+// The signs of one word, as the scribes spaced it or as the player has tied it.
 pub type Group = List<Sign>
 
 pub fn is_numeral(group: [Sign]) -> Bool { group.any(sign => sign.is_round) }

@@ -143,6 +143,7 @@ fn title_bar(state: Desk, readings: [Reading], warnings: [Conflict]) {
   ui.row(() => {
     ui.label("Tablets From Nowhere", style: heading)
     ui.label("  box {state.game.box.number}", style: muted)
+    if state.game.is_unspaced { ui.label(", unspaced", style: muted) }
     ui.spacer()
     for index, read_as in readings {
       has_warning = warnings.any(warning => warning.tablet == index)

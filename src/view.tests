@@ -434,7 +434,7 @@ test "once she has won she can still change a guess, and Ctrl-Q doesn't ask" {
 }
 
 // Returns the text under "This group" on a screen of 80 columns, unwrapped.
-fn side(screen: Str) -> Text {
+pub fn side(screen: Str) -> Text {
   rows =
     screen.lines()[2..20].map(row => "{row[unicode.truncate(row, 80 - side_width, "").size..]}")
   text = rows.join(" ").words().list().join(" ")
