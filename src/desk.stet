@@ -154,6 +154,26 @@ pub fn Desk.follow(edit self) {
   @cursor = copies.first_where(spot => spot.tablet > @cursor.tablet) else copies.first() else return
 }
 
+pub type TieChange = tie | untie
+
+// The cursor stays with its group's first sign, and so does a half-typed guess.
+pub fn Desk.change_ties(edit self, change: TieChange) {
+  first_sign = @game.line_at(@cursor).first_sign(@cursor.position)
+  count = match change {
+    :tie => @game.tie(@cursor)
+    :untie => @game.untie(@cursor)
+  }
+
+  @cursor.position = @game.line_at(@cursor).position_of(first_sign)
+  if count > 0 {
+    @notice = "{count.with_noun("guess is", "guesses are")} set aside. "
+      + "A guess comes back when its signs are one group again."
+  }
+
+  // Keeping a blank guess would erase one that has just come back.
+  if @mode is :writing(words) and words.is_blank() and @gloss() is :ink(_) { @mode = :browsing }
+}
+
 // Typing starts a new guess, as it would in a spreadsheet. In a gap, it searches the tray.
 pub fn Desk.type_text(edit self, text: Str) {
   claim identical(@game.notebook, old @game.notebook) and @cursor == old @cursor

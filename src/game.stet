@@ -4,7 +4,7 @@ import ./box { BoxNumber, Key, TabletBox }
 import ./notebook { Gloss, Guess, Notebook, Spot }
 import ./reading { Reading }
 import ./script { Group }
-import ./tablet { Restoration, Tablet }
+import ./tablet { Line, Restoration, Tablet }
 import ./ties { Tie }
 
 // How many signs the clay has room for. No scribe's line is longer.
@@ -32,8 +32,10 @@ pub type Game {
   claim @key is none or @box.judge(@restoration) is not none
   claim every method { old @key is none or @key is not none }
 
-  // Each guess is for the group at its spot.
-  claim every guess in @notebook.guesses { group_in(@tablets, guess.spot) == guess.group }
+  // Each guess is for the group at its spot, unless it's set aside.
+  claim every guess in @notebook.guesses {
+    guess.is_set_aside or group_in(@tablets, guess.spot) == guess.group
+  }
 
 pub table Refusal | message: LogLine {
   no_group        | "There's no group of signs there."
@@ -42,6 +44,12 @@ pub table Refusal | message: LogLine {
   no_room         | "There's no room on the clay for that."
   unfinished      | "Every gap in the last tablet needs some signs first."
   already_won     | "The tablet is already restored."
+  spaced          | "Signs can be tied only in an unspaced game."
+  in_gap          | "Signs can't be tied or untied in a gap."
+  round_sign      | "Round signs can't be tied."
+  end_of_line     | "A group can't cross the end of a line."
+  edge_of_break   | "A group can't cross the edge of the break."
+  no_ties         | "This group is only one sign, so it has no ties to undo."
 }
 
 pub Refusal is Shown {
@@ -87,6 +95,8 @@ pub fn Game.readings(self) -> List<Reading> {
 pub fn Game.vocabulary(self) -> List<Group> {
   Set.of(@tablets.flat_map(whole => whole.lines.flat_map(line => line.groups))).keys()
 }
+
+pub fn Game.line_at(self, spot: Spot) -> read Line { @tablets[spot.tablet].lines[spot.line] }
 
 // Returns none in a gap.
 pub fn Game.group_at(self, spot: Spot) -> Group? { group_in(@tablets, spot) }
@@ -136,7 +146,8 @@ pub fn Game.write(edit self, spot: Spot, words: Str) {
   group = @group_at(spot) else fail Refusal.no_group
   trimmed = unicode.trim(words)
   if trimmed.is_empty() { return @notebook.erase(spot) }
-  @notebook.write(Guess { spot, group, words: trimmed })
+  first_sign = @line_at(spot).first_sign(spot.position)
+  @notebook.write(Guess { spot, group, words: trimmed, first_sign })
 }
 
 // Makes what shows at this spot her reading of that group on every tablet.
@@ -161,6 +172,41 @@ pub fn Game.use_everywhere(edit self, spot: Spot) {
   group = @group_at(spot) else fail Refusal.no_group
   gloss = @notebook.gloss(spot, group)
   if gloss is not :blank { @notebook.revise(group, gloss.words()) }
+}
+
+// Ties the last sign of a group to the next on its line, and returns how many guesses that set
+// aside.
+pub fn Game.tie(edit self, spot: Spot) -> Size {
+  group = @group_at(spot) else fail Refusal.in_gap
+  line = @line_at(spot)
+  next = line.groups.get(spot.position + 1)
+    else fail if line.is_broken { Refusal.edge_of_break } else { Refusal.end_of_line }
+  if script.is_numeral(group) or script.is_numeral(next) { fail Refusal.round_sign }
+
+  var tied = copy @ties
+  tied.add(Tie { first: group[group.size - 1], second: next[0] })
+  @regroup(tied)
+}
+
+// Undoes each tie within a group, and returns how many guesses that set aside.
+pub fn Game.untie(edit self, spot: Spot) -> Size {
+  group = @group_at(spot) else fail Refusal.in_gap
+  if group.size == 1 { fail Refusal.no_ties }
+
+  var tied = copy @ties
+  for at in 1..group.size {
+    tied.swap_remove(Tie { first: group[at - 1], second: group[at] })
+  }
+
+  @regroup(tied)
+}
+
+fn Game.regroup(edit self, take tied: Set<Tie>) -> Size {
+  if not @is_unspaced { fail Refusal.spaced }
+
+  @ties = tied
+  @tablets = shown_tablets(@box, @is_unspaced, @ties)
+  @notebook.lay_on(@tablets)
 }
 
 // Adds a group to the end of a broken line.

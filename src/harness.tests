@@ -23,6 +23,8 @@ pub const ctrl_f = "\x06"
 pub const ctrl_g = "\x07"
 pub const ctrl_q = "\x11"
 pub const ctrl_r = "\x12"
+pub const ctrl_t = "\x14"
+pub const ctrl_u = "\x15"
 
 pub table Press | keys: Str {
   go_up         | up

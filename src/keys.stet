@@ -125,6 +125,8 @@ fn on_tablet(edit state: Desk, event: Event) -> Bool {
     :key(:left, _) => state.move_sideways(-1)
     :key(:right, _) => state.move_sideways(1)
     :key(:char('r'), :ctrl) => state.submit()
+    :key(:char('t'), :ctrl) if state.game.is_unspaced => state.change_ties(:tie)
+    :key(:char('u'), :ctrl) if state.game.is_unspaced => state.change_ties(:untie)
     :key(key, mods) => {
       action = action_for(key, mods) else return false
       state.finish()

@@ -1,11 +1,33 @@
 // The player's guesses. What she writes stays where she wrote it, in ink, and her latest guess for
 // a group shows as a draft wherever that group has no ink.
 import ./script { Group }
+import ./tablet { Tablet }
 
 // A place under one group of signs. Each part counts from 0.
 pub data Spot { tablet: Size, line: Size, position: Size }
 
-pub data Guess { spot: Spot, group: Group, words: Text }
+// A guess belongs to its signs, which are `group`, and come after `first_sign` others on their
+// line. Her ties can move its spot, which is that of the group with its first sign, and can set it
+// aside.
+pub data Guess {
+  spot: Spot,
+  group: Group,
+  words: Text,
+  first_sign: Size = 0,
+  is_set_aside: Bool = false,
+}
+
+fn Guess.is_at(self, spot: Spot) -> Bool { not @is_set_aside and @spot == spot }
+
+pub fn Guess.is_for(self, group: Group) -> Bool { not @is_set_aside and @group == group }
+
+// Returns the guess as it stands on these tablets.
+pub fn Guess.laid_on(self, tablets: [Tablet]) -> Guess {
+  line = tablets[@spot.tablet].lines[@spot.line]
+  position = line.position_of(@first_sign)
+  is_one_group = line.first_sign(position) == @first_sign and line.groups[position] == @group
+  Guess { ..self, spot: Spot { ..@spot, position }, is_set_aside: not is_one_group }
+}
 
 pub type Gloss = blank | draft(Text) | ink(Text)
 
@@ -22,11 +44,11 @@ pub type Notebook { pub readonly guesses: List<Guess> = [] }
 pub fn Notebook.new() -> Notebook { Notebook {} }
 
 pub fn Notebook.ink_at(self, spot: Spot) -> Text? {
-  @guesses.last_where(guess => guess.spot == spot)?.words
+  @guesses.last_where(guess => guess.is_at(spot))?.words
 }
 
 pub fn Notebook.latest_for(self, group: Group) -> Guess? {
-  @guesses.last_where(guess => guess.group == group)
+  @guesses.last_where(guess => guess.is_for(group))
 }
 
 // Returns what shows under a group at this spot.
@@ -39,6 +61,8 @@ pub fn Notebook.draft(self, group: Group) -> Gloss {
 }
 
 pub fn Notebook.write(edit self, guess: Guess) {
+  require not guess.is_set_aside
+
   claim @gloss(guess.spot, guess.group) == :ink(guess.words)
 
   // **It spreads** to every spot that has the same group and no ink.
@@ -47,7 +71,7 @@ pub fn Notebook.write(edit self, guess: Guess) {
   }
 
   // **Nothing else is lost,** and nothing else is inked.
-  claim every other in (old self).guesses { other.spot == guess.spot or @guesses.has(other) }
+  claim every other in (old self).guesses { other.is_at(guess.spot) or @guesses.has(other) }
   claim every kept in @guesses { kept == guess or (old self).guesses.has(kept) }
   claim every spot: Spot {
     spot == guess.spot or @ink_at(spot) == (old self).ink_at(spot)
@@ -59,22 +83,29 @@ pub fn Notebook.write(edit self, guess: Guess) {
 
 pub fn Notebook.erase(edit self, spot: Spot) {
   claim @ink_at(spot) is none
-  claim @guesses == (old self).guesses.filter(guess => guess.spot != spot)
+  claim @guesses == (old self).guesses.filter(guess => not guess.is_at(spot))
   claim every other: Spot { other == spot or @ink_at(other) == (old self).ink_at(other) }
 
-  @guesses.retain(guess => guess.spot != spot)
+  @guesses.retain(guess => not guess.is_at(spot))
 }
 
 // Rewrites all the ink for a group, for when she has changed her mind.
 pub fn Notebook.revise(edit self, group: Group, words: Str) {
   claim @guesses.size == (old self).guesses.size
   claim every at, guess in (old self).guesses {
-    @guesses[at].spot == guess.spot
-      and @guesses[at].group == guess.group
-      and @guesses[at].words == if guess.group == group { words } else { guess.words }
+    @guesses[at] == if guess.is_for(group) { Guess { ..guess, words } } else { guess }
   }
 
   for edit guess in @guesses {
-    if guess.group == group { guess.words = words }
+    if guess.is_for(group) { guess.words = words }
   }
+}
+
+// Brings each guess up to date with a new grouping, and returns how many that set aside.
+pub fn Notebook.lay_on(edit self, tablets: [Tablet]) -> Size {
+  claim @guesses == (old @guesses).map(guess => guess.laid_on(tablets))
+
+  count = @guesses.count(guess => not guess.is_set_aside and guess.laid_on(tablets).is_set_aside)
+  @guesses = @guesses.map(guess => guess.laid_on(tablets))
+  count
 }

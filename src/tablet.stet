@@ -18,6 +18,22 @@ pub data Tablet { lines: List<Line>, clues: List<Clue> }
 // For each line of the broken tablet, the groups that go on its end.
 pub type Restoration = List<List<Group>>
 
+// Returns how many signs come before the group at this position.
+pub fn Line.first_sign(self, position: Size) -> Size {
+  @groups[..position].sum(group => group.size)
+}
+
+// Returns the position of the group that a sign is in, given how many signs come before it.
+pub fn Line.position_of(self, sign: Size) -> Size {
+  claim result < @groups.size and @first_sign(result) <= sign < @first_sign(result + 1)
+
+  for position in 0..@groups.size {
+    if sign < @first_sign(position + 1) { return position }
+  }
+
+  panic("the line doesn't have that many signs")
+}
+
 pub fn Tablet.is_intact(self) -> Bool { not @lines.any(line => line.is_broken) }
 
 // Returns the clue as a sentence of the excavators' note.

@@ -41,10 +41,10 @@ pub fn Tray.is_whole_word(self, current: Game) -> Bool {
   is_exact and containing(inked, "{@query} ").is_empty()
 }
 
-// Returns her guesses, in the order of their groups in the tray.
+// Returns the guesses that aren't set aside, in the order of their groups in the tray.
 fn ink(current: Game) -> List<Guess> {
   guesses = current.notebook.guesses
-  current.vocabulary().flat_map(group => guesses.filter(guess => guess.group == group))
+  current.vocabulary().flat_map(group => guesses.filter(guess => guess.is_for(group)))
 }
 
 fn restating(guesses: [Guess], text: Str) -> List<Guess> {

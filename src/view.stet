@@ -179,8 +179,10 @@ fn concordance(state: Desk, read_as: Reading) {
   group = state.group() else return
   copies = state.copies()
   tablets = Set.of(copies.map(spot => "{spot.tablet + 1}")).keys()
+  times: Text = if copies.size == 1 { "once" } else { "{copies.size} times" }
+  noun = if tablets.size == 1 { "tablet" } else { "tablets" }
   ui.label("This group", style: heading)
-  ui.text("Seen {copies.size} times, on tablets {tablets.join(", ")}.")
+  ui.text("Seen {times}, on {noun} {tablets.join(", ")}.")
 
   // The warnings are drawn from this same cell.
   cell = read_as.lines[state.cursor.line].cells[state.cursor.position]
