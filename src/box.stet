@@ -4,7 +4,7 @@ import random
 import ./archive { Archive, Record }
 import ./language { Language, Word }
 import ./receipt
-import ./script { Group }
+import ./script { Group, Sign }
 import ./tablet { Line, Restoration, Tablet }
 
 pub const max_number = 999_999
@@ -134,10 +134,36 @@ fn break_corner(take whole: Tablet) -> (Tablet, Restoration) {
 // Returns every tablet, with the broken one last.
 pub fn TabletBox.tablets(self) -> List<Tablet> { @intact + [@broken] }
 
-pub fn TabletBox.judge(self, restoration: Restoration) -> Key? {
+// In an unspaced game, it doesn't matter how the signs are grouped.
+pub fn TabletBox.judge(self, restoration: Restoration, is_unspaced: Bool = false) -> Key? {
   // **Only the missing text wins, and it always does.**
-  claim (result is not none) == (restoration == @missing)
+  claim (result is not none)
+    == if is_unspaced {
+      tablet.has_same_signs(restoration, @missing)
+    } else {
+      restoration == @missing
+    }
+
   claim if result is some(key) { identical(key, @key) }
 
-  if restoration == @missing { @key } else { none }
+  is_right = if is_unspaced {
+    restoration.map(groups => groups.flatten()) == @missing.map(groups => groups.flatten())
+  } else {
+    restoration == @missing
+  }
+
+  if is_right { @key } else { none }
+}
+
+// Reads a run of the scribes' words aloud. No word is the start of another, so it needs no spaces.
+pub fn Key.read_out(self, signs: [Sign]) -> Text {
+  var meanings = List<Text>(), at = 0
+  while at < signs.size {
+    word = @meanings.keys().first_where(known => signs[at..].starts_with(known))
+      else panic("the key has every word")
+    meanings.push(@meanings[word])
+    at += word.size
+  }
+
+  meanings.join(" ")
 }

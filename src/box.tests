@@ -83,6 +83,13 @@ test "every group of the last tablet, lost or not, is on an intact one" (number:
   }
 }
 
+test "the key reads any line as its scribe wrote it, without the spaces" (number: BoxNumber) {
+  box = TabletBox.new(number)
+  for words in box.tablets().flat_map(whole => whole.lines.map(line => line.groups)) + box.missing {
+    expect box.key.read_out(words.flatten()) == words.map(word => meaning(box, word)).join(" ")
+  }
+}
+
 test "the key comes out for the missing text, and not for a near miss" (number: BoxNumber) {
   box = TabletBox.new(number)
   expect box.judge(box.missing) == box.key

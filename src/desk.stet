@@ -304,7 +304,7 @@ pub fn Desk.erase(edit self) {
 pub fn Desk.submit(edit self) {
   claim if (old self).is_settled() and old @game.key is none {
     (@game.key is not none)
-      == (@game.box.judge(@game.restoration) is not none and @has_clear_gaps())
+      == (@game.box.judge(@game.restoration, @game.is_unspaced) is not none and @has_clear_gaps())
   }
 
   claim if (old self).is_settled() { @mode is :browsing or @is_settled() }

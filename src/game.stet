@@ -29,7 +29,7 @@ pub type Game {
   claim @tablets == shown_tablets(@box, @is_unspaced, @ties)
 
   // **A game is won only by the missing text.**
-  claim @key is none or @box.judge(@restoration) is not none
+  claim @key is none or @box.judge(@restoration, @is_unspaced) is not none
   claim every method { old @key is none or @key is not none }
 
   // Each guess is for the group at its spot, unless it's set aside.
@@ -206,13 +206,19 @@ fn Game.regroup(edit self, take tied: Set<Tie>) -> Size {
 
   @ties = tied
   @tablets = shown_tablets(@box, @is_unspaced, @ties)
+  @restoration = @restoration.map(groups => ties.divide(groups.flatten(), @ties))
   @notebook.lay_on(@tablets)
 }
 
-// Adds a group to the end of a broken line.
+// Adds a group to the end of a broken line. Her ties may join it to the one that she pressed
+// before.
 pub fn Game.press(edit self, row: Size, group: Group) {
   claim identical(@notebook, old @notebook) and identical(@key, old @key)
-  claim if succeeds { @restoration[row] == (old @restoration)[row] + [group] }
+  claim if succeeds and not @is_unspaced { @restoration[row] == (old @restoration)[row] + [group] }
+  claim if succeeds {
+    @restoration[row].flatten() == (old @restoration)[row].flatten() + group
+  }
+
   claim if fails { identical(self, old self) }
   claim every other: Size {
     other == row or @restoration.get(other) == (old @restoration).get(other)
@@ -226,9 +232,12 @@ pub fn Game.press(edit self, row: Size, group: Group) {
   signs = (line.groups + @restoration[row]).sum(pressed => pressed.size)
   if signs + group.size > max_line_signs { fail Refusal.no_room }
   @restoration[row].push(group)
+  if @is_unspaced {
+    @restoration[row] = ties.divide(@restoration[row].flatten(), @ties)
+  }
 }
 
-// Takes back the last group that she added to a line, if there's one.
+// Takes back the last group in a gap, if there's one.
 pub fn Game.smooth(edit self, row: Size) {
   claim identical(@notebook, old @notebook) and identical(@key, old @key)
 
@@ -249,14 +258,16 @@ fn Game.has_empty_gap(self) -> Bool {
 pub fn Game.submit(edit self) {
   claim identical(@restoration, old @restoration)
   claim succeeds == (old @key is none and not (old self).has_empty_gap())
-  claim if succeeds { (@key is not none) == (@box.judge(@restoration) is not none) }
+  claim if succeeds {
+    (@key is not none) == (@box.judge(@restoration, @is_unspaced) is not none)
+  }
 
   // **The missing text is never turned away.**
-  claim if @box.judge(@restoration) is not none { @key is not none }
+  claim if @box.judge(@restoration, @is_unspaced) is not none { @key is not none }
 
   if @key is not none { fail Refusal.already_won }
   if @has_empty_gap() { fail Refusal.unfinished }
 
   @attempts += 1
-  @key = @box.judge(@restoration)
+  @key = @box.judge(@restoration, @is_unspaced)
 }

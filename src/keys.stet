@@ -26,7 +26,7 @@ pub fn handle(edit state: Desk, event: Event) -> Bool {
   claim if before.is_settled() and before.game.key is none {
     (state.game.key is not none)
       == (is_asked
-        and state.game.box.judge(state.game.restoration) is not none
+        and state.game.box.judge(state.game.restoration, state.game.is_unspaced) is not none
         and state.has_clear_gaps())
   }
 

@@ -69,8 +69,7 @@ pub fn ending(current: Game, key: Key) {
 
   ui.column(padding: (4, 0), () => {
     for row, line in current.box.broken.lines {
-      words = (line.groups + current.restoration[row]).map(group => meaning(key, group))
-      ui.label(words.join(" "), style: heading)
+      ui.label(key.read_out((line.groups + current.restoration[row]).flatten()), style: heading)
     }
   })
 

@@ -18,6 +18,11 @@ pub data Tablet { lines: List<Line>, clues: List<Clue> }
 // For each line of the broken tablet, the groups that go on its end.
 pub type Restoration = List<List<Group>>
 
+// True if each line has the same signs in the same order, however they're grouped.
+pub spec fn has_same_signs(a: Restoration, b: Restoration) -> Bool {
+  a.size == b.size and every row, groups in a { groups.flatten() == b[row].flatten() }
+}
+
 // Returns how many signs come before the group at this position.
 pub fn Line.first_sign(self, position: Size) -> Size {
   @groups[..position].sum(group => group.size)

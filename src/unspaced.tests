@@ -8,8 +8,10 @@
 import ./box { BoxNumber }
 import ./desk { Desk }
 import ./harness { Sitting, sit_down, sit_unspaced }
-import ./harness { up, down, right, left, shift_tab, delete, ctrl_e, ctrl_f, ctrl_t, ctrl_u }
+import ./harness { up, down, right, left, shift_tab, delete, ctrl_e, ctrl_f, ctrl_r }
+import ./harness { ctrl_t, ctrl_u, sit_with_right_reading }
 import ./notebook { Gloss, Spot }
+import ./script { Group }
 import ./view
 
 // Returns how many groups each line of a tablet has.
@@ -159,4 +161,121 @@ test "an ordinary game ignores the keys for ties" {
   var sitting = sit_down()
   before = sitting.after(each("", to_oil_sign, to_oil_sign + "oi", shift_tab + "xyz"))
   expect sitting.after(each(ctrl_t, ctrl_u)) == before and sitting.state.game.ties.is_empty()
+}
+
+// Ties each of the scribes' words and inks its meaning where it first appears, all by keys. It ends
+// at the top of tablet 1.
+fn sit_with_scribes_words(number: BoxNumber = 1) -> Sitting {
+  var sitting = sit_unspaced(number)
+  opened = copy sitting.state.game.box
+  var seen = Set<Group>()
+  for whole in opened.intact {
+    var typed = ""
+    for word in whole.lines.flat_map(line => line.groups) {
+      if seen.add(word) {
+        typed += ctrl_t.repeat(word.size - 1) + box.meaning(opened, word)
+      }
+
+      typed += right
+    }
+
+    _ = sitting.after(typed + "\t")
+  }
+
+  _ = sitting.after("\t")
+  sitting
+}
+
+const restoring =
+  shift_tab + "to ferryman\r" + down + "potter\r" + down + "54 18 18 wool from weaver\r"
+
+test "with the scribes' words tied, any box looks as it does in the ordinary game" (
+  number: BoxNumber,
+) {
+  var unspaced = sit_with_scribes_words(number), ordinary = sit_with_right_reading(number)
+  expect unspaced.state.game.ties.size == 12
+  for _ in 0..11 {
+    screen = unspaced.after("\t")
+    expect screen.contains(" 1✓ 2✓ 3✓ 4✓ 5✓ 6✓ 7✓ 8✓ 9✓ 10✓ 11\n")
+    _ = ordinary.after("\t")
+    expect unspaced.frame().runs()[1..] == ordinary.frame().runs()[1..]
+  }
+}
+
+test "she can restore the tablet by typing her words" {
+  var sitting = sit_with_scribes_words()
+  typed = shift_tab + "to ferryman" + down + "potter" + down + "54 18 18 wool from weaver"
+  expect sitting.after(typed + ctrl_r).contains("in 1 try")
+}
+
+// Presses signs into the gap at the cursor, one at a time, from the tray.
+fn Sitting.press_signs(edit self, signs: Group) {
+  for sign in signs {
+    index = @state.game.vocabulary().find([sign]) else panic("that sign isn't in the tray")
+    _ = @after("\r" + right.repeat(index) + "\r")
+  }
+}
+
+test "the missing signs win with no ties or guesses, but not with two of them swapped" {
+  var sitting = sit_unspaced()
+  missing = box.missing_text(sitting.state.game.box).map(words => words.flatten())
+  expect missing.map(signs => signs.size) == [3, 2, 8, 0, 0]
+  var swapped = copy missing[2]
+  swapped.swap(3, 4)
+  for (keys, signs) in [(shift_tab, missing[0]), (down, missing[1]), (down, swapped)] {
+    _ = sitting.after(keys)
+    sitting.press_signs(signs)
+  }
+
+  expect sitting.after(ctrl_r).contains("doesn't fit")
+  _ = sitting.after("\x7f".repeat(5))
+  sitting.press_signs(copy missing[2][3..])
+  ending = sitting.after(ctrl_r)
+  expect ending.contains("in 2 tries") and ending.contains("54 18 18 wool from weaver")
+}
+
+// The tablet is restored, and then the oil is tied on to "from" and the person after it.
+fn sit_with_long_groups() -> Sitting {
+  var sitting = sit_with_scribes_words()
+  _ = sitting.after(restoring + "\t" + to_oil_sign + ctrl_t + ctrl_t)
+  sitting
+}
+
+fn sizes(groups: [Group]) -> List<Int> { groups.map(group => group.size) }
+
+test "pressed signs are regrouped, but never across the break, and still win" {
+  var sitting = sit_with_long_groups()
+  expect sizes(sitting.state.game.tablets[0].lines[1].groups) == [1, 5]
+  expect sitting.state.game.vocabulary().size == 31
+  expect sizes(sitting.state.game.restoration[2]) == [1, 1, 1, 5]
+
+  screen = sitting.after(shift_tab + down + left)
+  expect view.side(screen).starts_with(" Seen once, on tablet 11.")
+  expect sitting.state.game.readings()[10].lines[1].cells.last_items(2).map(cell => cell.group.size)
+    == [1, 2]
+  expect sitting.after(ctrl_r).contains("54 18 18 wool from weaver")
+}
+
+test "Backspace takes out the last group as it's shown" {
+  var sitting = sit_with_long_groups()
+  _ = sitting.after(shift_tab + down + down + "\x7f")
+  expect sitting.state.game.restoration[2] == box.missing_text(sitting.state.game.box)[2][..3]
+}
+
+test "a group that's pressed in joins the one before it, and the line has room for nine signs" {
+  var sitting = sit_with_long_groups()
+
+  // Her old guess for "from" is set aside, so she inks the copy at the edge of the break.
+  _ = sitting.after(shift_tab + down + left + "from" + up + "from baker\r")
+  expect sizes(sitting.state.game.restoration[0]) == [1, 2, 3]
+  expect sitting.after("1 1 baker\r").contains("no room")
+  expect not sitting.after("\x1b1\r").contains("no room")
+  expect sitting.state.game.restoration[0].flatten().size == 9
+}
+
+test "after a win she can still tie and untie, and the ending stays the same" {
+  var sitting = sit_with_scribes_words()
+  ending = sitting.after(restoring + ctrl_r)
+  _ = sitting.after("\r\t" + to_oil_sign + each(ctrl_t + ctrl_t, ctrl_t + ctrl_t + ctrl_u))
+  expect sitting.group_counts(0)[1] != 4 and sitting.after(ctrl_r) == ending
 }
