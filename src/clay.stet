@@ -128,6 +128,11 @@ fn draw_gap_cursor(edit frame: Frame, state: Desk, left: Int, row: Int) {
   }
 }
 
+// Returns how wide chips have to be to show each of these groups whole.
+pub fn chip_width(groups: [Group], at_least: Int) -> Int {
+  max(groups.map(group => signs_width(group)).max() else 0, at_least)
+}
+
 // Draws one group on a chip of clay that's three rows high, with her words under it.
 pub fn draw_chip(
   edit frame: Frame,

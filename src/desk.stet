@@ -11,7 +11,9 @@ import ./tray { Tray }
 // chooses only in a gap.
 pub type Mode = browsing | writing(Text) | choosing(Tray)
 
-pub type Page = letter | tablets | signs | ending(Key)
+// The list of signs may have several sheets. `turns` is how many she has turned, less any turned
+// back.
+pub type Page = letter | tablets | signs(turns: Int) | ending(Key)
 
 // Where her work is kept, or why it can't be.
 pub type Storage = memory | file | failing(Text)

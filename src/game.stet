@@ -91,10 +91,8 @@ pub fn Game.readings(self) -> List<Reading> {
   reading.read_all(@tablets, @notebook, @restoration)
 }
 
-// Returns each group that the surviving signs make, in the order that they first appear.
-pub fn Game.vocabulary(self) -> List<Group> {
-  Set.of(@tablets.flat_map(whole => whole.lines.flat_map(line => line.groups))).keys()
-}
+// Returns each group that the surviving signs make.
+pub fn Game.vocabulary(self) -> List<Group> { tablet.distinct_groups(@tablets) }
 
 pub fn Game.line_at(self, spot: Spot) -> read Line { @tablets[spot.tablet].lines[spot.line] }
 

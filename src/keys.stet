@@ -105,12 +105,24 @@ pub fn handle(edit state: Desk, event: Event) -> Bool {
 
 fn on_page(edit state: Desk, event: Event) -> Bool {
   match event {
-    :key(:char('g'), :ctrl) if state.page is not :signs => state.page = :signs
+    :key(:char('g'), :ctrl) if state.page is not :signs(_) => state.page = :signs(0)
     :key(:char('g'), :ctrl) | :key(:enter | :escape | :char(' '), _) => state.page = :tablets
+    :key(key, mods) if state.game.is_unspaced => {
+      :signs(turns) = state.page else return false
+      step = sheet_step(key, mods) else return false
+      state.page = :signs(turns + step)
+    }
     else => return false
   }
 
   true
+}
+
+table sheet_step(key: Key, mods: Mods) -> Int? {
+  :left or :up or :page_up              | _      => -1
+  :tab                                  | :shift => -1
+  :right or :down or :page_down or :tab | _      => 1
+  _                                     | _      => none
 }
 
 fn on_tablet(edit state: Desk, event: Event) -> Bool {
@@ -149,7 +161,7 @@ table action_for(key: Key, mods: Mods) -> Action? {
   :tab or :page_down | _      => :turn(1)
   :char('f')         | :ctrl  => :follow
   :char('e')         | :ctrl  => :use_everywhere
-  :char('g')         | :ctrl  => :open(:signs)
+  :char('g')         | :ctrl  => :open(:signs(0))
   :function(1)       | _      => :open(:letter)
   _                  | _      => none
 }

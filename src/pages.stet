@@ -6,9 +6,12 @@ import ./clay
 import ./game { Game }
 import ./script { Group }
 import ./styles { heading, muted }
+import ./tablet
 
-const chips_per_row = 6
-const chip_width = 11
+// The room for the list of signs in the smallest window, counting the space after the last chip.
+const list_columns = 80
+const list_rows = 21
+const min_chip_width = 11
 
 // The warnings rely on what this says about receipts, so it's part of the evidence.
 const letter_paragraphs: List<Text> = [
@@ -38,13 +41,30 @@ pub fn letter() {
   ui.text(key_guide)
 }
 
-// Once she has won, each group has its true meaning below her words.
-pub fn sign_list(current: Game) {
-  ui.label("The groups on the intact tablets, as you read them", style: heading)
+// Lists her groups. Once she has won, it lists the scribes' words, with their true meanings below
+// her guesses.
+pub fn sign_list(current: Game, turns: Int) {
+  is_won = current.key is not none
+  groups = if is_won { tablet.distinct_groups(current.box.intact) } else { current.vocabulary() }
+  chip_width = clay.chip_width(groups, min_chip_width)
+  per_row = list_columns / (chip_width + 2)
+  row_height = if current.is_unspaced and not is_won { 4 } else { 6 }
+  per_sheet = per_row * (list_rows / row_height)
+  sheet_count = groups.size.ceil_div(per_sheet)
+  sheet = turns.floor_mod(sheet_count)
+
+  ui.row(() => {
+    ui.label(list_title(current, groups.size), style: heading)
+    ui.spacer()
+    if sheet_count > 1 {
+      ui.label("Page {sheet + 1} of {sheet_count}   ← → turn", style: muted)
+    }
+  })
+
   ui.canvas((edit frame) => {
-    for index, group in current.vocabulary() {
-      left = index % chips_per_row * (chip_width + 2)
-      top = index / chips_per_row * 6
+    for index, group in groups[sheet * per_sheet..].first_items(per_sheet) {
+      left = index % per_row * (chip_width + 2)
+      top = index / per_row * row_height
       clay.draw_chip(
         edit frame,
         (left, top),
@@ -58,6 +78,15 @@ pub fn sign_list(current: Game) {
       }
     }
   })
+}
+
+fn list_title(current: Game, count: Int) -> Text {
+  if not current.is_unspaced { return "The groups on the intact tablets, as you read them" }
+  if current.key is none {
+    "Your {count} groups, as you read them"
+  } else {
+    "The scribes' {count} words, with your guesses and their meanings"
+  }
 }
 
 pub fn ending(current: Game, key: Key) {

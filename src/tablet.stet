@@ -41,6 +41,11 @@ pub fn Line.position_of(self, sign: Size) -> Size {
 
 pub fn Tablet.is_intact(self) -> Bool { not @lines.any(line => line.is_broken) }
 
+// Returns each group once, in the order that they first appear.
+pub fn distinct_groups(tablets: [Tablet]) -> List<Group> {
+  Set.of(tablets.flat_map(whole => whole.lines.flat_map(line => line.groups))).keys()
+}
+
 // Returns the clue as a sentence of the excavators' note.
 pub fn Clue.sentence(self) -> Text {
   match self {

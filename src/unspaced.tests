@@ -5,13 +5,16 @@
 //     1 oil from priest
 //     1 1 oil from potter
 //     total 1 1 1
+import random
+import extra/tui { Run }
 import ./box { BoxNumber }
 import ./desk { Desk }
+import ./game { Game }
 import ./harness { Sitting, sit_down, sit_unspaced }
 import ./harness { up, down, right, left, shift_tab, delete, ctrl_e, ctrl_f, ctrl_r }
-import ./harness { ctrl_t, ctrl_u, sit_with_right_reading }
+import ./harness { ctrl_g, ctrl_t, ctrl_u, page_up, page_down, sit_with_right_reading }
 import ./notebook { Gloss, Spot }
-import ./script { Group }
+import ./script { Group, Sign }
 import ./view
 
 // Returns how many groups each line of a tablet has.
@@ -278,4 +281,124 @@ test "after a win she can still tie and untie, and the ending stays the same" {
   ending = sitting.after(restoring + ctrl_r)
   _ = sitting.after("\r\t" + to_oil_sign + each(ctrl_t + ctrl_t, ctrl_t + ctrl_t + ctrl_u))
   expect sitting.group_counts(0)[1] != 4 and sitting.after(ctrl_r) == ending
+}
+
+// Reads the chips off a screen, from left to right and top to bottom. A chip is a run of clay whose
+// first two rows have its signs, and whose third has her words.
+fn Sitting.chips(edit self, first_row: Int) -> List<(Group, Text)> {
+  rows = @frame().runs()[first_row..]
+  text = @frame().text().lines()[first_row..].map(row => row.pad_end(80).char_list())
+  var found = List<(Group, Text)>(), top = 0
+  while top + 2 < rows.size {
+    var column = 0, height = 1
+    for run in rows[top] {
+      width = run.text.char_count()
+      if run.style.background is not :usual and not run.text.is_blank() {
+        group = List.filled_by(width / 3, at => sign_at(text, column + 3 * at, top))
+        expect width % 3 == 0
+        found.push((group, words_under(rows[top + 2], column)))
+        height = 3
+      }
+
+      column += width
+    }
+
+    top += height
+  }
+
+  found
+}
+
+fn sign_at(text: [List<Char>], column: Int, row: Int) -> Sign {
+  halves = text[row..row + 2].map(cells => cells[column..column + 3].map(c => "{c}").join(""))
+  Sign.all.first_where(sign => sign.top == halves[0] and sign.bottom == halves[1])
+    else panic("{halves} isn't a sign")
+}
+
+fn words_under(runs: [Run], column: Int) -> Text {
+  var end = 0
+  for run in runs {
+    end += run.text.char_count()
+    if column < end { return run.text.trim() }
+  }
+
+  panic("the row is too short")
+}
+
+// Returns the groups on every sheet of Ctrl-G, which is open at its first.
+fn Sitting.listed(edit self) -> List<Group> {
+  first = @after("")
+  var groups = List<Group>()
+  loop {
+    groups.append(@chips(2).map(((group, _)) => group))
+    if @after(right) == first { return groups }
+  }
+}
+
+// Returns the groups on every page of the tray, which is open at its first.
+fn Sitting.offered(edit self) -> List<Group> {
+  first = @after("")
+  var groups = List<Group>()
+  loop {
+    shown = @chips(20)
+    groups.append(shown.map(((group, _)) => group))
+    if @after(right.repeat(shown.size)) == first { return groups }
+  }
+}
+
+fn Sitting.expect_every_group_whole(edit self) {
+  cells = @state.game.readings().flat_map(read_as => read_as.cells())
+  groups = Set.of(cells.filter(cell => not cell.is_restored).map(cell => cell.group)).keys()
+  _ = @after(ctrl_g)
+  expect @listed() == groups
+  @state.cursor = Spot { tablet: 10, line: 0, position: 0 }
+  _ = @after("\r\r")
+  expect @offered() == groups
+}
+
+test "the tray and Ctrl-G have 22 groups at first, and 31 once the oil is tied on" {
+  var first = sit_unspaced(), later = sit_with_long_groups()
+  expect first.after(ctrl_g).contains("Your 22 groups") and first.chips(2).size == 22
+  expect later.after(ctrl_g).contains("Your 31 groups") and later.listed().size == 31
+  _ = first.after("\r")
+  _ = later.after("\r")
+  first.expect_every_group_whole()
+  later.expect_every_group_whole()
+}
+
+test "they show every group whole, whatever she has tied" (number: BoxNumber, density: u8) {
+  var sitting = sit_unspaced(number), rng = random.new(number)
+  for _ in 0..2 * Int(density) {
+    cells = sitting.state.game.readings().flat_map(read_as => read_as.cells())
+    _ = sitting.state.game.tie(cells[rng.below(cells.size)].spot) catch _ { 0 }
+  }
+
+  sitting.expect_every_group_whole()
+}
+
+test "the arrows, Tab and the page keys turn Ctrl-G's pages, and it opens at the first" {
+  var sitting = sit_with_long_groups()
+  (forward, back) = each((right, left), (down, up), ("\t", shift_tab), (page_down, page_up))
+  expect sitting.after(ctrl_g).contains("Page 1 of 2")
+  expect sitting.after(forward).contains("Page 2 of 2")
+  expect sitting.after(back).contains("Page 1 of 2")
+  expect sitting.after(back + ctrl_g + ctrl_g).contains("Page 1 of 2")
+}
+
+test "after a win, Ctrl-G has the scribes' words, and her guess if it's for exactly those signs" {
+  var sitting = sit_with_long_groups()
+  opened = copy sitting.state.game.box
+  rows = sitting.after(ctrl_r + ctrl_g).lines()
+  chips = sitting.chips(2)
+  expect chips.map(((group, _)) => group) == Game.new(1).vocabulary()
+  for index, (group, words) in chips {
+    meaning = box.meaning(opened, group)
+    expect rows[5 + index / 6 * 6].words().get(index % 6) == meaning
+
+    // These guesses are set aside, since each was inked where its word is now tied on to another.
+    is_aside = sitting.state.game.notebook.guesses[index].is_set_aside
+    expect words == if is_aside { "···" } else { meaning }
+    if meaning is "oil" | "from" | "priest" { expect is_aside }
+    if meaning is "to" | "baker" | "54" { expect not is_aside }
+  }
 }

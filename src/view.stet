@@ -16,7 +16,7 @@ const min_columns = 80
 const min_rows = 24
 const max_columns = 104
 const side_width = 25
-const chip_width = 9
+const min_chip_width = 9
 
 pub fn show(edit state: Desk) {
   // **Drawing never consults the answer,** even through a copy of the game.
@@ -34,7 +34,7 @@ pub fn show(edit state: Desk) {
         match state.page {
           :tablets => workbench(state)
           :letter => page(() => pages.letter())
-          :signs => page(() => pages.sign_list(state.game))
+          :signs(turns) => page(() => pages.sign_list(state.game, turns))
           :ending(key) => page(() => pages.ending(state.game, key))
         }
       })
@@ -116,6 +116,7 @@ fn tray_strip(state: Desk, open: Tray) {
   }
 
   ui.canvas((edit frame) => {
+    chip_width = clay.chip_width(groups, min_chip_width)
     per_page = max((frame.columns - 1) / (chip_width + 1), 1)
     first = open.index / per_page * per_page
     for slot, group in groups[first..].first_items(per_page) {
