@@ -376,12 +376,14 @@ pub fn Desk.leave(edit self) -> Bool {
   // **With no file, she's asked before any work on an unfinished game is lost.**
   claim if result and @storage is :memory and @game.key is none {
     @game.notebook.guesses.is_empty()
+      and @game.ties.is_empty()
       and @game.restoration.all(groups => groups.is_empty())
       and (if @mode is :writing(words) { words.is_blank() } else { true })
       and every row: Size { @gap_text(row).is_empty() }
   }
 
   has_work = not @game.notebook.guesses.is_empty()
+    or not @game.ties.is_empty()
     or @game.restoration.any(groups => groups.size > 0)
     or (@mode is :writing(words) and not words.is_blank())
     or @has_query()

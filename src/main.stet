@@ -1,4 +1,4 @@
-// tablets [FILE] [--box NUMBER]
+// tablets [FILE] [--box NUMBER] [--unspaced]
 //
 // Tablets From Nowhere, a game of decipherment.
 import cli
@@ -17,6 +17,7 @@ import ./view
 data Options {
   file: cli.File?,  // keep the game in this file, and carry on from it if it's there
   box: BoxNumber?,  // open this box, and not one at random
+  unspaced: Bool,   // take away the spaces between the words, and find them yourself
 }
 
 Options is cli.Cli { file as "FILE", box as "--box NUMBER" }
@@ -42,6 +43,12 @@ fn sit_down(options: Options) -> Sitting {
   }
 
   if saved is some(resumed) {
+    if options.unspaced and not resumed.game.is_unspaced {
+      fail Failure {
+        message: "that file has an ordinary game, so name another for an unspaced one",
+      }
+    }
+
     if options.box is some(number) and number != resumed.game.box.number {
       fail Failure {
         message: "that file has box {resumed.game.box.number}, so name another for box {number}",
@@ -53,7 +60,7 @@ fn sit_down(options: Options) -> Sitting {
 
   number = options.box else (1 + Random.below(box.max_number))
   storage: desk.Storage = if file is none { :memory } else { :file }
-  Sitting { desk: Desk { game: Game.new(number), storage }, file }
+  Sitting { desk: Desk { game: Game.new(number, is_unspaced: options.unspaced), storage }, file }
 }
 
 // She can play on after a failure, and the save is tried again.

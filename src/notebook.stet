@@ -21,14 +21,6 @@ fn Guess.is_at(self, spot: Spot) -> Bool { not @is_set_aside and @spot == spot }
 
 pub fn Guess.is_for(self, group: Group) -> Bool { not @is_set_aside and @group == group }
 
-// Returns the guess as it stands on these tablets.
-pub fn Guess.laid_on(self, tablets: [Tablet]) -> Guess {
-  line = tablets[@spot.tablet].lines[@spot.line]
-  position = line.position_of(@first_sign)
-  is_one_group = line.first_sign(position) == @first_sign and line.groups[position] == @group
-  Guess { ..self, spot: Spot { ..@spot, position }, is_set_aside: not is_one_group }
-}
-
 pub type Gloss = blank | draft(Text) | ink(Text)
 
 pub fn Gloss.words(self) -> Str {
@@ -103,9 +95,16 @@ pub fn Notebook.revise(edit self, group: Group, words: Str) {
 
 // Brings each guess up to date with a new grouping, and returns how many that set aside.
 pub fn Notebook.lay_on(edit self, tablets: [Tablet]) -> Size {
-  claim @guesses == (old @guesses).map(guess => guess.laid_on(tablets))
+  var count: Size = 0
+  for edit guess in @guesses {
+    line = tablets[guess.spot.tablet].lines[guess.spot.line]
+    position = line.position_of(guess.first_sign)
+    is_one_group =
+      line.first_sign(position) == guess.first_sign and line.groups[position] == guess.group
+    if not is_one_group and not guess.is_set_aside { count += 1 }
+    guess.spot.position = position
+    guess.is_set_aside = not is_one_group
+  }
 
-  count = @guesses.count(guess => not guess.is_set_aside and guess.laid_on(tablets).is_set_aside)
-  @guesses = @guesses.map(guess => guess.laid_on(tablets))
   count
 }

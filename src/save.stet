@@ -4,10 +4,13 @@ import json { Json }
 import ./box { BoxNumber }
 import ./desk { Desk }
 import ./game { Game, Refusal }
-import ./notebook { Spot }
+import ./notebook { Guess, Spot }
 import ./tablet { Restoration }
+import ./ties { Tie }
 
-data SavedGuess { spot: Spot, words: Text }
+// In an unspaced game, `spot` is where the guess would start if there were no ties, and `signs` is
+// how many it's for.
+data SavedGuess { spot: Spot, words: Text, signs: Int where it >= 1 = 1 }
 
 data GapText { line: Size, text: Text }
 
@@ -18,13 +21,17 @@ data Saved {
   attempts: Size,
   is_won: Bool,
   gap_texts: List<GapText> = [],
+  is_unspaced: Bool = false,
+  ties: Set<Tie> = Set(),
 }
 
-// A game with no text in its gaps is written as it was before they were saved.
+// An ordinary game with no text in its gaps is written as it was in the first release.
 Saved is Json {
   is_saved = true
   omits_defaults = true
 }
+
+SavedGuess is Json { omits_defaults = true }
 
 pub data FalseWin {}
 
@@ -39,25 +46,38 @@ pub fn encode(state: Desk) -> Text {
 
   json.encode(Saved {
     box: current.box.number,
-    guesses: current.notebook.guesses.map(guess => SavedGuess {
-      spot: guess.spot,
-      words: guess.words,
-    }),
+    guesses: current.notebook.guesses.map(guess => saved_guess(guess, current.is_unspaced)),
     restoration: current.restoration,
     attempts: current.attempts,
     is_won: current.key is not none,
     gap_texts: gap_texts.filter(gap => not gap.text.is_empty()),
+    is_unspaced: current.is_unspaced,
+    ties: current.ties,
   })
+}
+
+fn saved_guess(guess: Guess, is_unspaced: Bool) -> SavedGuess {
+  if not is_unspaced { return SavedGuess { spot: guess.spot, words: guess.words } }
+
+  spot = Spot { ..guess.spot, position: guess.first_sign }
+  SavedGuess { spot, words: guess.words, signs: guess.group.size }
 }
 
 // The file may have been edited, so each move in it is played again under the usual rules.
 pub fn decode(contents: [u8]) -> Desk {
   saved = json.decode_saved<Saved>(contents)
   failed_attempts = Size.of(saved.attempts - if saved.is_won { 1 } else { 0 }) else fail FalseWin {}
-  var resumed = Game.new(saved.box, failed_attempts)
-  for guess in saved.guesses { resumed.write(guess.spot, guess.words) }
+  var resumed = Game.new(saved.box, failed_attempts, saved.is_unspaced)
+  for guess in saved.guesses { write_again(edit resumed, guess) }
+
+  // Her ties are made last, so until then each sign is a group of its own.
   for row, groups in saved.restoration {
-    for group in groups { resumed.press(row, group) }
+    untied = if saved.is_unspaced { ties.divide(groups.flatten(), Set()) } else { groups }
+    for group in untied { resumed.press(row, group) }
+  }
+
+  for tie in saved.ties {
+    _ = resumed.tie(spot_for(resumed, tie) else fail Refusal.no_group)
   }
 
   if saved.is_won {
@@ -70,4 +90,26 @@ pub fn decode(contents: [u8]) -> Desk {
   }
 
   Desk.reopened(resumed, Map.of(saved.gap_texts, gap => (gap.line, gap.text)))
+}
+
+// Ties the guess's signs together for just long enough to write under them.
+fn write_again(edit resumed: Game, guess: SavedGuess) {
+  for _ in 1..guess.signs { _ = resumed.tie(guess.spot) }
+  resumed.write(guess.spot, guess.words)
+  if guess.signs > 1 { _ = resumed.untie(guess.spot) }
+}
+
+// Returns a spot where Ctrl-T would make this tie.
+fn spot_for(current: Game, tie: Tie) -> Spot? {
+  for index, whole in current.tablets {
+    for row, line in whole.lines {
+      for next in 1..line.groups.size {
+        if line.groups[next - 1].last() == tie.first and line.groups[next].first() == tie.second {
+          return Spot { tablet: index, line: row, position: next - 1 }
+        }
+      }
+    }
+  }
+
+  none
 }

@@ -70,3 +70,44 @@ test "a game that was won in an earlier release is still won, and its guess stil
   expect resumed.game.notebook.guesses.map(guess => key.meanings.get(guess.group)) == ["to"]
   expect encode(resumed) == won_earlier
 }
+
+// Oil is the second and third signs of this line.
+const oil_sign = Spot { tablet: 0, line: 1, position: 1 }
+
+fn unspaced_game() -> Game {
+  var current = Game.new(1, is_unspaced: true)
+  current.write(oil_sign, "oil")
+  _ = current.tie(oil_sign)
+  current.write(oil_sign, "olive oil")
+  current
+}
+
+test "pressed signs come back even if her groups have changed, and so does a win" {
+  var current = Game.new(1, is_unspaced: true)
+  for row, words in box.missing_text(current.box) {
+    for sign in words.flatten() { current.press(row, [sign]) }
+  }
+
+  for _ in 0..4 {
+    _ = current.tie(oil_sign)
+    expect reloaded(current) == current
+  }
+
+  current.submit()
+  expect reloaded(current) == current and current.key is not none
+}
+
+test "an unspaced game's file can't break the rules" {
+  current = unspaced_game()
+  expect reloaded(current) == current
+  text = encode(Desk { game: current })
+  some([oil, _]) = current.group_at(oil_sign) else panic("oil has two signs")
+  some([one]) = current.group_at(Spot { ..oil_sign, position: 0 }) else panic("1 has one sign")
+  expect decode(text.replace(`"signs":2`, `"signs":6`)) fails game.Refusal.end_of_line
+  expect decode(text.replace(`"signs":2`, `"signs":0`)) fails json.Error { .. }
+  expect decode(text.replace(`"position":1`, `"position":0`)) fails game.Refusal.round_sign
+  expect decode(text.replace(`"is_unspaced":true,`, "")) fails game.Refusal.spaced
+
+  tie = `"first":"` + oil.name
+  expect decode(text.replace(tie, `"first":"` + one.name)) fails game.Refusal.no_group
+}

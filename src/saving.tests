@@ -5,7 +5,7 @@ import extra/tui
 import server/scenarios { HostProcess, becomes_true, start_command }
 import ./desk { Desk }
 import ./game { Game }
-import ./harness { Press, ctrl_q, ctrl_r, down, f1, shift_tab }
+import ./harness { Press, ctrl_q, ctrl_r, ctrl_t, ctrl_u, down, f1, left, right, shift_tab }
 import ./main
 import ./save
 import ./scholar
@@ -204,5 +204,48 @@ test "Ctrl-C ends a game with no file, and doesn't ask" with scenarios {
     press(app, "\roil\r", "You wrote “oil”")
     app.type_text("\x03")
     expect app.wait_for_exit(2s) == 130
+  })
+}
+
+test "an unspaced game comes back without the option, with its ties and all its guesses"
+    with scenarios {
+  scenarios.run(main.main, autostart: false, () => {
+    first = start_command("game.json --box 1 --unspaced", has_terminal: true)
+    press(first, "\r" + down + right + "oil" + right + "jar" + left, "You wrote “oil”")
+    press(first, ctrl_t, "2 guesses are set aside")
+    press(first, "olive oil\r", "You wrote “olive oil”")
+    first.type_text(ctrl_q)
+    expect first.wait_for_exit(2s) == 0
+
+    second = start_command(each("game.json", "game.json --unspaced"), has_terminal: true)
+    press(second, down + right, "You wrote “olive oil”")
+    expect screen_of(second).contains("unspaced") and not screen_of(second).contains(" jar ")
+    press(second, ctrl_u, "1 guess is set aside")
+    expect screen_of(second).contains("You wrote “oil”")
+    press(second, right, "You wrote “jar”")
+    press(second, "\t\t\t", "jar")
+    press(second, shift_tab.repeat(3) + down + right + ctrl_t, "You wrote “olive oil”")
+  })
+}
+
+test "--unspaced opens a random box too" with scenarios {
+  scenarios.run(main.main, autostart: false, () => {
+    press(start_command("--unspaced", has_terminal: true), "\r", ", unspaced")
+  })
+}
+
+test "an ordinary game's file is refused with --unspaced, and left as it was" with scenarios {
+  scenarios.run(main.main, autostart: false, () => {
+    first = start_command("game.json --box 1", has_terminal: true)
+    press(first, "\r" + down + right + "oi" + ctrl_t + ctrl_u + "l\r", "You wrote “oil”")
+    first.type_text(ctrl_q)
+    expect first.wait_for_exit(2s) == 0
+    kept = `{"box":1,"guesses":[{"spot":{"tablet":0,"line":1,"position":1},"words":"oil"}],`
+      + `"restoration":[[],[],[],[],[]],"attempts":0,"is_won":false}`
+    expect scenarios.read_file("game.json") == kept
+
+    second = start_command("game.json --unspaced", has_terminal: true)
+    expect second.wait_for_exit(2s) == 1 and second.terminal_output().contains("an ordinary game")
+    expect scenarios.read_file("game.json") == kept
   })
 }

@@ -12,7 +12,7 @@ import ./desk { Desk }
 import ./game { Game }
 import ./harness { Sitting, sit_down, sit_unspaced }
 import ./harness { up, down, right, left, shift_tab, delete, ctrl_e, ctrl_f, ctrl_r }
-import ./harness { ctrl_g, ctrl_t, ctrl_u, page_up, page_down, sit_with_right_reading }
+import ./harness { ctrl_g, ctrl_q, ctrl_t, ctrl_u, page_up, page_down, sit_with_right_reading }
 import ./notebook { Gloss, Spot }
 import ./script { Group, Sign }
 import ./view
@@ -401,4 +401,12 @@ test "after a win, Ctrl-G has the scribes' words, and her guess if it's for exac
     if meaning is "oil" | "from" | "priest" { expect is_aside }
     if meaning is "to" | "baker" | "54" { expect not is_aside }
   }
+}
+
+test "with no file, Ctrl-Q asks before it drops a tie or a guess that's set aside" {
+  var sitting = sit_unspaced()
+  (typed, is_asked) =
+    each((ctrl_t, true), (ctrl_t + "oil\r" + ctrl_u, true), (ctrl_t + ctrl_u, false))
+  expect sitting.after(to_oil_sign + typed + ctrl_q).contains("lose your guesses?") == is_asked
+  expect sitting.session.has_quit() != is_asked
 }
