@@ -16,6 +16,7 @@ It needs a UTF-8 terminal of at least 80 by 24.
     stet build
     tmp/main game.json   # a random box, which is kept in game.json and carries on from there
     tmp/main --box 1     # box 1, which is the same for everyone; with no file, nothing is kept
+    tmp/main --unspaced  # a box without the spaces between its words; this goes with either of those
 
 The curator's letter explains the rest, and `?` brings it back. To begin a guess with a question mark, press Enter first.
 
@@ -29,6 +30,7 @@ The curator's letter explains the rest, and `?` brings it back. To begin a guess
 | Ctrl-E | Use this reading everywhere, in place of your other guesses for the group |
 | Ctrl-G | List all the groups, with your words |
 | Ctrl-R | Show the curator your restoration |
+| Ctrl-T, Ctrl-U | Tie or untie signs, in an unspaced game |
 | Ctrl-Q | Quit |
 
 In a gap of the broken tablet, type your own words to press in their signs, or press Enter to choose from a tray. Backspace takes the last group out.
@@ -38,6 +40,23 @@ Text in a gap finds a group only if the whole of it is one of your guesses for t
 Every guess that's still in ink finds its group, though the tray shows only the latest.
 
 Ctrl-R first presses in any word that Space would, in every gap. If other text is left, the curator waits until you press it in or clear it, and doesn't count a try.
+
+## Finding where the words end
+
+`--unspaced` opens any box with its usual signs, notes and missing text, but every sign starts as a group of its own, and you decide which belong together. A file remembers that its game is unspaced, with your ties and all your guesses, so it reopens without the option. The option is refused with an ordinary game's file.
+
+- **Ctrl-T ties** the last sign of the group at the cursor to the next sign on its line. Wherever those two stand side by side in that order, on any tablet, they're now in one group. Press it again for a longer group.
+- **Ctrl-U undoes** each tie within the group at the cursor, everywhere.
+- Round signs can't be tied, no group crosses the end of a line or the edge of the break, and neither key works in a gap. The game tells you why when a key can do nothing.
+- The cursor stays with its group's first sign, and a half-typed guess stays open there.
+
+A guess belongs to the signs that you wrote it under. When they stop being exactly one group, it's set aside, and the game says how many guesses that key set aside. Such a guess doesn't show, spread, draw a warning or find a group in a gap. Make its signs one group again, and it's back.
+
+Everything else goes by your groups. The tray and Ctrl-G have every group that the surviving signs make, on all eleven tablets. If Ctrl-G has more than one page, the arrows turn them, as do Tab, Page Down and Page Up.
+
+Your ties also group the signs that you've pressed into a gap, and Backspace takes out the last group as it's shown. A line has room for nine signs. If the tray has no group with just the signs that you need, untie one and press its signs in singly. The curator judges the signs alone, however you've grouped them.
+
+After a win you can still tie and untie. The ending reads out the scribe's words, and Ctrl-G lists the scribes' 18 words with their meanings, each with your guess if one shows for exactly those signs.
 
 ## The English that the curator knows
 

@@ -35,10 +35,19 @@ const key_guide = """
   ? or F1  read this letter again      Ctrl-Q  quit
   """
 
-pub fn letter() {
+// These two fill the last rows of the smallest window.
+const on_ties = " The scribes left no spaces, so you must tie signs into groups. A tie holds on "
+  + "every tablet. A guess is set aside while its signs aren't one group."
+
+const tie_keys = "Ctrl-T   tie to the next sign        Ctrl-U  undo this group's ties"
+
+pub fn letter(is_unspaced: Bool) {
   ui.label("Dear cataloger,", style: heading)
-  for paragraph in letter_paragraphs { ui.text(paragraph) }
-  ui.text(key_guide)
+  for index, paragraph in letter_paragraphs {
+    ui.text(if is_unspaced and index == 0 { paragraph + on_ties } else { paragraph })
+  }
+
+  ui.text(if is_unspaced { "{tie_keys}\n{key_guide}" } else { key_guide })
 }
 
 // Lists her groups. Once she has won, it lists the scribes' words, with their true meanings below
@@ -113,6 +122,10 @@ pub fn ending(current: Game, key: Key) {
       + "Ctrl-G sets your words beside the scribes' meanings.",
     style: muted,
   )
+
+  if not current.is_unspaced {
+    ui.text("For a harder game, start with --unspaced, and find where the words end.", style: muted)
+  }
 }
 
 fn meaning(key: Key, group: Group) -> Text {

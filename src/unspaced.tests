@@ -410,3 +410,18 @@ test "with no file, Ctrl-Q asks before it drops a tie or a guess that's set asid
   expect sitting.after(to_oil_sign + typed + ctrl_q).contains("lose your guesses?") == is_asked
   expect sitting.session.has_quit() != is_asked
 }
+
+test "only an unspaced game's letter explains ties, and the whole of it fits" {
+  var unspaced = sit_unspaced(), ordinary = sit_down()
+  (letter, usual) = (unspaced.after("?"), ordinary.after("?"))
+  expect letter.contains("Ctrl-T") and letter.contains("Ctrl-U") and letter.contains("one group.")
+  expect usual.words().all(word => letter.contains(word)) and not letter.contains("…")
+  expect letter.contains("Ctrl-Q  quit") and not usual.contains("Ctrl-T")
+}
+
+test "only an ordinary game's ending mentions the option" {
+  var unspaced = sit_with_scribes_words(), ordinary = sit_with_right_reading()
+  (ending, usual) = (unspaced.after(restoring + ctrl_r), ordinary.after(restoring + ctrl_r))
+  expect usual.contains("--unspaced") and not usual.contains("…")
+  expect ending.lines()[..18] == usual.lines()[..18] and not ending.contains("--unspaced")
+}

@@ -33,7 +33,7 @@ pub fn show(edit state: Desk) {
       ui.column(height: :fill, padding: (margin, 0), () => {
         match state.page {
           :tablets => workbench(state)
-          :letter => page(() => pages.letter())
+          :letter => page(() => pages.letter(state.game.is_unspaced))
           :signs(turns) => page(() => pages.sign_list(state.game, turns))
           :ending(key) => page(() => pages.ending(state.game, key))
         }
