@@ -4,6 +4,7 @@ import ./conflicts
 import ./notebook { Guess, Notebook }
 import ./reading
 import ./scholar
+import ./ties
 
 pub fn meaning(box: TabletBox, group: Group) -> Text {
   box.key.meanings.get(group) else panic("that group isn't a word")
@@ -23,6 +24,27 @@ pub fn with_other_answer(box: TabletBox) -> TabletBox {
   missing[1] = [groups[0], groups[0]]
   TabletBox { ..box, missing, key: Key { meanings } }
 }
+
+// Returns a box with the same signs on each line, but whose words end elsewhere and have no
+// meanings.
+pub fn with_other_words(box: TabletBox) -> TabletBox {
+  TabletBox {
+    ..box,
+    intact: box.intact.map(whole => redivided(whole)),
+    broken: redivided(box.broken),
+    missing: box.missing.map(words => in_threes(words)),
+    key: Key { meanings: Map() },
+  }
+}
+
+fn redivided(whole: Tablet) -> Tablet {
+  Tablet {
+    ..whole,
+    lines: whole.lines.map(line => Line { ..line, groups: in_threes(line.groups) }),
+  }
+}
+
+fn in_threes(words: [Group]) -> List<Group> { words.flatten().chunks(3).map(signs => copy signs) }
 
 // Returns each line of each tablet in English, with the broken one made whole.
 pub fn in_english(box: TabletBox) -> List<List<List<Text>>> {
@@ -134,6 +156,12 @@ test "the evidence is enough to work out every word, and the ending" (number: Bo
 
 test "that holds for each of the first thousand boxes" {
   for number in 1..=1000 { expect is_won_by_deduction(number) }
+}
+
+test "the signs alone are enough to find where the words end" (number: BoxNumber) {
+  box = TabletBox.new(number)
+  unspaced = ties.regroup(box.tablets(), Set())
+  expect ties.regroup(unspaced, scholar.find_ties(unspaced[..box.intact.size])) == box.tablets()
 }
 
 // A saved game holds only its box's number, so a change here would change the language under it.

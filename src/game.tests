@@ -13,6 +13,12 @@ pub fn with_other_answer(game: Game) -> Game {
   Game { ..game, box: box.with_other_answer(game.box) }
 }
 
+// The game has to be a new one, and unspaced.
+pub fn with_other_words(game: Game) -> Game {
+  other = box.with_other_words(game.box)
+  Game { ..game, box: other, tablets: shown_tablets(other, true, Set()) }
+}
+
 test "a guess is ink in one place, and a draft under every other copy" (number: BoxNumber) {
   var game = Game.new(number)
   game.write(first_spot, "  my guess ")

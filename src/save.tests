@@ -1,4 +1,5 @@
 import ./scholar
+import ./script
 
 fn reloaded(current: Game) -> Game { decode(encode(Desk { game: current })).game }
 
@@ -110,4 +111,16 @@ test "an unspaced game's file can't break the rules" {
 
   tie = `"first":"` + oil.name
   expect decode(text.replace(tie, `"first":"` + one.name)) fails game.Refusal.no_group
+}
+
+// Loading ties a guess's signs for a moment, which would take in more of the line if a tie
+// recurred.
+test "no line has the same two signs side by side twice, unless one is round" (number: BoxNumber) {
+  for line in Game.new(number).tablets.flat_map(whole => whole.lines) {
+    signs = line.groups.flatten()
+    pairs = List
+      .filled_by(max(signs.size - 1, 0), at => copy signs[at..at + 2])
+      .filter(pair => not script.is_numeral(pair))
+    expect Set.of(pairs).size == pairs.size
+  }
 }

@@ -4,6 +4,7 @@ import ./box { BoxNumber }
 import ./game { Game }
 import ./script { Group }
 import ./tablet { Line, Restoration, Tablet }
+import ./ties { Tie }
 
 pub data Scholar { values: Map<Group, Int> = Map(), names: Map<Group, Text> = Map() }
 
@@ -37,6 +38,35 @@ pub fn read_rightly(number: BoxNumber) -> Game {
   }
 
   current
+}
+
+// Finds where the words end from the signs alone, and returns the ties that make them.
+pub fn find_ties(unspaced: [Tablet]) -> Set<Tie> {
+  // A heading is a link and a person. Only the person's first sign is in the entries too.
+  constant = shared_by(unspaced.map(whole => whole.lines[0]))
+  in_entries = shared_by(entries(unspaced[0]) + entries(unspaced[1]))
+  marker = only(constant.filter(sign => in_entries.has(sign)))
+  to = only(constant.filter(sign => sign != marker))
+
+  // An entry's link stands where a heading's does.
+  (heading, entry) = (unspaced[0].lines[0].groups, unspaced[0].lines[1].groups)
+  from = entry[place(entry, marker) + place(heading, to) - place(heading, marker)]
+
+  // Links and numbers stand alone, and the signs between them always come in pairs.
+  var found = Set<Tie>()
+  for line in unspaced.flat_map(whole => whole.lines) {
+    for run in line.groups.split_where(
+      sign => sign == to or sign == from or script.is_numeral(sign)
+    ) {
+      for pair in run.chunks(2) { found.add(Tie { first: pair[0][0], second: pair[1][0] }) }
+    }
+  }
+
+  found
+}
+
+fn place(groups: [Group], group: Group) -> Int {
+  groups.find(group) else panic("it isn't on the line")
 }
 
 fn only<T: Copy>(choices: [T]) -> T {

@@ -10,10 +10,11 @@ import extra/tui { Run }
 import ./box { BoxNumber }
 import ./desk { Desk }
 import ./game { Game }
-import ./harness { Sitting, sit_down, sit_unspaced }
+import ./harness { Press, Sitting, sit_down, sit_unspaced }
 import ./harness { up, down, right, left, shift_tab, delete, ctrl_e, ctrl_f, ctrl_r }
 import ./harness { ctrl_g, ctrl_q, ctrl_t, ctrl_u, page_up, page_down, sit_with_right_reading }
 import ./notebook { Gloss, Spot }
+import ./save
 import ./script { Group, Sign }
 import ./view
 
@@ -424,4 +425,54 @@ test "only an ordinary game's ending mentions the option" {
   (ending, usual) = (unspaced.after(restoring + ctrl_r), ordinary.after(restoring + ctrl_r))
   expect usual.contains("--unspaced") and not usual.contains("…")
   expect ending.lines()[..18] == usual.lines()[..18] and not ending.contains("--unspaced")
+}
+
+// Returns some keys for the whole program, of which about a third tie or untie.
+fn any_keys(seed: Int) -> List<Text> {
+  var rng = random.new(seed)
+  choices =
+    Press.all.map(press => "{press.keys}") + List.filled(6, Text(ctrl_t)) + [ctrl_u, ctrl_u, "?"]
+  var typed: List<Text> = [if rng.below(2) == 0 { shift_tab } else { "" }]
+  for _ in 0..30 { typed.push(choices[rng.below(choices.size)]) }
+  typed
+}
+
+// Types the same keys in two games that differ only in where the scribes' words end.
+fn expect_word_ends_hidden(number: BoxNumber, keys_typed: [Text]) {
+  var real = sit_unspaced(number), twin = sit_down()
+  twin.state.game = game.with_other_words(real.state.game)
+  for typed in keys_typed {
+    _ = real.after(typed)
+    _ = twin.after(typed)
+    expect real.frame().runs() == twin.frame().runs()
+    expect save.encode(real.state) == save.encode(twin.state)
+  }
+}
+
+test "until she wins, no page, tablet or file depends on where the words end, and nor does a no" {
+  tour = List.filled(10, down + right + ctrl_t + "x" + down + "\t")
+  gaps: List<Text> = ["\r", "\r", down, "\r\r", down, "x ", ctrl_r, up, left, ctrl_t, ctrl_u]
+  expect_word_ends_hidden(1, tour + gaps + [ctrl_f, ctrl_g, right, "\r", "?"])
+}
+
+test "that holds in any box, for any keys" (number: BoxNumber, seed: Int) {
+  expect_word_ends_hidden(number, any_keys(seed).first_items(16))
+}
+
+test "no keys at any size lose the cursor, or an unspaced game that can be saved" (
+  number: BoxNumber,
+  seed: Int,
+  columns: u8,
+  rows: u8,
+) {
+  var sitting = sit_down((80 + columns % 60, 24 + rows % 16))
+  sitting.state.game = Game.new(number, is_unspaced: true)
+  for typed in any_keys(seed) {
+    _ = sitting.after(typed)
+    cursor = sitting.state.cursor
+    line = sitting.state.game.line_at(cursor)
+    expect cursor.position < line.groups.size + if line.is_broken { 1 } else { 0 }
+  }
+
+  expect save.decode(save.encode(sitting.state)).game == sitting.state.game
 }
