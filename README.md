@@ -82,15 +82,18 @@ The proofs run from a box's signs, and from each key, to the words that are hand
 
 - **Every total is right.** When the signs on a tablet are read with the meanings that the winning verdict hands over, its entries add up to its total, less any line that's marked "less". That includes the broken tablet, once its missing text is put back. Every group on a tablet has a meaning, and no two words are spelled alike.
 - **No key changes the box,** so its tablets and their meanings stay fixed during a game.
-- **A guess spreads.** Enter, an arrow, Tab or Ctrl-E inks what you've typed, without the spaces around it, and makes it the draft under each other copy of that group that has no ink. That's of the groups that the scribes wrote. Drafts under the ones that you press into a gap are only tested.
-- **Ctrl-E** puts the words at the cursor under every copy of that group that the scribes wrote. It changes no other group's ink, and no other key changes ink away from the cursor.
+- **A guess spreads.** Enter, an arrow, Tab or Ctrl-E inks what you've typed, without the spaces around it, and makes it the draft under each other copy of that group that has no ink. That's of the groups that the surviving signs make. Drafts under the ones that you press into a gap are only tested.
+- **Ctrl-E** puts the words at the cursor under every surviving copy of that group. It changes no other group's ink, and no other key changes ink away from the cursor, except that Ctrl-T and Ctrl-U set guesses aside and bring them back.
 - **A stray key does no harm.** Only the game's own keys change ink, or end the guess that you're typing. Others, such as End or Ctrl-L, leave it open.
 - **The sense of a guess** that's handed to the screen and the warnings depends on its words alone. Which words are known, and what the two then do with it, are only tested.
 - **No key drops the text in a gap,** unless you're in that gap and press Backspace, Delete or Esc, or a group is pressed in for it. Only Ctrl-R presses one in for the text of a gap that you've left. That what you type gets into the gap, and that the group accounts for all of it, are only tested.
-- **You win with the missing text, and with nothing else.** Ctrl-R on the tablets wins just when the groups that are then pressed in are exactly what broke off, and no gap has any text left but spaces. If you left no text, it presses nothing in. A win stays won. That the gaps have room for the missing text and accept it, and that Ctrl-R presses in what Space would, are only tested.
+- **You win with the missing text, and with nothing else.** Ctrl-R on the tablets wins just when the groups that are then pressed in are exactly what broke off, and no gap has any text left but spaces. In an unspaced game that goes by their signs alone. If you left no text, it presses nothing in. A win stays won. That the gaps have room for the missing text and accept it, and that Ctrl-R presses in what Space would, are only tested.
 - **The curator doesn't judge while text waits in a gap.** If a key leaves a gap with any text but spaces, no verdict was worked out for it and no try was counted. What she says, and where the cursor goes, are only tested.
+- **Your ties alone make the groups** of an unspaced game. Each line has the scribe's signs, and two of them side by side, or two that you've pressed in, are in one group just when they're tied. No round sign is ever tied. Tying adds just the one tie, untying removes just those within the group, and no key but Ctrl-T and Ctrl-U changes them. That those two keys tie and untie at the cursor, where the cursor goes and what the game says are only tested.
+- **Tying and untying lose nothing.** Every guess keeps its words, its signs, its place on the clay and its order, and every gap keeps its signs and its text. A half-typed guess that isn't blank stays open. That changing your ties back gives the same tablets is only tested.
+- **A guess is set aside just when its signs aren't exactly one group,** and no key changes it meanwhile. That it doesn't show, spread, draw a warning or find a group in a gap is only tested.
 - **The verdict is worked out only for Ctrl-R,** and never for another key. The compiler also checks that the code that draws can't reach it, even through a copy of the game. Loading a game that was won checks it again. That the answer gets out in no other way is only tested.
-- **With no file, Ctrl-Q asks first** in an unfinished game that has a guess, a half-typed guess, a group pressed in or text in a gap. The decision to ask is proved. That Ctrl-Q goes by it, and shows its question, is only tested. Ctrl-C never asks.
+- **With no file, Ctrl-Q asks first** in an unfinished game that has a guess, even one that's set aside, a half-typed guess, a tie, a group pressed in or text in a gap. The decision to ask is proved. That Ctrl-Q goes by it, and shows its question, is only tested. Ctrl-C never asks.
 
 ## What's checked as it runs
 
@@ -100,8 +103,10 @@ Each time a box is made, the program checks that every missing group is on an in
 
 - The notes are true, the word order is the same on every tablet, and each sign is drawn where it belongs. The tests read the signs and the notes off the screen, and check each sentence against its tablet.
 - A box's number gives the same box in every release. The first thousand boxes and 200 others are pinned, with their notes, and so is one saved game.
-- The evidence is enough. A simulated player who sees only the tablets and the notes works out every word and wins, in the first thousand boxes and in random others.
+- The evidence is enough. A simulated player who sees only the tablets and the notes works out every word and wins, in the first thousand boxes and in random others. Another finds where the words end from the signs alone, in random boxes. She knows that a word has one or two signs, and that every person starts with the same one, which you'd have to notice.
 - Until you win, nothing on the screen or in the save depends on the answer. The tests type the same keys into two games that differ only in their missing text and meanings.
+- Until you win an unspaced game, nothing on the screen or in the save depends on where the scribes' words end. The tests type the same keys into two games that have the same signs, divided differently. Both do give the box's number, so you could look by opening it as an ordinary game.
+- Long unspaced games follow a plain model of ties, guesses and pressed signs, and the tray and Ctrl-G show every group whole at 80 by 24.
 - The warnings. Their code is given only the tablets, the notes and the player's work, and never the language. Right guesses that are taken as they were meant draw none, apart from a total whose word for "less" is still unread.
 - The curator knows every word in the table above. What the game says it has taken a guess to mean is what the warnings use, and it's in full view at 80 by 24.
 - The drafts, the sums in the margin, the ticks and the marks on the screen follow your reading, right or wrong.

@@ -29,6 +29,7 @@ pub type TabletBox {
 
   // A line shows a gap just where something is missing.
   claim has_gaps_for(@broken, @missing)
+  claim every line in @missing { has_signs(line) }
 
   // **Every total is right,** when the signs on the clay are read with the one key to the box.
   claim every whole in @intact { @key.adds_up(text_of(whole)) }
@@ -37,6 +38,10 @@ pub type TabletBox {
 spec fn has_gaps_for(broken: Tablet, missing: Restoration) -> Bool {
   missing.size == broken.lines.size
     and every row, line in broken.lines { line.is_broken == (missing[row].size > 0) }
+}
+
+spec fn has_signs(groups: [Group]) -> Bool {
+  every group in groups { group.size > 0 }
 }
 
 spec fn text_of(whole: Tablet) -> [[Group]] { whole.lines.map(line => line.groups) }
@@ -85,6 +90,7 @@ pub fn TabletBox.new(number: BoxNumber) -> TabletBox {
 
 fn inscribe(tongue: Language, record: Record) -> Tablet {
   claim key_to(tongue).adds_up(text_of(result))
+  claim every line in result.lines { has_signs(line.groups) }
 
   lines = record.receipt.wording(tongue).lines().map(words => spelled(tongue, words))
   Tablet { lines, clues: record.clues }
@@ -93,6 +99,7 @@ fn inscribe(tongue: Language, record: Record) -> Tablet {
 fn spelled(tongue: Language, words: [Word]) -> Line {
   spec key = key_to(tongue)
   claim every group in result.groups { key.meanings.has(group) }
+  claim has_signs(result.groups)
   claim key.worth(result.groups) == receipt.worth(tongue.numbers, words)
   claim key.contribution(result.groups) == receipt.contribution(tongue.numbers, words)
 
@@ -115,6 +122,9 @@ fn break_corner(take whole: Tablet) -> (Tablet, Restoration) {
   // **The missing text is just what broke off.**
   claim mended(result.0, result.1) == text_of(old whole)
   claim has_gaps_for(result.0, result.1)
+  claim if every line in (old whole).lines { has_signs(line.groups) } {
+    every line in result.1 { has_signs(line) }
+  }
 
   var missing = Restoration()
   for index, edit line in whole.lines {
@@ -134,16 +144,14 @@ fn break_corner(take whole: Tablet) -> (Tablet, Restoration) {
 // Returns every tablet, with the broken one last.
 pub fn TabletBox.tablets(self) -> List<Tablet> { @intact + [@broken] }
 
-// In an unspaced game, it doesn't matter how the signs are grouped.
+// True of the missing text. In an unspaced game, it doesn't matter how its signs are grouped.
+pub spec fn TabletBox.is_mended_by(self, restoration: Restoration, is_unspaced: Bool) -> Bool {
+  if is_unspaced { tablet.has_same_signs(restoration, @missing) } else { restoration == @missing }
+}
+
 pub fn TabletBox.judge(self, restoration: Restoration, is_unspaced: Bool = false) -> Key? {
   // **Only the missing text wins, and it always does.**
-  claim (result is not none)
-    == if is_unspaced {
-      tablet.has_same_signs(restoration, @missing)
-    } else {
-      restoration == @missing
-    }
-
+  claim (result is not none) == @is_mended_by(restoration, is_unspaced)
   claim if result is some(key) { identical(key, @key) }
 
   is_right = if is_unspaced {

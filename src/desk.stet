@@ -99,11 +99,16 @@ pub spec fn Desk.has_kept_text(self, before: Desk, row: Size) -> Bool {
     or (before.is_in_gap(row) and @has_pressed_one(before, row))
 }
 
+// In an unspaced game a tie may join the new group to the last, so it's the signs that are counted.
 pub spec fn Desk.has_pressed_one(self, before: Desk, row: Size) -> Bool {
-  @pressed_count(row) == before.pressed_count(row) + 1
+  added = @pressed_count(row) - before.pressed_count(row)
+  if @game.is_unspaced { added > 0 } else { added == 1 }
 }
 
-spec fn Desk.pressed_count(self, row: Size) -> Int { (@game.restoration.get(row) else []).size }
+spec fn Desk.pressed_count(self, row: Size) -> Int {
+  groups = @game.restoration.get(row) else return 0
+  if @game.is_unspaced { script.signs_of(groups).size } else { groups.size }
+}
 
 pub spec fn Desk.is_in_gap(self, row: Size) -> Bool { @group() is none and @cursor.line == row }
 
@@ -160,6 +165,12 @@ pub type TieChange = tie | untie
 
 // The cursor stays with its group's first sign, and so does a half-typed guess.
 pub fn Desk.change_ties(edit self, change: TieChange) {
+  claim @game.has_same_work(old @game)
+  claim if fails { identical(self, old self) }
+  claim if (old self).is_settled() {
+    @is_settled() and every row: Size { @gap_text(row) == (old self).gap_text(row) }
+  }
+
   first_sign = @game.line_at(@cursor).first_sign(@cursor.position)
   count = match change {
     :tie => @game.tie(@cursor)
@@ -306,7 +317,7 @@ pub fn Desk.erase(edit self) {
 pub fn Desk.submit(edit self) {
   claim if (old self).is_settled() and old @game.key is none {
     (@game.key is not none)
-      == (@game.box.judge(@game.restoration, @game.is_unspaced) is not none and @has_clear_gaps())
+      == (@game.box.is_mended_by(@game.restoration, @game.is_unspaced) and @has_clear_gaps())
   }
 
   claim if (old self).is_settled() { @mode is :browsing or @is_settled() }

@@ -3,7 +3,7 @@ import unicode
 import ./box { BoxNumber, Key, TabletBox }
 import ./notebook { Gloss, Guess, Notebook, Spot }
 import ./reading { Reading }
-import ./script { Group }
+import ./script { Group, signs_of }
 import ./tablet { Line, Restoration, Tablet }
 import ./ties { Tie }
 
@@ -29,10 +29,27 @@ pub type Game {
   claim @tablets == shown_tablets(@box, @is_unspaced, @ties)
 
   // **A game is won only by the missing text.**
-  claim @key is none or @box.judge(@restoration, @is_unspaced) is not none
+  claim @key is none or @box.is_mended_by(@restoration, @is_unspaced)
   claim every method { old @key is none or @key is not none }
 
-  // Each guess is for the group at its spot, unless it's set aside.
+  // **Her ties alone make the groups,** on the clay and in the gaps, and no round sign is tied.
+  claim every tie in @ties { not tie.first.is_round and not tie.second.is_round }
+  claim if @is_unspaced {
+    every whole in @tablets {
+      every line in whole.lines { ties.follow(line.groups, @ties) }
+    }
+  }
+  claim if @is_unspaced {
+    every groups in @restoration { ties.follow(groups, @ties) }
+  }
+
+  // **A guess is set aside just when its signs aren't exactly one group.**
+  claim every guess in @notebook.guesses { guess.is_placed_on(@tablets) }
+  claim every guess in @notebook.guesses {
+    if @is_unspaced { guess.group.size > 0 } else { not guess.is_set_aside }
+  }
+
+  // Any other guess is for the group at its spot.
   claim every guess in @notebook.guesses {
     guess.is_set_aside or group_in(@tablets, guess.spot) == guess.group
   }
@@ -92,7 +109,13 @@ pub fn Game.readings(self) -> List<Reading> {
 }
 
 // Returns each group that the surviving signs make.
-pub fn Game.vocabulary(self) -> List<Group> { tablet.distinct_groups(@tablets) }
+pub fn Game.vocabulary(self) -> List<Group> {
+  claim if @is_unspaced {
+    every group in result { group.size > 0 }
+  }
+
+  tablet.distinct_groups(@tablets)
+}
 
 pub fn Game.line_at(self, spot: Spot) -> read Line { @tablets[spot.tablet].lines[spot.line] }
 
@@ -130,6 +153,7 @@ pub fn Game.write(edit self, spot: Spot, words: Str) {
   claim fails == (@group_at(spot) is none)
   claim if fails { identical(self, old self) }
   claim identical(@restoration, old @restoration) and identical(@key, old @key)
+  claim @notebook.has_kept_aside(old @notebook)
 
   // **Her guess spreads,** and all her other ink stays as it was.
   claim if succeeds and not unicode.trim(words).is_empty() {
@@ -152,6 +176,7 @@ pub fn Game.write(edit self, spot: Spot, words: Str) {
 pub fn Game.use_everywhere(edit self, spot: Spot) {
   claim fails == (@group_at(spot) is none)
   claim identical(@restoration, old @restoration) and identical(@key, old @key)
+  claim @notebook.has_kept_aside(old @notebook)
 
   // **Every copy shows those words,** and no other group changes.
   claim every other: Spot {
@@ -172,9 +197,36 @@ pub fn Game.use_everywhere(edit self, spot: Spot) {
   if gloss is not :blank { @notebook.revise(group, gloss.words()) }
 }
 
+spec fn Game.group_after(self, spot: Spot) -> Group? {
+  whole = try @tablets.get(spot.tablet)
+  (try whole.lines.get(spot.line)).groups.get(spot.position + 1)
+}
+
+// True if she has the same guesses and the same pressed signs, however they're grouped.
+pub spec fn Game.has_same_work(self, before: Game) -> Bool {
+  @notebook.has_same_guesses(before.notebook)
+    and tablet.has_same_signs(@restoration, before.restoration)
+    and @attempts == before.attempts
+    and identical(@key, before.key)
+}
+
 // Ties the last sign of a group to the next on its line, and returns how many guesses that set
 // aside.
 pub fn Game.tie(edit self, spot: Spot) -> Size {
+  claim @has_same_work(old self)
+  claim if fails { identical(self, old self) }
+
+  // **It adds just that tie,** whenever the line has a next sign and neither is round.
+  claim match ((old self).group_at(spot), (old self).group_after(spot)) {
+    (some(left), some(right))
+      if @is_unspaced and not script.is_numeral(left) and not script.is_numeral(right) => succeeds
+        and every tie: Tie {
+          @ties.has(tie)
+            == ((old @ties).has(tie) or (left.last() == tie.first and right.first() == tie.second))
+        }
+    else => fails
+  }
+
   group = @group_at(spot) else fail Refusal.in_gap
   line = @line_at(spot)
   next = line.groups.get(spot.position + 1)
@@ -188,18 +240,32 @@ pub fn Game.tie(edit self, spot: Spot) -> Size {
 
 // Undoes each tie within a group, and returns how many guesses that set aside.
 pub fn Game.untie(edit self, spot: Spot) -> Size {
+  claim @has_same_work(old self)
+  claim if fails { identical(self, old self) }
+
+  // **It undoes just the ties within that group,** whenever there are some.
+  claim match (old self).group_at(spot) {
+    some(joined) if @is_unspaced and joined.size > 1 => succeeds and every tie: Tie {
+      @ties.has(tie) == ((old @ties).has(tie) and not tie.is_within(joined))
+    }
+    else => fails
+  }
+
   group = @group_at(spot) else fail Refusal.in_gap
   if group.size == 1 { fail Refusal.no_ties }
 
   var tied = copy @ties
-  for at in 1..group.size {
-    tied.swap_remove(Tie { first: group[at - 1], second: group[at] })
-  }
-
+  tied.retain(tie => not tie.is_within(group))
   @regroup(tied)
 }
 
 fn Game.regroup(edit self, take tied: Set<Tie>) -> Size {
+  proved require every tie in tied { not tie.first.is_round and not tie.second.is_round }
+
+  claim @has_same_work(old self)
+  claim fails == (not @is_unspaced)
+  claim if fails { identical(self, old self) } else { identical(@ties, old tied) }
+
   if not @is_unspaced { fail Refusal.spaced }
 
   @ties = tied
@@ -213,8 +279,8 @@ fn Game.regroup(edit self, take tied: Set<Tie>) -> Size {
 pub fn Game.press(edit self, row: Size, group: Group) {
   claim identical(@notebook, old @notebook) and identical(@key, old @key)
   claim if succeeds and not @is_unspaced { @restoration[row] == (old @restoration)[row] + [group] }
-  claim if succeeds {
-    @restoration[row].flatten() == (old @restoration)[row].flatten() + group
+  claim if succeeds and @is_unspaced {
+    group.size > 0 and signs_of(@restoration[row]) == signs_of((old @restoration)[row]) + group
   }
 
   claim if fails { identical(self, old self) }
@@ -257,11 +323,11 @@ pub fn Game.submit(edit self) {
   claim identical(@restoration, old @restoration)
   claim succeeds == (old @key is none and not (old self).has_empty_gap())
   claim if succeeds {
-    (@key is not none) == (@box.judge(@restoration, @is_unspaced) is not none)
+    (@key is not none) == @box.is_mended_by(@restoration, @is_unspaced)
   }
 
   // **The missing text is never turned away.**
-  claim if @box.judge(@restoration, @is_unspaced) is not none { @key is not none }
+  claim if @box.is_mended_by(@restoration, @is_unspaced) { @key is not none }
 
   if @key is not none { fail Refusal.already_won }
   if @has_empty_gap() { fail Refusal.unfinished }

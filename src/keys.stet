@@ -26,7 +26,7 @@ pub fn handle(edit state: Desk, event: Event) -> Bool {
   claim if before.is_settled() and before.game.key is none {
     (state.game.key is not none)
       == (is_asked
-        and state.game.box.judge(state.game.restoration, state.game.is_unspaced) is not none
+        and state.game.box.is_mended_by(state.game.restoration, state.game.is_unspaced)
         and state.has_clear_gaps())
   }
 
@@ -57,15 +57,32 @@ pub fn handle(edit state: Desk, event: Event) -> Bool {
       }
   }
 
-  // **No key changes ink away from the cursor,** except Ctrl-E under copies of the cursor's group.
+  // **Tying and untying lose no guess, pressed sign or text in a gap,** nor a half-typed guess.
+  spec is_tying = before.game.is_unspaced and event is :key(:char('t' | 'u'), :ctrl)
+  claim if is_tying { state.game.has_same_work(before.game) }
+  claim if is_tying and before.is_settled() {
+    every row: Size { state.gap_text(row) == before.gap_text(row) }
+  }
+
+  claim if is_tying and before.is_settled() and before.mode is :writing(words) {
+    words.is_blank() or state.mode == before.mode
+  }
+
+  // **No other key changes her ties, or a guess that's set aside.**
+  claim is_tying or identical(state.game.ties, before.game.ties)
+  claim is_tying or state.game.notebook.has_kept_aside(before.game.notebook)
+
+  // **Nor does one change ink away from the cursor,** except Ctrl-E under copies of its group.
   claim every spot: Spot {
-    spot == before.cursor
+    is_tying
+      or spot == before.cursor
       or (is_ctrl_e and before.game.group_at(spot) == before.group())
       or state.game.notebook.ink_at(spot) == before.game.notebook.ink_at(spot)
   }
 
   spec is_erasing = event is :key(:backspace | :delete | :escape, _) | :key(:char('h'), :ctrl)
   spec is_command = is_keeping
+    or is_tying
     or event is :key(:page_up | :page_down | :function(1), _)
     or event is :key(:char('f' | 'g' | 'r'), :ctrl)
 

@@ -24,6 +24,11 @@ pub type Language {
 }
   // **A group has one meaning.**
   claim is_unambiguous(@lexicon)
+  claim is_spelled(@lexicon)
+
+spec fn is_spelled(lexicon: Map<Word, Group>) -> Bool {
+  every _, group in lexicon { group.size > 0 }
+}
 
 spec fn is_unambiguous(lexicon: Map<Word, Group>) -> Bool {
   every word, group in lexicon {
@@ -52,7 +57,7 @@ fn invent_grammar(edit rng: Rng) -> Grammar {
 // Every word has a sign of its own, so no two are spelled alike. As in real cuneiform, all the
 // people share a second sign, which a sharp eye may notice. The other long words share three.
 fn invent_lexicon(edit rng: Rng) -> Map<Word, Group> {
-  claim is_unambiguous(result)
+  claim is_unambiguous(result) and is_spelled(result)
 
   var round = Deck.shuffled(edit rng, true), wedges = Deck.shuffled(edit rng, false)
   var lexicon = Map<Word, Group>()
@@ -97,6 +102,7 @@ fn coin(
   claim is_unambiguous(lexicon) and deck.is_unused_in(lexicon)
   claim every sign in deck.signs { (old deck).signs.has(sign) }
   claim lexicon.has(word)
+  claim if is_spelled(old lexicon) { is_spelled(lexicon) }
   claim every sign in lexicon[word] {
     prefix.has(sign) or (old deck).signs.has(sign) or suffix.has(sign)
   }

@@ -1,7 +1,7 @@
 // The player's guesses. What she writes stays where she wrote it, in ink, and her latest guess for
 // a group shows as a draft wherever that group has no ink.
 import ./script { Group }
-import ./tablet { Tablet }
+import ./tablet { Line, Tablet }
 
 // A place under one group of signs. Each part counts from 0.
 pub data Spot { tablet: Size, line: Size, position: Size }
@@ -21,6 +21,30 @@ fn Guess.is_at(self, spot: Spot) -> Bool { not @is_set_aside and @spot == spot }
 
 pub fn Guess.is_for(self, group: Group) -> Bool { not @is_set_aside and @group == group }
 
+// True if both have the same words, for the same signs in the same place.
+pub spec fn Guess.is_same_as(self, other: Guess) -> Bool {
+  @words == other.words
+    and @group == other.group
+    and @first_sign == other.first_sign
+    and @spot.tablet == other.spot.tablet
+    and @spot.line == other.spot.line
+}
+
+// True if the guess is under the group that its signs make, or is set aside because they make none.
+pub spec fn Guess.is_placed_on(self, tablets: [Tablet]) -> Bool {
+  whole = tablets.get(@spot.tablet) else return false
+  line = whole.lines.get(@spot.line) else return false
+  if @is_set_aside {
+    every position in 0..line.groups.size { not @is_exactly(line, position) }
+  } else {
+    @is_exactly(line, @spot.position)
+  }
+}
+
+spec fn Guess.is_exactly(self, line: Line, position: Int) -> Bool {
+  line.groups.get(position) == @group and line.signs_before(position) == @first_sign
+}
+
 pub type Gloss = blank | draft(Text) | ink(Text)
 
 pub fn Gloss.words(self) -> Str {
@@ -32,6 +56,16 @@ pub fn Gloss.words(self) -> Str {
 
 // The oldest guess is first.
 pub type Notebook { pub readonly guesses: List<Guess> = [] }
+
+pub spec fn Notebook.has_same_guesses(self, other: Notebook) -> Bool {
+  @guesses.size == other.guesses.size
+    and every at, guess in @guesses { guess.is_same_as(other.guesses[at]) }
+}
+
+// True if it still has each guess that was set aside.
+pub spec fn Notebook.has_kept_aside(self, before: Notebook) -> Bool {
+  every guess in before.guesses { not guess.is_set_aside or @guesses.has(guess) }
+}
 
 pub fn Notebook.new() -> Notebook { Notebook {} }
 
@@ -95,6 +129,9 @@ pub fn Notebook.revise(edit self, group: Group, words: Str) {
 
 // Brings each guess up to date with a new grouping, and returns how many that set aside.
 pub fn Notebook.lay_on(edit self, tablets: [Tablet]) -> Size {
+  claim @has_same_guesses(old self)
+  claim every guess in @guesses { guess.group.is_empty() or guess.is_placed_on(tablets) }
+
   var count: Size = 0
   for edit guess in @guesses {
     line = tablets[guess.spot.tablet].lines[guess.spot.line]

@@ -34,6 +34,8 @@ pub table Sign | is_round: Bool | top: Str | bottom: Str {
 // The signs of one word, as the scribes spaced it or as the player has tied it.
 pub type Group = List<Sign>
 
+pub spec fn signs_of(groups: [Group]) -> [Sign] { groups.flat_map(group => group) }
+
 pub fn is_numeral(group: [Sign]) -> Bool { group.any(sign => sign.is_round) }
 
 test "every sign is three cells wide, and no two look alike" (a: Sign, b: Sign) {

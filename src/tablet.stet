@@ -1,5 +1,5 @@
 // The evidence: all that the player can see on a tablet, and in the note that came with it.
-import ./script { Group }
+import ./script { Group, signs_of }
 import ./terms { Goods, Person }
 
 // A broken line has lost its end, which may be all of it.
@@ -20,17 +20,24 @@ pub type Restoration = List<List<Group>>
 
 // True if each line has the same signs in the same order, however they're grouped.
 pub spec fn has_same_signs(a: Restoration, b: Restoration) -> Bool {
-  a.size == b.size and every row, groups in a { groups.flatten() == b[row].flatten() }
+  a.size == b.size and every row, groups in a { signs_of(groups) == signs_of(b[row]) }
+}
+
+pub spec fn Line.signs_before(self, position: Int) -> Int {
+  if 0 <= position <= @groups.size { @groups[..position].sum(group => group.size) } else { 0 }
 }
 
 // Returns how many signs come before the group at this position.
 pub fn Line.first_sign(self, position: Size) -> Size {
+  claim position <= @groups.size and result == @signs_before(position)
+
   @groups[..position].sum(group => group.size)
 }
 
 // Returns the position of the group that a sign is in, given how many signs come before it.
 pub fn Line.position_of(self, sign: Size) -> Size {
-  claim result < @groups.size and @first_sign(result) <= sign < @first_sign(result + 1)
+  claim result < @groups.size and @signs_before(result) <= sign < @signs_before(result + 1)
+  claim every position in 0..result { @signs_before(position + 1) <= sign }
 
   for position in 0..@groups.size {
     if sign < @first_sign(position + 1) { return position }
@@ -43,6 +50,12 @@ pub fn Tablet.is_intact(self) -> Bool { not @lines.any(line => line.is_broken) }
 
 // Returns each group once, in the order that they first appear.
 pub fn distinct_groups(tablets: [Tablet]) -> List<Group> {
+  claim every group in result {
+    any whole in tablets {
+      any line in whole.lines { line.groups.has(group) }
+    }
+  }
+
   Set.of(tablets.flat_map(whole => whole.lines.flat_map(line => line.groups))).keys()
 }
 
