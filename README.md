@@ -103,7 +103,7 @@ Each time a box is made, the program checks that every missing group is on an in
 
 - The notes are true, the word order is the same on every tablet, and each sign is drawn where it belongs. The tests read the signs and the notes off the screen, and check each sentence against its tablet.
 - A box's number gives the same box in every release. The first thousand boxes and 200 others are pinned, with their notes, and so is one saved game.
-- The evidence is enough. A simulated player who sees only the tablets and the notes works out every word and wins, in the first thousand boxes and in random others. Another finds where the words end from the signs alone, in random boxes. She knows that a word has one or two signs, and that every person starts with the same one, which you'd have to notice.
+- The evidence is enough. A simulated player who sees only the tablets and the notes works out every word and wins, in the first thousand boxes and in random others. Another finds where the words end from the signs alone, in random boxes. She's told how the words are built, which you'd have to notice.
 - Until you win, nothing on the screen or in the save depends on the answer. The tests type the same keys into two games that differ only in their missing text and meanings.
 - Until you win an unspaced game, nothing on the screen or in the save depends on where the scribes' words end. The tests type the same keys into two games that have the same signs, divided differently. Both do give the box's number, so you could look by opening it as an ordinary game.
 - Long unspaced games follow a plain model of ties, guesses and pressed signs, and the tray and Ctrl-G show every group whole at 80 by 24.
