@@ -87,6 +87,16 @@ pub fn Game.new(number: BoxNumber, attempts: Size = 0, is_unspaced: Bool = false
 }
 
 fn shown_tablets(opened: TabletBox, is_unspaced: Bool, tied: Set<Tie>) -> List<Tablet> {
+  // **She sees the scribes' signs,** and in an ordinary game their groups too.
+  spec written = opened.tablets()
+  claim is_unspaced or result == written
+  claim result.size == written.size
+  claim every index, whole in written {
+    result[index].lines.size == whole.lines.size and every row, line in whole.lines {
+      signs_of(result[index].lines[row].groups) == signs_of(line.groups)
+    }
+  }
+
   if is_unspaced { ties.regroup(opened.tablets(), tied) } else { opened.tablets() }
 }
 
