@@ -1,7 +1,7 @@
 # Notes
 
 ## Open questions about the spec
-None.
+- May Ctrl-O change a guess that's set aside? If she inks a guess, sets it aside with a tie and presses Ctrl-O, the ticket "Let me take back a slip" has it pass over the tie and take the guess back. But rule 12 says that no key changes such a guess, and the ticket doesn't name that rule. So the rule stands, and Ctrl-O refuses until the signs are one group again. It doesn't skip to an older change, since that would break rule 13.
 
 ## Rules that must always hold
 1. The language never changes under me: a scribe's word has one meaning, and the word order and the numbers are the same on every tablet.
@@ -16,6 +16,8 @@ None.
 10. Tying and untying never lose a guess, a pressed sign or text in a gap. If I only change my ties and then change them back, every tablet is as it was.
 11. Until I win an unspaced game, nothing on its screen or in its file tells me where the scribe's words end, except the ends of lines and the edge of the break.
 12. A guess belongs to the signs that I wrote it under. While they aren't exactly one group it's set aside: it doesn't show, spread, draw a warning or find a group in a gap, and no key changes it.
+13. Taking back a change leaves my guesses with the words, places and order that they had before it.
+14. Ctrl-O never changes a tie, a pressed sign, the count of tries or a win.
 
 ## Other rules that a player would notice
 - A box's number gives the same box in every release, because a saved game holds only that number.
@@ -27,6 +29,10 @@ None.
 - In an unspaced game, the tray and Ctrl-G don't list a group that only her pressed signs make. Ctrl-G's pages wrap around, and it opens at the first.
 - A draft is the latest guess for its group. Two guesses that disagree both stay in ink, and both are marked.
 - A half-typed guess is also kept by turning to another tablet, and by Ctrl-E, Ctrl-F, Ctrl-G, Ctrl-R and F1. It stays open if she presses Ctrl-Q and then plays on.
+- Ctrl-O takes back the latest change to the ink, and then the one before, as far as when she opened the game. A change is all that one key did to her guesses or their order, so inking the same words again is a change unless that guess was already her latest of all. The file holds no history.
+- Ctrl-O cancels any guess that's open, even a blank or unedited one, and says nothing. Text in a gap isn't a guess: it stays in its gap, and Ctrl-O takes back a change as usual.
+- After Ctrl-O, the cursor is on the group that now has the first sign of the one where she made the change. For a Ctrl-E, that's where she pressed it.
+- If taking back a change would remove or reword a guess that's now set aside, Ctrl-O says which line has that guess and does nothing else, and the change stays next in turn. It can still put back the order of such a guess, or an erased guess whose signs are no longer one group, which comes back set aside.
 - Case and question marks don't matter when guesses are compared.
 - A total is checked once all the round signs on its tablet are read as numbers. A line is subtracted only if she reads one of its groups as "less" or the like, so a total can be marked while her numbers are right.
 - Where her guesses give two word orders, the rarer is marked, or both if they tie.
