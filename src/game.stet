@@ -73,6 +73,16 @@ pub Refusal is Shown {
   fn text(self) -> LogLine { "{@message}" }
 }
 
+// The refusal to change a guess that's set aside on this line.
+pub data StillAside { tablet: Size, line: Size }
+
+pub StillAside is Shown {
+  fn text(self) -> Text {
+    "That would change a guess that's set aside, in line {@line + 1} of tablet {@tablet + 1}. "
+      + "Make its signs one group again first."
+  }
+}
+
 pub fn Game.new(number: BoxNumber, attempts: Size = 0, is_unspaced: Bool = false) -> Game {
   opened = TabletBox.new(number)
   Game {
@@ -205,6 +215,16 @@ pub fn Game.use_everywhere(edit self, spot: Spot) {
   group = @group_at(spot) else fail Refusal.no_group
   gloss = @notebook.gloss(spot, group)
   if gloss is not :blank { @notebook.revise(group, gloss.words()) }
+}
+
+// Goes back to a notebook that she had earlier in this game, whatever her ties were then.
+pub fn Game.put_back(edit self, take earlier: Notebook) {
+  _ = earlier.lay_on(@tablets)
+  if @notebook.aside_missing_from(earlier) is some(guess) {
+    fail StillAside { tablet: guess.spot.tablet, line: guess.spot.line }
+  }
+
+  @notebook = earlier
 }
 
 spec fn Game.group_after(self, spot: Spot) -> Group? {

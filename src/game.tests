@@ -72,3 +72,41 @@ test "only known groups go in a gap, and only while there's room" {
   for _ in 0..9 { game.press(0, one_sign) }
   expect game.press(0, one_sign) fails :no_room
 }
+
+test "an earlier notebook is put back as it was" {
+  var game = Game.new(1)
+  game.write(first_spot, "to")
+  game.write(Spot { ..first_spot, tablet: 1 }, "for")
+  before = copy game
+  game.write(first_spot, each("", "to", "dear"))
+  expect game != before
+  game.put_back(before.notebook)
+  expect game == before
+}
+
+// In box 1, oil is the second and third signs of this line, and "from" is the fourth.
+const oil_sign = Spot { tablet: 0, line: 1, position: 1 }
+
+test "an earlier notebook's guesses go under their own signs, or aside, by her ties as they are" {
+  var game = Game.new(1, is_unspaced: true)
+  written = [oil_sign, Spot { ..oil_sign, position: 3 }]
+  for spot in written { game.write(spot, "mine") }
+  var kept = copy game
+  for spot in written { game.write(spot, "") }
+  _ = game.tie(oil_sign)
+  game.put_back(kept.notebook)
+
+  expect kept.tie(oil_sign) == 1 and game == kept
+  expect game.gloss_at(Spot { ..oil_sign, position: 2 }) == :ink("mine")
+}
+
+test "a notebook isn't put back if that would remove or reword a guess that's set aside" {
+  var game = Game.new(1, is_unspaced: true)
+  game.write(oil_sign, each("", "salt"))
+  earlier = copy game.notebook
+  game.write(oil_sign, "oil")
+  _ = game.tie(oil_sign)
+  before = copy game
+  expect game.put_back(earlier) fails StillAside { tablet: 0, line: 1 }
+  expect game == before
+}

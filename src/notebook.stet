@@ -77,6 +77,11 @@ pub fn Notebook.latest_for(self, group: Group) -> Guess? {
   @guesses.last_where(guess => guess.is_for(group))
 }
 
+// Returns a guess that's set aside here, and that the other notebook doesn't have.
+pub fn Notebook.aside_missing_from(self, other: Notebook) -> Guess? {
+  @guesses.first_where(guess => guess.is_set_aside and not other.guesses.has(guess))
+}
+
 // Returns what shows under a group at this spot.
 pub fn Notebook.gloss(self, spot: Spot, group: Group) -> Gloss {
   if @ink_at(spot) is some(words) { :ink(words) } else { @draft(group) }
