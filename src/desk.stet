@@ -2,7 +2,7 @@
 import unicode
 import ./box { Key }
 import ./game { Game }
-import ./notebook { Gloss, Spot }
+import ./notebook { Gloss, Notebook, Spot }
 import ./script { Group }
 import ./tablet { Line, Tablet }
 import ./tray { Tray }
@@ -18,6 +18,10 @@ pub type Page = letter | tablets | signs(turns: Int) | ending(Key)
 // Where her work is kept, or why it can't be.
 pub type Storage = memory | file | failing(Text)
 
+// A change to the ink: the notebook as it was before, and where she was. Ties can move a group
+// along its line, so her place is kept as the number of signs before it.
+pub data Change { earlier: Frozen<Notebook>, tablet: Size, line: Size, first_sign: Size }
+
 pub data Desk {
   game: Game,
   storage: Storage = :memory,
@@ -27,6 +31,8 @@ pub data Desk {
   mode: Mode = :browsing,
   // The text in each gap that she has moved away from, by line. The open tray holds its own.
   waiting: Map<Size, Text> = Map(),
+  // The changes of this sitting that she hasn't taken back, with the latest last.
+  changes: List<Change> = [],
   // The reply to her last key, if it needed one.
   notice: Text = "",
   is_asked_to_quit: Bool = false,
@@ -310,6 +316,41 @@ pub fn Desk.erase(edit self) {
   }
 
   @game.write(@cursor, "")
+}
+
+// Notes what a key did at this spot, unless it left the notebook as it was.
+pub fn Desk.note_change(edit self, take earlier: Notebook, spot: Spot) {
+  if @game.notebook == earlier { return }
+
+  first_sign = @game.line_at(spot).first_sign(spot.position)
+  @changes.push(Change {
+    earlier: Frozen.of(earlier),
+    tablet: spot.tablet,
+    line: spot.line,
+    first_sign,
+  })
+}
+
+// Cancels the guess that she's typing, or else takes back her latest change to the ink.
+pub fn Desk.take_back(edit self) {
+  if @mode is :writing(_) {
+    @mode = :browsing
+    return
+  }
+
+  change = @changes.last() else {
+    @notice = "Nothing to take back."
+    return
+  }
+
+  @game.put_back(change.earlier.value)
+
+  // If she's in a gap, its text stays there.
+  @finish()
+  position = @game.tablets[change.tablet].lines[change.line].position_of(change.first_sign)
+  @cursor = Spot { tablet: change.tablet, line: change.line, position }
+  _ = @changes.pop()
+  @notice = "Taken back."
 }
 
 // Asks for the verdict, unless there's text in a gap that Space wouldn't press in. After she has

@@ -21,6 +21,7 @@ pub const f1 = "\x1bOP"
 pub const ctrl_e = "\x05"
 pub const ctrl_f = "\x06"
 pub const ctrl_g = "\x07"
+pub const ctrl_o = "\x0f"
 pub const ctrl_q = "\x11"
 pub const ctrl_r = "\x12"
 pub const ctrl_t = "\x14"
@@ -41,6 +42,7 @@ pub table Press | keys: Str {
   follow        | ctrl_f
   list          | ctrl_g
   submit        | ctrl_r
+  take_back     | ctrl_o
   space         | " "
   digit         | "1"
   word          | "oil"

@@ -111,10 +111,15 @@ pub fn handle(edit state: Desk, event: Event) -> Bool {
   state.notice.clear()
   if state.page is not :tablets { return on_page(edit state, event) }
 
+  (earlier, place) = (state.game.notebook, state.cursor)
   is_handled = on_tablet(edit state, event) catch refusal {
     state.notice = "{refusal}"
     true
   }
+
+  // All that one key does to the ink is one change, even if the key was then refused. There's no
+  // redo, and ties move guesses without changing them.
+  if event is not :key(:char('o' | 't' | 'u'), :ctrl) { state.note_change(earlier, place) }
 
   state.resume()
   is_handled
@@ -153,6 +158,7 @@ fn on_tablet(edit state: Desk, event: Event) -> Bool {
     :key(:enter, _) => state.enter()
     :key(:left, _) => state.move_sideways(-1)
     :key(:right, _) => state.move_sideways(1)
+    :key(:char('o'), :ctrl) => state.take_back()
     :key(:char('r'), :ctrl) => state.submit()
     :key(:char('t'), :ctrl) if state.game.is_unspaced => state.change_ties(:tie)
     :key(:char('u'), :ctrl) if state.game.is_unspaced => state.change_ties(:untie)

@@ -72,6 +72,7 @@ table Command | key: Key   | mods: Mods {
   list        | :char('g') | :ctrl
   submit      | :char('r') | :ctrl
   everywhere  | :char('e') | :ctrl
+  take_back   | :char('o') | :ctrl
   quit        | :char('q') | :ctrl
 }
 

@@ -5,7 +5,7 @@ import extra/tui
 import server/scenarios { HostProcess, becomes_true, start_command }
 import ./desk { Desk }
 import ./game { Game }
-import ./harness { Press, ctrl_q, ctrl_r, ctrl_t, ctrl_u, down, f1, left, right, shift_tab }
+import ./harness { Press, ctrl_o, ctrl_q, ctrl_r, ctrl_t, ctrl_u, down, f1, left, right, shift_tab }
 import ./main
 import ./save
 import ./scholar
@@ -71,6 +71,32 @@ test "a game that's won is still won when it comes back with text in a gap" with
     second = start_command("game.json", has_terminal: true)
     press(second, shift_tab, "xyz")
     press(second, ctrl_r, "in 1 try")
+  })
+}
+
+test "what Ctrl-O leaves is saved, and the file holds no history" with scenarios {
+  is_killed = each(false, true)
+  scenarios.run(main.main, autostart: false, () => {
+    first = start_command("game.json --box 1", has_terminal: true)
+    press(first, "\rto" + right + "baker\r", "You wrote “baker”")
+    _ = tasks.sleep(1100ms)
+    press(first, ctrl_o, "Taken back.")
+    if is_killed {
+      _ = tasks.sleep(1100ms)
+      first.signal(:kill)
+    } else {
+      first.type_text(ctrl_q)
+      expect first.wait_for_exit(2s) == 0
+    }
+
+    expect scenarios.read_file("game.json")
+      == `{"box":1,"guesses":[{"spot":{"tablet":0,"line":0,"position":0},"words":"to"}],`
+        + `"restoration":[[],[],[],[],[]],"attempts":0,"is_won":false}`
+
+    second = start_command("game.json", has_terminal: true)
+    press(second, "", "You wrote “to”")
+    press(second, right + ctrl_o, "Nothing to take back.")
+    expect not screen_of(second).contains("You wrote")
   })
 }
 
