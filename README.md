@@ -26,12 +26,15 @@ The curator's letter explains the rest, and `?` brings it back. To begin a guess
 | Tab, Shift-Tab | Go to the next or the previous tablet, as Page Down and Page Up do |
 | Any text | Write a guess. Enter or an arrow keeps it, and Esc cancels it |
 | Enter, Backspace, Delete | Edit or erase a guess |
+| Ctrl-O | Take back your latest change to the ink, and then the one before |
 | Ctrl-F | Find this group on the next tablet that has it |
 | Ctrl-E | Use this reading everywhere, in place of your other guesses for the group |
 | Ctrl-G | List all the groups, with your words |
 | Ctrl-R | Show the curator your restoration |
 | Ctrl-T, Ctrl-U | Tie or untie signs, in an unspaced game |
 | Ctrl-Q | Quit |
+
+Ctrl-O takes back a guess that you inked, typed over or erased, or a Ctrl-E, and moves the cursor to where you did it. It goes back as far as when you opened the game, and there's no redo. If you're partway through a guess, it only cancels that. It leaves ties, pressed signs, text in a gap and tries alone.
 
 In a gap of the broken tablet, type your own words to press in their signs, or press Enter to choose from a tray. Backspace takes the last group out.
 
@@ -50,7 +53,7 @@ Ctrl-R first presses in any word that Space would, in every gap. If other text i
 - Round signs can't be tied, no group crosses the end of a line or the edge of the break, and neither key works in a gap. The game tells you why when a key can do nothing.
 - The cursor stays with its group's first sign, and a half-typed guess stays open there.
 
-A guess belongs to the signs that you wrote it under. When they stop being exactly one group, it's set aside, and the game says how many guesses that key set aside. Such a guess doesn't show, spread, draw a warning or find a group in a gap. Make its signs one group again, and it's back.
+A guess belongs to the signs that you wrote it under. When they stop being exactly one group, it's set aside, and the game says how many guesses that key set aside. Such a guess doesn't show, spread, draw a warning or find a group in a gap. Make its signs one group again, and it's back. Until then, Ctrl-O won't take back a change that inked or reworded it, and tells you which line it's on.
 
 Everything else goes by your groups. The tray and Ctrl-G have every group that the surviving signs make, on all eleven tablets. If Ctrl-G has more than one page, the arrows turn them, as do Tab, Page Down and Page Up.
 

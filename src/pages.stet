@@ -32,7 +32,7 @@ const key_guide = """
   Tab      next tablet (Shift: back)   Ctrl-E  use this reading everywhere
   Enter    edit or keep a guess        Ctrl-G  list all the groups
   Delete   erase a guess               Ctrl-R  show me your restoration
-  ? or F1  read this letter again      Ctrl-Q  quit
+  ? or F1  read this letter again      Ctrl-O  take back a slip    Ctrl-Q  quit
   """
 
 // These two fill the last rows of the smallest window.

@@ -116,6 +116,12 @@ test "the letter, Ctrl-G and the question about quitting ignore it too" {
   expect sitting.after(ctrl_o) == screen and sitting.state == before
 }
 
+test "the letter lists it, and still fits, in both kinds of game" {
+  var sitting = if each(false, true) { sit_unspaced() } else { sit_down() }
+  letter = sitting.after("?")
+  expect letter.contains("Ctrl-O  take back a slip    Ctrl-Q  quit\n") and not letter.contains("…")
+}
+
 test "it cancels any guess that's open just as Esc does, even a blank or unedited one" {
   var sitting = sit_down(), escaping = sit_down()
   typed = "to\r" + each("x", "\r", "\x7f\x7f", right + "\r")

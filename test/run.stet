@@ -36,6 +36,10 @@ fn main() {
   terminal.add("hello\x1b[Chello\t\t".bytes)
   wait_for(terminal, edit screen, "None came")
   wait_for(terminal, edit screen, "hello")
+
+  // A terminal may keep Ctrl-O for itself, to discard output.
+  terminal.add("\x0f".bytes)
+  wait_for(terminal, edit screen, "Taken back.")
   terminal.add("\x11".bytes)
   wait_for(terminal, edit screen, "lose your guesses?")
   terminal.add("y".bytes)
