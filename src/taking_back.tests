@@ -6,10 +6,10 @@
 //     total 1 1 1
 import ./box
 import ./desk { Desk }
-import ./harness { Sitting, sit_down, sit_unspaced }
+import ./harness { Press, Sitting, sit_down, sit_unspaced }
 import ./harness { down, right, left, shift_tab, delete, f1, page_down }
 import ./harness { ctrl_e, ctrl_f, ctrl_g, ctrl_o, ctrl_q, ctrl_r, ctrl_t, ctrl_u }
-import ./notebook { Gloss, Spot }
+import ./notebook { Gloss, Notebook, Spot }
 
 const taken_back = "Taken back."
 const nothing_left = "Nothing to take back."
@@ -203,4 +203,37 @@ test "an erased guess comes back set aside if its signs are no longer one group"
   expect sitting.state.gloss() == :blank
   _ = sitting.after(ctrl_u)
   expect sitting.state.gloss() == :ink("oil")
+}
+
+// This knows nothing of which keys change the ink, and just watches the notebook.
+test "whatever she typed, Ctrl-O retraces each notebook that she had, and changes nothing else" (
+  presses: List<Press>,
+) {
+  var sitting = sit_down(), trail = List<(Notebook, Spot)>()
+  _ = sitting.after(oil_and_honey)
+  sitting.state = Desk { game: sitting.state.game, page: :tablets, cursor: oil_spots[0] }
+  for press in presses.first_items(30).filter(press => press is not :take_back) {
+    // Some presses are several keys, and each of those may be a change.
+    for typed in if press is :fill_gap { List.filled(10, "\r") } else { [Text(press.keys)] } {
+      before = (copy sitting.state.game.notebook, sitting.state.cursor)
+      _ = sitting.after(typed)
+      if sitting.state.game.notebook != before.0 { trail.push(before) }
+    }
+  }
+
+  // She leaves any page or half-typed guess, but keeps any text in a gap.
+  if sitting.state.page is not :tablets or sitting.state.mode is :writing(_) {
+    _ = sitting.after("\x1b")
+  }
+
+  last = copy sitting.state
+  for (book, spot) in trail.reversed() {
+    expect sitting.after(ctrl_o).contains(taken_back)
+    expect sitting.state.game.notebook == book and sitting.state.cursor == spot
+  }
+
+  expect sitting.after(ctrl_o).contains(nothing_left)
+  expect sitting.state.game.restoration == last.game.restoration
+  expect sitting.state.game.attempts == last.game.attempts
+  for row in 0..3 { expect sitting.state.gap_text(row) == last.gap_text(row) }
 }

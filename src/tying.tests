@@ -13,12 +13,14 @@ import ./tray { Tray }
 
 data Span { tablet: Size, line: Size, start: Size, end: Size }
 
-// `ink` has every guess, with the oldest first. `pressed` has the signs in each gap.
+// `ink` has every guess, with the oldest first. `pressed` has the signs in each gap. `past` has
+// where she made each change to the ink, and what the ink was before it.
 data Model {
   lines: List<List<List<Sign>>>,
   pairs: Set<(Sign, Sign)> = Set(),
   ink: List<(Span, Text)> = [],
   pressed: List<List<Sign>> = [[], [], []],
+  past: List<(Span, List<(Span, Text)>)> = [],
 }
 
 fn Model.ranges(self, signs: [Sign]) -> List<(Size, Size)> {
@@ -100,12 +102,17 @@ fn change_ties(edit model: Model, edit state: Desk, span: Span, is_tie: Bool) {
   count = before.count(((other, _)) => not model.is_group(other))
   expect state.notice.is_empty() == (is_possible and count == 0)
   expect count == 0 or state.notice.starts_with("{count} guess")
+  expect_cursor_on_first_sign(model, state, span)
+}
+
+fn expect_cursor_on_first_sign(model: Model, state: Desk, span: Span) {
   expect (state.cursor.tablet, state.cursor.line) == (span.tablet, span.line)
   now = model.spans_on(span.tablet, span.line)[state.cursor.position]
   expect now.start <= span.start < now.end
 }
 
 fn play_on_group(edit model: Model, edit state: Desk, edit rng: Rng, span: Span, words: Str) {
+  before = copy model.ink
   match rng.below(10) {
     0..=2 => change_ties(edit model, edit state, span, true)
     3 | 4 => change_ties(edit model, edit state, span, false)
@@ -129,6 +136,27 @@ fn play_on_group(edit model: Model, edit state: Desk, edit rng: Rng, span: Span,
       send(edit state, control('e'))
     }
   }
+
+  if model.ink != before { model.past.push((span, before)) }
+}
+
+fn take_back(edit model: Model, edit state: Desk) {
+  place = state.cursor
+  send(edit state, control('o'))
+  some((span, earlier)) = copy model.past.last() else {
+    expect state.notice == "Nothing to take back." and state.cursor == place
+    return
+  }
+
+  if model.ink.any(guess => not model.is_group(guess.0) and not earlier.has(guess)) {
+    expect state.notice.contains("set aside") and state.cursor == place
+    return
+  }
+
+  model.ink = earlier
+  _ = model.past.pop()
+  expect state.notice == "Taken back."
+  expect_cursor_on_first_sign(model, state, span)
 }
 
 fn play_in_gap(edit model: Model, edit state: Desk, edit rng: Rng, row: Size) {
@@ -148,7 +176,7 @@ fn play_in_gap(edit model: Model, edit state: Desk, edit rng: Rng, row: Size) {
   send(edit state, :key(:enter, :plain))
 }
 
-// Makes sixty moves, and calls `check` after each.
+// Makes sixty moves, with runs of Ctrl-O among them, and calls `check` after each.
 fn played(number: BoxNumber, edit rng: Rng, check: fn(Model, Desk)) -> (Model, Desk) {
   var state = Desk { game: Game.new(number, is_unspaced: true), page: :tablets }
   var model = Model {
@@ -168,6 +196,10 @@ fn played(number: BoxNumber, edit rng: Rng, check: fn(Model, Desk)) -> (Model, D
     }
 
     check(model, state)
+    while rng.below(5) == 0 {
+      take_back(edit model, edit state)
+      check(model, state)
+    }
   }
 
   (model, state)
