@@ -86,7 +86,9 @@ The proofs run from a box's signs, and from each key, to the words that are hand
 - **Every total is right.** When the signs on a tablet are read with the meanings that the winning verdict hands over, its entries add up to its total, less any line that's marked "less". That includes the broken tablet, once its missing text is put back. Every group on a tablet has a meaning, and no two words are spelled alike.
 - **No key changes the box,** so its tablets and their meanings stay fixed during a game.
 - **A guess spreads.** Enter, an arrow, Tab or Ctrl-E inks what you've typed, without the spaces around it, and makes it the draft under each other copy of that group that has no ink. That's of the groups that the surviving signs make. Drafts under the ones that you press into a gap are only tested.
-- **Ctrl-E** puts the words at the cursor under every surviving copy of that group. It changes no other group's ink, and no other key changes ink away from the cursor, except that Ctrl-T and Ctrl-U set guesses aside and bring them back.
+- **Ctrl-E** puts the words at the cursor under every surviving copy of that group. It changes no other group's ink, and no other key changes ink away from the cursor, except that Ctrl-T and Ctrl-U set guesses aside and bring them back, and Ctrl-O takes a change back.
+- **Ctrl-O takes back your latest change.** Each key that changes your guesses or their order counts as one change, and no other key does. Taking it back gives your guesses the words, places and order that they had before it, and puts the cursor where you made it. Ctrl-O leaves your guesses and the cursor alone if there's no change left, if you're on another page, if you're partway through a guess, which it cancels, or if it would remove or reword a guess that's set aside. What the game says, and that a game opens with nothing to take back, are only tested.
+- **Ctrl-O never changes a tie, a pressed sign, the text in a gap, the count of tries or a win.**
 - **A stray key does no harm.** Only the game's own keys change ink, or end the guess that you're typing. Others, such as End or Ctrl-L, leave it open.
 - **The sense of a guess** that's handed to the screen and the warnings depends on its words alone. Which words are known, and what the two then do with it, are only tested.
 - **No key drops the text in a gap,** unless you're in that gap and press Backspace, Delete or Esc, or a group is pressed in for it. Only Ctrl-R presses one in for the text of a gap that you've left. That what you type gets into the gap, and that the group accounts for all of it, are only tested.
@@ -109,7 +111,7 @@ Each time a box is made, the program checks that every missing group is on an in
 - The evidence is enough. A simulated player who sees only the tablets and the notes works out every word and wins, in the first thousand boxes and in random others. Another finds where the words end from the signs alone, in random boxes. She's told how the words are built, which you'd have to notice.
 - Until you win, nothing on the screen or in the save depends on the answer. The tests type the same keys into two games that differ only in their missing text and meanings.
 - Until you win an unspaced game, nothing on the screen or in the save depends on where the scribes' words end. The tests type the same keys into two games that have the same signs, divided differently. Both do give the box's number, so you could look by opening it as an ordinary game.
-- Long unspaced games follow a plain model of ties, guesses and pressed signs, and the tray and Ctrl-G show every group whole at 80 by 24.
+- Long unspaced games follow a plain model of ties, guesses, pressed signs and Ctrl-O, and the tray and Ctrl-G show every group whole at 80 by 24.
 - The warnings. Their code is given only the tablets, the notes and the player's work, and never the language. Right guesses that are taken as they were meant draw none, apart from a total whose word for "less" is still unread.
 - The curator knows every word in the table above. What the game says it has taken a guess to mean is what the warnings use, and it's in full view at 80 by 24.
 - The drafts, the sums in the margin, the ticks and the marks on the screen follow your reading, right or wrong.

@@ -318,6 +318,30 @@ pub fn Desk.erase(edit self) {
   @game.write(@cursor, "")
 }
 
+// True if the only new change has the notebook and the place of `before`.
+pub spec fn Desk.has_noted(self, before: Desk) -> Bool {
+  change = @changes.last() else return false
+  @changes[..@changes.size - 1] == before.changes
+    and change.earlier.value == before.game.notebook
+    and change.tablet == before.cursor.tablet
+    and change.line == before.cursor.line
+    and before.line_of(change) is some(line)
+    and change.first_sign == line.signs_before(before.cursor.position)
+}
+
+// True if her guesses are as they were before the change, and the cursor is where she made it.
+pub spec fn Desk.is_back_before(self, change: Change) -> Bool {
+  @game.notebook.has_same_guesses(change.earlier.value)
+    and @cursor.tablet == change.tablet
+    and @cursor.line == change.line
+    and @line_of(change) is some(line)
+    and line.has_sign_at(change.first_sign, @cursor.position)
+}
+
+spec fn Desk.line_of(self, change: Change) -> Line? {
+  (try @game.tablets.get(change.tablet)).lines.get(change.line)
+}
+
 // Notes what a key did at this spot, unless it left the notebook as it was.
 pub fn Desk.note_change(edit self, take earlier: Notebook, spot: Spot) {
   if @game.notebook == earlier { return }
@@ -333,6 +357,11 @@ pub fn Desk.note_change(edit self, take earlier: Notebook, spot: Spot) {
 
 // Cancels the guess that she's typing, or else takes back her latest change to the ink.
 pub fn Desk.take_back(edit self) {
+  claim if (old self).is_settled() {
+    (@mode is :browsing or @is_settled())
+      and every row: Size { @gap_text(row) == (old self).gap_text(row) }
+  }
+
   if @mode is :writing(_) {
     @mode = :browsing
     return

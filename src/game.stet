@@ -219,7 +219,20 @@ pub fn Game.use_everywhere(edit self, spot: Spot) {
 
 // Goes back to a notebook that she had earlier in this game, whatever her ties were then.
 pub fn Game.put_back(edit self, take earlier: Notebook) {
+  claim identical(self, Game { ..old self, notebook: @notebook })
+  claim if fails { identical(self, old self) } else { @notebook.has_same_guesses(old earlier) }
+
+  // **It's refused just when a guess that's set aside would change.**
+  claim succeeds == (old @notebook).has_all_aside_in(old earlier)
+  claim @notebook.has_kept_aside(old @notebook)
+
   _ = earlier.lay_on(@tablets)
+  if earlier.guesses.any(
+    guess => guess.group.is_empty() or (guess.is_set_aside and not @is_unspaced)
+  ) {
+    panic("that notebook is from another game")
+  }
+
   if @notebook.aside_missing_from(earlier) is some(guess) {
     fail StillAside { tablet: guess.spot.tablet, line: guess.spot.line }
   }

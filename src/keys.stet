@@ -72,9 +72,48 @@ pub fn handle(edit state: Desk, event: Event) -> Bool {
   claim is_tying or identical(state.game.ties, before.game.ties)
   claim is_tying or state.game.notebook.has_kept_aside(before.game.notebook)
 
-  // **Nor does one change ink away from the cursor,** except Ctrl-E under copies of its group.
+  // **Each key that changes her guesses or their order is noted as one change,** and no other is.
+  spec is_ctrl_o = event is :key(:char('o'), :ctrl)
+  claim if not is_ctrl_o {
+    if is_tying or state.game.notebook == before.game.notebook {
+      state.changes == before.changes
+    } else {
+      state.has_noted(before)
+    }
+  }
+
+  // **Ctrl-O takes back the latest change,** unless that would change a guess that's set aside.
+  spec is_taking_back = is_ctrl_o and before.page is :tablets and before.mode is not :writing(_)
+  claim if is_ctrl_o {
+    match before.changes.last() {
+      some(change)
+        if is_taking_back and before.game.notebook.has_all_aside_in(change.earlier.value) =>
+          state.is_back_before(change)
+            and state.changes == before.changes[..before.changes.size - 1]
+      else => identical(state.game.notebook, before.game.notebook)
+        and state.changes == before.changes
+        and state.cursor == before.cursor
+    }
+  }
+
+  claim if is_ctrl_o and before.page is :tablets { state.mode is not :writing(_) }
+
+  // **It never changes a tie, a pressed sign, the count of tries or a win,** nor text in a gap.
+  claim if is_ctrl_o {
+    identical(state.game.ties, before.game.ties)
+      and state.game.restoration == before.game.restoration
+      and state.game.attempts == before.game.attempts
+      and identical(state.game.key, before.game.key)
+  }
+
+  claim if is_ctrl_o and before.is_settled() {
+    every row: Size { state.gap_text(row) == before.gap_text(row) }
+  }
+
+  // **No other key changes ink away from the cursor,** except Ctrl-E under copies of its group.
   claim every spot: Spot {
     is_tying
+      or is_taking_back
       or spot == before.cursor
       or (is_ctrl_e and before.game.group_at(spot) == before.group())
       or state.game.notebook.ink_at(spot) == before.game.notebook.ink_at(spot)
@@ -83,6 +122,7 @@ pub fn handle(edit state: Desk, event: Event) -> Bool {
   spec is_erasing = event is :key(:backspace | :delete | :escape, _) | :key(:char('h'), :ctrl)
   spec is_command = is_keeping
     or is_tying
+    or is_ctrl_o
     or event is :key(:page_up | :page_down | :function(1), _)
     or event is :key(:char('f' | 'g' | 'r'), :ctrl)
 

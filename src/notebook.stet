@@ -35,7 +35,8 @@ pub spec fn Guess.is_placed_on(self, tablets: [Tablet]) -> Bool {
   whole = tablets.get(@spot.tablet) else return false
   line = whole.lines.get(@spot.line) else return false
   if @is_set_aside {
-    every position in 0..line.groups.size { not @is_exactly(line, position) }
+    line.has_sign_at(@first_sign, @spot.position)
+      and every position in 0..line.groups.size { not @is_exactly(line, position) }
   } else {
     @is_exactly(line, @spot.position)
   }
@@ -65,6 +66,13 @@ pub spec fn Notebook.has_same_guesses(self, other: Notebook) -> Bool {
 // True if it still has each guess that was set aside.
 pub spec fn Notebook.has_kept_aside(self, before: Notebook) -> Bool {
   every guess in before.guesses { not guess.is_set_aside or @guesses.has(guess) }
+}
+
+// True if the other notebook has each guess that's set aside here, wherever her ties then put it.
+pub spec fn Notebook.has_all_aside_in(self, other: Notebook) -> Bool {
+  every guess in @guesses {
+    not guess.is_set_aside or any earlier in other.guesses { earlier.is_same_as(guess) }
+  }
 }
 
 pub fn Notebook.new() -> Notebook { Notebook {} }

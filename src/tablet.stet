@@ -27,6 +27,13 @@ pub spec fn Line.signs_before(self, position: Int) -> Int {
   if 0 <= position <= @groups.size { @groups[..position].sum(group => group.size) } else { 0 }
 }
 
+// True if the group at this position has the sign that comes after `sign` others.
+pub spec fn Line.has_sign_at(self, sign: Int, position: Int) -> Bool {
+  0 <= position < @groups.size
+    and @signs_before(position) <= sign < @signs_before(position + 1)
+    and every earlier in 0..position { @signs_before(earlier + 1) <= sign }
+}
+
 // Returns how many signs come before the group at this position.
 pub fn Line.first_sign(self, position: Size) -> Size {
   claim position <= @groups.size and result == @signs_before(position)
@@ -36,8 +43,7 @@ pub fn Line.first_sign(self, position: Size) -> Size {
 
 // Returns the position of the group that a sign is in, given how many signs come before it.
 pub fn Line.position_of(self, sign: Size) -> Size {
-  claim result < @groups.size and @signs_before(result) <= sign < @signs_before(result + 1)
-  claim every position in 0..result { @signs_before(position + 1) <= sign }
+  claim @has_sign_at(sign, result)
 
   for position in 0..@groups.size {
     if sign < @first_sign(position + 1) { return position }
