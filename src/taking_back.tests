@@ -191,6 +191,26 @@ test "a change to a guess that's set aside waits until its signs are one group a
   expect sitting.after(right + ctrl_u + ctrl_o).contains(taken_back) and sitting.words() == ["to"]
 }
 
+test "a Ctrl-E waits as a whole if one guess that it reworded is set aside, and names its line" {
+  var sitting = sit_unspaced()
+
+  // Oil and wool end in the same sign, and tying the oil leaves the wool's as it is.
+  _ = sitting.after(to_oil + right + "jar\r")
+  cells = sitting.state.game.readings()[3].cells()
+  sitting.state.cursor =
+    (cells.first_where(cell => cell.gloss == :draft("jar")) else panic("tablet 4 has wool")).spot
+  screen = sitting.after("bale" + ctrl_e + shift_tab.repeat(3) + to_oil + ctrl_t + ctrl_o)
+  expect screen.contains("in line 2 of tablet 1") and sitting.words() == ["bale", "bale"]
+  expect sitting.after(ctrl_u + ctrl_o).contains(taken_back) and sitting.words() == ["jar"]
+}
+
+test "a change that only moved a guess in her order is taken back while it's set aside" {
+  var sitting = sit_unspaced()
+  _ = sitting.after(to_oil + "oil" + left + "1" + right + "oil\r" + ctrl_t)
+  expect sitting.words() == ["1", "oil"]
+  expect sitting.after(ctrl_o).contains(taken_back) and sitting.words() == ["oil", "1"]
+}
+
 test "a guess that's set aside doesn't hold up a change to another" {
   var sitting = sit_unspaced()
   _ = sitting.after(to_oil + "oil\r" + ctrl_t + "olive oil\r")
