@@ -81,28 +81,43 @@ Under "This group", the game says how it has taken the guess at the cursor: `Tak
 
 ## What's proved
 
-The proofs run from a box's signs, and from each key, to the words that are handed to the screen. None of them covers the drawing, or says that the program can't panic.
+A guess is "in ink" where you wrote it, and a "draft" where it has spread.
 
-- **Every total is right.** When the signs on a tablet are read with the meanings that the winning verdict hands over, its entries add up to its total, less any line that's marked "less". That includes the broken tablet, once its missing text is put back. Every group on a tablet has a meaning, and no two words are spelled alike.
+The proofs cover how a box is made, and what a key does once the game has it. None says that the program can't panic. For every rule below, these parts are only tested: reading the keyboard, that the letters you type get into a guess or a gap, drawing the screen, the game's messages, and quitting, saving and loading.
+
+### The box
+- **Every total is right.** Read with the meanings that you're given when you win, each tablet adds up to its total, with any "less" line subtracted. So does the broken tablet, once its missing text is put back. Each of the scribes' words has a meaning, and no two are spelled alike.
 - **No key changes the box,** so its tablets and their meanings stay fixed during a game.
-- **A guess spreads.** Enter, an arrow, Tab or Ctrl-E inks what you've typed, without the spaces around it, and makes it the draft under each other copy of that group that has no ink. That's of the groups that the surviving signs make. Drafts under the ones that you press into a gap are only tested.
-- **Ctrl-E** puts the words at the cursor under every surviving copy of that group. It changes no other group's ink, and no other key changes ink away from the cursor, except that Ctrl-T and Ctrl-U set guesses aside and bring them back, and Ctrl-O takes a change back.
-- **Ctrl-O takes back your latest change.** Each key that changes your guesses or their order counts as one change, and no other key does. Taking it back gives your guesses the words, places and order that they had before it, and puts the cursor where you made it. Ctrl-O leaves your guesses and the cursor alone if there's no change left, if you're on another page, if you're partway through a guess, which it cancels, or if it would remove or reword a guess that's set aside. What the game says, and that a game opens with nothing to take back, are only tested.
-- **Ctrl-O never changes a tie, a pressed sign, the text in a gap, the count of tries or a win.**
-- **A stray key does no harm.** Only the game's own keys change ink, or end the guess that you're typing. Others, such as End or Ctrl-L, leave it open.
-- **The sense of a guess** that's handed to the screen and the warnings depends on its words alone. Which words are known, and what the two then do with it, are only tested.
-- **No key drops the text in a gap,** unless you're in that gap and press Backspace, Delete or Esc, or a group is pressed in for it. Only Ctrl-R presses one in for the text of a gap that you've left. That what you type gets into the gap, and that the group accounts for all of it, are only tested.
-- **You win with the missing text, and with nothing else.** Ctrl-R on the tablets wins just when the groups that are then pressed in are exactly what broke off, and no gap has any text left but spaces. In an unspaced game that goes by their signs alone. If you left no text, it presses nothing in. A win stays won. That the gaps have room for the missing text and accept it, and that Ctrl-R presses in what Space would, are only tested.
-- **The curator doesn't judge while text waits in a gap.** If a key leaves a gap with any text but spaces, no verdict was worked out for it and no try was counted. What she says, and where the cursor goes, are only tested.
-- **Your ties alone make the groups** of an unspaced game. Each line has the scribe's signs, and two of them side by side, or two that you've pressed in, are in one group just when they're tied. No round sign is ever tied. Tying adds just the one tie, untying removes just those within the group, and no key but Ctrl-T and Ctrl-U changes them. That those two keys tie and untie at the cursor, where the cursor goes and what the game says are only tested.
+
+### Your guesses
+- **A guess spreads.** Enter, an arrow, Tab or Ctrl-E inks the guess that you're typing, without the spaces around it. It becomes the draft under each other copy of that group that has no ink. Drafts under groups that you press into a gap are only tested.
+- **Ctrl-E** puts the words at the cursor under every surviving copy of that group, and changes no other group's ink.
+- **Typing changes no ink until you keep it.** A key that the game doesn't use, such as End or Ctrl-L, changes no ink either, and leaves a half-typed guess open. Only Ctrl-E, Ctrl-O, Ctrl-T and Ctrl-U affect ink away from the cursor. But if your game has a file, quitting keeps a half-typed guess too, in place of the one that was there.
+- **What a guess is taken to mean depends on its words alone.** Which words are known, and what the warnings do with them, are only tested.
+
+### Taking back
+- **Ctrl-O takes back your latest change.** A change is all that one key did to your guesses or their order. They get back the words, places and order that they had before it, and the cursor goes to where you made it. That a game opens with nothing to take back is only tested.
+- **It leaves your guesses and the cursor alone** if there's no change left, if you're on another page, or if it would remove or reword a guess that's set aside. If you're partway through a guess, it only cancels that.
+- **It never changes a tie, a pressed sign, the text in a gap, the count of tries or a win.**
+
+### Restoring
+- **No key drops the text in a gap,** unless you're in that gap and press Backspace, Delete or Esc, or a group is pressed in for it. Only Ctrl-R presses one in for a gap that you've left. That it's the right group, and accounts for all the text, is only tested.
+- **You win with the missing text, and with nothing else.** Ctrl-R on the tablets wins if the groups that are then in the gaps are exactly what broke off, and no gap has any text left but spaces. Otherwise it doesn't. In an unspaced game only their signs count. If you left no text, Ctrl-R presses nothing in. A win stays won. That the gaps have room for the missing text and accept it, and that Ctrl-R presses in what Space would, are only tested.
+- **The curator doesn't judge while text waits in a gap,** and counts no try. Spaces alone aren't text.
+- **No key but Ctrl-R asks for the verdict,** and the code that draws can't ask for it. Opening a game that was won does ask again, to check the file. That the answer gets out in no other way is only tested.
+
+### Ties
+- **Your ties alone make the groups** of an unspaced game. Each line has the scribe's signs. Two that stand side by side on the clay, or in a gap, are in one group if they're tied, and not otherwise. No round sign is ever tied.
+- **Only Ctrl-T and Ctrl-U change your ties.** Tying adds just the one tie, and untying removes just those within the group. That the two keys do this at the cursor, and where the cursor goes, are only tested.
 - **Tying and untying lose nothing.** Every guess keeps its words, its signs, its place on the clay and its order, and every gap keeps its signs and its text. A half-typed guess that isn't blank stays open. That changing your ties back gives the same tablets is only tested.
-- **A guess is set aside just when its signs aren't exactly one group,** and no key changes it meanwhile. That it doesn't show, spread, draw a warning or find a group in a gap is only tested.
-- **The verdict is worked out only for Ctrl-R,** and never for another key. The compiler also checks that the code that draws can't reach it, even through a copy of the game. Loading a game that was won checks it again. That the answer gets out in no other way is only tested.
-- **With no file, Ctrl-Q asks first** in an unfinished game that has a guess, even one that's set aside, a half-typed guess, a tie, a group pressed in or text in a gap. The decision to ask is proved. That Ctrl-Q goes by it, and shows its question, is only tested. Ctrl-C never asks.
+- **A guess is set aside just when its signs aren't exactly one group,** and no key erases or rewords it meanwhile. That it doesn't show, spread, draw a warning or find a group in a gap is only tested.
+
+### Quitting
+- **With no file, Ctrl-Q asks first** in an unfinished game that has a guess, even one that's set aside or half-typed, a tie, a group pressed in or text in a gap. Only the decision to ask is proved. Ctrl-C never asks.
 
 ## What's checked as it runs
 
-Each time a box is made, the program checks that every missing group is on an intact tablet, and that every word that it writes has a spelling. It's proved that no box skips the first check. That neither ever fails is only tested.
+Each time a box is made, the program checks that every missing group is on an intact tablet, and that every word that it writes has a spelling. It's proved that no box skips the first check. Each time Ctrl-O takes back a change, it checks that the earlier guesses still fit the tablets. That none of these checks ever fails is only tested.
 
 ## What's only tested
 
