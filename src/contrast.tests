@@ -4,7 +4,7 @@ import colors
 import tasks
 import extra/tui { Color, Style }
 import server/scenarios { start_command }
-import ./harness { ctrl_g, down, right, shift_tab }
+import ./harness { Press, ctrl_g, down, right, shift_tab }
 import ./main
 
 // xterm's usual palette. The second eight are the bright colors.
@@ -138,4 +138,32 @@ test "with more colors or with none, the styles are those of earlier releases" w
         style
       }
     })
+}
+
+// The rich screen says which cells are meant to look different, whatever is drawn in them.
+test "after any keys, 16 colors keep everything legible, and keep apart what 256 do" (
+  presses: List<Press>,
+  is_unspaced: Bool,
+  starts_at_end: Bool,
+) with scenarios {
+  opening = tour[0] + if starts_at_end { shift_tab } else { "" }
+  bursts = [opening] + presses.first_items(10).map(press => "{press.keys}")
+  arguments = if is_unspaced { "--box 1 --unspaced" } else { "--box 1" }
+  rich = screens(["TERM=xterm-256color"], bursts, arguments).flatten().flatten()
+  poor = screens(["TERM=xterm"], bursts, arguments).flatten().flatten()
+  expect poor.map(cell => cell.char) == rich.map(cell => cell.char)
+
+  var looks = List<(Style, Style)>()
+  for index, cell in rich {
+    if cell.is_to_be_read() { expect is_legible(poor[index].style) }
+    if cell.style.background is not :usual { looks.push_unique((cell.style, poor[index].style)) }
+  }
+
+  for (meant, shown) in looks {
+    for (other_meant, other_shown) in looks {
+      expect (meant == other_meant) == (shown == other_shown)
+      expect (meant.background == other_meant.background)
+        == (shown.background == other_shown.background)
+    }
+  }
 }
