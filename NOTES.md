@@ -48,3 +48,4 @@
 - A game with a file is saved within a second of each change, and at exit. That includes the text in its gaps, but a half-typed guess is saved only at exit. A file that isn't a game, has another box than `--box` asks for, has an ordinary game when `--unspaced` is given, or was written by something else meanwhile is never overwritten. A file that's removed meanwhile is made again, and one that's replaced draws "Not saved" even if she makes no move. If the last save fails, the game is printed and the exit code is 1.
 - Without a file, Ctrl-Q asks before it drops an unfinished game's guesses, even those that are set aside, its ties, or its text in a gap.
 - Ctrl-C ends the game without asking.
+- With 16 colors, the clay is yellow, the lit group white and the plaster cyan. Signs and drafts are black, ink is blue and isn't bold, and a warning is white on red.

@@ -11,7 +11,7 @@ A game of decipherment for the terminal. You're a museum's cataloger, with a box
 
 ## Playing
 
-It needs a UTF-8 terminal of at least 80 by 24.
+It needs a UTF-8 terminal of at least 80 by 24. It looks best with 256 colors, has plainer ones for a terminal with 16, and uses none with NO_COLOR.
 
     stet build
     tmp/main game.json   # a random box, which is kept in game.json and carries on from there
@@ -131,5 +131,6 @@ Each time a box is made, the program checks that every missing group is on an in
 - The curator knows every word in the table above. What the game says it has taken a guess to mean is what the warnings use, and it's in full view at 80 by 24.
 - The drafts, the sums in the margin, the ticks and the marks on the screen follow your reading, right or wrong.
 - The tray finds a group by each guess that's in ink, and by none that you've erased or typed over. The tests check its order, and what Space would do, against a plain list of your ink.
+- With 16 colors, signs and ink have a contrast of at least 4.5 to 1 in xterm's usual palette, and the lit group, drafts and warnings stand out. The tests read the colors that the game sends.
 - The rest of the screen and the keys, including a whole game.
 - Saving and loading, including a kill, a full or failing disk, a file that's removed or replaced, and two sittings with one file. Whatever keys you've pressed, you come back to the tablets that you left.

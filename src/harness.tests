@@ -4,6 +4,7 @@ import extra/tui
 import ./box { BoxNumber }
 import ./desk { Desk }
 import ./game { Game }
+import ./paints { Paints }
 import ./scholar
 import ./tablet { Restoration }
 import ./view
@@ -63,7 +64,9 @@ pub fn sit_unspaced(number: BoxNumber = 1) -> Sitting {
 }
 
 pub fn Sitting.frame(edit self) -> tui.Frame {
-  @session.render((edit provider) => with ui.View = edit provider { view.show(edit @state) })
+  @session.render((edit provider) => with ui.View = edit provider {
+    view.show(edit @state, Paints(:ansi256))
+  })
 }
 
 // Returns the text on the screen after these keys.

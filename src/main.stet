@@ -9,6 +9,7 @@ import extra/term_ui as ui
 import ./box { BoxNumber }
 import ./desk { Desk }
 import ./game { Game }
+import ./paints { Paints }
 import ./save
 import ./save_file { SaveFile }
 import ./view
@@ -73,12 +74,13 @@ fn autosave(edit sitting: Sitting) {
 
 fn play(options: Options) -> ui.Ending {
   var sitting = sit_down(options)
+  paints = Paints(terminal.palette(:output))
   (ending, received) = terminal.full_screen(time_to_stop, screen => with ScreenIo = screen.io() {
     ui.run(
       edit sitting,
       ui.Options { uses_mouse: false, uses_alt: false },
       (edit draft, edit provider) => with ui.View = edit provider {
-        view.show(edit draft.desk)
+        view.show(edit draft.desk, paints)
         autosave(edit draft)
       },
     )

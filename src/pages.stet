@@ -4,6 +4,7 @@ import extra/term_ui as ui
 import ./box { Key }
 import ./clay
 import ./game { Game }
+import ./paints { Paints }
 import ./script { Group }
 import ./styles { heading, muted }
 import ./tablet
@@ -52,7 +53,7 @@ pub fn letter(is_unspaced: Bool) {
 
 // Lists her groups. Once she has won, it lists the scribes' words, with their true meanings below
 // her guesses.
-pub fn sign_list(current: Game, turns: Int) {
+pub fn sign_list(current: Game, paints: Paints, turns: Int) {
   is_won = current.key is not none
   groups = if is_won { tablet.distinct_groups(current.box.intact) } else { current.vocabulary() }
   chip_width = clay.chip_width(groups, min_chip_width)
@@ -76,6 +77,7 @@ pub fn sign_list(current: Game, turns: Int) {
       top = index / per_row * row_height
       clay.draw_chip(
         edit frame,
+        paints,
         (left, top),
         chip_width,
         group,

@@ -7,6 +7,7 @@ import ./conflicts { Conflict }
 import ./desk { Desk }
 import ./keys
 import ./pages
+import ./paints { Paints }
 import ./reading { Reading }
 import ./sense { Sense }
 import ./styles { alarm, heading, muted }
@@ -18,7 +19,7 @@ const max_columns = 104
 const side_width = 25
 const min_chip_width = 9
 
-pub fn show(edit state: Desk) {
+pub fn show(edit state: Desk, paints: Paints) {
   // **Drawing never consults the answer,** even through a copy of the game.
   claim never uses TabletBox.judge except [take_keys]
 
@@ -32,9 +33,9 @@ pub fn show(edit state: Desk) {
       margin = max(columns - max_columns, 0) / 2
       ui.column(height: :fill, padding: (margin, 0), () => {
         match state.page {
-          :tablets => workbench(state)
+          :tablets => workbench(state, paints)
           :letter => page(() => pages.letter(state.game.is_unspaced))
-          :signs(turns) => page(() => pages.sign_list(state.game, turns))
+          :signs(turns) => page(() => pages.sign_list(state.game, paints, turns))
           :ending(key) => page(() => pages.ending(state.game, key))
         }
       })
@@ -62,7 +63,7 @@ fn page(contents: fn()) {
   ui.label(" Press Enter for the tablets, or Ctrl-Q to quit.", style: muted)
 }
 
-fn workbench(state: Desk) {
+fn workbench(state: Desk, paints: Paints) {
   readings = state.game.readings()
   current = readings[state.cursor.tablet]
   all_warnings = conflicts.find(readings)
@@ -71,7 +72,7 @@ fn workbench(state: Desk) {
   title_bar(state, readings, all_warnings)
   ui.label(if state.storage is :failing(reason) { "Not saved: {reason}" } else { "" }, style: alarm)
   ui.row(height: :fill, gap: 2, () => {
-    ui.canvas((edit frame) => clay.draw(edit frame, state, current, warnings))
+    ui.canvas((edit frame) => clay.draw(edit frame, paints, state, current, warnings))
     ui.column(width: :fixed(side_width), padding: (0, 1), () => {
       note(current)
       ui.label("")
@@ -81,7 +82,7 @@ fn workbench(state: Desk) {
 
   ui.column(height: :fixed(3), () => {
     if state.mode is :choosing(open) and state.notice.is_empty() {
-      tray_strip(state, open)
+      tray_strip(state, paints, open)
     } else {
       messages(state, warnings)
     }
@@ -109,7 +110,7 @@ fn messages(state: Desk, warnings: [Conflict]) {
 }
 
 // Shows as many of the matching groups as fit, a page at a time.
-fn tray_strip(state: Desk, open: Tray) {
+fn tray_strip(state: Desk, paints: Paints, open: Tray) {
   groups = open.matches(state.game)
   if groups.is_empty() {
     return ui.text("You haven't read any group that way. A number goes in one sign at a time.")
@@ -122,7 +123,7 @@ fn tray_strip(state: Desk, open: Tray) {
     for slot, group in groups[first..].first_items(per_page) {
       gloss = state.game.notebook.draft(group)
       at = (1 + slot * (chip_width + 1), 0)
-      clay.draw_chip(edit frame, at, chip_width, group, gloss, first + slot == open.index)
+      clay.draw_chip(edit frame, paints, at, chip_width, group, gloss, first + slot == open.index)
     }
 
     if first > 0 { frame.put(0, 1, "‹", heading) }

@@ -1,0 +1,44 @@
+// The colors of the clay, and of all that's drawn on it.
+import colors { ColorSupport }
+import extra/tui { Color, Style }
+
+pub data Paints {
+  clay: Color,
+  lit_clay: Color,
+  plaster: Color,
+  impressed: Style,
+  inked: Style,
+  faint: Style,
+  // The color of a draft or a blank under the cursor, where it's in reverse.
+  lit_faint: Color,
+  alarm: Style,
+}
+
+const rich = Paints {
+  clay: :numbered(180),
+  lit_clay: :numbered(223),
+  plaster: :numbered(252),
+  impressed: Style { color: :numbered(52) },
+  inked: Style { color: :numbered(18), bold: true },
+  faint: Style { color: :numbered(235), dim: true, italic: true },
+  lit_faint: :numbered(18),
+  alarm: Style { color: :numbered(231), background: :numbered(160), bold: true },
+}
+
+// Left to itself, a 16-color terminal would show most of those as reds. Ink isn't bold here, since
+// xterm brightens a bold blue until it's hard to read. The three grounds differ in hue, since some
+// terminals have no bright backgrounds.
+const sixteen = Paints {
+  clay: :yellow,
+  lit_clay: :numbered(15),
+  plaster: :cyan,
+  impressed: Style { color: :black },
+  inked: Style { color: :blue },
+  faint: Style { color: :black, dim: true, italic: true },
+  lit_faint: :black,
+  alarm: Style { color: :numbered(15), background: :red, bold: true },
+}
+
+pub fn Paints.new(support: ColorSupport) -> Paints {
+  if support is :ansi16 { sixteen } else { rich }
+}
