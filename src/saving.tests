@@ -7,6 +7,7 @@ import ./desk { Desk }
 import ./game { Game }
 import ./harness { Press, ctrl_o, ctrl_q, ctrl_r, ctrl_t, ctrl_u, down, f1, left, right, shift_tab }
 import ./main
+import ./notebook { Guess }
 import ./save
 import ./scholar
 
@@ -120,7 +121,20 @@ fn look_round(app: HostProcess) -> Set<Text> {
   seen
 }
 
-type Departure = quit | interrupt | hang_up
+type Departure = quit | interrupt | hang_up | close | terminate
+
+// Returns once the game has ended. If Ctrl-Q asks, she says yes.
+fn depart(app: HostProcess, departure: Departure) {
+  match departure {
+    :quit => app.type_text(ctrl_q + "y")
+    :interrupt => app.type_text("\x03")
+    :hang_up => app.signal(:hup)
+    :close => app.close_input()
+    :terminate => app.signal(:term)
+  }
+
+  expect app.wait_for_exit(2s) is not none
+}
 
 // This knows nothing of what a save holds, so it notices any kind of work that's left out.
 test "whatever she typed, she comes back to the tablets that she'd have seen by staying" (
@@ -133,13 +147,7 @@ test "whatever she typed, she comes back to the tablets that she'd have seen by 
     staying = start_command("--box 1", has_terminal: true)
     leaving = start_command("game.json --box 1", has_terminal: true)
     for app in [staying, leaving] { type_each(app, keys) }
-    match departure {
-      :quit => leaving.type_text(ctrl_q)
-      :interrupt => leaving.type_text("\x03")
-      :hang_up => leaving.signal(:hup)
-    }
-
-    expect leaving.wait_for_exit(2s) is not none
+    depart(leaving, departure)
     expected = look_round(staying)
     expect expected.size == 11
     expect look_round(start_command("game.json", has_terminal: true)) == expected
@@ -273,5 +281,57 @@ test "an ordinary game's file is refused with --unspaced, and left as it was" wi
     second = start_command("game.json --unspaced", has_terminal: true)
     expect second.wait_for_exit(2s) == 1 and second.terminal_output().contains("an ordinary game")
     expect scenarios.read_file("game.json") == kept
+  })
+}
+
+fn saved_guesses() -> List<Guess> {
+  contents = scenarios.read_file("game.json") else panic("there's no file")
+  save.decode(contents).game.notebook.guesses
+}
+
+fn saved_words() -> List<Text> { saved_guesses().map(guess => guess.words) }
+
+const lose_typing = "Quit, and lose what you're typing?"
+
+test "Ctrl-Q asks before it drops a slip over her ink, and the ink stays" with scenarios {
+  (slip, mended) = each(("x", "xy"), ("\x7f\x7f", "y"))
+  plays_on = each(false, true)
+  scenarios.run(main.main, autostart: false, () => {
+    app = start_command("game.json --box 1", has_terminal: true)
+    press(app, "\rto\r" + slip + ctrl_q, lose_typing)
+    press(app, "\x1b", "Enter or an arrow keeps it")
+    expect becomes_true(2s, () => not screen_of(app).contains(lose_typing))
+    if plays_on {
+      app.type_text("y\r" + ctrl_q)
+    } else {
+      press(app, ctrl_q, lose_typing)
+      app.type_text("y")
+    }
+
+    expect app.wait_for_exit(2s) == 0
+    expect saved_words() == [if plays_on { mended } else { "to" }]
+  })
+}
+
+test "no other way of stopping asks, or lets the slip replace her ink" with scenarios {
+  slip = each("x", "\x7f\x7f")
+  departure = each(Departure.interrupt, :hang_up, :close, :terminate)
+  scenarios.run(main.main, autostart: false, () => {
+    app = start_command("game.json --box 1", has_terminal: true)
+    press(app, "\rto\r" + slip, "Enter or an arrow keeps it")
+    depart(app, departure)
+    expect not app.terminal_output().contains(lose_typing) and saved_words() == ["to"]
+  })
+}
+
+test "Ctrl-Q doesn't ask if the open guess is her ink, or is over a draft" with scenarios {
+  scenarios.run(main.main, autostart: false, () => {
+    first = start_command("game.json --box 1", has_terminal: true)
+    first.type_text("\rto\r" + each("\r", "to ") + ctrl_q)
+    expect first.wait_for_exit(2s) == 0 and saved_words() == ["to"]
+
+    second = start_command("game.json", has_terminal: true)
+    second.type_text("\tfor" + ctrl_q)
+    expect second.wait_for_exit(2s) == 0 and saved_words() == ["to", "for"]
   })
 }
