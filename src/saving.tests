@@ -335,3 +335,59 @@ test "Ctrl-Q doesn't ask if the open guess is her ink, or is over a draft" with 
     expect second.wait_for_exit(2s) == 0 and saved_words() == ["to", "for"]
   })
 }
+
+// The first group has the older of two guesses, so even inking it again would change the drafts.
+const with_rival_ink = "\rto\tfor" + shift_tab
+
+// Returns the desk that these keys lead to in box 1, with no file and no terminal.
+fn desk_after(keys: [Text], is_unspaced: Bool) -> Desk {
+  var sitting = if is_unspaced { harness.sit_unspaced() } else { harness.sit_down() }
+  sitting.state.page = :letter
+  for typed in keys { _ = sitting.after(typed) }
+  sitting.state
+}
+
+fn start_box_1(is_unspaced: Bool) -> HostProcess {
+  start_command(
+    "game.json --box 1" + if is_unspaced { " --unspaced" } else { "" },
+    has_terminal: true,
+  )
+}
+
+// What she may have begun just before the game stops.
+table Beginning | keys: Str {
+  nothing       | ""
+  opened        | "\r"
+  typed_over    | "x"
+  shortened     | "\x7f"
+  emptied       | "\x7f\x7f\x7f"
+  retyped       | "to "
+  tied          | "x\x14"
+}
+
+test "however the game stops, after any keys, the file has all her ink in its order" (
+  presses: List<Press>,
+  departure: Departure,
+  is_unspaced: Bool,
+) with scenarios {
+  pressed = presses.first_items(8).map(press => "{press.keys}")
+  scenarios.run(main.main, autostart: false, () => {
+    for beginning in Beginning.all {
+      expect_ink_kept([with_rival_ink] + pressed + [Text(beginning.keys)], is_unspaced, departure)
+    }
+  })
+}
+
+fn expect_ink_kept(keys: [Text], is_unspaced: Bool, departure: Departure) {
+  last = desk_after(keys, is_unspaced)
+  var expected = last.game.notebook.guesses.map(guess => (guess.spot, guess.words))
+  if last.mode is :writing(words) and not words.is_blank() and last.gloss() is not :ink(_) {
+    expected.push((last.cursor, words.trim()))
+  }
+
+  app = start_box_1(is_unspaced)
+  type_each(app, keys)
+  depart(app, departure)
+  expect saved_guesses().map(guess => (guess.spot, guess.words)) == expected
+  scenarios.remove_file("game.json")
+}
