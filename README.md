@@ -36,6 +36,8 @@ The curator's letter explains the rest, and `?` brings it back. To begin a guess
 
 Ctrl-O takes back a guess that you inked, typed over or erased, or a Ctrl-E, and moves the cursor to where you did it. It goes back as far as when you opened the game, and there's no redo. If you're partway through a guess, it only cancels that. It leaves ties, pressed signs, text in a gap and tries alone.
 
+However the game stops, a half-typed guess, even an emptied one, leaves the ink under it as it was. With a file, if its words differ from that ink, Ctrl-Q first asks whether to quit and lose what you're typing: `y` quits, and Esc plays on with it still open. Ctrl-C never asks. Where there's only a draft or nothing under it, it's saved at exit.
+
 In a gap of the broken tablet, type your own words to press in their signs, or press Enter to choose from a tray. Backspace takes the last group out.
 
 Text in a gap finds a group only if the whole of it is one of your guesses for that group, a part of that guess, or a number or single known word that means the same, as "fifty-four" does for 54 and "fleece" for wool. Any other text stays in the gap, even while you look elsewhere, and is saved with the game. Backspace mends it, and Esc clears it. A number goes in one sign at a time.
@@ -92,7 +94,7 @@ The proofs cover how a box is made, and what a key does once the game has it. No
 ### Your guesses
 - **A guess spreads.** Enter, an arrow, Tab or Ctrl-E inks the guess that you're typing, without the spaces around it. It becomes the draft under each other copy of that group that has no ink. Drafts under groups that you press into a gap are only tested.
 - **Ctrl-E** puts the words at the cursor under every surviving copy of that group, and changes no other group's ink.
-- **Typing changes no ink until you keep it.** A key that the game doesn't use, such as End or Ctrl-L, changes no ink either, and leaves a half-typed guess open. Only Ctrl-E, Ctrl-O, Ctrl-T and Ctrl-U affect ink away from the cursor. But if your game has a file, quitting keeps a half-typed guess too, in place of the one that was there.
+- **Typing changes no ink until you keep it.** A key that the game doesn't use, such as End or Ctrl-L, changes no ink either, and leaves a half-typed guess open. Only Ctrl-E, Ctrl-O, Ctrl-T and Ctrl-U affect ink away from the cursor.
 - **What a guess is taken to mean depends on its words alone.** Which words are known, and what the warnings do with them, are only tested.
 
 ### Taking back
@@ -114,6 +116,8 @@ The proofs cover how a box is made, and what a key does once the game has it. No
 
 ### Quitting
 - **With no file, Ctrl-Q asks first** in an unfinished game that has a guess, even one that's set aside or half-typed, a tie, a group pressed in or text in a gap. Only the decision to ask is proved. Ctrl-C never asks.
+- **With a file, Ctrl-Q asks just when you're typing other words over your ink.** Here too only the decision is proved, and that it changes nothing else.
+- **The step before the last save leaves all your ink as it was,** and in its order. It inks a half-typed guess that's over a draft or nothing. That every way of stopping takes this step, and that the file then has the result, are only tested.
 
 ## What's checked as it runs
 

@@ -463,12 +463,44 @@ pub fn Desk.leave(edit self) -> Bool {
       and every row: Size { @gap_text(row).is_empty() }
   }
 
+  // **With a file, she's asked just when she's typing other words over her ink.**
+  claim if @storage is not :memory {
+    result == match (@mode, @gloss()) {
+      (:writing(words), :ink(inked)) => unicode.trim(words) == inked
+      else => true
+    }
+  }
+
+  // Asking changes nothing else, so she can play on.
+  claim identical(self, Desk { ..old self, is_asked_to_quit: not result })
+
   has_work = not @game.notebook.guesses.is_empty()
     or not @game.ties.is_empty()
     or @game.restoration.any(groups => groups.size > 0)
     or (@mode is :writing(words) and not words.is_blank())
     or @has_query()
     or not @waiting.is_empty()
-  @is_asked_to_quit = @storage is :memory and has_work and @game.key is none
+  @is_asked_to_quit = if @storage is :memory {
+    has_work and @game.key is none
+  } else {
+    @mode is :writing(words) and @gloss() is :ink(inked) and unicode.trim(words) != inked
+  }
+
   not @is_asked_to_quit
+}
+
+// Gets the desk ready for its last save. A half-typed guess is kept only where there's no ink,
+// since she'd have no way to take it back.
+pub fn Desk.close(edit self) {
+  // **Stopping leaves all her ink as it was,** and in its order.
+  spec earlier = old @game.notebook.guesses
+  claim earlier.size <= @game.notebook.guesses.size
+    and @game.notebook.guesses[..earlier.size] == earlier
+
+  // **Over a draft or nothing, what she was typing is kept.**
+  claim if succeeds and old @mode is :writing(words) and (old self).gloss() is not :ink(_) {
+    unicode.trim(words).is_empty() or @game.has_spread(@cursor, unicode.trim(words))
+  }
+
+  if @mode is :writing(words) and @gloss() is not :ink(_) { @game.write(@cursor, words) }
 }

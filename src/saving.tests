@@ -148,6 +148,10 @@ test "whatever she typed, she comes back to the tablets that she'd have seen by 
     leaving = start_command("game.json --box 1", has_terminal: true)
     for app in [staying, leaving] { type_each(app, keys) }
     depart(leaving, departure)
+
+    // Leaving drops a guess that's half-typed over ink, as Esc does.
+    last = desk_after(keys, false)
+    if last.mode is :writing(_) and last.gloss() is :ink(_) { type_each(staying, ["\x1b"]) }
     expected = look_round(staying)
     expect expected.size == 11
     expect look_round(start_command("game.json", has_terminal: true)) == expected

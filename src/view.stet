@@ -50,8 +50,14 @@ fn take_keys(edit state: Desk) {
 }
 
 fn quit_dialog(edit state: Desk) {
-  ui.dialog("quit", "Quit, and lose your guesses?", gap: 1, () => {
-    ui.text("A game is only kept if you start it with the name of a file.")
+  (question, reason) = if state.storage is :memory {
+    ("Quit, and lose your guesses?", "A game is only kept if you start it with the name of a file.")
+  } else {
+    ("Quit, and lose what you're typing?", "The guess that's in ink there will stay as it was.")
+  }
+
+  ui.dialog("quit", question, gap: 1, () => {
+    ui.text(reason)
     if ui.is_pressed(:char('y'), help: "quit") { ui.quit() }
     if ui.is_pressed(:escape, help: "play on") { state.is_asked_to_quit = false }
     ui.key_help()

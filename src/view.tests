@@ -433,6 +433,16 @@ test "once she has won she can still change a guess, and Ctrl-Q doesn't ask" {
   expect sitting.state.game.key is not none and sitting.session.has_quit()
 }
 
+test "with a file, Ctrl-Q asks about a slip even after a win, a failed save or a resize" {
+  var sitting = sit_down()
+  sitting.state.storage = each(desk.Storage.file, :failing("the disk is full"))
+  sitting.press_all(box.missing_text(sitting.state.game.box))
+  _ = sitting.after(each("", ctrl_r + "\r") + "to\r" + each("To", "to?"))
+  sitting.session.resize(each((80, 24), (60, 20)))
+  expect sitting.after(ctrl_q).contains("lose what you're typing?")
+    and not sitting.session.has_quit()
+}
+
 // Returns the text under "This group" on a screen of 80 columns, unwrapped.
 pub fn side(screen: Str) -> Text {
   rows =
