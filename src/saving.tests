@@ -395,3 +395,28 @@ fn expect_ink_kept(keys: [Text], is_unspaced: Bool, departure: Departure) {
   expect saved_guesses().map(guess => (guess.spot, guess.words)) == expected
   scenarios.remove_file("game.json")
 }
+
+const ctrl_z = "\x1a"
+
+// Returns once the game has handed the terminal back. This machine doesn't keep it stopped for
+// long, so test/suspend.py has a game that really is.
+fn suspend(app: HostProcess, keys: Str) {
+  app.type_text(keys + ctrl_z)
+  expect becomes_true(100ms, () => app.terminal_output().contains("\x1b[?1049l"))
+}
+
+test "Ctrl-Z saves her last change, and leaves a half-typed guess open" with scenarios {
+  is_killed = each(false, true)
+  scenarios.run(main.main, autostart: false, () => {
+    app = start_command("game.json --box 1", has_terminal: true)
+    suspend(app, "\rto\r" + right + "bak")
+    expect saved_words() == ["to"]
+    if is_killed {
+      app.signal(:kill)
+      press(start_command("game.json", has_terminal: true), "", "You wrote “to”")
+    } else {
+      app.signal(:cont)
+      press(app, "er\r", "You wrote “baker”")
+    }
+  })
+}
