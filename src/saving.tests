@@ -5,7 +5,9 @@ import extra/tui
 import server/scenarios { HostProcess, becomes_true, start_command }
 import ./desk { Desk }
 import ./game { Game }
-import ./harness { Press, ctrl_o, ctrl_q, ctrl_r, ctrl_t, ctrl_u, down, f1, left, right, shift_tab }
+import ./harness {
+  Press, ctrl_g, ctrl_o, ctrl_q, ctrl_r, ctrl_t, ctrl_u, down, f1, left, right, shift_tab,
+}
 import ./main
 import ./notebook { Guess }
 import ./save
@@ -418,5 +420,57 @@ test "Ctrl-Z saves her last change, and leaves a half-typed guess open" with sce
       app.signal(:cont)
       press(app, "er\r", "You wrote “baker”")
     }
+  })
+}
+
+// Ctrl-Z has to work wherever she is.
+table Place    | keys: Text | is_small: Bool = false {
+  where_she_is | ""
+  letter       | f1
+  list         | ctrl_g
+  question     | f1 + "\r" + down.repeat(4) + "to\rx" + ctrl_q
+  small_window | ""         | true
+}
+
+// The keys come in one burst, so the save of each second can't be what keeps them.
+test "after any keys, the file has the whole game by the time that Ctrl-Z suspends it" (
+  presses: List<Press>,
+  starts_in_gap: Bool,
+  is_unspaced: Bool,
+) with scenarios {
+  opening = with_rival_ink + if starts_in_gap { shift_tab + "dear" } else { "" }
+  pressed = presses.first_items(8).map(press => "{press.keys}").join("")
+  scenarios.run(main.main, autostart: false, () => {
+    for place in Place.all {
+      keys = opening + pressed + place.keys
+      app = start_box_1(is_unspaced)
+      app.type_text(keys)
+      if place.is_small {
+        _ = tasks.sleep(100ms)
+        app.resize(60, 20)
+      }
+
+      suspend(app, "")
+      expect scenarios.read_file("game.json") == save.encode(desk_after([keys], is_unspaced))
+      app.signal(:kill)
+      scenarios.remove_file("game.json")
+    }
+  })
+}
+
+test "if that save fails, it still suspends, and says so on any page as soon as she's back"
+    with scenarios {
+  won = shift_tab + "to ferryman" + down + "potter" + down + "54 18 18 wool from weaver" + ctrl_r
+  (keys, is_small) = each(Place.all.map(place => (place.keys, place.is_small)) + [(won, false)])
+  scenarios.run(main.main, autostart: false, () => {
+    scenarios.write_file("game.json", save.encode(Desk { game: scholar.read_rightly(1) }))
+    app = start_command("game.json", has_terminal: true)
+    scenarios.main_host().edit_disk((edit disk) => disk.free_bytes = 0)
+    app.type_text("for\r" + keys)
+    _ = tasks.sleep(100ms)
+    if is_small { app.resize(60, 20) }
+    suspend(app, "")
+    app.signal(:cont)
+    expect becomes_true(100ms, () => screen_of(app).contains("Not saved"))
   })
 }
