@@ -18,7 +18,7 @@
 12. A guess belongs to the signs that I wrote it under. While they aren't exactly one group it's set aside: it doesn't show, spread, draw a warning or find a group in a gap, and no key changes it.
 13. Taking back a change leaves my guesses with the words, places and order that they had before it.
 14. Ctrl-O never changes a tie, a pressed sign, the count of tries or a win.
-15. With a file that can be written, quitting never loses or changes a guess that I've inked.
+15. With a file that can be written, quitting or pressing Ctrl-Z never loses or changes a guess that I've inked.
 
 ## Other rules that a player would notice
 - A box's number gives the same box in every release, because a saved game holds only that number.
@@ -46,7 +46,8 @@
 - `?` opens the letter whenever she isn't partway through typing, in a gap too. Keys pressed at the letter aren't text in a gap.
 - While a gap has text, Left and Right move in its tray. So the arrows can't reach the signs before that gap until the text is pressed in or cleared.
 - The verdict is the only thing that consults the answer. It comes only when she asks, and says only yes or no. She can ask any number of times. After she has won, the restoration's signs can't be changed, but guesses and ties can, and Ctrl-R shows the ending whatever is in the gaps.
-- A game with a file is saved within a second of each change, and at exit. That includes the text in its gaps, but a half-typed guess is saved only at exit, and only where there's no ink under it. A file that isn't a game, has another box than `--box` asks for, has an ordinary game when `--unspaced` is given, or was written by something else meanwhile is never overwritten. A file that's removed meanwhile is made again, and one that's replaced draws "Not saved" even if she makes no move. If the last save fails, the game is printed and the exit code is 1.
+- A game with a file is saved within a second of each change, before Ctrl-Z suspends it, and at exit. That includes the text in its gaps, but a half-typed guess is saved only at exit, and only where there's no ink under it. A file that isn't a game, has another box than `--box` asks for, has an ordinary game when `--unspaced` is given, or was written by something else meanwhile is never overwritten. A file that's removed meanwhile is made again, and one that's replaced draws "Not saved" even if she makes no move. If the last save fails, the game is printed and the exit code is 1.
+- "Not saved" shows on every page, and in a window that's too small, until a save succeeds.
 - Without a file, Ctrl-Q asks before it drops an unfinished game's guesses, even those that are set aside, its ties, or its text in a gap.
 - With a file, Ctrl-Q asks about a guess that's half-typed over ink even after a win, or while saves are failing. Spaces around the words aren't a difference, since inking drops them, but case and question marks are. A guess that she has only opened keeps its place in her order.
 - Ctrl-C ends the game without asking.

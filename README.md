@@ -32,11 +32,14 @@ The curator's letter explains the rest, and `?` brings it back. To begin a guess
 | Ctrl-G | List all the groups, with your words |
 | Ctrl-R | Show the curator your restoration |
 | Ctrl-T, Ctrl-U | Tie or untie signs, in an unspaced game |
+| Ctrl-Z | Suspend the game |
 | Ctrl-Q | Quit |
 
 Ctrl-O takes back a guess that you inked, typed over or erased, or a Ctrl-E, and moves the cursor to where you did it. It goes back as far as when you opened the game, and there's no redo. If you're partway through a guess, it only cancels that. It leaves ties, pressed signs, text in a gap and tries alone.
 
 However the game stops, a half-typed guess, even an emptied one, leaves the ink under it as it was. With a file, if its words differ from that ink, Ctrl-Q first asks whether to quit and lose what you're typing: `y` quits, and Esc plays on with it still open. Ctrl-C never asks. Where there's only a draft or nothing under it, it's saved at exit.
+
+With a file, Ctrl-Z saves every change, including text in a gap, before it suspends the game. If that fails, it still suspends, and says "Not saved" when you return. A half-typed guess stays open, and isn't inked.
 
 In a gap of the broken tablet, type your own words to press in their signs, or press Enter to choose from a tray. Backspace takes the last group out.
 
@@ -85,7 +88,7 @@ Under "This group", the game says how it has taken the guess at the cursor: `Tak
 
 A guess is "in ink" where you wrote it, and a "draft" where it has spread.
 
-The proofs cover how a box is made, and what a key does once the game has it. None says that the program can't panic. For every rule below, these parts are only tested: reading the keyboard, that the letters you type get into a guess or a gap, drawing the screen, the game's messages, and quitting, saving and loading.
+The proofs cover how a box is made, and what a key does once the game has it. None says that the program can't panic. For every rule below, these parts are only tested: reading the keyboard, that the letters you type get into a guess or a gap, drawing the screen, the game's messages, and quitting, suspending, saving and loading.
 
 ### The box
 - **Every total is right.** Read with the meanings that you're given when you win, each tablet adds up to its total, with any "less" line subtracted. So does the broken tablet, once its missing text is put back. Each of the scribes' words has a meaning, and no two are spelled alike.
@@ -137,4 +140,4 @@ Each time a box is made, the program checks that every missing group is on an in
 - The tray finds a group by each guess that's in ink, and by none that you've erased or typed over. The tests check its order, and what Space would do, against a plain list of your ink.
 - With 16 colors, signs and ink have a contrast of at least 4.5 to 1 in xterm's usual palette, and the lit group, drafts and warnings stand out. The tests read the colors that the game sends.
 - The rest of the screen and the keys, including a whole game.
-- Saving and loading, including a kill, a full or failing disk, a file that's removed or replaced, and two sittings with one file. Whatever keys you've pressed, you come back to the tablets that you left.
+- Saving and loading, including Ctrl-Z on any page, a kill, a full or failing disk, a file that's removed or replaced, and two sittings with one file. Whatever keys you've pressed, you come back to the tablets that you left.

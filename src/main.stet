@@ -65,11 +65,20 @@ fn sit_down(options: Options) -> Sitting {
 }
 
 // She can play on after a failure, and the save is tried again.
+fn Sitting.save(edit self) {
+  edit file = @file else return
+  @desk.storage = :file
+  file.keep(@desk) catch e { @desk.storage = :failing("{e}") }
+}
+
 fn autosave(edit sitting: Sitting) {
-  if edit sitting.file is some(file) and ui.every("save", save_interval) {
-    sitting.desk.storage = :file
-    file.keep(sitting.desk) catch e { sitting.desk.storage = :failing("{e}") }
-  }
+  if sitting.file is not none and ui.every("save", save_interval) { sitting.save() }
+
+  // No timer runs while the game is suspended. The key is passed on, for `ui.run` to suspend it.
+  ui.intercept_keys(event => {
+    if event is :key(:char('z'), :ctrl) { sitting.save() }
+    false
+  })
 }
 
 fn play(options: Options) -> ui.Ending {

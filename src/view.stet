@@ -18,6 +18,7 @@ const min_rows = 24
 const max_columns = 104
 const side_width = 25
 const min_chip_width = 9
+const page_hint = " Press Enter for the tablets, or Ctrl-Q to quit."
 
 pub fn show(edit state: Desk, paints: Paints) {
   // **Drawing never consults the answer,** even through a copy of the game.
@@ -28,15 +29,16 @@ pub fn show(edit state: Desk, paints: Paints) {
   ui.with_size((columns, rows) => {
     if columns < min_columns or rows < min_rows {
       ui.text("The tablets need a window of {min_columns} by {min_rows}. Ctrl-Q quits.")
+      save_warning(state)
     } else {
       take_keys(edit state)
       margin = max(columns - max_columns, 0) / 2
       ui.column(height: :fill, padding: (margin, 0), () => {
         match state.page {
           :tablets => workbench(state, paints)
-          :letter => page(() => pages.letter(state.game.is_unspaced))
-          :signs(turns) => page(() => pages.sign_list(state.game, paints, turns))
-          :ending(key) => page(() => pages.ending(state.game, key))
+          :letter => page(state, () => pages.letter(state.game.is_unspaced))
+          :signs(turns) => page(state, () => pages.sign_list(state.game, paints, turns))
+          :ending(key) => page(state, () => pages.ending(state.game, key))
         }
       })
     }
@@ -64,9 +66,16 @@ fn quit_dialog(edit state: Desk) {
   })
 }
 
-fn page(contents: fn()) {
+fn page(state: Desk, contents: fn()) {
   ui.column(width: :fixed(min_columns), height: :fill, gap: 1, padding: (1, 0), () => contents())
-  ui.label(" Press Enter for the tablets, or Ctrl-Q to quit.", style: muted)
+  ui.row(gap: 2, () => {
+    ui.label(page_hint, style: muted, width: :fixed(page_hint.size))
+    save_warning(state)
+  })
+}
+
+fn save_warning(state: Desk) {
+  ui.label(if state.storage is :failing(reason) { "Not saved: {reason}" } else { "" }, style: alarm)
 }
 
 fn workbench(state: Desk, paints: Paints) {
@@ -76,7 +85,7 @@ fn workbench(state: Desk, paints: Paints) {
   warnings = all_warnings.filter(warning => warning.tablet == state.cursor.tablet)
 
   title_bar(state, readings, all_warnings)
-  ui.label(if state.storage is :failing(reason) { "Not saved: {reason}" } else { "" }, style: alarm)
+  save_warning(state)
   ui.row(height: :fill, gap: 2, () => {
     ui.canvas((edit frame) => clay.draw(edit frame, paints, state, current, warnings))
     ui.column(width: :fixed(side_width), padding: (0, 1), () => {
