@@ -239,6 +239,48 @@ test "a phrase of hers is found by any part of it, but not by more than it" {
   expect sitting.state.game.restoration[2] == [wool.group]
 }
 
+// The first round sign is "one", and the baker has this guess. The cursor is in the top gap.
+fn sit_with_one_and(guess: Str) -> Sitting {
+  var sitting = sit_down()
+  _ = sitting.after(right + guess + right + "one" + shift_tab)
+  sitting
+}
+
+test "text isn't found in the middle of a word, so it doesn't hold up Space" {
+  var sitting = sit_with_one_and("someone important")
+  [_, baker, one, ..] = sitting.state.game.vocabulary() else panic("there are 18 groups")
+  _ = sitting.after("one one ")
+  expect sitting.state.game.restoration[0] == [one, one] and sitting.state.gap_text(0) == ""
+  _ = sitting.after("imp\rport\r")
+  expect sitting.state.game.restoration[0] == [one, one, baker]
+  expect sitting.state.gap_text(0) == "port"
+}
+
+test "nor does it hold up Ctrl-R" {
+  var sitting = sit_with_one_and("someone important")
+  expect sitting.after("one" + ctrl_r).contains("Every gap") and sitting.state.gap_text(0) == ""
+}
+
+test "Space still waits if a phrase goes on from that word" {
+  var sitting = sit_with_one_and("lost one of them")
+  _ = sitting.after("one ")
+  expect sitting.state.game.restoration[0].is_empty()
+  _ = sitting.after("\r")
+  expect sitting.state.game.restoration[0] == [sitting.state.game.vocabulary()[2]]
+}
+
+test "a number is found by its first digits, and not by its last" {
+  var sitting = sit_at_gap()
+  for digit in ["8", "4"] {
+    expect sitting.after(digit + "\r").contains(not_found) and sitting.state.gap_text(2) == digit
+    expect sitting.pressed_in() == ""
+    _ = sitting.after("\x1b")
+  }
+
+  _ = sitting.after("5\reighteen ")
+  expect sitting.pressed_in() == "54 18"
+}
+
 // Returns the words under the groups in the tray, in a window of 80 by 24.
 fn tray_words(screen: Str) -> Text { screen.lines()[22].words().list().join(" ") }
 
