@@ -13,7 +13,14 @@ table Wording | words: Str     | means: Str? {
   mixed       | "of oil, salt" | none
   oil         | "oil"          | "oil"
   strange     | "tot"          | none
+  hidden_word | "potato soup"  | none
+  hidden_twin | "potato for"   | "to"
+  word_end    | "tal"          | none
+  cut_phrase  | "s of oil"     | "oil"
 }
+
+// In those wordings, a word starts only after a space.
+fn has_part(guessed: Str, typed: Str) -> Bool { " {guessed}".contains(" {typed}") }
 
 // How some text fits a guess, from best to worst.
 type Fit = same_words | same_meaning_within | same_meaning | part | no_fit
@@ -22,7 +29,7 @@ fn fit(guess: Wording, text: Wording) -> Fit {
   (guessed, typed) = (guess.words.lower_ascii(), text.words.lower_ascii())
   is_alike = text.means is not none and text.means == guess.means
   if guessed == typed { return :same_words }
-  if guessed.contains(typed) {
+  if has_part(guessed, typed) {
     return if is_alike { :same_meaning_within } else { :part }
   }
 
@@ -85,7 +92,7 @@ fn expect_tray_follows_ink(moves: [Move]) {
       == listed.map(((_, group)) => current.vocabulary()[group])
 
     goes_on =
-      inks.any(ink => ink.wording.words.lower_ascii().contains("{text.words.lower_ascii()} "))
+      inks.any(ink => has_part(ink.wording.words.lower_ascii(), "{text.words.lower_ascii()} "))
     for index, ((tier, _), _) in listed {
       expect Tray { query: text.words, index }.is_whole_word(current) == (tier < 2 and not goes_on)
     }
@@ -106,5 +113,44 @@ test "they do for any two guesses for one group, beside an older and a latest fo
       :write(Place { group: 1, occurrence: 1 }, second),
       :write(Place { group: 2, occurrence: 0 }, :doubted),
     ])
+  }
+}
+
+table Piece | text: Str  | ends_word: Bool {
+  letter    | "a"        | false
+  capital   | "B"        | false
+  digit     | "8"        | false
+  accented  | "e\u{301}" | false
+  wide      | "漢"       | false
+  space     | " "        | true
+  no_break  | "\u{a0}"   | true
+  hyphen    | "-"        | true
+  quote     | "“"        | true
+  slash     | "/"        | true
+  plus      | "+"        | true
+}
+
+fn spelled(pieces: [Piece]) -> Text { pieces.map(piece => "{piece.text}").join("") }
+
+// The x at each end keeps the guess from being trimmed, or taken as a number.
+test "a stretch of a guess finds it just if it's there at the start of a word" (
+  drawn: List<Piece>,
+) {
+  pieces = drawn.first_items(12)
+  var current = Game.new(1)
+  current.write(Spot { tablet: 0, line: 0, position: 0 }, "x{spelled(pieces)}x")
+  var from_word_starts = List<Text>()
+  for at, piece in pieces {
+    if piece.ends_word {
+      from_word_starts.push(spelled(pieces[at + 1..]).lower_ascii())
+    }
+  }
+
+  for start in 0..pieces.size {
+    for end in start + 1..=pieces.size {
+      query = spelled(pieces[start..end]).lower_ascii()
+      is_part = from_word_starts.any(rest => rest.starts_with(query))
+      expect Tray { query }.matches(current).size == if is_part { 1 } else { 0 }
+    }
   }
 }
