@@ -40,6 +40,7 @@
 - A tick on a tab means that the tablet is fully read, has no empty gap, adds up and has no warning. It doesn't mean that it's right. Until she has won, tab 11 isn't ticked while a gap holds text other than spaces.
 - A broken line has room for nine signs in all. A restoration has to match the scribe's order of words and of number signs.
 - The tray lists first the groups whose latest guess matches the text as a whole, in the same words or with the same meaning. Next come those with an older guess that does. In each of the two, the same words come before the same meaning. Last, in the order that they first appear, are the groups where the text is only a part of a guess, latest or older. Each is listed once, with its latest guess under it.
+- A symbol, such as + or ~, counts as punctuation, so a word starts after it.
 - In a gap, Space presses a group in only after a whole word of hers, and not if one of her phrases goes on from there. Both go by every guess that's still in ink. Enter presses in whichever group the tray highlights.
 - Text in a gap also stays if its group is refused, as it is on a full line. Delete clears that text, as Esc does, and takes a group out only when there's none. The warnings go only by the groups that are pressed in.
 - Ctrl-R inks a half-typed guess, and then presses in, in each gap, the group that Space would. In the gap that she's in, that goes by the group that she has highlighted. If any gap still holds text other than spaces, the cursor goes to the topmost such gap, the curator says that she'll wait, and no try is counted. That comes before the complaint about an empty gap. The groups stay pressed in whatever the reply.

@@ -43,7 +43,7 @@ With a file, Ctrl-Z saves every change, including text in a gap, before it suspe
 
 In a gap of the broken tablet, type your own words to press in their signs, or press Enter to choose from a tray. Backspace takes the last group out.
 
-Text in a gap finds a group only if the whole of it is one of your guesses for that group, a part of that guess, or a number or single known word that means the same, as "fifty-four" does for 54 and "fleece" for wool. Any other text stays in the gap, even while you look elsewhere, and is saved with the game. Backspace mends it, and Esc clears it. A number goes in one sign at a time.
+Text in a gap finds a group only if the whole of it is one of your guesses for that group, a part of that guess from the start of a word, or a number or single known word that means the same, as "fifty-four" does for 54 and "fleece" for wool. A word starts where the guess does, or after a space or punctuation, so `5` finds 54, but `4` doesn't. Any other text stays in the gap, even while you look elsewhere, and is saved with the game. Backspace mends it, and Esc clears it. A number goes in one sign at a time.
 
 Every guess that's still in ink finds its group, though the tray shows only the latest.
 

@@ -56,7 +56,22 @@ pub fn Sought.is_restated_by(self, guess: Str) -> Bool {
 
   guessed = plain(guess)
   if guessed == @text { return true }
-  (@is_one_term or guessed.contains(@text)) and @meant is not none and of(guess) == @meant
+  (@is_one_term or has_part(guessed, @text)) and @meant is not none and of(guess) == @meant
+}
+
+// Returns true if the text is in the guess from the start of a word, though it may stop partway
+// through one.
+pub fn has_part(guess: Str, text: Str) -> Bool {
+  // This rules out most guesses quickly.
+  if not guess.contains(text) { return false }
+
+  var is_word_start = true
+  for (at, c) in unicode.char_indices(guess) {
+    if is_word_start and guess.bytes[at..].starts_with(text) { return true }
+    is_word_start = c.is_space() or unicode.is_punctuation_or_symbol(c)
+  }
+
+  false
 }
 
 // `number` would overlook a dash at either end, which may be a word of its own.

@@ -54,5 +54,5 @@ fn restating(guesses: [Guess], text: Str) -> List<Guess> {
 
 fn containing(guesses: [Guess], text: Str) -> List<Guess> {
   wanted = unicode.lower(text)
-  guesses.filter(guess => unicode.lower(guess.words).contains(wanted))
+  guesses.filter(guess => sense.has_part(unicode.lower(guess.words), wanted))
 }
