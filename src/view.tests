@@ -131,6 +131,23 @@ test "Ctrl-E settles two readings of one group" {
   expect sitting.after(shift_tab).contains("You wrote “to”")
 }
 
+test "guesses that differ only in how they're typed don't disagree, and stay as they were typed" {
+  var sitting = sit_down()
+  (first, second, do_agree) = each(
+    ("big? jar", "Big jar", true),
+    ("big jar", "big  jar", true),
+    ("caf\u{e9}", "cafe\u{301}", true),
+    ("caf\u{e9}", "cafe", false),
+    ("big jar", "bigjar", false),
+  )
+
+  screen = sitting.after(down + right + first + down + right + second + "\r")
+  expect screen.contains("!") != do_agree
+  expect screen.contains(" {first} ") and screen.contains(" {second} ")
+  saved = save.decode(save.encode(sitting.state))
+  expect saved.game.notebook.guesses.map(guess => guess.words) == [first, second]
+}
+
 // Types the right word under each group that's still blank, and ends on the broken tablet.
 fn Sitting.read_everything(edit self) {
   player = scholar.decipher(@state.game.box.intact)
@@ -279,6 +296,13 @@ test "a number is found by its first digits, and not by its last" {
 
   _ = sitting.after("5\reighteen ")
   expect sitting.pressed_in() == "54 18"
+}
+
+test "text finds a guess that has a question mark in the middle" {
+  var sitting = sit_down()
+  _ = sitting.after(down + right + "big? jar" + shift_tab + "big jar\r")
+  expect sitting.state.game.restoration[0] == [sitting.state.game.vocabulary()[3]]
+  expect sitting.state.gap_text(0) == ""
 }
 
 // Returns the words under the groups in the tray, in a window of 80 by 24.
