@@ -1,0 +1,73 @@
+// These tests draw a guess, and type it in two ways. In box 1, the word for oil is in lines 2 and 3
+// of the first tablet.
+import ./conflicts
+import ./harness { down, right, shift_tab, sit_down }
+
+// The parts of a guess, each with the ways in which it can be typed.
+table Piece | spellings: List<Text> {
+  letter    | ["e", "E"]
+  accented  | ["\u{e9}", "e\u{301}", "\u{c9}", "E\u{301}", "e?\u{301}"]
+  two_marks | ["\u{1ec7}", "e\u{323}\u{302}", "E\u{302}\u{323}"]
+  sigma     | ["σ", "ς", "Σ"]
+  sharp_s   | ["ß", "SS"]
+  oil       | ["oil", "OIL", "o?il"]
+  digit     | ["1"]
+  space     | [" ", "  ", " ? ", "\u{a0}"]
+}
+
+table Doubt | mark: Str {
+  sure      | ""
+  plain     | "?"
+  doubled   | "??"
+  inverted  | "¿"
+  arabic    | "؟"
+  wide      | "？"
+}
+
+data Way { choice: u8, doubt: Doubt }
+
+data Part { piece: Piece, ways: (Way, Way) }
+
+fn Piece.typed(self, way: Way) -> Text { @spellings[way.choice % @spellings.size] + way.doubt.mark }
+
+// Returns the two ways of typing the guess, which begins and ends with a letter.
+fn both_ways(parts: [Part]) -> (Text, Text) {
+  var first = "x", second = "X"
+  for part in parts.first_items(6) {
+    first.add(part.piece.typed(part.ways.0))
+    second.add(part.piece.typed(part.ways.1))
+  }
+
+  (first + "y", second + "y")
+}
+
+fn are_marked_as_rivals(first: Str, second: Str) -> Bool {
+  var sitting = sit_down()
+  _ = sitting.after(down + right + first + down + right + second + "\r")
+  expect sitting.state.game.notebook.guesses.size == 2
+  conflicts.find(sitting.state.game.readings()).any(warning => warning.ground is :rival)
+}
+
+test "two ways of typing one guess never draw a warning about each other" (parts: List<Part>) {
+  (first, second) = both_ways(parts)
+  expect not are_marked_as_rivals(first, second)
+}
+
+test "a letter, an accent or a space more does draw one" (parts: List<Part>) {
+  // With oil in them, they could agree by their meaning.
+  (first, second) = both_ways(parts.filter(part => part.piece is not :oil))
+  expect are_marked_as_rivals("az" + first, each("aze", "az\u{301}", "a z") + second)
+}
+
+test "in a gap, either way finds the other, though its first word is a guess too" (
+  parts: List<Part>,
+) {
+  (first, second) = both_ways(parts)
+  var sitting = sit_down()
+  _ = sitting.after("big" + right + each("big ", "Big? ") + first + shift_tab)
+
+  // The rest is pasted, since a Space after the last word would press the group in.
+  _ = sitting.after(each("big ", "big? ") + "\x1b[200~{second}\x1b[201~" + each("\r", " "))
+  expect sitting.state.game.restoration[0] == [sitting.state.game.vocabulary()[1]]
+  expect sitting.state.gap_text(0) == ""
+}
