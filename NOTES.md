@@ -19,6 +19,7 @@
 13. Taking back a change leaves my guesses with the words, places and order that they had before it.
 14. Ctrl-O never changes a tie, a pressed sign, the count of tries or a win.
 15. With a file that can be written, quitting or pressing Ctrl-Z never loses or changes a guess that I've inked.
+16. Two guesses that differ only in case, question marks, extra spaces or an accent's encoding never draw a warning about each other.
 
 ## Other rules that a player would notice
 - A box's number gives the same box in every release, because a saved game holds only that number.
@@ -34,14 +35,14 @@
 - Ctrl-O cancels any guess that's open, even a blank or unedited one, and says nothing. Text in a gap isn't a guess: it stays in its gap, and Ctrl-O takes back a change as usual.
 - After Ctrl-O, the cursor is on the group that now has the first sign of the one where she made the change. For a Ctrl-E, that's where she pressed it.
 - If taking back a change would remove or reword a guess that's now set aside, Ctrl-O says which line has that guess and does nothing else, and the change stays next in turn. It can still put back the order of such a guess, or an erased guess whose signs are no longer one group, which comes back set aside.
-- Case and question marks don't matter when guesses are compared.
+- When guesses are compared, ¿, ؟ and ？ are question marks too, and any kind of space is a space. A part of a guess still has to be typed as it's written, apart from case.
 - A total is checked once all the round signs on its tablet are read as numbers. A line is subtracted only if she reads one of its groups as "less" or the like, so a total can be marked while her numbers are right.
 - Where her guesses give two word orders, the rarer is marked, or both if they tie.
 - A tick on a tab means that the tablet is fully read, has no empty gap, adds up and has no warning. It doesn't mean that it's right. Until she has won, tab 11 isn't ticked while a gap holds text other than spaces.
 - A broken line has room for nine signs in all. A restoration has to match the scribe's order of words and of number signs.
-- The tray lists first the groups whose latest guess matches the text as a whole, in the same words or with the same meaning. Next come those with an older guess that does. In each of the two, the same words come before the same meaning. Last, in the order that they first appear, are the groups where the text is only a part of a guess, latest or older. Each is listed once, with its latest guess under it.
+- The tray lists first the groups whose latest guess matches the text as a whole, in the same words or with the same meaning. Next come those with an older guess that does. In each of the two, the same words come before the same meaning, but a guess that differs from the text by a question mark or a space at an end counts with the same meaning. Last, in the order that they first appear, are the groups where the text is only a part of a guess, latest or older. Each is listed once, with its latest guess under it.
 - A symbol, such as + or ~, counts as punctuation, so a word starts after it.
-- In a gap, Space presses a group in only after a whole word of hers, and not if one of her phrases goes on from there. Both go by every guess that's still in ink. Enter presses in whichever group the tray highlights.
+- In a gap, Space presses a group in only after a whole word of hers, and not if one of her phrases goes on from there. Both go by every guess that's still in ink. So `big` and Space waits for "big? jar" as it does for "big jar". If the text already ends in a space or a `?`, Space waits only for a phrase that has that too. Enter presses in whichever group the tray highlights.
 - Text in a gap also stays if its group is refused, as it is on a full line. Delete clears that text, as Esc does, and takes a group out only when there's none. The warnings go only by the groups that are pressed in.
 - Ctrl-R inks a half-typed guess, and then presses in, in each gap, the group that Space would. In the gap that she's in, that goes by the group that she has highlighted. If any gap still holds text other than spaces, the cursor goes to the topmost such gap, the curator says that she'll wait, and no try is counted. That comes before the complaint about an empty gap. The groups stay pressed in whatever the reply.
 - `?` opens the letter whenever she isn't partway through typing, in a gap too. Keys pressed at the letter aren't text in a gap.

@@ -82,6 +82,8 @@ You can write anything under a group, and it will spread, but the warnings under
 
 Case doesn't matter, and nor does a question mark at either end. A number has to be the whole guess. A phrase is taken as the known word in it, and the rest is ignored, so "jars of oil" is oil, but "adds up to" is "to". A phrase with no known word, or with two that mean different things, isn't understood. It's still compared with your other guesses for that group.
 
+When guesses are compared, case, every question mark and the way that an accent is encoded are ignored, and a run of spaces counts as one. So "big? jar" agrees with "Big jar", and either finds the other from a gap. Your words stay as you typed them, and that's how they're taken: "o?il" agrees with "oil", but isn't understood.
+
 Under "This group", the game says how it has taken the guess at the cursor: `Taken as “to”.`, `Taken as 24.` or `Not a word that the curator knows.` A full, right reading gets no warning only if its words are taken as you meant them. "discarded" is a fair reading of the word for less, but its line won't be subtracted. So look at that sentence before you give up a guess that's marked.
 
 ## What's proved
@@ -135,9 +137,10 @@ Each time a box is made, the program checks that every missing group is on an in
 - Until you win an unspaced game, nothing on the screen or in the save depends on where the scribes' words end. The tests type the same keys into two games that have the same signs, divided differently. Both do give the box's number, so you could look by opening it as an ordinary game.
 - Long unspaced games follow a plain model of ties, guesses, pressed signs and Ctrl-O, and the tray and Ctrl-G show every group whole at 80 by 24.
 - The warnings. Their code is given only the tablets, the notes and the player's work, and never the language. Right guesses that are taken as they were meant draw none, apart from a total whose word for "less" is still unread.
+- Two guesses that differ only in case, question marks, extra spaces or an accent's encoding don't disagree, and each finds the other from a gap.
 - The curator knows every word in the table above. What the game says it has taken a guess to mean is what the warnings use, and it's in full view at 80 by 24.
 - The drafts, the sums in the margin, the ticks and the marks on the screen follow your reading, right or wrong.
-- The tray finds a group by each guess that's in ink, and by none that you've erased or typed over. The tests check its order, and what Space would do, against a plain list of your ink.
+- The tray finds a group by each guess that's in ink, from the start of a word, and by none that you've erased or typed over. The tests check its order, and what Space would do, against a plain list of your ink.
 - With 16 colors, signs and ink have a contrast of at least 4.5 to 1 in xterm's usual palette, and the lit group, drafts and warnings stand out. The tests read the colors that the game sends.
 - The rest of the screen and the keys, including a whole game.
 - Saving and loading, including Ctrl-Z on any page, a kill, a full or failing disk, a file that's removed or replaced, and two sittings with one file. Whatever keys you've pressed, you come back to the tablets that you left.

@@ -38,14 +38,23 @@ pub fn of(words: Str) -> Sense? {
 }
 
 // Returns true if two guesses say the same thing, as "4" and "Four?" do.
-pub fn agree(a: Str, b: Str) -> Bool { plain(a) == plain(b) or (of(a) is some(it) and of(b) == it) }
+pub fn agree(a: Str, b: Str) -> Bool {
+  a == b or (of(a) is some(it) and of(b) == it) or comparable(a) == comparable(b)
+}
+
+// Leaves out all that doesn't count when guesses are compared: case, question marks, extra spaces
+// and how an accent is encoded. `of` doesn't use this, so "o?il" isn't taken as oil.
+fn comparable(words: Str) -> Text {
+  sure = unicode.split_where(words, c => c is '?' | '¿' | '؟' | '？').join("")
+  unicode.name_key(unicode.words(sure).join(" "))
+}
 
 // Text to look for among her guesses. There may be hundreds of those, so it's made sense of once.
-pub type Sought { text: Text, meant: Sense?, is_one_term: Bool }
+pub type Sought { text: Text, key: Text, meant: Sense?, is_one_term: Bool }
 
 pub fn Sought.new(words: Str) -> Sought {
   text = plain(words)
-  Sought { text, meant: of(words), is_one_term: is_one_term(text) }
+  Sought { text, key: comparable(words), meant: of(words), is_one_term: is_one_term(text) }
 }
 
 // Returns true if a guess can take the place of the text with no word lost. They have to agree, and
@@ -53,11 +62,17 @@ pub fn Sought.new(words: Str) -> Sought {
 // its sense.
 pub fn Sought.is_restated_by(self, guess: Str) -> Bool {
   if guess.is_empty() { return false }
-
-  guessed = plain(guess)
-  if guessed == @text { return true }
-  (@is_one_term or has_part(guessed, @text)) and @meant is not none and of(guess) == @meant
+  if comparable(guess) == @key { return true }
+  (@is_one_term or has_part(plain(guess), @text)) and @meant is not none and of(guess) == @meant
 }
+
+// Returns true if the guess has the same words, but is typed another way between its ends.
+pub fn Sought.is_respelled_by(self, guess: Str) -> Bool {
+  plain(guess) != @text and comparable(guess) == @key
+}
+
+// Returns true if the guess begins with the same words, and has more.
+pub fn Sought.is_continued_by(self, guess: Str) -> Bool { comparable(guess).starts_with("{@key} ") }
 
 // Returns true if the text is in the guess from the start of a word, though it may stop partway
 // through one.

@@ -70,6 +70,11 @@ test "anything unclear has no sense" {
   expect of(each("twenty twelve", "4 or 5", "99999999999999999999")) is none
 }
 
+test "a guess is taken as it's typed, even where it agrees with a known word" {
+  (typed, known) = each(("o?il", "oil"), ("1?8", "18"), ("twenty? four", "twenty four"))
+  expect agree(typed, known) and of(typed) is none and of(known) is not none
+}
+
 test "guesses agree if they read alike or mean the same" {
   expect agree("4", "Four?") and agree("Goat", "goat?") and agree("grain", "barley")
   expect not agree("4", "5") and not agree("goat", "sheep") and not agree("oil", "goat")

@@ -66,8 +66,21 @@ test "in a gap, either way finds the other, though its first word is a guess too
   var sitting = sit_down()
   _ = sitting.after("big" + right + each("big ", "Big? ") + first + shift_tab)
 
-  // The rest is pasted, since a Space after the last word would press the group in.
-  _ = sitting.after(each("big ", "big? ") + "\x1b[200~{second}\x1b[201~" + each("\r", " "))
+  _ = sitting.after(
+    each("big ", "\x1b[200~big? \x1b[201~") + "\x1b[200~{second}\x1b[201~" + each("\r", " ")
+  )
   expect sitting.state.game.restoration[0] == [sitting.state.game.vocabulary()[1]]
   expect sitting.state.gap_text(0) == ""
+}
+
+test "a second space or a question mark still ends a word that a phrase goes on from" {
+  var sitting = sit_down()
+  _ = sitting.after("big" + right + "big jar" + shift_tab + each("big  ", "big? "))
+  expect sitting.state.game.restoration[0] == [sitting.state.game.vocabulary()[0]]
+}
+
+test "the same words, typed another way, come before a longer phrase that means the same" {
+  var sitting = sit_down()
+  _ = sitting.after("pure olive oil" + right + "olive? oil" + shift_tab + "olive oil\r")
+  expect sitting.state.game.restoration[0] == [sitting.state.game.vocabulary()[1]]
 }

@@ -16,9 +16,11 @@ pub fn Tray.matches(self, current: Game) -> List<Group> {
   if @query.is_empty() { return current.vocabulary() }
 
   inked = ink(current)
-  alike = restating(inked, @query)
+  sought = Sought(@query)
+  alike = restating(inked, sought)
   exact = alike.filter(guess => unicode.equals_no_case(guess.words, @query))
-  whole = exact + containing(alike, @query) + alike
+  respelled = alike.filter(guess => sought.is_respelled_by(guess.words))
+  whole = exact + respelled + containing(alike, @query) + alike
   latest = whole.filter(guess => current.notebook.latest_for(guess.group) == guess)
   Set.of((latest + whole + containing(inked, @query)).map(guess => guess.group)).keys()
 }
@@ -37,8 +39,13 @@ pub fn Tray.is_whole_word(self, current: Game) -> Bool {
 
   group = @chosen(current) else return false
   inked = ink(current)
-  is_exact = restating(inked, @query).any(guess => guess.group == group)
-  is_exact and containing(inked, "{@query} ").is_empty()
+  sought = Sought(@query)
+  if not restating(inked, sought).any(guess => guess.group == group) { return false }
+
+  // Once she has closed the word with a space or a ?, only a phrase that has that too goes on.
+  is_closed = @query.ends_with(" ") or @query.ends_with("?")
+  is_begun = not is_closed and inked.any(guess => sought.is_continued_by(guess.words))
+  not is_begun and containing(inked, "{@query} ").is_empty()
 }
 
 // Returns the guesses that aren't set aside, in the order of their groups in the tray.
@@ -47,8 +54,7 @@ fn ink(current: Game) -> List<Guess> {
   current.vocabulary().flat_map(group => guesses.filter(guess => guess.is_for(group)))
 }
 
-fn restating(guesses: [Guess], text: Str) -> List<Guess> {
-  sought = Sought(text)
+fn restating(guesses: [Guess], sought: Sought) -> List<Guess> {
   guesses.filter(guess => sought.is_restated_by(guess.words))
 }
 
