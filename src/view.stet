@@ -18,7 +18,6 @@ const min_rows = 24
 const max_columns = 104
 const side_width = 25
 const min_chip_width = 9
-const page_hint = " Press Enter for the tablets, or Ctrl-Q to quit."
 
 pub fn show(edit state: Desk, paints: Paints) {
   // **Drawing never consults the answer,** even through a copy of the game.
@@ -29,7 +28,7 @@ pub fn show(edit state: Desk, paints: Paints) {
   ui.with_size((columns, rows) => {
     if columns < min_columns or rows < min_rows {
       ui.text("The tablets need a window of {min_columns} by {min_rows}. Ctrl-Q quits.")
-      save_warning(state)
+      if state.storage is :failing(_) { save_warning(state) }
     } else {
       take_keys(edit state)
       margin = max(columns - max_columns, 0) / 2
@@ -55,7 +54,7 @@ fn quit_dialog(edit state: Desk) {
   (question, reason) = if state.storage is :memory {
     ("Quit, and lose your guesses?", "A game is only kept if you start it with the name of a file.")
   } else {
-    ("Quit, and lose what you're typing?", "The guess that's in ink there will stay as it was.")
+    ("Quit, and lose what you're typing?", "The ink under it will stay as it was.")
   }
 
   ui.dialog("quit", question, gap: 1, () => {
@@ -68,8 +67,11 @@ fn quit_dialog(edit state: Desk) {
 
 fn page(state: Desk, contents: fn()) {
   ui.column(width: :fixed(min_columns), height: :fill, gap: 1, padding: (1, 0), () => contents())
+  hint = " Press Enter for the tablets, or Ctrl-Q to quit."
+  if state.storage is not :failing(_) { return ui.label(hint, style: muted) }
+
   ui.row(gap: 2, () => {
-    ui.label(page_hint, style: muted, width: :fixed(page_hint.size))
+    ui.label(hint, style: muted, width: :fixed(hint.size))
     save_warning(state)
   })
 }
