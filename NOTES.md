@@ -1,7 +1,7 @@
 # Notes
 
 ## Open questions about the spec
-- May Ctrl-O change a guess that's set aside? If she inks a guess, sets it aside with a tie and presses Ctrl-O, the ticket "Let me take back a slip" has it pass over the tie and take the guess back. But rule 12 says that no key changes such a guess, and the ticket doesn't name that rule. So the rule stands, and Ctrl-O refuses until the signs are one group again. It doesn't skip to an older change, since that would break rule 13.
+None.
 
 ## Rules that must always hold
 1. The language never changes under me: a scribe's word has one meaning, and the word order and the numbers are the same on every tablet.
@@ -34,7 +34,7 @@
 - Ctrl-O takes back the latest change to the ink, and then the one before, as far as when she opened the game. A change is all that one key did to her guesses or their order, so inking the same words again is a change unless that guess was already her latest of all. The file holds no history.
 - Ctrl-O cancels any guess that's open, even a blank or unedited one, and says nothing. Text in a gap isn't a guess: it stays in its gap, and Ctrl-O takes back a change as usual.
 - After Ctrl-O, the cursor is on the group that now has the first sign of the one where she made the change. For a Ctrl-E, that's where she pressed it.
-- If taking back a change would remove or reword a guess that's now set aside, Ctrl-O says which line has that guess and does nothing else, and the change stays next in turn. It can still put back the order of such a guess, or an erased guess whose signs are no longer one group, which comes back set aside.
+- Ctrl-O may not change a guess that's set aside. If taking back a change would remove or reword a guess that's now set aside, Ctrl-O says which line has that guess and does nothing else, and the change stays next in turn. It can still put back the order of such a guess, or an erased guess whose signs are no longer one group, which comes back set aside.
 - When guesses are compared, ¿, ؟ and ？ are question marks too, and any kind of space is a space. A part of a guess still has to be typed as it's written, apart from case.
 - A total is checked once all the round signs on its tablet are read as numbers. A line is subtracted only if she reads one of its groups as "less" or the like, so a total can be marked while her numbers are right.
 - Where her guesses give two word orders, the rarer is marked, or both if they tie.
@@ -45,7 +45,7 @@
 - In a gap, Space presses a group in only after a whole word of hers, and not if one of her phrases goes on from there. Both go by every guess that's still in ink. So `big` and Space waits for "big? jar" as it does for "big jar". If the text already ends in a space or a `?`, Space waits only for a phrase that has that too. Enter presses in whichever group the tray highlights.
 - Text in a gap also stays if its group is refused, as it is on a full line. Delete clears that text, as Esc does, and takes a group out only when there's none. The warnings go only by the groups that are pressed in.
 - Ctrl-R inks a half-typed guess, and then presses in, in each gap, the group that Space would. In the gap that she's in, that goes by the group that she has highlighted. If any gap still holds text other than spaces, the cursor goes to the topmost such gap, the curator says that she'll wait, and no try is counted. That comes before the complaint about an empty gap. The groups stay pressed in whatever the reply.
-- `?` opens the letter whenever she isn't partway through typing, in a gap too. Keys pressed at the letter aren't text in a gap.
+- `?` and F1 open the letter only from the tablets, and do nothing in Ctrl-G or the ending. `?` opens it whenever she isn't partway through typing, in a gap too. Keys pressed at the letter aren't text in a gap.
 - While a gap has text, Left and Right move in its tray. So the arrows can't reach the signs before that gap until the text is pressed in or cleared.
 - The verdict is the only thing that consults the answer. It comes only when she asks, and says only yes or no. She can ask any number of times. After she has won, the restoration's signs can't be changed, but guesses and ties can, and Ctrl-R shows the ending whatever is in the gaps.
 - A game with a file is saved within a second of each change, before Ctrl-Z suspends it, and at exit. That includes the text in its gaps, but a half-typed guess is saved only at exit, and only where there's no ink under it. A file that isn't a game, has another box than `--box` asks for, has an ordinary game when `--unspaced` is given, or was written by something else meanwhile is never overwritten. A file that's removed meanwhile is made again, and one that's replaced draws "Not saved" even if she makes no move. If the last save fails, the game is printed and the exit code is 1.

@@ -18,7 +18,7 @@ It needs a UTF-8 terminal of at least 80 by 24. It looks best with 256 colors, h
     tmp/main --box 1     # box 1, which is the same for everyone; with no file, nothing is kept
     tmp/main --unspaced  # a box without the spaces between its words; this goes with either of those
 
-The curator's letter explains the rest, and `?` brings it back. To begin a guess with a question mark, press Enter first.
+The curator's letter explains the rest, and `?` or F1 brings it back from the tablets. To begin a guess with a question mark, press Enter first.
 
 | Key | What it does |
 |-|-|

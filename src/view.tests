@@ -628,6 +628,13 @@ test "F1 shows the letter, and keeps a half-typed guess" {
   expect sitting.after("\r").contains("You wrote “to”")
 }
 
+test "? and F1 do nothing in the list of signs or the ending" {
+  var sitting = sit_down()
+  sitting.press_all(box.missing_text(sitting.state.game.box))
+  screen = sitting.after(each(ctrl_g, ctrl_r))
+  expect sitting.after(each("?", f1)) == screen
+}
+
 test "the list of signs has her words, and no meanings before she has won" {
   var sitting = sit_down()
   list = sitting.after("hello" + ctrl_g)
