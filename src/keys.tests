@@ -55,7 +55,8 @@ fn covers(guess: Str, text: Str) -> Bool {
   if bare.is_empty() {
     words.contains(text)
   } else {
-    words.contains(bare) or same_as(bare) == words
+    is_whole = bare.replace("?", "").words().list().join(" ") == words
+    is_whole or words.contains(bare) or same_as(bare) == words
   }
 }
 

@@ -73,6 +73,12 @@ test "in a gap, either way finds the other, though its first word is a guess too
   expect sitting.state.gap_text(0) == ""
 }
 
+test "a phrase is found with a space too many in it" {
+  var sitting = sit_down()
+  _ = sitting.after("Bales of wool" + shift_tab + "bales of  wool\r")
+  expect sitting.state.game.restoration[0] == [sitting.state.game.vocabulary()[0]]
+}
+
 test "a second space or a question mark still ends a word that a phrase goes on from" {
   var sitting = sit_down()
   _ = sitting.after("big" + right + "big jar" + shift_tab + each("big  ", "big? "))
