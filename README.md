@@ -143,4 +143,4 @@ Each time a box is made, the program checks that every missing group is on an in
 - The tray finds a group by each guess that's in ink, from the start of a word, and by none that you've erased or typed over. The tests check its order, and what Space would do, against a plain list of your ink.
 - With 16 colors, signs and ink have a contrast of at least 4.5 to 1 in xterm's usual palette, and the lit group, drafts and warnings stand out. The tests read the colors that the game sends.
 - The rest of the screen and the keys, including a whole game.
-- Saving and loading, including Ctrl-Z on any page, a kill, a full or failing disk, a file that's removed or replaced, and two sittings with one file. Whatever keys you've pressed, you come back to the tablets that you left.
+- Saving and loading, including Ctrl-Z on any page, a kill, a full or failing disk, a file that's removed or replaced, and two sittings with one file. Whatever keys you've pressed, you come back to the tablets that you left, less any guess that was half-typed over ink.
