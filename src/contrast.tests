@@ -119,6 +119,14 @@ test "with 16 colors, signs and ink are legible, and the lit group, drafts and w
   expect ink.color != draft.color and warning.background != sign.background
 }
 
+test "with 16 colors, a draft under the cursor is in reverse, and the plaster is yellow on cyan"
+    with scenarios {
+  seen = screens(["TERM=xterm"], ["\rto\t", shift_tab.repeat(2)])
+  expect style_at(seen[0][5], 't')
+    == Style { color: :black, background: :numbered(15), italic: true, reverse: true }
+  expect style_at(seen[1][3], '░') == Style { color: :yellow, background: :cyan }
+}
+
 test "with more colors or with none, the styles are those of earlier releases" with scenarios {
   (setting, has_color) =
     each(("TERM=xterm-256color", true), ("COLORTERM=truecolor", true), ("NO_COLOR=1", false))

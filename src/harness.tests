@@ -22,6 +22,7 @@ pub const f1 = "\x1bOP"
 pub const ctrl_e = "\x05"
 pub const ctrl_f = "\x06"
 pub const ctrl_g = "\x07"
+pub const ctrl_h = "\x08"
 pub const ctrl_o = "\x0f"
 pub const ctrl_q = "\x11"
 pub const ctrl_r = "\x12"

@@ -41,6 +41,11 @@ test "it says so if there's no terminal" {
   expect main() == 1 and Log.lines.any(line => line.contains("can't use the terminal"))
 }
 
+test "a box's number has to be from 1 to 999999" {
+  Env.arguments = ["--box", each("0", "1000000")]
+  expect main() == 2 and Log.lines.any(line => line.contains("--box must be 1 to 999999"))
+}
+
 fn saved_words() -> List<Text> {
   saved = SaveFile.open("game.json").desk() else return []
   saved.game.notebook.guesses.map(guess => guess.words)

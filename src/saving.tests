@@ -268,6 +268,31 @@ test "an unspaced game comes back without the option, with its ties and all its 
   })
 }
 
+test "an unspaced game's file has its guesses by their signs, its gap's text and its ties"
+    with scenarios {
+  scenarios.run(main.main, autostart: false, () => {
+    app = start_command("game.json --box 1 --unspaced", has_terminal: true)
+    app.type_text("\r" + down + right + "x\r" + ctrl_t + "oil" + right + "from")
+    app.type_text(shift_tab + "xyz" + ctrl_q)
+    expect app.wait_for_exit(2s) == 0
+    expect scenarios.read_file("game.json")
+      == `{"box":1,"guesses":[{"spot":{"tablet":0,"line":1,"position":1},"words":"x"},`
+        + `{"spot":{"tablet":0,"line":1,"position":1},"words":"oil","signs":2},`
+        + `{"spot":{"tablet":0,"line":1,"position":3},"words":"from"}],`
+        + `"restoration":[[],[],[],[],[]],"attempts":0,"is_won":false,`
+        + `"gap_texts":[{"line":0,"text":"xyz"}],"is_unspaced":true,`
+        + `"ties":[{"first":"reed","second":"gate"}]}`
+  })
+}
+
+test "--help lists the file and both options" with scenarios {
+  scenarios.run(main.main, autostart: false, () => {
+    help = scenarios.run_command("--help")
+    expect help.exit_code == 0
+    for listed in ["FILE", "--box NUMBER", "--unspaced"] { expect help.stdout.contains(listed) }
+  })
+}
+
 test "--unspaced opens a random box too" with scenarios {
   scenarios.run(main.main, autostart: false, () => {
     press(start_command("--unspaced", has_terminal: true), "\r", ", unspaced")

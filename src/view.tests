@@ -9,7 +9,7 @@ import ./box { BoxNumber }
 import ./game { Game }
 import ./harness { Press, Sitting, sit_down, sit_with_right_reading }
 import ./harness { up, down, right, left, shift_tab, delete, home, page_up, page_down, f1 }
-import ./harness { ctrl_e, ctrl_f, ctrl_g, ctrl_q, ctrl_r }
+import ./harness { ctrl_e, ctrl_f, ctrl_g, ctrl_h, ctrl_q, ctrl_r }
 import ./notebook { Spot }
 import ./save
 import ./scholar
@@ -43,6 +43,15 @@ test "Page Up goes to the previous tablet, and Page Down to the next" {
   var sitting = sit_down()
   expect sitting.after(page_up).contains("░░░") and sitting.state.cursor.tablet == 10
   expect not sitting.after(page_down + page_down).contains("░") and sitting.state.cursor.tablet == 1
+}
+
+test "a wide window centers the tablets, and a tall one spreads their lines" {
+  (size, margin, dotted) = each(((200, 60), 48, [6, 10, 14, 19]), ((80, 24), 0, [6, 9, 12, 16]))
+  var sitting = sit_down(size)
+  rows = sitting.after("").lines()
+  expect rows[0].starts_with(" ".repeat(margin) + "Tablets From Nowhere")
+  expect rows[size.1 - 1].contains("Type to guess")
+  for index, row in rows { expect row.contains("···") == dotted.has(index + 1) }
 }
 
 test "a small window says what it needs, and takes no blind guesses" {
@@ -344,6 +353,64 @@ test "Space waits for a phrase that goes on in an older guess" {
   expect sitting.state.game.restoration[0] == [sitting.state.game.vocabulary()[0]]
 }
 
+// Returns the words under the group that the tray highlights.
+fn Sitting.highlighted(edit self) -> List<Text> {
+  @frame().runs()[22].filter(run => run.style.reverse).map(run => "{run.text.trim()}")
+}
+
+test "leaving a gap keeps its text, but not the group that she had highlighted" {
+  var sitting = sit_down()
+  _ = sitting.after("to" + down.repeat(3) + "total" + shift_tab + "to" + right)
+  expect sitting.highlighted() == ["total"]
+  _ = sitting.after(down + up)
+  expect sitting.state.gap_text(0) == "to" and sitting.highlighted() == ["to"]
+  _ = sitting.after("\r")
+  expect sitting.state.game.restoration[0] == [sitting.state.game.vocabulary()[0]]
+}
+
+// Returns how many unread groups the tray shows, and whether it has a ‹ and a ›.
+fn tray_page(screen: Str) -> (Int, Bool, Bool) {
+  (tray_words(screen).count("···"), screen.contains("‹"), screen.contains("›"))
+}
+
+test "the tray shows seven groups at a time, wraps around, and is closed by another page" {
+  var sitting = sit_down()
+  closed = sitting.after(shift_tab)
+  expect tray_page(sitting.after("\r")) == (7, false, true)
+  expect tray_page(sitting.after(right.repeat(7))) == (7, true, true)
+  expect tray_page(sitting.after(left.repeat(8))) == (4, true, false)
+  expect sitting.after(ctrl_g + "\r") == closed
+  _ = sitting.after(ctrl_q)
+  expect sitting.session.has_quit()
+}
+
+test "the tray lists the very text, another spelling, guesses that mean it, and then parts" {
+  var sitting = sit_down()
+  guesses = ["oily rag", "jars of oil", "o?il", "Oil?", "OIL"]
+  for guess in guesses { _ = sitting.after(guess + right) }
+  expect tray_words(sitting.after(shift_tab + "oil")) == "OIL o?il jars of … Oil? oily rag"
+  _ = sitting.after(" ")
+  expect sitting.state.game.restoration[0] == [sitting.state.game.vocabulary()[4]]
+  expect sitting.state.gap_text(0) == ""
+}
+
+test "Ctrl-H is Backspace, under a group and in a gap" {
+  var sitting = sit_down()
+  expect sitting.after("oils\r" + ctrl_h + "\r").contains("You wrote “oil”")
+  _ = sitting.after(shift_tab + "oil ")
+  expect sitting.state.game.restoration[0] == [sitting.state.game.vocabulary()[0]]
+  _ = sitting.after(ctrl_h)
+  expect sitting.state.game.restoration[0].is_empty()
+}
+
+test "in a gap, Ctrl-F and Ctrl-E leave the cursor and the text where they are" {
+  var sitting = sit_down()
+  screen = sitting.after("oil" + shift_tab + "xyz")
+  expect sitting.after(ctrl_f) == screen
+  expect sitting.after(ctrl_e).contains("There's no group of signs there.")
+  expect sitting.state.cursor == top_gap and sitting.state.gap_text(0) == "xyz"
+}
+
 test "no text finds a group that she hasn't read" {
   var sitting = sit_down()
   expect sitting.after(shift_tab + "\r?\r").contains(not_found)
@@ -474,6 +541,7 @@ table Work     | keys: Text {
   in_open_gap  | shift_tab + "oil"
   in_other_gap | shift_tab + "oil" + down
   left_behind  | shift_tab + "oil\t"
+  just_a_space | shift_tab + "\r \t"
   under_a_page | shift_tab + "oil" + ctrl_g
 }
 
