@@ -61,7 +61,7 @@ fn draw_slab(edit frame: Frame, paints: Paints, height: Size) {
 fn draw_line(edit frame: Frame, paints: Paints, state: Desk, line: ReadLine, row: Size, top: Int) {
   selected = state.group()
   var cells = copy line.cells
-  if state.mode is :writing(words) and state.cursor.line == row {
+  if state.open_guess is some(words) and state.cursor.line == row {
     // The space is for the terminal's cursor.
     cells[state.cursor.position].gloss = :ink("{words} ")
   }
@@ -73,11 +73,11 @@ fn draw_line(edit frame: Frame, paints: Paints, state: Desk, line: ReadLine, row
     gap = lefts[cells.size]
     if state.cursor.line == row and selected is none {
       draw_gap_cursor(edit frame, paints, state, gap, top + 2)
-    } else if state.waiting.get(row) is some(text) {
+    } else {
       frame.put(
         gap,
         top + 2,
-        unicode.truncate(text, frame.columns - gap),
+        unicode.truncate(state.gap_text(row), frame.columns - gap),
         on(paints.lit_clay, paints.inked),
       )
     }
@@ -95,7 +95,7 @@ fn draw_line(edit frame: Frame, paints: Paints, state: Desk, line: ReadLine, row
         fitted(cell.gloss, width),
         on(ground, gloss_style(paints, cell.gloss)),
       )
-    } else if state.mode is :writing(words) {
+    } else if state.open_guess is some(words) {
       draw_typing(edit frame, paints, left, top + 2, words, width)
     } else {
       frame.put(left, top + 2, fitted(cell.gloss, width), highlighted(paints, cell.gloss))
@@ -129,7 +129,7 @@ fn draw_plaster(edit frame: Frame, paints: Paints, left: Int, top: Int) {
 }
 
 fn draw_gap_cursor(edit frame: Frame, paints: Paints, state: Desk, left: Int, row: Int) {
-  if state.mode is :choosing(open) {
+  if state.tray() is some(open) {
     width = min(max(unicode.display_width(open.query) + 1, sign_width), frame.columns - left)
     draw_typing(edit frame, paints, left, row, open.query, width)
   } else {

@@ -7,10 +7,6 @@ import ./script { Group }
 import ./tablet { Line, Tablet }
 import ./tray { Tray }
 
-// While she's writing, her words aren't in the notebook yet. She writes only under a group, and
-// chooses only in a gap.
-pub type Mode = browsing | writing(Text) | choosing(Tray)
-
 // The list of signs may have several sheets. `turns` is how many she has turned, less any turned
 // back.
 pub type Page = letter | tablets | signs(turns: Int) | ending(Key)
@@ -28,9 +24,11 @@ pub data Desk {
   page: Page = :letter,
   // This is on a group, or on a broken line's gap, which comes after its last group.
   cursor: Spot = Spot { tablet: 0, line: 0, position: 0 },
-  mode: Mode = :browsing,
-  // The text in each gap that she has moved away from, by line. The open tray holds its own.
-  waiting: Map<Size, Text> = Map(),
+  // The guess that she's typing at the cursor, which isn't in the notebook yet.
+  open_guess: Text? = none,
+  // The tray of each gap, by line, which holds the text there. A gap has one while she's choosing
+  // in it, and for as long as it has text.
+  trays: Map<Size, Tray> = Map(),
   // The changes of this sitting that she hasn't taken back, with the latest last.
   changes: List<Change> = [],
   // The reply to her last key, if it needed one.
@@ -38,45 +36,21 @@ pub data Desk {
   is_asked_to_quit: Bool = false,
 }
 
-// True if she writes only under a group and chooses only in a gap, and no text is left waiting in
-// the gap that she's in. That's so of a new desk, and each key keeps it so.
-pub spec fn Desk.is_settled(self) -> Bool {
-  if @group() is none {
-    @mode is not :writing(_) and not @waiting.has(@cursor.line)
-  } else {
-    @mode is not :choosing(_)
-  }
+// Returns the tray that's open at the cursor.
+pub fn Desk.tray(self) -> read Tray? {
+  if @is_in_gap() { @trays.get(@cursor.line) } else { none }
 }
 
-pub proof fn new_desk_is_settled(game: Game, storage: Storage, page: Page) {
-  claim Desk { game, storage, page }.is_settled()
-}
-
-// Opens a game from a file, with the text that she left in its gaps.
-pub fn Desk.reopened(game: Game, waiting: Map<Size, Text>) -> Desk {
-  claim result.is_settled()
-
-  var state = Desk { game, storage: :file, page: :tablets, waiting }
-  state.resume()
-  state
-}
-
-// Returns the tray as it would be if she were in a line's gap.
-fn Desk.tray_at(self, row: Size) -> Tray {
-  if @mode is :choosing(open) and @cursor.line == row {
-    open
-  } else {
-    Tray { query: @gap_text(row) }
-  }
-}
+// True if she's neither typing a guess nor choosing from a tray.
+pub fn Desk.is_browsing(self) -> Bool { @open_guess is none and @tray() is none }
 
 // The text in a line's gap, whether she's there or not.
 pub fn Desk.gap_text(self, row: Size) -> Str {
-  if @mode is :choosing(open) and @cursor.line == row {
-    open.query
-  } else {
-    @waiting.get(row) else ""
-  }
+  if @trays.get(row) is some(open) { open.query } else { "" }
+}
+
+pub spec fn Desk.has_same_gap_texts(self, before: Desk) -> Bool {
+  every row: Size { @gap_text(row) == before.gap_text(row) }
 }
 
 // Returns the topmost gap whose text holds up the verdict. Once she has won, none does.
@@ -102,7 +76,7 @@ pub spec fn Desk.has_clear_gaps(self) -> Bool {
 // True if the gap has all the text that it had, or she was there and a group was pressed in for it.
 pub spec fn Desk.has_kept_text(self, before: Desk, row: Size) -> Bool {
   @gap_text(row).starts_with(before.gap_text(row))
-    or (before.is_in_gap(row) and @has_pressed_one(before, row))
+    or (before.is_in_gap_of(row) and @has_pressed_one(before, row))
 }
 
 // In an unspaced game a tie may join the new group to the last, so it's the signs that are counted.
@@ -116,7 +90,9 @@ spec fn Desk.pressed_count(self, row: Size) -> Int {
   if @game.is_unspaced { script.signs_of(groups).size } else { groups.size }
 }
 
-pub spec fn Desk.is_in_gap(self, row: Size) -> Bool { @group() is none and @cursor.line == row }
+pub spec fn Desk.is_in_gap_of(self, row: Size) -> Bool { @is_in_gap() and @cursor.line == row }
+
+pub fn Desk.is_in_gap(self) -> Bool { @group() is none }
 
 // Returns none in a gap.
 pub fn Desk.group(self) -> Group? { @game.group_at(@cursor) }
@@ -140,7 +116,7 @@ pub fn Desk.move_by_line(edit self, step: Int) {
   row = @cursor.line + step
   line = @tablet().lines.get(row) else return
   end = last_position(line)
-  position = if @group() is none { end } else { min(@cursor.position, end) }
+  position = if @is_in_gap() { end } else { min(@cursor.position, end) }
   @cursor = Spot { ..@cursor, line: row, position }
 }
 
@@ -173,9 +149,7 @@ pub type TieChange = tie | untie
 pub fn Desk.change_ties(edit self, change: TieChange) {
   claim @game.has_same_work(old @game)
   claim if fails { identical(self, old self) }
-  claim if (old self).is_settled() {
-    @is_settled() and every row: Size { @gap_text(row) == (old self).gap_text(row) }
-  }
+  claim @has_same_gap_texts(old self)
 
   first_sign = @game.line_at(@cursor).first_sign(@cursor.position)
   count = match change {
@@ -190,33 +164,32 @@ pub fn Desk.change_ties(edit self, change: TieChange) {
   }
 
   // Keeping a blank guess would erase one that has just come back.
-  if @mode is :writing(words) and words.is_blank() and @gloss() is :ink(_) { @mode = :browsing }
+  if @open_guess is some(words) and words.is_blank() and @gloss() is :ink(_) { @open_guess = none }
 }
 
 // Typing starts a new guess, as it would in a spreadsheet. In a gap, it searches the tray.
 pub fn Desk.type_text(edit self, text: Str) {
   claim identical(@game.notebook, old @game.notebook) and @cursor == old @cursor
-  claim if old @mode is :writing(words) { @mode is :writing(longer) and longer.starts_with(words) }
+  claim if old @open_guess is some(words) {
+    @open_guess is some(longer) and longer.starts_with(words)
+  }
 
   // **Typing presses a group in only for a word that she had typed.**
   claim identical(@game.restoration, old @game.restoration)
-    or (old @mode is :choosing(open) and not open.query.is_blank())
+    or ((old self).tray() is some(open) and not open.query.is_blank())
 
-  claim if (old self).is_settled() {
-    @is_settled() and every row: Size { @has_kept_text(old self, row) }
-  }
+  claim every row: Size { @has_kept_text(old self, row) }
 
-  if @mode is :browsing {
-    if text.is_blank() { return }
-    @mode = if @group() is none { :choosing(Tray {}) } else { :writing("") }
-  }
+  if @is_browsing() and text.is_blank() { return }
+  if @is_in_gap() { return @type_in_gap(text) }
+  @open_guess = (@open_guess.take() else "") + on_one_line(text)
+}
 
-  if edit @mode is :writing(words) { words.add(on_one_line(text)) }
-  if copy @mode is :choosing(open) {
-    // A space goes in first, so that it stays with its word if the group is refused.
-    @mode = :choosing(Tray { query: open.query + on_one_line(text) })
-    if text == " " and open.is_whole_word(@game) { @press_chosen(open) }
-  }
+fn Desk.type_in_gap(edit self, text: Str) {
+  // A space goes in first, so that it stays with its word if the group is refused.
+  open = @trays.get(@cursor.line) else Tray {}
+  @trays[@cursor.line] = Tray { query: open.query + on_one_line(text) }
+  if text == " " and open.is_whole_word(@game) { @press_chosen(@cursor.line, open) }
 }
 
 fn on_one_line(text: Str) -> Text {
@@ -230,41 +203,47 @@ fn on_one_line(text: Str) -> Text {
 
 // Opens the words that already show, or the tray, or else accepts what's open.
 pub fn Desk.enter(edit self) {
-  claim if (old self).is_settled() {
-    @is_settled() and every row: Size { @has_kept_text(old self, row) }
-  }
+  claim every row: Size { @has_kept_text(old self, row) }
 
-  match copy @mode {
-    :browsing => @mode = if @group() is none {
-      :choosing(Tray {})
-    } else {
-      :writing(@gloss().words())
-    }
-    :writing(_) => @finish()
-    :choosing(open) => {
-      // If the group is refused, the tray stays open only to keep her text.
-      if open.query.is_empty() { @mode = :browsing }
-      @press_chosen(open)
-    }
-  }
+  if @is_in_gap() { return @enter_in_gap() }
+  if @open_guess is none { @open_guess = @gloss().words() } else { @keep_guess() }
 }
 
-fn Desk.press_chosen(edit self, open: Tray) {
+fn Desk.enter_in_gap(edit self) {
+  open = copy @tray() else {
+    @trays[@cursor.line] = Tray {}
+    return
+  }
+
+  // If the group is refused, the tray stays open only to keep her text.
+  if open.query.is_empty() { @close_tray(@cursor.line) }
+  @press_chosen(@cursor.line, open)
+}
+
+// The group takes the place of the gap's text, unless it's refused.
+fn Desk.press_chosen(edit self, row: Size, open: Tray) {
   group = open.chosen(@game) else return
-  @game.press(@cursor.line, group)
-  @mode = :browsing
+  @game.press(row, group)
+  @close_tray(row)
 }
+
+// The gap's text goes with it.
+fn Desk.close_tray(edit self, row: Size) { _ = @trays.swap_remove(row) }
 
 pub fn Desk.backspace(edit self) {
-  match @mode {
-    :browsing if @group() is none => @game.smooth(@cursor.line)
-    :browsing => @mode = :writing(without_last(@gloss().words()))
-    :writing(words) => @mode = :writing(without_last(words))
-    :choosing(open) => {
-      query = without_last(open.query)
-      @mode = if query.is_empty() { :browsing } else { :choosing(Tray { query }) }
-    }
-  }
+  if @is_in_gap() { return @backspace_in_gap() }
+  @open_guess = without_last(if @open_guess is some(words) { words } else { @gloss().words() })
+}
+
+fn Desk.backspace_in_gap(edit self) {
+  open = @tray() else return @game.smooth(@cursor.line)
+  @leave_text(without_last(open.query))
+}
+
+// Leaves this text in the gap at the cursor, with its first match highlighted. With no text, the
+// tray closes.
+fn Desk.leave_text(edit self, take query: Text) {
+  if query.is_empty() { @close_tray(@cursor.line) } else { @trays[@cursor.line] = Tray { query } }
 }
 
 fn without_last(text: Str) -> Text {
@@ -273,49 +252,43 @@ fn without_last(text: Str) -> Text {
 
 // Left and Right move through the tray while it's open.
 pub fn Desk.move_sideways(edit self, step: Int) {
-  if edit @mode is :choosing(open) { return open.move(@game, step) }
+  if @is_in_gap() and edit @trays.get(@cursor.line) is some(open) { return open.move(@game, step) }
   @finish()
   @move_by_group(step)
 }
 
 // Keeps whatever she was typing, so that the cursor can move.
 pub fn Desk.finish(edit self) {
-  claim @mode is :browsing
-  claim if (old self).is_settled() {
-    every row: Size { @gap_text(row) == (old self).gap_text(row) }
-  }
+  claim @has_same_gap_texts(old self)
 
-  match replace(edit @mode, :browsing) {
-    :browsing => {}
-    :writing(words) => @game.write(@cursor, words)
-    :choosing(open) => if not open.query.is_empty() { @waiting[@cursor.line] = open.query }
-  }
+  if @is_in_gap() { @leave_text(@gap_text(@cursor.line)) } else { @keep_guess() }
 }
 
-// Opens the tray again if the cursor is in a gap where she left some text.
-pub fn Desk.resume(edit self) {
-  claim identical(@game, old @game) and @cursor == old @cursor
-  claim if old @mode is :browsing or (old self).is_settled() {
-    @is_settled() and every row: Size { @gap_text(row) == (old self).gap_text(row) }
-  }
-
-  if @group() is none and @waiting.swap_remove(@cursor.line) is some(query) {
-    @mode = :choosing(Tray { query })
-  }
+fn Desk.keep_guess(edit self) {
+  if @open_guess.take() is some(words) { @game.write(@cursor, words) }
 }
 
-fn Desk.has_query(self) -> Bool { @mode is :choosing(open) and not open.query.is_empty() }
+// Drops whatever she was typing.
+pub fn Desk.cancel(edit self) {
+  if @is_in_gap() { @close_tray(@cursor.line) } else { @open_guess = none }
+}
 
 pub fn Desk.erase(edit self) {
-  had_query = @has_query()
-  @mode = :browsing
-  if had_query { return }
-  if @group() is none { return @game.smooth(@cursor.line) }
+  if @is_in_gap() { return @erase_in_gap() }
+
+  @open_guess = none
   if @gloss() is :draft(_) {
     @notice = "That's only a draft. Type over it, or erase it where it's in ink."
   }
 
   @game.write(@cursor, "")
+}
+
+// Clears the gap's text, or takes out its last group if it has none.
+fn Desk.erase_in_gap(edit self) {
+  had_text = not @gap_text(@cursor.line).is_empty()
+  @close_tray(@cursor.line)
+  if not had_text { @game.smooth(@cursor.line) }
 }
 
 // True if the only new change has the notebook and the place of `before`.
@@ -357,15 +330,9 @@ pub fn Desk.note_change(edit self, take earlier: Notebook, spot: Spot) {
 
 // Cancels the guess that she's typing, or else takes back her latest change to the ink.
 pub fn Desk.take_back(edit self) {
-  claim if (old self).is_settled() {
-    (@mode is :browsing or @is_settled())
-      and every row: Size { @gap_text(row) == (old self).gap_text(row) }
-  }
+  claim @has_same_gap_texts(old self)
 
-  if @mode is :writing(_) {
-    @mode = :browsing
-    return
-  }
+  if @open_guess.take() is not none { return }
 
   change = @changes.last() else {
     @notice = "Nothing to take back."
@@ -385,34 +352,31 @@ pub fn Desk.take_back(edit self) {
 // Asks for the verdict, unless there's text in a gap that Space wouldn't press in. After she has
 // won, this shows the ending again.
 pub fn Desk.submit(edit self) {
-  claim if (old self).is_settled() and old @game.key is none {
+  claim if old @game.key is none {
     (@game.key is not none)
       == (@game.box.is_mended_by(@game.restoration, @game.is_unspaced) and @has_clear_gaps())
   }
 
-  claim if (old self).is_settled() { @mode is :browsing or @is_settled() }
-  claim if (old self).is_settled() { @has_clear_gaps() or @game.attempts == old @game.attempts }
-  claim if (old self).is_settled() {
-    every row: Size {
-      @gap_text(row) == (old self).gap_text(row) or @has_pressed_one(old self, row)
-    }
+  claim @has_clear_gaps() or @game.attempts == old @game.attempts
+  claim every row: Size {
+    @gap_text(row) == (old self).gap_text(row) or @has_pressed_one(old self, row)
   }
 
-  claim if (old self).is_settled() and (old self).has_clear_gaps() {
+  claim if (old self).has_clear_gaps() {
     @has_clear_gaps() and @game.restoration == old @game.restoration
   }
 
-  // These are taken first, since closing a tray forgets which group she had highlighted.
-  trays = List.filled_by(@game.box.broken.lines.size, row => @tray_at(row))
-  @finish()
-  @press_whole_words(trays)
+  // A tray keeps the group that she has highlighted until its word has been pressed in.
+  if not @is_in_gap() { @keep_guess() }
+  @press_whole_words()
 
   if @unfinished_gap() is some(row) {
-    @go_to_gap(row, trays[row])
+    @go_to_gap(row)
     @notice = "The curator will wait until you press this text in or clear it."
     return
   }
 
+  @finish()
   if @game.key is none { @game.submit() }
   if @game.key is some(key) {
     @page = :ending(key)
@@ -421,35 +385,37 @@ pub fn Desk.submit(edit self) {
   }
 }
 
-// Does what Space would in each gap, once she has left them. If a group is refused, its text stays.
-fn Desk.press_whole_words(edit self, trays: [Tray]) {
+// Does what Space would in each gap. If a group is refused, its text stays.
+fn Desk.press_whole_words(edit self) {
   claim identical(@game.notebook, old @game.notebook) and identical(@game.key, old @game.key)
   claim @game.attempts == old @game.attempts
-  claim if trays.all(open => open.query.is_blank()) { identical(self, old self) }
+  claim if (old self).has_clear_gaps() { identical(self, old self) }
   claim every row: Size {
-    @waiting.get(row) == (old @waiting).get(row)
-      or (not @waiting.has(row) and @has_pressed_one(old self, row))
+    @trays.get(row) == (old @trays).get(row)
+      or (not @trays.has(row) and @has_pressed_one(old self, row))
   }
 
-  for at, open in trays {
+  for at in 0..@game.box.broken.lines.size {
     invariant every row: Size {
-      (@waiting.get(row) == (old @waiting).get(row)
+      (@trays.get(row) == (old @trays).get(row)
           and @pressed_count(row) == (old self).pressed_count(row))
-        or (row < at and not @waiting.has(row) and @has_pressed_one(old self, row))
+        or (row < at and not @trays.has(row) and @has_pressed_one(old self, row))
     }
 
-    if not open.is_whole_word(@game) { continue }
-    group = open.chosen(@game) else continue
-    @game.press(at, group) catch _ { continue }
-    _ = @waiting.swap_remove(at)
+    open = copy @trays.get(at) else continue
+    if open.is_whole_word(@game) {
+      @press_chosen(at, open) catch _ {}
+    }
   }
 }
 
-fn Desk.go_to_gap(edit self, row: Size, open: Tray) {
+// If she's there already, her tray stays as it is.
+fn Desk.go_to_gap(edit self, row: Size) {
   last = @game.box.intact.size
-  @cursor = Spot { tablet: last, line: row, position: @game.tablets[last].lines[row].groups.size }
-  _ = @waiting.swap_remove(row)
-  @mode = :choosing(open)
+  gap = Spot { tablet: last, line: row, position: @game.tablets[last].lines[row].groups.size }
+  if @cursor == gap { return }
+  @finish()
+  @cursor = gap
 }
 
 // Returns true if she may go, and otherwise asks her to confirm that she wants to lose her work.
@@ -459,14 +425,14 @@ pub fn Desk.leave(edit self) -> Bool {
     @game.notebook.guesses.is_empty()
       and @game.ties.is_empty()
       and @game.restoration.all(groups => groups.is_empty())
-      and (if @mode is :writing(words) { words.is_blank() } else { true })
+      and (if @open_guess is some(words) { words.is_blank() } else { true })
       and every row: Size { @gap_text(row).is_empty() }
   }
 
   // **With a file, she's asked just when she's typing other words over her ink.**
   claim if @storage is not :memory {
-    result == match (@mode, @gloss()) {
-      (:writing(words), :ink(inked)) => unicode.trim(words) == inked
+    result == match (@open_guess, @gloss()) {
+      (some(words), :ink(inked)) => unicode.trim(words) == inked
       else => true
     }
   }
@@ -477,13 +443,12 @@ pub fn Desk.leave(edit self) -> Bool {
   has_work = not @game.notebook.guesses.is_empty()
     or not @game.ties.is_empty()
     or @game.restoration.any(groups => groups.size > 0)
-    or (@mode is :writing(words) and not words.is_blank())
-    or @has_query()
-    or not @waiting.is_empty()
+    or (@open_guess is some(words) and not words.is_blank())
+    or @trays.any((_, open) => not open.query.is_empty())
   @is_asked_to_quit = if @storage is :memory {
     has_work and @game.key is none
   } else {
-    @mode is :writing(words) and @gloss() is :ink(inked) and unicode.trim(words) != inked
+    @open_guess is some(words) and @gloss() is :ink(inked) and unicode.trim(words) != inked
   }
 
   not @is_asked_to_quit
@@ -498,9 +463,9 @@ pub fn Desk.close(edit self) {
     and @game.notebook.guesses[..earlier.size] == earlier
 
   // **Over a draft or nothing, what she was typing is kept.**
-  claim if succeeds and old @mode is :writing(words) and (old self).gloss() is not :ink(_) {
+  claim if succeeds and old @open_guess is some(words) and (old self).gloss() is not :ink(_) {
     unicode.trim(words).is_empty() or @game.has_spread(@cursor, unicode.trim(words))
   }
 
-  if @mode is :writing(words) and @gloss() is not :ink(_) { @game.write(@cursor, words) }
+  if @open_guess is some(words) and @gloss() is not :ink(_) { @game.write(@cursor, words) }
 }

@@ -6,6 +6,7 @@ import ./game { Game }
 import ./harness { Sitting, ctrl_g, ctrl_r, down, right, shift_tab }
 import ./harness { sit_down, sit_with_right_reading }
 import ./script { Group, Sign }
+import ./tray { Tray }
 
 type English = List<List<Text>>
 
@@ -213,7 +214,7 @@ fn expect_margins_and_tabs(
 ) {
   (start, her_words) = sit_with_slips(number, slips)
   var sitting = start
-  sitting.state.waiting = waiting
+  for row, query in waiting { sitting.state.trays[row] = Tray { query } }
   opened = TabletBox.new(number)
   missing = box.missing_text(opened)
   sitting.press_all(List.filled_by(3, row => if is_filled[row] { missing[row] } else { [] }))

@@ -18,12 +18,14 @@ pub fn handle(edit state: Desk, event: Event) -> Bool {
   claim identical(state.game.box, before.game.box)
   claim before.game.key is none or state.game.key is not none
 
-  // The claims that assume this hold for every key of a sitting, since a new desk is settled.
-  claim if before.is_settled() { state.is_settled() }
+  // She never has a guess open in a gap, where it couldn't be kept.
+  claim if before.open_guess is none or not before.is_in_gap() {
+    state.open_guess is none or not state.is_in_gap()
+  }
 
   // **Ctrl-R wins with the missing text and no other text in a gap,** and not otherwise.
   spec is_asked = before.page is :tablets and event is :key(:char('r'), :ctrl)
-  claim if before.is_settled() and before.game.key is none {
+  claim if before.game.key is none {
     (state.game.key is not none)
       == (is_asked
         and state.game.box.is_mended_by(state.game.restoration, state.game.is_unspaced)
@@ -31,25 +33,25 @@ pub fn handle(edit state: Desk, event: Event) -> Bool {
   }
 
   // If she left no text in a gap, the verdict is on just the groups that she had pressed in.
-  claim if is_asked and before.is_settled() and before.has_clear_gaps() {
+  claim if is_asked and before.has_clear_gaps() {
     state.has_clear_gaps() and state.game.restoration == before.game.restoration
   }
 
   // **There's no verdict, and no try is counted, while text waits in a gap.**
-  claim if before.is_settled() and not state.has_clear_gaps() {
+  claim if not state.has_clear_gaps() {
     TabletBox.judge never called and state.game.attempts == before.game.attempts
   }
 
   // **Enter, an arrow, Tab or Ctrl-E keeps what she typed, and spreads it.**
   spec is_keeping = is_ctrl_e or event is :key(:enter | :left | :right | :up | :down | :tab, _)
-  claim if is_on_group and is_keeping and before.mode is :writing(words) {
+  claim if is_on_group and is_keeping and before.open_guess is some(words) {
     unicode.trim(words).is_empty() or state.game.has_spread(before.cursor, unicode.trim(words))
   }
 
   // **Ctrl-E puts the words at the cursor under every copy of its group.**
   claim if is_on_group and is_ctrl_e {
     state.cursor == before.cursor
-      and (before.mode is :writing(_) or state.gloss() == before.gloss())
+      and (before.open_guess is not none or state.gloss() == before.gloss())
       and every spot: Spot {
         if before.game.group_at(spot) == before.group() {
           state.game.gloss_at(spot).words() == state.gloss().words()
@@ -60,12 +62,10 @@ pub fn handle(edit state: Desk, event: Event) -> Bool {
   // **Tying and untying lose no guess, pressed sign or text in a gap,** nor a half-typed guess.
   spec is_tying = before.game.is_unspaced and event is :key(:char('t' | 'u'), :ctrl)
   claim if is_tying { state.game.has_same_work(before.game) }
-  claim if is_tying and before.is_settled() {
-    every row: Size { state.gap_text(row) == before.gap_text(row) }
-  }
+  claim if is_tying { state.has_same_gap_texts(before) }
 
-  claim if is_tying and before.is_settled() and before.mode is :writing(words) {
-    words.is_blank() or state.mode == before.mode
+  claim if is_tying and before.open_guess is some(words) {
+    words.is_blank() or state.open_guess == before.open_guess
   }
 
   // **No other key changes her ties, or a guess that's set aside.**
@@ -83,7 +83,7 @@ pub fn handle(edit state: Desk, event: Event) -> Bool {
   }
 
   // **Ctrl-O takes back the latest change,** unless that would change a guess that's set aside.
-  spec is_taking_back = is_ctrl_o and before.page is :tablets and before.mode is not :writing(_)
+  spec is_taking_back = is_ctrl_o and before.page is :tablets and before.open_guess is none
   claim if is_ctrl_o {
     match before.changes.last() {
       some(change)
@@ -96,7 +96,7 @@ pub fn handle(edit state: Desk, event: Event) -> Bool {
     }
   }
 
-  claim if is_ctrl_o and before.page is :tablets { state.mode is not :writing(_) }
+  claim if is_ctrl_o and before.page is :tablets { state.open_guess is none }
 
   // **It never changes a tie, a pressed sign, the count of tries or a win,** nor text in a gap.
   claim if is_ctrl_o {
@@ -106,9 +106,7 @@ pub fn handle(edit state: Desk, event: Event) -> Bool {
       and identical(state.game.key, before.game.key)
   }
 
-  claim if is_ctrl_o and before.is_settled() {
-    every row: Size { state.gap_text(row) == before.gap_text(row) }
-  }
+  claim if is_ctrl_o { state.has_same_gap_texts(before) }
 
   // **No other key changes ink away from the cursor,** except Ctrl-E under copies of its group.
   claim every spot: Spot {
@@ -131,21 +129,21 @@ pub fn handle(edit state: Desk, event: Event) -> Bool {
     identical(state.game.notebook, before.game.notebook)
   }
 
-  claim if not is_command and not is_erasing and is_on_group and before.mode is :writing(words) {
-    state.cursor == before.cursor and state.mode is :writing(longer) and longer.starts_with(words)
+  claim if not is_command and not is_erasing and is_on_group and before.open_guess is some(words) {
+    state.cursor == before.cursor and state.open_guess is some(longer) and longer.starts_with(words)
   }
 
   // An unused key doesn't close the tray or move her choice in it either.
-  claim if not result and before.is_settled() { state.mode == before.mode }
+  claim if not result {
+    state.open_guess == before.open_guess and state.trays == before.trays
+  }
 
   // **Text stays in its gap,** unless she's there and erases it, or a group is pressed in for it.
   // Only Ctrl-R does that in a gap where she isn't.
-  claim if before.is_settled() {
-    every row: Size {
-      state.has_kept_text(before, row)
-        or (is_erasing and before.is_in_gap(row))
-        or (is_asked and state.has_pressed_one(before, row))
-    }
+  claim every row: Size {
+    state.has_kept_text(before, row)
+      or (is_erasing and before.is_in_gap_of(row))
+      or (is_asked and state.has_pressed_one(before, row))
   }
 
   state.notice.clear()
@@ -161,7 +159,6 @@ pub fn handle(edit state: Desk, event: Event) -> Bool {
   // redo, and ties move guesses without changing them.
   if event is not :key(:char('o' | 't' | 'u'), :ctrl) { state.note_change(earlier, place) }
 
-  state.resume()
   is_handled
 }
 
@@ -190,11 +187,11 @@ table sheet_step(key: Key, mods: Mods) -> Int? {
 fn on_tablet(edit state: Desk, event: Event) -> Bool {
   match event {
     :paste(text) => state.type_text(text)
-    :key(:char('?'), :plain) if state.mode is :browsing => state.page = :letter
+    :key(:char('?'), :plain) if state.is_browsing() => state.page = :letter
     :key(:char(c), :plain) => state.type_text("{c}")
     :key(:backspace, _) | :key(:char('h'), :ctrl) => state.backspace()
     :key(:delete, _) => state.erase()
-    :key(:escape, _) => state.mode = :browsing
+    :key(:escape, _) => state.cancel()
     :key(:enter, _) => state.enter()
     :key(:left, _) => state.move_sideways(-1)
     :key(:right, _) => state.move_sideways(1)
@@ -230,7 +227,7 @@ table action_for(key: Key, mods: Mods) -> Action? {
 }
 
 fn perform(edit state: Desk, action: Action) {
-  claim state.mode == old state.mode and identical(state.waiting, old state.waiting)
+  claim state.open_guess == old state.open_guess and identical(state.trays, old state.trays)
 
   match action {
     :move_by_line(step) => state.move_by_line(step)

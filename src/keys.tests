@@ -111,7 +111,7 @@ fn Step.events(self) -> List<Event> {
 fn is_in_gap(state: Desk) -> Bool { state.page is :tablets and state.group() is none }
 
 fn typed_in_gap(state: Desk) -> Text {
-  if state.mode is :choosing(open) { open.query } else { "" }
+  if state.tray() is some(open) { open.query } else { "" }
 }
 
 // Returns what a gap should hold after an event that presses no group in.
@@ -128,7 +128,7 @@ fn edited(text: Str, event: Event) -> Text {
 // Sends an event to the gap under the cursor, which should hold `text`, and brings that up to date.
 fn handle_in_gap(edit state: Desk, event: Event, edit text: Text) {
   // The tray is opened first, since a closed one ignores a space and takes ? as a call for help.
-  if state.mode is :browsing { _ = handle(edit state, :key(:enter, :plain)) }
+  if state.is_browsing() { _ = handle(edit state, :key(:enter, :plain)) }
   row = state.cursor.line
   before = copy state.game.restoration[row]
   _ = handle(edit state, event)
@@ -151,8 +151,6 @@ fn go_to_gap(edit state: Desk, row: Size) {
     line: row,
     position: state.game.box.broken.lines[row].groups.size,
   }
-
-  state.resume()
 }
 
 // Returns the groups that a gap would have if she went there and pressed Space.
@@ -240,7 +238,7 @@ fn leave_gap(edit state: Desk, row: Size, leftover: Leftover) -> Text {
   }
 
   go_to_gap(edit state, row)
-  state.mode = :choosing(Tray { query: text })
+  state.trays[row] = Tray { query: text }
   text
 }
 

@@ -7,6 +7,7 @@ import ./game { Game, Refusal }
 import ./notebook { Guess, Spot }
 import ./tablet { Restoration }
 import ./ties { Tie }
+import ./tray { Tray }
 
 // In an unspaced game, `spot` is where the guess would start if there were no ties, and `signs` is
 // how many it's for.
@@ -89,7 +90,8 @@ pub fn decode(contents: [u8]) -> Desk {
     if resumed.box.broken.lines.get(gap.line)?.is_broken != true { fail Refusal.no_gap }
   }
 
-  Desk.reopened(resumed, Map.of(saved.gap_texts, gap => (gap.line, gap.text)))
+  trays = Map.of(saved.gap_texts, gap => (gap.line, Tray { query: gap.text }))
+  Desk { game: resumed, storage: :file, page: :tablets, trays }
 }
 
 // Ties the guess's signs together for just long enough to write under them.

@@ -22,7 +22,8 @@ test "guesses come back as they were, and in order" (number: BoxNumber, guesses:
 
 test "any text comes back to its gap" (line: u8, text: Text) {
   row = Size(line % 3)
-  resumed = decode(encode(Desk { game: Game.new(1), waiting: Map.of_pairs([(row, text)]) }))
+  resumed =
+    decode(encode(Desk { game: Game.new(1), trays: Map.of_pairs([(row, Tray { query: text })]) }))
   for other in 0..3 {
     expect resumed.gap_text(other) == if other == row { text } else { "" }
   }
@@ -51,7 +52,7 @@ test "a file can't break the rules" {
   current.write(Spot { tablet: 9, line: 0, position: 0 }, "to")
   current.smooth(0)
   current.submit()
-  text = encode(Desk { game: current, waiting: Map.of_pairs([(2, "90 wool")]) })
+  text = encode(Desk { game: current, trays: Map.of_pairs([(2, Tray { query: "90 wool" })]) })
   expect decode(text.replace(`"is_won":false`, `"is_won":true`)) fails FalseWin {}
   expect decode(won_earlier.replace(`"attempts":1`, `"attempts":0`)) fails FalseWin {}
   expect decode(text.replace(`"tablet":9`, `"tablet":11`)) fails game.Refusal.no_group

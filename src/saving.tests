@@ -153,7 +153,7 @@ test "whatever she typed, she comes back to the tablets that she'd have seen by 
 
     // Leaving drops a guess that's half-typed over ink, as Esc does.
     last = desk_after(keys, false)
-    if last.mode is :writing(_) and last.gloss() is :ink(_) { type_each(staying, ["\x1b"]) }
+    if last.open_guess is not none and last.gloss() is :ink(_) { type_each(staying, ["\x1b"]) }
     expected = look_round(staying)
     expect expected.size == 11
     expect look_round(start_command("game.json", has_terminal: true)) == expected
@@ -412,7 +412,7 @@ test "however the game stops, after any keys, the file has all her ink in its or
 fn expect_ink_kept(keys: [Text], is_unspaced: Bool, departure: Departure) {
   last = desk_after(keys, is_unspaced)
   var expected = last.game.notebook.guesses.map(guess => (guess.spot, guess.words))
-  if last.mode is :writing(words) and not words.is_blank() and last.gloss() is not :ink(_) {
+  if last.open_guess is some(words) and not words.is_blank() and last.gloss() is not :ink(_) {
     expected.push((last.cursor, words.trim()))
   }
 

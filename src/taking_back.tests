@@ -64,7 +64,7 @@ test "a Ctrl-E is one change, with any half-typed guess that it keeps" {
 test "a half-typed guess is only canceled, and keys that changed nothing are passed over" {
   var sitting = sit_down()
   _ = sitting.after("to\r" + ctrl_e + "\t" + delete + right + "pri")
-  expect not sitting.after(ctrl_o).contains(taken_back) and sitting.state.mode is :browsing
+  expect not sitting.after(ctrl_o).contains(taken_back) and sitting.state.is_browsing()
   expect sitting.state.cursor == Spot { tablet: 1, line: 0, position: 1 }
   expect sitting.words() == ["to"]
   expect sitting.after(ctrl_o).contains(taken_back)
@@ -242,7 +242,7 @@ test "whatever she typed, Ctrl-O retraces each notebook that she had, and change
   }
 
   // She leaves any page or half-typed guess, but keeps any text in a gap.
-  if sitting.state.page is not :tablets or sitting.state.mode is :writing(_) {
+  if sitting.state.page is not :tablets or sitting.state.open_guess is not none {
     _ = sitting.after("\x1b")
   }
 

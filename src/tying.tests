@@ -172,7 +172,7 @@ fn play_in_gap(edit model: Model, edit state: Desk, edit rng: Rng, row: Size) {
     model.pressed[row].extend(group)
   }
 
-  state.mode = :choosing(Tray { index })
+  state.trays[row] = Tray { index }
   send(edit state, :key(:enter, :plain))
 }
 
@@ -222,7 +222,7 @@ test "if she only changes her ties, and then changes them back, all is as it was
 ) {
   var rng = random.new(seed)
   var before = played(number, edit rng, (_, _) => {}).1
-  before.waiting[1] = "left here"
+  before.trays[1] = Tray { query: "left here" }
   var state = copy before
   for _ in 0..30 {
     spots = surviving_spots(state.game)
@@ -242,7 +242,7 @@ test "if she only changes her ties, and then changes them back, all is as it was
     while state.group() != before.game.group_at(spot) { send(edit state, control('t')) }
   }
 
-  expect state.game == before.game and state.waiting == before.waiting
+  expect state.game == before.game and state.trays == before.trays
 }
 
 fn surviving_spots(current: Game) -> List<Spot> {

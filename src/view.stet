@@ -98,7 +98,7 @@ fn workbench(state: Desk, paints: Paints) {
   })
 
   ui.column(height: :fixed(3), () => {
-    if state.mode is :choosing(open) and state.notice.is_empty() {
+    if state.tray() is some(open) and state.notice.is_empty() {
       tray_strip(state, paints, open)
     } else {
       messages(state, warnings)
@@ -149,12 +149,14 @@ fn tray_strip(state: Desk, paints: Paints, open: Tray) {
 }
 
 fn key_hints(state: Desk) -> Str {
-  match state.mode {
-    :browsing if state.group() is none =>
-      "Type or Enter to add signs   Backspace removes   Ctrl-R show the curator"
-    :choosing(_) => "Type your word, or choose with ← →   Enter presses it in   Esc cancels"
-    :browsing => "Type to guess   Arrows move   Tab next tablet   Ctrl-F find   ? help"
-    :writing(_) => "Enter or an arrow keeps it   Esc cancels"
+  if state.open_guess is not none {
+    "Enter or an arrow keeps it   Esc cancels"
+  } else if state.tray() is not none {
+    "Type your word, or choose with ← →   Enter presses it in   Esc cancels"
+  } else if state.is_in_gap() {
+    "Type or Enter to add signs   Backspace removes   Ctrl-R show the curator"
+  } else {
+    "Type to guess   Arrows move   Tab next tablet   Ctrl-F find   ? help"
   }
 }
 

@@ -451,7 +451,7 @@ test "a word that there's no room for stays in the gap" {
   var sitting = sit_at_gap()
   expect sitting.after("1 ".repeat(9) + "54" + each(" ", "\r")).contains("no room")
   _ = sitting.after(up + up + down + down)
-  expect sitting.state.mode is :choosing(open) and open.query.trim() == "54"
+  expect sitting.state.tray() is some(open) and open.query.trim() == "54"
   expect sitting.state.game.restoration[2].size == 9
 }
 
@@ -732,8 +732,13 @@ test "no keys at any size lose the cursor, or a game that can be saved" (
     cursor = sitting.state.cursor
     line = sitting.state.game.box.tablets()[cursor.tablet].lines[cursor.line]
     expect cursor.position < line.groups.size + if line.is_broken { 1 } else { 0 }
-    if sitting.state.mode is :writing(_) { expect sitting.state.group() is not none }
-    if sitting.state.mode is :choosing(_) { expect sitting.state.group() is none }
+    if sitting.state.open_guess is not none { expect sitting.state.group() is not none }
+
+    // Only the gap that she's in can have an empty tray, or a highlight that has moved.
+    for row, open in sitting.state.trays {
+      is_there = sitting.state.group() is none and cursor.line == row
+      expect is_there or (not open.query.is_empty() and open.index == 0)
+    }
   }
 
   expect save.decode(save.encode(sitting.state)).game == sitting.state.game
