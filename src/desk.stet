@@ -253,12 +253,12 @@ fn without_last(text: Str) -> Text {
 // Left and Right move through the tray while it's open.
 pub fn Desk.move_sideways(edit self, step: Int) {
   if @is_in_gap() and edit @trays.get(@cursor.line) is some(open) { return open.move(@game, step) }
-  @finish()
+  @keep_typed_text()
   @move_by_group(step)
 }
 
-// Keeps whatever she was typing, so that the cursor can move.
-pub fn Desk.finish(edit self) {
+// Inks her open guess, or leaves her text in its gap, so that the cursor can move.
+pub fn Desk.keep_typed_text(edit self) {
   claim @has_same_gap_texts(old self)
 
   if @is_in_gap() { @leave_text(@gap_text(@cursor.line)) } else { @keep_guess() }
@@ -342,7 +342,7 @@ pub fn Desk.take_back(edit self) {
   @game.put_back(change.earlier.value)
 
   // If she's in a gap, its text stays there.
-  @finish()
+  @keep_typed_text()
   position = @game.tablets[change.tablet].lines[change.line].position_of(change.first_sign)
   @cursor = Spot { tablet: change.tablet, line: change.line, position }
   _ = @changes.pop()
@@ -376,7 +376,7 @@ pub fn Desk.submit(edit self) {
     return
   }
 
-  @finish()
+  @keep_typed_text()
   if @game.key is none { @game.submit() }
   if @game.key is some(key) {
     @page = :ending(key)
@@ -414,14 +414,14 @@ fn Desk.go_to_gap(edit self, row: Size) {
   last = @game.box.intact.size
   gap = Spot { tablet: last, line: row, position: @game.tablets[last].lines[row].groups.size }
   if @cursor == gap { return }
-  @finish()
+  @keep_typed_text()
   @cursor = gap
 }
 
-// Returns true if she may go, and otherwise asks her to confirm that she wants to lose her work.
-pub fn Desk.leave(edit self) -> Bool {
+// Asks her to confirm if quitting would lose some of her work. If she isn't asked, she may go.
+pub fn Desk.ask_before_quitting(edit self) {
   // **With no file, she's asked before any work on an unfinished game is lost.**
-  claim if result and @storage is :memory and @game.key is none {
+  claim if not @is_asked_to_quit and @storage is :memory and @game.key is none {
     @game.notebook.guesses.is_empty()
       and @game.ties.is_empty()
       and @game.restoration.all(groups => groups.is_empty())
@@ -431,14 +431,14 @@ pub fn Desk.leave(edit self) -> Bool {
 
   // **With a file, she's asked just when she's typing other words over her ink.**
   claim if @storage is not :memory {
-    result == match (@open_guess, @gloss()) {
-      (some(words), :ink(inked)) => unicode.trim(words) == inked
-      else => true
+    @is_asked_to_quit == match (@open_guess, @gloss()) {
+      (some(words), :ink(inked)) => unicode.trim(words) != inked
+      else => false
     }
   }
 
   // Asking changes nothing else, so she can play on.
-  claim identical(self, Desk { ..old self, is_asked_to_quit: not result })
+  claim identical(self, Desk { ..old self, is_asked_to_quit: @is_asked_to_quit })
 
   has_work = not @game.notebook.guesses.is_empty()
     or not @game.ties.is_empty()
@@ -450,13 +450,10 @@ pub fn Desk.leave(edit self) -> Bool {
   } else {
     @open_guess is some(words) and @gloss() is :ink(inked) and unicode.trim(words) != inked
   }
-
-  not @is_asked_to_quit
 }
 
-// Gets the desk ready for its last save. A half-typed guess is kept only where there's no ink,
-// since she'd have no way to take it back.
-pub fn Desk.close(edit self) {
+// A half-typed guess is kept only where there's no ink, since she'd have no way to take it back.
+pub fn Desk.prepare_last_save(edit self) {
   // **Stopping leaves all her ink as it was,** and in its order.
   spec earlier = old @game.notebook.guesses
   claim earlier.size <= @game.notebook.guesses.size

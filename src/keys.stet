@@ -201,7 +201,7 @@ fn on_tablet(edit state: Desk, event: Event) -> Bool {
     :key(:char('u'), :ctrl) if state.game.is_unspaced => state.change_ties(:untie)
     :key(key, mods) => {
       action = action_for(key, mods) else return false
-      state.finish()
+      state.keep_typed_text()
       perform(edit state, action)
     }
     else => return false

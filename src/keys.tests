@@ -145,7 +145,7 @@ fn handle_in_gap(edit state: Desk, event: Event, edit text: Text) {
 }
 
 fn go_to_gap(edit state: Desk, row: Size) {
-  state.finish()
+  state.keep_typed_text()
   state.cursor = Spot {
     tablet: 10,
     line: row,

@@ -101,7 +101,7 @@ fn play(options: Options) -> ui.Ending {
   if received is some(signal) { Signals.exit_with_signal(signal) }
 
   if edit sitting.file is some(file) {
-    sitting.desk.close() catch _ { panic("she was writing where there's no group") }
+    sitting.desk.prepare_last_save() catch _ { panic("she was writing where there's no group") }
     file.keep(sitting.desk) catch e {
       Console.print(save.encode(sitting.desk))
       fail Failure { message: "can't save the game, so it's printed above: {e}" }

@@ -23,7 +23,10 @@ pub fn show(edit state: Desk, paints: Paints) {
   // **Drawing never consults the answer,** even through a copy of the game.
   claim never uses TabletBox.judge except [take_keys]
 
-  if ui.is_pressed(:char('q'), mods: :ctrl) and state.leave() { ui.quit() }
+  if ui.is_pressed(:char('q'), mods: :ctrl) {
+    state.ask_before_quitting()
+    if not state.is_asked_to_quit { ui.quit() }
+  }
 
   ui.with_size((columns, rows) => {
     if columns < min_columns or rows < min_rows {
