@@ -1,7 +1,7 @@
 // Finds where the player's reading contradicts itself or the evidence. It's given only what she can
 // see, so a warning can't know whether a guess is right.
+import ./agreement
 import ./reading { Cell, ReadLine, Reading }
-import ./sense
 import ./tablet { Clue }
 import ./terms { Goods, Person }
 import ./word_order { Oddity }
@@ -55,7 +55,7 @@ fn rivals(readings: [Reading]) -> List<Conflict> {
 }
 
 fn are_rivals(a: Cell, b: Cell) -> Bool {
-  a.group == b.group and not sense.agree(a.gloss.words(), b.gloss.words())
+  a.group == b.group and not agreement.agree(a.gloss.words(), b.gloss.words())
 }
 
 fn wrong_total(read_as: Reading) -> Text? {

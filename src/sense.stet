@@ -29,7 +29,7 @@ table synonym(word: Str) -> Sense? {
 // A number has to be the whole text, apart from a question mark. Any other sense can be part of a
 // phrase, such as "jars of oil", as long as the phrase has only one.
 pub fn of(words: Str) -> Sense? {
-  text = plain(words)
+  text = bare(words)
   if text == "-" { return :less }
   if number(text) is some(value) { return :number(value) }
 
@@ -37,65 +37,16 @@ pub fn of(words: Str) -> Sense? {
   if senses.size == 1 { senses.keys()[0] } else { none }
 }
 
-// Returns true if two guesses say the same thing, as "4" and "Four?" do.
-pub fn agree(a: Str, b: Str) -> Bool {
-  a == b or (of(a) is some(it) and of(b) == it) or comparable(a) == comparable(b)
-}
+// Leaves out what the curator overlooks: case, and spaces and question marks at the ends.
+pub fn bare(words: Str) -> Text { unicode.lower(unicode.trim(words)).trim_chars("?").trim() }
 
-// Leaves out all that doesn't count when guesses are compared: case, question marks, extra spaces
-// and how an accent is encoded. `of` doesn't use this, so "o?il" isn't taken as oil.
-fn comparable(words: Str) -> Text {
-  sure = unicode.split_where(words, c => c is '?' | '¿' | '؟' | '？').join("")
-  unicode.name_key(unicode.words(sure).join(" "))
-}
-
-// Text to look for among her guesses. There may be hundreds of those, so it's made sense of once.
-pub type Sought { text: Text, key: Text, meant: Sense?, is_one_term: Bool }
-
-pub fn Sought.new(words: Str) -> Sought {
-  text = plain(words)
-  Sought { text, key: comparable(words), meant: of(words), is_one_term: is_one_term(text) }
-}
-
-// Returns true if a guess can take the place of the text with no word lost. They have to agree, and
-// a phrase has to be part of the guess, since the words around its known word count for nothing in
-// its sense.
-pub fn Sought.is_restated_by(self, guess: Str) -> Bool {
-  if guess.is_empty() { return false }
-  if comparable(guess) == @key { return true }
-  (@is_one_term or has_part(plain(guess), @text)) and @meant is not none and of(guess) == @meant
-}
-
-// Returns true if the guess has the same words, but is typed another way between its ends.
-pub fn Sought.is_respelled_by(self, guess: Str) -> Bool {
-  plain(guess) != @text and comparable(guess) == @key
-}
-
-// Returns true if the guess begins with the same words, and has more.
-pub fn Sought.is_continued_by(self, guess: Str) -> Bool { comparable(guess).starts_with("{@key} ") }
-
-// Returns true if the text is in the guess from the start of a word, though it may stop partway
-// through one.
-pub fn has_part(guess: Str, text: Str) -> Bool {
-  // This rules out most guesses quickly.
-  if not guess.contains(text) { return false }
-
-  var is_word_start = true
-  for (at, c) in unicode.char_indices(guess) {
-    if is_word_start and guess.bytes[at..].starts_with(text) { return true }
-    is_word_start = c.is_space() or unicode.is_punctuation_or_symbol(c)
-  }
-
-  false
-}
-
-// `number` would overlook a dash at either end, which may be a word of its own.
-fn is_one_term(text: Str) -> Bool {
+// True if bare text is just a number or one known word, so that its sense leaves none of it out.
+pub fn is_one_term(text: Str) -> Bool {
   if text == "-" or text.to_int() is not none or keyword(text) is not none { return true }
+
+  // `number` would overlook a dash at either end, which may be a word of its own.
   number(text) is not none and text.trim_chars("-") == text
 }
-
-fn plain(words: Str) -> Text { unicode.lower(unicode.trim(words)).trim_chars("?").trim() }
 
 fn keyword(word: Str) -> Sense? {
   if Goods.from_name(word) is some(goods) { return :goods(goods) }

@@ -69,27 +69,3 @@ test "anything unclear has no sense" {
   expect of(each("", "?", "toil", "oil or honey", "from the potter", "é", "1.5")) is none
   expect of(each("twenty twelve", "4 or 5", "99999999999999999999")) is none
 }
-
-test "a guess is taken as it's typed, even where it agrees with a known word" {
-  (typed, known) = each(("o?il", "oil"), ("1?8", "18"), ("twenty? four", "twenty four"))
-  expect agree(typed, known) and of(typed) is none and of(known) is not none
-}
-
-test "guesses agree if they read alike or mean the same" {
-  expect agree("4", "Four?") and agree("Goat", "goat?") and agree("grain", "barley")
-  expect not agree("4", "5") and not agree("goat", "sheep") and not agree("oil", "goat")
-}
-
-fn restates(guess: Str, words: Str) -> Bool { Sought(words).is_restated_by(guess) }
-
-test "a guess restates a number, one known word or a part of itself, and nothing longer" {
-  expect restates("54", each("Fifty-four?", "fifty four", "+54")) and restates("-4", "-04")
-  expect restates("minus", "-") and restates("a dozen", "12") and restates("12", "a dozen")
-  expect restates("bales of wool", each("fleece", " Wool? ", "of wool?"))
-  expect not restates("bales of wool", each("90 wool", "90wool", "wool!", "bales of fleece"))
-  expect not restates("six", each("-six", "six -")) and not restates("", each("?", " "))
-}
-
-test "any text agrees with itself, whichever comes first" (a: Text, b: Text) {
-  expect agree(a, a) and agree(a, b) == agree(b, a)
-}

@@ -1,28 +1,51 @@
 // The tray of known groups, from which the player fills a gap. She finds one by her own word for
 // it.
-import unicode
 import ./game { Game }
-import ./notebook { Guess }
+import ./notebook { Notebook }
 import ./script { Group }
-import ./sense { Sought }
+import ./search { Fit, Sought }
 
-// `index` is the chosen one of the groups that match the query.
+// `query` is the text in the gap, and `index` is the highlighted one of the groups that match it.
 pub data Tray { query: Text = "", index: Size = 0 }
 
-// Any guess that's in ink finds its group. Latest guesses that match as a whole come first, then
-// older ones that do, and then guesses that only contain the query. A group takes the place of the
-// whole query, so each match has to account for all of it.
+// What found a group, from best to worst.
+type Tier = latest_guess | older_guess | part_of_a_guess
+
+data Match { group: Group, tier: Tier, fit: Fit }
+
+// The tray goes by the tier, and within that by the fit.
+fn Match.rank(self) -> (Int, Int) { (Int(@tier), Int(@fit)) }
+
+// Groups of the same rank stay in the order that they first appear on the tablets.
+fn ranked_matches(current: Game, sought: Sought) -> List<Match> {
+  var matches =
+    current.vocabulary().filter_map(group => best_match(current.notebook, group, sought))
+  matches.sort_by(found => found.rank())
+  matches
+}
+
+// Any guess that's in ink finds its group.
+fn best_match(book: Notebook, group: Group, sought: Sought) -> Match? {
+  guesses = book.guesses.filter(guess => guess.is_for(group))
+  var matches = List<Match>()
+  for at, guess in guesses {
+    fit = sought.fit(guess.words) else continue
+    matches.push(Match { group, tier: tier_of(fit, at == guesses.size - 1), fit })
+  }
+
+  matches.min_by(found => found.rank())
+}
+
+table tier_of(fit: Fit, is_latest: Bool) -> Tier {
+  :part | _     => :part_of_a_guess
+  _     | true  => :latest_guess
+  _     | false => :older_guess
+}
+
+// Returns the groups in the order that the tray lists them.
 pub fn Tray.matches(self, current: Game) -> List<Group> {
   if @query.is_empty() { return current.vocabulary() }
-
-  inked = ink(current)
-  sought = Sought(@query)
-  alike = restating(inked, sought)
-  exact = alike.filter(guess => unicode.equals_no_case(guess.words, @query))
-  respelled = alike.filter(guess => sought.is_respelled_by(guess.words))
-  whole = exact + respelled + containing(alike, @query) + alike
-  latest = whole.filter(guess => current.notebook.latest_for(guess.group) == guess)
-  Set.of((latest + whole + containing(inked, @query)).map(guess => guess.group)).keys()
+  ranked_matches(current, Sought(@query)).map(found => found.group)
 }
 
 pub fn Tray.chosen(self, current: Game) -> Group? { @matches(current).get(@index) }
@@ -33,32 +56,15 @@ pub fn Tray.move(edit self, current: Game, step: Int) {
   if count > 0 { @index = (@index + step).floor_mod(count) }
 }
 
-// Returns true if a space would end the word, because none of her phrases goes on from there.
+// True if a space would press the highlighted group in. The text has to restate a guess for it, and
+// none of her phrases may go on from there.
 pub fn Tray.is_whole_word(self, current: Game) -> Bool {
   if @query.is_blank() { return false }
 
-  group = @chosen(current) else return false
-  inked = ink(current)
   sought = Sought(@query)
-  if not restating(inked, sought).any(guess => guess.group == group) { return false }
-
-  // Once she has closed the word with a space or a ?, only a phrase that has that too goes on.
-  is_closed = @query.ends_with(" ") or @query.ends_with("?")
-  is_begun = not is_closed and inked.any(guess => sought.is_continued_by(guess.words))
-  not is_begun and containing(inked, "{@query} ").is_empty()
-}
-
-// Returns the guesses that aren't set aside, in the order of their groups in the tray.
-fn ink(current: Game) -> List<Guess> {
-  guesses = current.notebook.guesses
-  current.vocabulary().flat_map(group => guesses.filter(guess => guess.is_for(group)))
-}
-
-fn restating(guesses: [Guess], sought: Sought) -> List<Guess> {
-  guesses.filter(guess => sought.is_restated_by(guess.words))
-}
-
-fn containing(guesses: [Guess], text: Str) -> List<Guess> {
-  wanted = unicode.lower(text)
-  guesses.filter(guess => sense.has_part(unicode.lower(guess.words), wanted))
+  chosen = ranked_matches(current, sought).get(@index) else return false
+  chosen.tier is not :part_of_a_guess
+    and current.notebook.guesses.all(
+      guess => guess.is_set_aside or not sought.goes_on_in(guess.words)
+    )
 }

@@ -23,9 +23,9 @@ table Wording | words: Str     | means: Str? {
 fn has_part(guessed: Str, typed: Str) -> Bool { " {guessed}".contains(" {typed}") }
 
 // How some text fits a guess, from best to worst.
-type Fit = same_words | same_meaning_within | same_meaning | part | no_fit
+type ModelFit = same_words | same_meaning_within | same_meaning | part | no_fit
 
-fn fit(guess: Wording, text: Wording) -> Fit {
+fn fit(guess: Wording, text: Wording) -> ModelFit {
   (guessed, typed) = (guess.words.lower_ascii(), text.words.lower_ascii())
   is_alike = text.means is not none and text.means == guess.means
   if guessed == typed { return :same_words }
@@ -78,9 +78,9 @@ fn played(moves: [Move]) -> (Game, List<Ink>) {
 fn rank(inks: [Ink], group: Int, text: Wording) -> (Int, Int)? {
   fits = inks.filter(ink => ink.place.group == group).map(ink => Int(fit(ink.wording, text)))
   (latest, best) = (try fits.last(), try fits.min())
-  if latest < Int(Fit.part) { return (0, latest) }
-  if best < Int(Fit.part) { return (1, best) }
-  if best == Int(Fit.part) { (2, 0) } else { none }
+  if latest < Int(ModelFit.part) { return (0, latest) }
+  if best < Int(ModelFit.part) { return (1, best) }
+  if best == Int(ModelFit.part) { (2, 0) } else { none }
 }
 
 fn expect_tray_follows_ink(moves: [Move]) {

@@ -1,7 +1,22 @@
-// These tests draw a guess, and type it in two ways. In box 1, the word for oil is in lines 2 and 3
-// of the first tablet.
 import ./conflicts
 import ./harness { down, right, shift_tab, sit_down }
+
+test "a guess is taken as it's typed, even where it agrees with a known word" {
+  (typed, known) = each(("o?il", "oil"), ("1?8", "18"), ("twenty? four", "twenty four"))
+  expect agree(typed, known) and sense.of(typed) is none and sense.of(known) is not none
+}
+
+test "guesses agree if they read alike or mean the same" {
+  expect agree("4", "Four?") and agree("Goat", "goat?") and agree("grain", "barley")
+  expect not agree("4", "5") and not agree("goat", "sheep") and not agree("oil", "goat")
+}
+
+test "any text agrees with itself, whichever comes first" (a: Text, b: Text) {
+  expect agree(a, a) and agree(a, b) == agree(b, a)
+}
+
+// The next tests draw a guess, and type it in two ways. In box 1, the word for oil is in lines 2
+// and 3 of the first tablet.
 
 // The parts of a guess, each with the ways in which it can be typed.
 table Piece | spellings: List<Text> {
