@@ -1,5 +1,5 @@
 import ./conflicts
-import ./harness { down, right, shift_tab, sit_down }
+import ./harness { down, pasted, right, shift_tab, sit_down }
 
 test "a guess is taken as it's typed, even where it agrees with a known word" {
   (typed, known) = each(("o?il", "oil"), ("1?8", "18"), ("twenty? four", "twenty four"))
@@ -81,9 +81,7 @@ test "in a gap, either way finds the other, though its first word is a guess too
   var sitting = sit_down()
   _ = sitting.after("big" + right + each("big ", "Big? ") + first + shift_tab)
 
-  _ = sitting.after(
-    each("big ", "\x1b[200~big? \x1b[201~") + "\x1b[200~{second}\x1b[201~" + each("\r", " ")
-  )
+  _ = sitting.after(each("big ", pasted("big? ")) + pasted(second) + each("\r", " "))
   expect sitting.state.game.restoration[0] == [sitting.state.game.vocabulary()[1]]
   expect sitting.state.gap_text(0) == ""
 }

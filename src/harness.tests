@@ -9,25 +9,37 @@ import ./scholar
 import ./tablet { Restoration }
 import ./view
 
+// What a terminal sends for each key. Enter is "\r", and Tab is "\t".
 pub const up = "\x1b[A"
 pub const down = "\x1b[B"
 pub const right = "\x1b[C"
 pub const left = "\x1b[D"
 pub const shift_tab = "\x1b[Z"
+pub const escape = "\x1b"
+pub const backspace = "\x7f"
 pub const delete = "\x1b[3~"
 pub const home = "\x1b[H"
+pub const end_key = "\x1b[F"
 pub const page_up = "\x1b[5~"
 pub const page_down = "\x1b[6~"
 pub const f1 = "\x1bOP"
+pub const ctrl_c = "\x03"
 pub const ctrl_e = "\x05"
 pub const ctrl_f = "\x06"
 pub const ctrl_g = "\x07"
 pub const ctrl_h = "\x08"
+pub const ctrl_l = "\x0c"
 pub const ctrl_o = "\x0f"
 pub const ctrl_q = "\x11"
 pub const ctrl_r = "\x12"
 pub const ctrl_t = "\x14"
 pub const ctrl_u = "\x15"
+pub const ctrl_z = "\x1a"
+
+pub fn pasted(text: Str) -> Text { "\x1b[200~{text}\x1b[201~" }
+
+// What the game sends when it hands the terminal back.
+pub const leave_full_screen = "\x1b[?1049l"
 
 pub table Press | keys: Str {
   go_up         | up
@@ -37,9 +49,9 @@ pub table Press | keys: Str {
   next_tablet   | "\t"
   last_tablet   | shift_tab
   enter         | "\r"
-  backspace     | "\x7f"
+  backspace     | backspace
   erase         | delete
-  escape        | "\x1b"
+  escape        | escape
   everywhere    | ctrl_e
   follow        | ctrl_f
   list          | ctrl_g

@@ -4,6 +4,7 @@ import system { FakeDisk, FakeEnv, FakeLog, FakeStdin, FakeStdout }
 import tasks
 import unix { FakeTerminal }
 import extra/tui
+import ./harness { ctrl_c, ctrl_q, leave_full_screen, right }
 import ./notebook
 
 with Env = FakeEnv.new(),
@@ -18,14 +19,14 @@ test "Ctrl-Q quits, and the terminal is put back" {
   // If the key were lost, the program would rightly keep running.
   run_as_written()
   Stdin.after(1s, "\r")
-  Stdin.after(2s, "\x11")
+  Stdin.after(2s, ctrl_q)
   expect main() == 0 and Terminal.mode is :normal
   expect Stdout.out.contains("Tablets From Nowhere")
 }
 
 test "Ctrl-C isn't a success" {
   run_as_written()
-  Stdin.after(1s, "\x03")
+  Stdin.after(1s, ctrl_c)
   expect main() == 130
 }
 
@@ -60,7 +61,7 @@ test "a game carries on from its file, even after SIGTERM in the middle of a wor
   expect saved_words() == ["handed"]
 
   Env.arguments = ["game.json"]
-  Stdin.after(1s, "\x1b[Cbaker\x11")
+  Stdin.after(1s, right + "baker" + ctrl_q)
   expect main() == 0 and saved_words() == ["handed", "baker"]
 }
 
@@ -75,7 +76,7 @@ test "a file that isn't a game, or has another box, is left alone" {
 // Returns what the terminal showed just before the program left the full screen.
 fn last_screen() -> Text {
   var screen = tui.Pane.new(80, 24, 0)
-  _ = screen.push(Stdout.out.cut_bytes("\x1b[?1049l").0)
+  _ = screen.push(Stdout.out.cut_bytes(leave_full_screen).0)
   screen.frame(0).text()
 }
 
@@ -84,7 +85,7 @@ test "a game that can't be saved says so, and is printed at the end" {
   Fs.free_bytes = 0
   Env.arguments = ["game.json"]
   Stdin.after(1s, "\roil\r")
-  Stdin.after(5s, "\x11")
+  Stdin.after(5s, ctrl_q)
   expect main() == 1
   expect last_screen().contains(`Not saved: "game.json": the disk is full`)
   expect Stdout.out.contains(`"words":"oil"`)

@@ -6,7 +6,8 @@ import server/scenarios { HostProcess, becomes_true, start_command }
 import ./desk { Desk }
 import ./game { Game }
 import ./harness {
-  Press, ctrl_g, ctrl_o, ctrl_q, ctrl_r, ctrl_t, ctrl_u, down, f1, left, right, shift_tab,
+  Press, backspace, ctrl_c, ctrl_g, ctrl_o, ctrl_q, ctrl_r, ctrl_t, ctrl_u, ctrl_z, down, escape,
+  f1, leave_full_screen, left, right, shift_tab,
 }
 import ./main
 import ./notebook { Guess }
@@ -36,7 +37,7 @@ test "a guess outlives a kill that comes a second later" with scenarios {
     second = start_command("game.json", has_terminal: true)
     press(second, "", "You wrote “mine”")
     expect screen_of(second).contains("box 12")
-    second.type_text("\x11")
+    second.type_text(ctrl_q)
     expect second.wait_for_exit(2s) == 0
   })
 }
@@ -129,7 +130,7 @@ type Departure = quit | interrupt | hang_up | close | terminate
 fn depart(app: HostProcess, departure: Departure) {
   match departure {
     :quit => app.type_text(ctrl_q + "y")
-    :interrupt => app.type_text("\x03")
+    :interrupt => app.type_text(ctrl_c)
     :hang_up => app.signal(:hup)
     :close => app.close_input()
     :terminate => app.signal(:term)
@@ -153,7 +154,7 @@ test "whatever she typed, she comes back to the tablets that she'd have seen by 
 
     // Leaving drops a guess that's half-typed over ink, as Esc does.
     last = desk_after(keys, false)
-    if last.open_guess is not none and last.gloss() is :ink(_) { type_each(staying, ["\x1b"]) }
+    if last.open_guess is not none and last.gloss() is :ink(_) { type_each(staying, [escape]) }
     expected = look_round(staying)
     expect expected.size == 11
     expect look_round(start_command("game.json", has_terminal: true)) == expected
@@ -167,12 +168,12 @@ test "a sitting never overwrites what another has saved since it began" with sce
     second = start_command("game.json", has_terminal: true)
     press(second, "", "box 1")
     press(first, "oil\r", "You wrote “oil”")
-    first.type_text("\x11")
+    first.type_text(ctrl_q)
     expect first.wait_for_exit(2s) == 0
 
     kept = scenarios.read_file("game.json") else ""
     press(second, "salt\r", "Not saved")
-    second.type_text("\x11")
+    second.type_text(ctrl_q)
     expect second.wait_for_exit(2s) == 1 and second.terminal_output().contains(`"words":"salt"`)
     expect kept.contains(`"words":"oil"`) and scenarios.read_file("game.json") == kept
   })
@@ -232,7 +233,7 @@ test "a save that failed at its last step isn't taken for another sitting's" wit
 test "a game with no file knows that it isn't kept" with scenarios {
   scenarios.run(main.main, autostart: false, () => {
     app = start_command("", has_terminal: true)
-    press(app, "\roil\x11", "lose your guesses?")
+    press(app, "\roil" + ctrl_q, "lose your guesses?")
     app.type_text("y")
     expect app.wait_for_exit(2s) == 0
   })
@@ -242,7 +243,7 @@ test "Ctrl-C ends a game with no file, and doesn't ask" with scenarios {
   scenarios.run(main.main, autostart: false, () => {
     app = start_command("", has_terminal: true)
     press(app, "\roil\r", "You wrote “oil”")
-    app.type_text("\x03")
+    app.type_text(ctrl_c)
     expect app.wait_for_exit(2s) == 130
   })
 }
@@ -325,12 +326,12 @@ fn saved_words() -> List<Text> { saved_guesses().map(guess => guess.words) }
 const lose_typing = "Quit, and lose what you're typing?"
 
 test "Ctrl-Q asks before it drops a slip over her ink, and the ink stays" with scenarios {
-  (slip, mended) = each(("x", "xy"), ("\x7f\x7f", "y"))
+  (slip, mended) = each(("x", "xy"), (backspace.repeat(2), "y"))
   plays_on = each(false, true)
   scenarios.run(main.main, autostart: false, () => {
     app = start_command("game.json --box 1", has_terminal: true)
     press(app, "\rto\r" + slip + ctrl_q, lose_typing)
-    press(app, "\x1b", "Enter or an arrow keeps it")
+    press(app, escape, "Enter or an arrow keeps it")
     expect becomes_true(2s, () => not screen_of(app).contains(lose_typing))
     if plays_on {
       app.type_text("y\r" + ctrl_q)
@@ -345,7 +346,7 @@ test "Ctrl-Q asks before it drops a slip over her ink, and the ink stays" with s
 }
 
 test "no other way of stopping asks, or lets the slip replace her ink" with scenarios {
-  slip = each("x", "\x7f\x7f")
+  slip = each("x", backspace.repeat(2))
   departure = each(Departure.interrupt, :hang_up, :close, :terminate)
   scenarios.run(main.main, autostart: false, () => {
     app = start_command("game.json --box 1", has_terminal: true)
@@ -390,10 +391,10 @@ table Beginning | keys: Str {
   nothing       | ""
   opened        | "\r"
   typed_over    | "x"
-  shortened     | "\x7f"
-  emptied       | "\x7f\x7f\x7f"
+  shortened     | backspace
+  emptied       | backspace.repeat(3)
   retyped       | "to "
-  tied          | "x\x14"
+  tied          | "x" + ctrl_t
 }
 
 test "however the game stops, after any keys, the file has all her ink in its order" (
@@ -423,13 +424,11 @@ fn expect_ink_kept(keys: [Text], is_unspaced: Bool, departure: Departure) {
   scenarios.remove_file("game.json")
 }
 
-const ctrl_z = "\x1a"
-
 // Returns once the game has handed the terminal back. This machine doesn't keep it stopped for
 // long, so test/suspend.py has a game that really is.
 fn suspend(app: HostProcess, keys: Str) {
   app.type_text(keys + ctrl_z)
-  expect becomes_true(100ms, () => app.terminal_output().contains("\x1b[?1049l"))
+  expect becomes_true(100ms, () => app.terminal_output().contains(leave_full_screen))
 }
 
 test "Ctrl-Z saves her last change, and leaves a half-typed guess open" with scenarios {

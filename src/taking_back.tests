@@ -6,9 +6,10 @@
 //     total 1 1 1
 import ./box
 import ./desk { Desk }
-import ./harness { Press, Sitting, sit_down, sit_unspaced }
-import ./harness { down, right, left, shift_tab, delete, f1, page_down }
-import ./harness { ctrl_e, ctrl_f, ctrl_g, ctrl_o, ctrl_q, ctrl_r, ctrl_t, ctrl_u }
+import ./harness {
+  Press, Sitting, backspace, ctrl_e, ctrl_f, ctrl_g, ctrl_o, ctrl_q, ctrl_r, ctrl_t, ctrl_u, delete,
+  down, escape, f1, left, page_down, right, shift_tab, sit_down, sit_unspaced,
+}
 import ./notebook { Gloss, Notebook, Spot }
 
 const taken_back = "Taken back."
@@ -124,8 +125,8 @@ test "the letter lists it, and still fits, in both kinds of game" {
 
 test "it cancels any guess that's open just as Esc does, even a blank or unedited one" {
   var sitting = sit_down(), escaping = sit_down()
-  typed = "to\r" + each("x", "\r", "\x7f\x7f", right + "\r")
-  expect sitting.after(typed + ctrl_o) == escaping.after(typed + "\x1b")
+  typed = "to\r" + each("x", "\r", backspace.repeat(2), right + "\r")
+  expect sitting.after(typed + ctrl_o) == escaping.after(typed + escape)
   expect sitting.state == escaping.state
 }
 
@@ -243,7 +244,7 @@ test "whatever she typed, Ctrl-O retraces each notebook that she had, and change
 
   // She leaves any page or half-typed guess, but keeps any text in a gap.
   if sitting.state.page is not :tablets or sitting.state.open_guess is not none {
-    _ = sitting.after("\x1b")
+    _ = sitting.after(escape)
   }
 
   last = copy sitting.state

@@ -10,9 +10,11 @@ import extra/tui { Run }
 import ./box { BoxNumber }
 import ./desk { Desk }
 import ./game { Game }
-import ./harness { Press, Sitting, sit_down, sit_unspaced }
-import ./harness { up, down, right, left, shift_tab, delete, ctrl_e, ctrl_f, ctrl_r }
-import ./harness { ctrl_g, ctrl_q, ctrl_t, ctrl_u, page_up, page_down, sit_with_right_reading }
+import ./harness {
+  Press, Sitting, backspace, ctrl_e, ctrl_f, ctrl_g, ctrl_q, ctrl_r, ctrl_t, ctrl_u, delete, down,
+  escape, left, page_down, page_up, right, shift_tab, sit_down, sit_unspaced,
+  sit_with_right_reading, up,
+}
 import ./notebook { Gloss, Spot }
 import ./save
 import ./script { Group, Sign }
@@ -117,7 +119,7 @@ test "a guess that's set aside doesn't spread, warn or find a group, and no key 
   expect sitting.after(shift_tab + "salt").contains("You haven't read any group that way")
 
   // The same sign is still a group on tablet 4, at the end of the word for wool.
-  _ = sitting.after("\x1b\t")
+  _ = sitting.after(escape + "\t")
   ending = sitting.state.game.notebook.guesses[0].group
   cells = sitting.state.game.readings()[3].cells()
   sitting.state.cursor =
@@ -232,7 +234,7 @@ test "the missing signs win with no ties or guesses, but not with two of them sw
   }
 
   expect sitting.after(ctrl_r).contains("doesn't fit")
-  _ = sitting.after("\x7f".repeat(5))
+  _ = sitting.after(backspace.repeat(5))
   sitting.press_signs(copy missing[2][3..])
   ending = sitting.after(ctrl_r)
   expect ending.contains("in 2 tries") and ending.contains("54 18 18 wool from weaver")
@@ -262,7 +264,7 @@ test "pressed signs are regrouped, but never across the break, and still win" {
 
 test "Backspace takes out the last group as it's shown" {
   var sitting = sit_with_long_groups()
-  _ = sitting.after(shift_tab + down + down + "\x7f")
+  _ = sitting.after(shift_tab + down + down + backspace)
   expect sitting.state.game.restoration[2] == box.missing_text(sitting.state.game.box)[2][..3]
 }
 
@@ -273,7 +275,7 @@ test "a group that's pressed in joins the one before it, and the line has room f
   _ = sitting.after(shift_tab + down + left + "from" + up + "from baker\r")
   expect sizes(sitting.state.game.restoration[0]) == [1, 2, 3]
   expect sitting.after("1 1 baker\r").contains("no room")
-  expect not sitting.after("\x1b1\r").contains("no room")
+  expect not sitting.after(escape + "1\r").contains("no room")
   expect sitting.state.game.restoration[0].flatten().size == 9
 }
 

@@ -7,9 +7,11 @@
 import unicode
 import ./box { BoxNumber }
 import ./game { Game }
-import ./harness { Press, Sitting, sit_down, sit_with_right_reading }
-import ./harness { up, down, right, left, shift_tab, delete, home, page_up, page_down, f1 }
-import ./harness { ctrl_e, ctrl_f, ctrl_g, ctrl_h, ctrl_q, ctrl_r }
+import ./harness {
+  Press, Sitting, backspace, ctrl_e, ctrl_f, ctrl_g, ctrl_h, ctrl_l, ctrl_q, ctrl_r, ctrl_u, delete,
+  down, end_key, escape, f1, home, left, page_down, page_up, pasted, right, shift_tab, sit_down,
+  sit_with_right_reading, up,
+}
 import ./notebook { Spot }
 import ./save
 import ./scholar
@@ -79,18 +81,18 @@ test "a guess is in ink where it's typed, and faint on the next tablet" {
 test "typing replaces a guess, Backspace edits it, Esc cancels and Delete erases" {
   var sitting = sit_down()
   expect sitting.after("oil\rsalt\r").contains("You wrote “salt”")
-  expect sitting.after("\x7f\x7fge\r").contains("You wrote “sage”")
-  expect sitting.after("\r tea e\u{301}\x7f\r").contains("You wrote “sage tea”")
-  expect sitting.after("wool\x1b").contains("You wrote “sage tea”")
+  expect sitting.after(backspace.repeat(2) + "ge\r").contains("You wrote “sage”")
+  expect sitting.after("\r tea e\u{301}" + backspace + "\r").contains("You wrote “sage tea”")
+  expect sitting.after("wool" + escape).contains("You wrote “sage tea”")
   expect not sitting.after(delete).contains("sage")
 }
 
 // End, Ctrl-U and Ctrl-L are keys that a player's hands bring from a shell.
 test "a key that the game has no use for leaves a half-typed guess open" {
   var sitting = sit_down()
-  stray = each("\x1b[F", "\x15", "\x0c")
+  stray = each(end_key, ctrl_u, ctrl_l)
   expect sitting.after("jars of" + stray + " oil\r").contains("You wrote “jars of oil”")
-  expect sitting.after("x" + stray + "\x1b").contains("You wrote “jars of oil”")
+  expect sitting.after("x" + stray + escape).contains("You wrote “jars of oil”")
 }
 
 test "a draft can't be erased, but it can be inked" {
@@ -108,7 +110,7 @@ test "long words are cut so that every sign stays on the clay" {
 
 test "a paste goes on one line" {
   var sitting = sit_down()
-  expect sitting.after("\x1b[200~olive\noil\x1b[201~\r").contains("“olive oil”")
+  expect sitting.after(pasted("olive\noil") + "\r").contains("“olive oil”")
 }
 
 test "Ctrl-F follows a group through the tablets that have it" {
@@ -180,19 +182,20 @@ test "a whole game, in which a wrong restoration is exposed and mended" {
     .contains("79 + 72 - 36 = 115, but the total is 133")
   expect sitting.after(ctrl_r).contains("shakes her head") and sitting.state.game.key is none
 
-  expect sitting.after("\x7f\x7f\x7fwool 18 from weaver\r").contains("goods before a number")
-  expect sitting.after("\x7f\x7f\x7f\x7f18 wool from weaver\r").contains(" 11✓")
+  expect sitting.after(backspace.repeat(3) + "wool 18 from weaver\r")
+    .contains("goods before a number")
+  expect sitting.after(backspace.repeat(4) + "18 wool from weaver\r").contains(" 11✓")
   ending = sitting.after(ctrl_r)
   expect ending.contains("54 18 18 wool from weaver") and ending.contains("in 2 tries")
   expect sitting.after(ctrl_g).count("ferryman") == 2
-  expect sitting.after("\r\x7f").contains("already restored")
+  expect sitting.after("\r" + backspace).contains("already restored")
   expect sitting.after(ctrl_r) == ending
 }
 
 test "a group that she hasn't read can be chosen from the tray" {
   var sitting = sit_down()
   expect sitting.after(shift_tab + "oil\r").contains("You haven't read any group that way")
-  _ = sitting.after("\x1b")
+  _ = sitting.after(escape)
   _ = sitting.after("\r" + right + "\r\r" + left + "\r")
   known = sitting.state.game.vocabulary()
   expect sitting.state.game.restoration[0] == [known[1], known[17]]
@@ -217,8 +220,6 @@ fn Sitting.pressed_in(self) -> Text {
   @state.game.restoration[2].map(group => "{@state.game.notebook.draft(group).words()}").join(" ")
 }
 
-fn pasted(text: Str) -> Text { "\x1b[200~{text}\x1b[201~" }
-
 const not_found = "You haven't read any group that way. A number goes in one sign at a time."
 
 test "a number that has no sign stays in the gap, with the words after it, until Esc" {
@@ -227,7 +228,7 @@ test "a number that has no sign stays in the gap, with the words after it, until
   screen = sitting.after("90 wool from weaver\r")
   expect sitting.pressed_in() == ""
   expect screen.contains("90 wool from weaver") and screen.contains(not_found)
-  expect sitting.after("\x1b") == empty
+  expect sitting.after(escape) == empty
 }
 
 test "a slip stays in the gap, and Backspace mends it" {
@@ -235,7 +236,7 @@ test "a slip stays in the gap, and Backspace mends it" {
   screen = sitting.after("54 18 18 wool frm weaver\r")
   expect sitting.pressed_in() == "54 18 18 wool"
   expect screen.contains("frm weaver")
-  _ = sitting.after("\x7f".repeat(10) + "from weaver\r")
+  _ = sitting.after(backspace.repeat(10) + "from weaver\r")
   expect sitting.pressed_in() == "54 18 18 wool from weaver"
 }
 
@@ -300,7 +301,7 @@ test "a number is found by its first digits, and not by its last" {
   for digit in ["8", "4"] {
     expect sitting.after(digit + "\r").contains(not_found) and sitting.state.gap_text(2) == digit
     expect sitting.pressed_in() == ""
-    _ = sitting.after("\x1b")
+    _ = sitting.after(escape)
   }
 
   _ = sitting.after("5\reighteen ")
@@ -431,8 +432,8 @@ test "text waits in its gap while she looks elsewhere" {
     (down, left.repeat(4)),
     ("\t", shift_tab + down + down),
     (ctrl_g, "\r"),
-    (f1, "\x1b"),
-    (ctrl_q, "\x1b"),
+    (f1, escape),
+    (ctrl_q, escape),
     (ctrl_r, home),
   )
 
@@ -493,7 +494,7 @@ test "stray text holds up the tick and the verdict, but a space doesn't, and a w
   expect not sitting.after("xyz").contains("11✓")
   screen = sitting.after(ctrl_r)
   expect screen.contains(will_wait) and screen.contains("xyz")
-  expect sitting.after("\x1b").contains("11✓")
+  expect sitting.after(escape).contains("11✓")
   expect sitting.after("\r" + each(" ", "\u{a0}", "\u{3000}")).contains("11✓")
 
   ending = sitting.after(ctrl_r)
@@ -554,7 +555,9 @@ test "with no file, Ctrl-Q asks before it drops any work, even once the window i
 
 test "Ctrl-Q doesn't ask if there's no work left" {
   var sitting = sit_down()
-  _ = sitting.after(each("", "oil\x1b", "oil\r" + delete, shift_tab + "oil" + down + up + delete))
+  _ = sitting.after(
+    each("", "oil" + escape, "oil\r" + delete, shift_tab + "oil" + down + up + delete)
+  )
   _ = sitting.after(ctrl_q)
   expect sitting.session.has_quit()
 }
@@ -712,7 +715,7 @@ test "the list of signs has her words, and no meanings before she has won" {
 test "she's asked before she quits a game that isn't kept" {
   var sitting = sit_down()
   expect sitting.after("oil" + ctrl_q).contains("lose your guesses?")
-  _ = sitting.after("\x1b")
+  _ = sitting.after(escape)
   expect sitting.after(" jars\r").contains("You wrote “oil jars”")
     and not sitting.session.has_quit()
   _ = sitting.after(ctrl_q + "y")
@@ -770,7 +773,7 @@ fn expect_answer_hidden(number: BoxNumber, progress: Progress, keys_typed: [Text
 }
 
 test "until she wins, no page or tablet depends on the answer, and nor does a no" {
-  pages_and_tray: List<Text> = [ctrl_g, "\r", f1, "\r", "\r", "\x1b", down, down, down, ctrl_r]
+  pages_and_tray: List<Text> = [ctrl_g, "\r", f1, "\r", "\r", escape, down, down, down, ctrl_r]
   expect_answer_hidden(1, each(Progress.all), List.filled(10, "\t") + pages_and_tray)
 }
 

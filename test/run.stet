@@ -7,6 +7,10 @@ import settings
 import tasks
 import extra/tui
 
+const right = "\x1b[C"
+const ctrl_o = "\x0f"
+const ctrl_q = "\x11"
+
 // Plays the program's output on `screen`, which is a terminal emulator, until that shows `text`.
 fn wait_for(terminal: net.Conn, edit screen: tui.Pane, text: Str) {
   while not screen.frame(0).text().contains(text) {
@@ -33,14 +37,14 @@ fn main() {
   wait_for(terminal, edit screen, "Found in the")
 
   // Every heading has one group in common, so one of these shows as a draft on tablet 3.
-  terminal.add("hello\x1b[Chello\t\t".bytes)
+  terminal.add("hello{right}hello\t\t".bytes)
   wait_for(terminal, edit screen, "None came")
   wait_for(terminal, edit screen, "hello")
 
   // A terminal may keep Ctrl-O for itself, to discard output.
-  terminal.add("\x0f".bytes)
+  terminal.add(ctrl_o.bytes)
   wait_for(terminal, edit screen, "Taken back.")
-  terminal.add("\x11".bytes)
+  terminal.add(ctrl_q.bytes)
   wait_for(terminal, edit screen, "lose your guesses?")
   terminal.add("y".bytes)
 

@@ -13,6 +13,9 @@ import subprocess
 import sys
 import termios
 
+RIGHT, CTRL_Q, CTRL_Z = b"\x1b[C", b"\x11", b"\x1a"
+LEAVE_FULL_SCREEN = "\x1b[?1049l"
+
 # Only a process that doesn't lead a group can start a session.
 if child := os.fork():
     sys.exit(os.waitstatus_to_exitcode(os.waitpid(child, 0)[1]))
@@ -54,15 +57,15 @@ for is_killed in [False, True]:
 
     try:
         wait_for("cataloger")
-        os.write(keyboard, b"\rto\r\x1b[Cbak\x1a")
-        wait_for("\x1b[?1049l")
+        os.write(keyboard, b"\rto\r" + RIGHT + b"bak" + CTRL_Z)
+        wait_for(LEAVE_FULL_SCREEN)
         assert os.WIFSTOPPED(os.waitpid(game.pid, os.WUNTRACED)[1])
         assert saved_words(file) == ["to"]
         if not is_killed:
             game.send_signal(signal.SIGCONT)
             wait_for("bak")
-            os.write(keyboard, b"er\r\x11")
-            wait_for("\x1b[?1049l")
+            os.write(keyboard, b"er\r" + CTRL_Q)
+            wait_for(LEAVE_FULL_SCREEN)
             assert game.wait() == 0
     finally:
         game.kill()
