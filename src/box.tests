@@ -53,7 +53,8 @@ pub fn in_english(box: TabletBox) -> List<List<List<Text>>> {
   tablets.map(whole => whole.lines.map(line => line.groups.map(group => meaning(box, group))))
 }
 
-fn amount(line: [Text]) -> Int {
+// Returns what a line in English adds to its total.
+pub fn amount(line: [Text]) -> Int {
   sum = line.filter_map(word => word.to_int()).sum()
   if line.has("less") { -sum } else { sum }
 }
@@ -126,7 +127,7 @@ test "the key comes out for the missing text, and not for a near miss" (number: 
 test "right guesses draw no warning, in whatever order they're made" (number: BoxNumber) {
   box = TabletBox.new(number)
   var book = Notebook.new(), rng = random.new(number)
-  var cells = reading.read_all(box.tablets(), book, box.missing).flat_map(whole => whole.cells())
+  var cells = reading.all_cells(reading.read_all(box.tablets(), book, box.missing))
   rng.shuffle(edit cells)
   for cell in cells {
     if cell.is_restored or book.latest_for(cell.group) is not none { continue }

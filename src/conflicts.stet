@@ -41,7 +41,7 @@ fn out_of_order(oddity: Oddity) -> Conflict {
 
 // Finds each group that she has inked one way here, and another way elsewhere.
 fn rivals(readings: [Reading]) -> List<Conflict> {
-  inked = readings.flat_map(read_as => read_as.cells()).filter(cell => cell.gloss is :ink(_))
+  inked = reading.all_cells(readings).filter(cell => cell.gloss is :ink(_))
   inked.filter_map(cell => {
     other = try inked.first_where(other => are_rivals(cell, other))
     Conflict {

@@ -21,7 +21,7 @@ fn guessed(tablets: [Tablet], guesses: Str) -> List<Reading> {
   nothing_restored = List.filled(5, List<Group>())
   for guess in guesses.words() {
     (name, some(words)) = guess.cut('=') else panic("a guess needs an equals sign")
-    cells = reading.read_all(tablets, book, nothing_restored).flat_map(each_one => each_one.cells())
+    cells = reading.all_cells(reading.read_all(tablets, book, nothing_restored))
     cell = cells.first_where(cell => cell.group == group_named(name) and cell.gloss is not :ink(_))
       else panic("there's no free {name}")
     book.write(Guess { spot: cell.spot, group: cell.group, words })

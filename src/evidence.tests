@@ -1,10 +1,12 @@
 // These tests read the tablets and the notes off the screen, as the player does. They know what
 // each group means, and use none of the game's own wording or arithmetic.
-import ./box { BoxNumber, TabletBox }
+import ./box { BoxNumber, TabletBox, amount }
+import ./box_1 { bottom_line, in_gaps }
 import ./conflicts
 import ./game { Game }
 import ./harness { Sitting, ctrl_g, ctrl_r, down, right, shift_tab }
 import ./harness { sit_down, sit_with_right_reading }
+import ./on_screen { highlighted, sign_at, tab_marks, text_of }
 import ./script { Group, Sign }
 import ./tray { Tray }
 
@@ -13,21 +15,12 @@ type English = List<List<Text>>
 // The clay is on the left, and the side starts at the heading of the note.
 data Screen { clay: List<List<Char>>, side: List<Text> }
 
-fn text_of(chars: [Char]) -> Text { chars.map(c => "{c}").join("") }
-
 fn Screen.new(text: Str) -> Screen {
   rows = text.lines()[3..]
   (before, some(_)) = rows[0].cut_text("The excavators' note") else panic("there's no note")
   edge = before.char_count()
   cells = rows[..rows.size - 4].map(row => row.pad_end(edge).char_list())
   Screen { clay: cells.map(row => copy row[..edge]), side: cells.map(row => text_of(row[edge..])) }
-}
-
-fn Screen.sign_at(self, column: Int, row: Int) -> Sign {
-  top = text_of(@clay[row][column..column + 3])
-  bottom = text_of(@clay[row + 1][column..column + 3])
-  Sign.all.first_where(sign => sign.top == top and sign.bottom == bottom)
-    else panic("{top} over {bottom} isn't a sign")
 }
 
 // A group that she hasn't read has a row of dots under it, which shows where it starts and ends.
@@ -38,7 +31,7 @@ fn Screen.translated(self, opened: TabletBox) -> English {
     var words = List<Text>(), column = 0
     for run in cells.chunks_by(c => c == '·') {
       if run[0] == '·' {
-        group = List.filled_by(run.size / 3, index => @sign_at(column + 3 * index, row - 2))
+        group = List.filled_by(run.size / 3, index => sign_at(@clay, column + 3 * index, row - 2))
         words.push(box.meaning(opened, group))
       }
 
@@ -56,11 +49,6 @@ fn Screen.note(self) -> List<Text> {
   end = @side.find_where(row => row.is_blank()) else panic("the note has no end")
   text = @side[1..end].join(" ").words().list().join(" ")
   "{text} ".split_text(". ").filter(part => not part.is_empty()).map(part => "{part}")
-}
-
-fn amount(line: [Text]) -> Int {
-  sum = line.filter_map(word => word.to_int()).sum()
-  if line.has("less") { -sum } else { sum }
 }
 
 table home_of(word: Str) -> Str? {
@@ -127,7 +115,7 @@ test "on the screen, every tablet is whole and adds up, and its note is true" (
   opened = TabletBox.new(number)
   var sitting = sit_down(window.size)
   sitting.state.game = Game.new(number)
-  sitting.press_all(box.missing_text(opened))
+  game.press_answer(edit sitting.state.game)
 
   var noted = List<Int>()
   for index, written in box.in_english(opened) {
@@ -152,12 +140,6 @@ fn Screen.margin(self, line: Int, is_total: Bool) -> Text {
   text_of(row.last_items(7)).replace("░", "").trim()
 }
 
-// Returns the mark on each tab, or a space.
-fn tab_marks(screen: Str) -> List<Text> {
-  tabs = screen.lines()[0].words().list().last_items(11)
-  tabs.map(tab => "{tab.trim_chars(ascii_set("0123456789")).pad_end(1)}")
-}
-
 test "the margin shows a line that she reads as less with its minus sign" {
   var sitting = sit_with_right_reading()
   screen = Screen(sitting.after("\t".repeat(10)))
@@ -172,7 +154,7 @@ test "a tablet that adds up isn't ticked until all its groups are read" {
 
 test "the broken tablet isn't ticked while its top line is still missing" {
   var sitting = sit_with_right_reading()
-  screen = sitting.after(shift_tab + down + "potter\r" + down + "54 18 18 wool from weaver\r")
+  screen = sitting.after(in_gaps("", "potter\r", bottom_line + "\r"))
   expect Screen(screen).margin(4, true) == "133✓" and tab_marks(screen)[10] == " "
 }
 
@@ -217,7 +199,7 @@ fn expect_margins_and_tabs(
   for row, query in waiting { sitting.state.trays[row] = Tray { query } }
   opened = TabletBox.new(number)
   missing = box.missing_text(opened)
-  sitting.press_all(List.filled_by(3, row => if is_filled[row] { missing[row] } else { [] }))
+  game.press_answer(edit sitting.state.game, is_filled)
   warnings = conflicts.find(sitting.state.game.readings())
 
   for index, whole in opened.tablets() {
@@ -295,7 +277,7 @@ test "her word is under every copy of its group, and a ! is beside each line tha
   var sitting = start
   opened = TabletBox.new(number)
   missing = box.missing_text(opened)
-  sitting.press_all(missing)
+  game.press_answer(edit sitting.state.game)
   warnings = conflicts.find(sitting.state.game.readings())
 
   for index, whole in opened.tablets() {
@@ -306,7 +288,7 @@ test "her word is under every copy of its group, and a ! is beside each line tha
       shown = screen.words_in(top + 2)
       expect shown.size == groups.size
       for position, (column, words) in shown {
-        expect screen.sign_at(column, top) == groups[position][0]
+        expect sign_at(screen.clay, column, top) == groups[position][0]
         expect shows(words, her_words[groups[position]])
       }
 
@@ -330,7 +312,7 @@ test "a warning that can't tell which line is at fault is put down to the note" 
 test "the list of signs has her word under each group, and its meaning once she has won" {
   var sitting = sit_with_right_reading()
   opened = TabletBox.new(1)
-  sitting.press_all(box.missing_text(opened))
+  game.press_answer(edit sitting.state.game)
   _ = sitting.after("mine" + ctrl_r)
   rows = sitting.after(ctrl_g).lines().map(row => row.pad_end(80).char_list())
   for index, group in sitting.state.game.vocabulary() {
@@ -345,8 +327,7 @@ test "the list of signs has her word under each group, and its meaning once she 
 test "the tray highlights her word for the group that Enter presses in" {
   var sitting = sit_with_right_reading()
   _ = sitting.after(shift_tab + "\r" + right.repeat(each(0..18)))
-  chosen =
-    sitting.frame().runs()[22].filter(run => run.style.reverse).map(run => "{run.text.trim()}")
+  chosen = highlighted(sitting.frame())
   _ = sitting.after("\r")
   [group] = sitting.state.game.restoration[0] else panic("she pressed one group in")
   expect chosen == [box.meaning(sitting.state.game.box, group)]

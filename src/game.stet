@@ -2,7 +2,7 @@
 import unicode
 import ./box { BoxNumber, Key, TabletBox }
 import ./notebook { Gloss, Guess, Notebook, Spot }
-import ./reading { Reading }
+import ./reading { Cell, Reading }
 import ./script { Group, signs_of }
 import ./tablet { Line, Restoration, Tablet }
 import ./ties { Tie }
@@ -127,6 +127,9 @@ pub fn Game.readings(self) -> List<Reading> {
 
   reading.read_all(@tablets, @notebook, @restoration)
 }
+
+// Returns every group on every tablet, as she reads it.
+pub fn Game.cells(self) -> List<Cell> { reading.all_cells(@readings()) }
 
 // Returns each group that the surviving signs make.
 pub fn Game.vocabulary(self) -> List<Group> {

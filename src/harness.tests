@@ -6,7 +6,6 @@ import ./desk { Desk }
 import ./game { Game }
 import ./paints { Paints }
 import ./scholar
-import ./tablet { Restoration }
 import ./view
 
 // What a terminal sends for each key. Enter is "\r", and Tab is "\t".
@@ -94,8 +93,5 @@ pub fn sit_with_right_reading(number: BoxNumber = 1) -> Sitting {
   sitting
 }
 
-pub fn Sitting.press_all(edit self, restoration: Restoration) {
-  for row, groups in restoration {
-    for group in groups { @state.game.press(row, group) }
-  }
-}
+// Returns the words of all her guesses, with the oldest first.
+pub fn Sitting.words(self) -> List<Text> { game.guessed_words(@state.game) }

@@ -19,8 +19,8 @@ fn deciphered() -> Game {
     }
   }
 
-  cells = current.readings().flat_map(read_as => read_as.cells())
-  from = cells.first_where(cell => cell.gloss == :draft("from")) else panic("she has read from")
+  from = current.cells().first_where(cell => cell.gloss == :draft("from"))
+    else panic("she has read from")
   current.write(from.spot, "via")
   current
 }

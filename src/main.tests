@@ -4,8 +4,8 @@ import system { FakeDisk, FakeEnv, FakeLog, FakeStdin, FakeStdout }
 import tasks
 import unix { FakeTerminal }
 import extra/tui
+import ./box_1 { first_spot }
 import ./harness { ctrl_c, ctrl_q, leave_full_screen, right }
-import ./notebook
 
 with Env = FakeEnv.new(),
   Fs, Disk, FileInfo, FileControl = FakeDisk.new(),
@@ -47,22 +47,17 @@ test "a box's number has to be from 1 to 999999" {
   expect main() == 2 and Log.lines.any(line => line.contains("--box must be 1 to 999999"))
 }
 
-fn saved_words() -> List<Text> {
-  saved = SaveFile.open("game.json").desk() else return []
-  saved.game.notebook.guesses.map(guess => guess.words)
-}
-
 test "a game carries on from its file, even after SIGTERM in the middle of a word" {
   run_as_written()
   Env.arguments = ["game.json", "--box", "1"]
   Stdin.after(1s, "\rhanded")
   Signals.after(1100ms, :term)
   _ = main()
-  expect saved_words() == ["handed"]
+  expect save.words_in(Fs.files["game.json"]) == ["handed"]
 
   Env.arguments = ["game.json"]
   Stdin.after(1s, right + "baker" + ctrl_q)
-  expect main() == 0 and saved_words() == ["handed", "baker"]
+  expect main() == 0 and save.words_in(Fs.files["game.json"]) == ["handed", "baker"]
 }
 
 test "a file that isn't a game, or has another box, is left alone" {
@@ -93,7 +88,7 @@ test "a game that can't be saved says so, and is printed at the end" {
 
 fn keep_guess(take file: SaveFile, words: Str) -> Bool {
   var current = Game.new(1)
-  current.write(notebook.Spot { tablet: 0, line: 0, position: 0 }, words)
+  current.write(first_spot, words)
   file.keep(Desk { game: current }) catch io.Error { reason: :changed, .. } { return false }
   true
 }
@@ -103,6 +98,6 @@ test "of two sittings that save at once, the second is refused" {
   file = SaveFile.open("game.json")
   guesses: List<Text> = ["oil", "salt"]
   kept = tasks.map(guesses, words => keep_guess(file, words))
-  expect (kept == [true, false] and saved_words() == ["oil"])
-    or (kept == [false, true] and saved_words() == ["salt"])
+  expect (kept == [true, false] and save.words_in(Fs.files["game.json"]) == ["oil"])
+    or (kept == [false, true] and save.words_in(Fs.files["game.json"]) == ["salt"])
 }

@@ -61,6 +61,10 @@ fn read_tablet(
 
 pub fn Reading.cells(self) -> List<Cell> { @lines.flat_map(line => line.cells) }
 
+pub fn all_cells(readings: [Reading]) -> List<Cell> {
+  readings.flat_map(read_as => read_as.cells())
+}
+
 pub fn Reading.total_row(self) -> Size { @lines.size - 1 }
 
 pub fn Reading.entries(self) -> [ReadLine] { @lines[1..@total_row()] }

@@ -1,21 +1,14 @@
-import ./scholar
+import ./box_1 { oil_spot }
 import ./script
 
 fn reloaded(current: Game) -> Game { decode(encode(Desk { game: current })).game }
 
-fn restored_game() -> Game {
-  var current = Game.new(7)
-  answer = scholar.decipher(current.box.intact).restore(current.box.intact, current.box.broken)
-  for row, groups in answer {
-    for group in groups { current.press(row, group) }
-  }
-
-  current
-}
+// Returns the words of the guesses in a file.
+pub fn words_in(contents: [u8]) -> List<Text> { game.guessed_words(decode(contents).game) }
 
 test "guesses come back as they were, and in order" (number: BoxNumber, guesses: List<(u8, Text)>) {
   var current = Game.new(number)
-  spots = current.readings().flat_map(whole => whole.cells()).map(cell => cell.spot)
+  spots = current.cells().map(cell => cell.spot)
   for (choice, words) in guesses { current.write(spots[choice % spots.size], words) }
   expect reloaded(current) == current
 }
@@ -30,14 +23,16 @@ test "any text comes back to its gap" (line: u8, text: Text) {
 }
 
 test "a restoration comes back, and is won only if it was handed in" {
-  var current = restored_game()
+  var current = Game.new(7)
+  game.press_answer(edit current)
   expect reloaded(current) == current and current.key is none
   current.submit()
   expect reloaded(current) == current and current.key is not none
 }
 
 test "wrong attempts are still counted when a game comes back" {
-  var current = restored_game()
+  var current = Game.new(7)
+  game.press_answer(edit current)
   current.press(0, current.vocabulary()[0])
   current.submit()
   expect reloaded(current) == current and current.attempts == 1
@@ -48,7 +43,8 @@ test "wrong attempts are still counted when a game comes back" {
 }
 
 test "a file can't break the rules" {
-  var current = restored_game()
+  var current = Game.new(7)
+  game.press_answer(edit current)
   current.write(Spot { tablet: 9, line: 0, position: 0 }, "to")
   current.smooth(0)
   current.submit()
@@ -73,14 +69,11 @@ test "a game that was won in an earlier release is still won, and its guess stil
   expect encode(resumed) == won_earlier
 }
 
-// Oil is the second and third signs of this line.
-const oil_sign = Spot { tablet: 0, line: 1, position: 1 }
-
 fn unspaced_game() -> Game {
   var current = Game.new(1, is_unspaced: true)
-  current.write(oil_sign, "oil")
-  _ = current.tie(oil_sign)
-  current.write(oil_sign, "olive oil")
+  current.write(oil_spot, "oil")
+  _ = current.tie(oil_spot)
+  current.write(oil_spot, "olive oil")
   current
 }
 
@@ -91,7 +84,7 @@ test "pressed signs come back even if her groups have changed, and so does a win
   }
 
   for _ in 0..4 {
-    _ = current.tie(oil_sign)
+    _ = current.tie(oil_spot)
     expect reloaded(current) == current
   }
 
@@ -103,8 +96,8 @@ test "an unspaced game's file can't break the rules" {
   current = unspaced_game()
   expect reloaded(current) == current
   text = encode(Desk { game: current })
-  some([oil, _]) = current.group_at(oil_sign) else panic("oil has two signs")
-  some([one]) = current.group_at(Spot { ..oil_sign, position: 0 }) else panic("1 has one sign")
+  some([oil, _]) = current.group_at(oil_spot) else panic("oil has two signs")
+  some([one]) = current.group_at(Spot { ..oil_spot, position: 0 }) else panic("1 has one sign")
   expect decode(text.replace(`"signs":2`, `"signs":6`)) fails game.Refusal.end_of_line
   expect decode(text.replace(`"signs":2`, `"signs":0`)) fails json.Error { .. }
   expect decode(text.replace(`"position":1`, `"position":0`)) fails game.Refusal.round_sign

@@ -1,7 +1,7 @@
 // These tests change the game, its file and the disk in any order, and check what each save says.
 import system { FakeDisk, FakeLog }
+import ./box_1 { first_spot }
 import ./game { Game }
-import ./notebook { Spot }
 
 with Fs, Disk, FileInfo, FileControl = FakeDisk.new(), Log = FakeLog.new()
 
@@ -44,7 +44,7 @@ test "a save succeeds only if the file holds the game, and fails only for a reas
       :remove_file => _ = Fs.files.swap_remove("game.json")
       :replace_file => Fs.files["game.json"] = copy strangers.bytes
       :play(guess, fault) => {
-        state.game.write(Spot { tablet: 0, line: 0, position: 0 }, guess.words)
+        state.game.write(first_spot, guess.words)
         is_strangers = holds(strangers)
         if is_kept(edit file, state, fault) {
           expect holds(save.encode(state))

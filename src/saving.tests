@@ -3,6 +3,7 @@
 import tasks
 import extra/tui
 import server/scenarios { HostProcess, becomes_true, start_command }
+import ./box_1 { answer_typed }
 import ./desk { Desk }
 import ./game { Game }
 import ./harness {
@@ -10,7 +11,6 @@ import ./harness {
   f1, leave_full_screen, left, right, shift_tab,
 }
 import ./main
-import ./notebook { Guess }
 import ./save
 import ./scholar
 
@@ -66,8 +66,7 @@ test "a game that's won is still won when it comes back with text in a gap" with
   scenarios.run(main.main, autostart: false, () => {
     scenarios.write_file("game.json", save.encode(Desk { game: scholar.read_rightly(1) }))
     first = start_command("game.json", has_terminal: true)
-    typed = shift_tab + "to ferryman" + down + "potter" + down + "54 18 18 wool from weaver"
-    press(first, typed + ctrl_r, "in 1 try")
+    press(first, answer_typed + ctrl_r, "in 1 try")
     press(first, "\rxyz", "xyz")
     first.type_text(ctrl_q)
     expect first.wait_for_exit(2s) == 0
@@ -186,7 +185,7 @@ test "a save that failed is tried again, and then the warning goes" with scenari
     press(app, "\roil\r", "Not saved")
     scenarios.main_host().edit_disk((edit disk) => disk.free_bytes = 1_000_000)
     expect becomes_true(2s, () => not screen_of(app).contains("Not saved"))
-    expect (scenarios.read_file("game.json") else "").contains(`"words":"oil"`)
+    expect saved_file().contains(`"words":"oil"`)
   })
 }
 
@@ -221,12 +220,12 @@ test "a save that failed at its last step isn't taken for another sitting's" wit
     app = start_command("game.json", has_terminal: true)
     scenarios.main_host().edit_disk((edit disk) => disk.syncs_before_failure = 1)
     press(app, "oil\r", "Not saved")
-    expect (scenarios.read_file("game.json") else "").contains(`"words":"oil"`)
+    expect saved_file().contains(`"words":"oil"`)
 
     scenarios.main_host().edit_disk((edit disk) => disk.syncs_before_failure = none)
     app.type_text("salt\r" + ctrl_q)
     expect app.wait_for_exit(2s) == 0
-    expect (scenarios.read_file("game.json") else "").contains(`"words":"salt"`)
+    expect saved_file().contains(`"words":"salt"`)
   })
 }
 
@@ -316,12 +315,11 @@ test "an ordinary game's file is refused with --unspaced, and left as it was" wi
   })
 }
 
-fn saved_guesses() -> List<Guess> {
-  contents = scenarios.read_file("game.json") else panic("there's no file")
-  save.decode(contents).game.notebook.guesses
+fn saved_file() -> Text {
+  scenarios.read_file("game.json") else panic("there's no file")
 }
 
-fn saved_words() -> List<Text> { saved_guesses().map(guess => guess.words) }
+fn saved_words() -> List<Text> { save.words_in(saved_file()) }
 
 const lose_typing = "Quit, and lose what you're typing?"
 
@@ -420,7 +418,8 @@ fn expect_ink_kept(keys: [Text], is_unspaced: Bool, departure: Departure) {
   app = start_box_1(is_unspaced)
   type_each(app, keys)
   depart(app, departure)
-  expect saved_guesses().map(guess => (guess.spot, guess.words)) == expected
+  expect save.decode(saved_file()).game.notebook.guesses.map(guess => (guess.spot, guess.words))
+    == expected
   scenarios.remove_file("game.json")
 }
 
@@ -484,7 +483,7 @@ test "after any keys, the file has the whole game by the time that Ctrl-Z suspen
 
 test "if that save fails, it still suspends, and says so on any page as soon as she's back"
     with scenarios {
-  won = shift_tab + "to ferryman" + down + "potter" + down + "54 18 18 wool from weaver" + ctrl_r
+  won = answer_typed + ctrl_r
   (keys, is_small) = each(Place.all.map(place => (place.keys, place.is_small)) + [(won, false)])
   scenarios.run(main.main, autostart: false, () => {
     scenarios.write_file("game.json", save.encode(Desk { game: scholar.read_rightly(1) }))

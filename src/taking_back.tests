@@ -1,10 +1,6 @@
-// These tests press Ctrl-O. In box 1, the first tablet says:
-//
-//     to baker
-//     1 oil from priest
-//     1 1 oil from potter
-//     total 1 1 1
+// These tests press Ctrl-O, in box 1.
 import ./box
+import ./box_1 { answer_typed, bottom_line, first_spot, oil_spot, to_oil }
 import ./desk { Desk }
 import ./harness {
   Press, Sitting, backspace, ctrl_e, ctrl_f, ctrl_g, ctrl_o, ctrl_q, ctrl_r, ctrl_t, ctrl_u, delete,
@@ -15,23 +11,17 @@ import ./notebook { Gloss, Notebook, Spot }
 const taken_back = "Taken back."
 const nothing_left = "Nothing to take back."
 
-const first_spot = Spot { tablet: 0, line: 0, position: 0 }
-
 // The word for oil is in lines 2 and 3 of tablet 1, and on tablet 3.
 const oil_spots: List<Spot> = [
-  Spot { tablet: 0, line: 1, position: 1 },
+  oil_spot,
   Spot { tablet: 0, line: 2, position: 2 },
   Spot { tablet: 2, line: 1, position: 3 },
 ]
-
-const to_oil = down + right
 
 // This leaves the cursor on "oil".
 const oil_and_honey = to_oil + "oil" + down + right + "honey" + left.repeat(5)
 
 fn Sitting.oil_glosses(self) -> List<Gloss> { oil_spots.map(spot => @state.game.gloss_at(spot)) }
-
-fn Sitting.words(self) -> List<Text> { @state.game.notebook.guesses.map(guess => guess.words) }
 
 test "a slip is taken back from another tablet, and then the guess before it" {
   var sitting = sit_down()
@@ -92,7 +82,7 @@ test "a tie is passed over, and stays" {
 test "the ending ignores Ctrl-O, and a guess that's taken back after a win leaves it won" {
   var sitting = sit_down()
   opened = copy sitting.state.game.box
-  cells = sitting.state.game.readings().flat_map(read_as => read_as.cells())
+  cells = sitting.state.game.cells()
   for group in sitting.state.game.vocabulary()
       .sorted_by(word => box.meaning(opened, word) == "54") {
     sitting.state.cursor =
@@ -101,9 +91,8 @@ test "the ending ignores Ctrl-O, and a guess that's taken back after a win leave
   }
 
   sitting.state.cursor = first_spot
-  typed = shift_tab + "to ferryman" + down + "potter" + down + "54 18 18 wool from weaver"
-  ending = sitting.after(typed + ctrl_r)
-  expect ending.contains("in 1 try") and ending.contains("54 18 18 wool from weaver")
+  ending = sitting.after(answer_typed + ctrl_r)
+  expect ending.contains("in 1 try") and ending.contains(bottom_line)
   expect sitting.after(ctrl_o) == ending and sitting.words().size == 18
   expect sitting.after("\r" + ctrl_o).contains(taken_back)
   expect sitting.words().size == 17 and not sitting.words().has("54")

@@ -1,4 +1,5 @@
 // These tests compare the tray with a plain list of what she has in ink, in box 1.
+import ./box_1 { first_spot }
 import ./notebook { Spot }
 
 table Wording | words: Str     | means: Str? {
@@ -46,7 +47,7 @@ data Ink { place: Place, wording: Wording }
 // Returns the game after these moves, and the ink that's left, with the oldest first.
 fn played(moves: [Move]) -> (Game, List<Ink>) {
   var current = Game.new(1), inks = List<Ink>()
-  cells = current.readings().flat_map(read_as => read_as.cells())
+  cells = current.cells()
   spots: List<List<Spot>> = current.vocabulary().map(group => {
     cells.filter(cell => cell.group == group).map(cell => cell.spot)
   })
@@ -138,7 +139,7 @@ test "a stretch of a guess finds it just if it's there at the start of a word" (
 ) {
   pieces = drawn.first_items(12)
   var current = Game.new(1)
-  current.write(Spot { tablet: 0, line: 0, position: 0 }, "x{spelled(pieces)}x")
+  current.write(first_spot, "x{spelled(pieces)}x")
   var from_word_starts = List<Text>()
   for at, piece in pieces {
     if piece.ends_word {

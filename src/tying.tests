@@ -211,8 +211,7 @@ test "ties, guesses and pressed signs follow the model, and come back from a fil
 ) {
   var rng = random.new(seed)
   (model, state) = played(number, edit rng, expect_same)
-  expect state.game.notebook.guesses.map(guess => guess.words)
-    == model.ink.map(((_, words)) => words)
+  expect game.guessed_words(state.game) == model.ink.map(((_, words)) => words)
   expect save.decode(save.encode(state)).game == state.game
 }
 
@@ -246,6 +245,5 @@ test "if she only changes her ties, and then changes them back, all is as it was
 }
 
 fn surviving_spots(current: Game) -> List<Spot> {
-  cells = current.readings().flat_map(read_as => read_as.cells())
-  cells.filter(cell => not cell.is_restored).map(cell => cell.spot)
+  current.cells().filter(cell => not cell.is_restored).map(cell => cell.spot)
 }

@@ -1,13 +1,8 @@
-// These tests type into an unspaced game. In box 1, the first tablet says this, where a person, the
-// oil and the total take two signs each:
-//
-//     to baker
-//     1 oil from priest
-//     1 1 oil from potter
-//     total 1 1 1
+// These tests type into an unspaced game, in box 1.
 import random
 import extra/tui { Run }
 import ./box { BoxNumber }
+import ./box_1 { answer_pressed, answer_typed, bottom_line, to_oil, top_gap }
 import ./desk { Desk }
 import ./game { Game }
 import ./harness {
@@ -16,9 +11,9 @@ import ./harness {
   sit_with_right_reading, up,
 }
 import ./notebook { Gloss, Spot }
+import ./on_screen { side, sign_at }
 import ./save
 import ./script { Group, Sign }
-import ./view
 
 // Returns how many groups each line of a tablet has.
 fn Sitting.group_counts(self, index: Size) -> List<Int> {
@@ -28,8 +23,7 @@ fn Sitting.group_counts(self, index: Size) -> List<Int> {
 test "at first every sign is a group of its own" {
   var sitting = sit_unspaced()
   expect sitting.group_counts(0) == [3, 6, 7, 5] and sitting.state.game.vocabulary().size == 22
-  expect view.side(sitting.after(right))
-    == " Seen 33 times, on tablets 1, 2, 3, 4, 5, 6, 7, 8, 9, 10."
+  expect side(sitting.after(right)) == " Seen 33 times, on tablets 1, 2, 3, 4, 5, 6, 7, 8, 9, 10."
 }
 
 test "any box has its usual signs, evenly spaced" (number: BoxNumber) {
@@ -52,13 +46,9 @@ test "only an unspaced game's title bar says so, and it still has room for every
   expect not ordinary.after("").contains("unspaced")
 }
 
-// These keys go from the top of tablet 1 to the first of the two signs for oil.
-const to_oil_sign = down + right
-
 // Returns what shows under each group that isn't blank, after its tablet and line.
 fn Sitting.glosses(self) -> List<Text> {
-  cells = @state.game.readings().flat_map(read_as => read_as.cells())
-  cells.filter(cell => cell.gloss is not :blank).map(cell => {
+  @state.game.cells().filter(cell => cell.gloss is not :blank).map(cell => {
     kind = if cell.gloss is :ink(_) { "ink" } else { "draft" }
     "{cell.spot.tablet + 1}.{cell.spot.line + 1} {kind} {cell.gloss.words()}"
   })
@@ -70,9 +60,9 @@ fn Sitting.shows(self, start: Str, words: Str) -> Bool {
 
 test "a tie spreads to every tablet, and a half-typed guess stays open" {
   var sitting = sit_unspaced()
-  screen = sitting.after(to_oil_sign + "oi" + ctrl_t + "l\r")
+  screen = sitting.after(to_oil + "oi" + ctrl_t + "l\r")
   expect sitting.group_counts(0) == [3, 5, 6, 5]
-  expect view.side(screen).contains("Seen 5 times, on tablets 1, 3, 7, 9.")
+  expect side(screen).contains("Seen 5 times, on tablets 1, 3, 7, 9.")
   expect sitting.glosses().map(gloss => "{gloss.cut('.').0} {gloss.cut(' ').1 else ""}")
     == ["1 ink oil", "1 draft oil", "3 draft oil", "7 draft oil", "9 draft oil"]
 
@@ -88,7 +78,7 @@ test "a tie spreads to every tablet, and a half-typed guess stays open" {
 
 test "a guess is set aside while its signs aren't one group, and then comes back" {
   var sitting = sit_unspaced()
-  apart = sitting.after(to_oil_sign + "oil" + right + "jar" + left)
+  apart = sitting.after(to_oil + "oil" + right + "jar" + left)
   expect sitting.shows("4.", "draft jar")
 
   expect sitting.after(ctrl_t).contains("2 guesses are set aside") and sitting.glosses() == []
@@ -100,7 +90,7 @@ test "a guess is set aside while its signs aren't one group, and then comes back
 
 test "the count leaves out guesses that were aside already, and isn't given if it's none" {
   var sitting = sit_unspaced()
-  expect not sitting.after(to_oil_sign + ctrl_t + ctrl_u).contains("aside")
+  expect not sitting.after(to_oil + ctrl_t + ctrl_u).contains("aside")
   expect sitting.after("oil\r" + ctrl_t + "olive oil\r" + ctrl_t).contains("1 guess is set aside")
 }
 
@@ -113,7 +103,7 @@ test "a guess stays under its own signs when a tie before it changes the line" {
 
 test "a guess that's set aside doesn't spread, warn or find a group, and no key changes it" {
   var sitting = sit_unspaced()
-  _ = sitting.after(to_oil_sign + right + "salt\r")
+  _ = sitting.after(to_oil + right + "salt\r")
   expect sitting.after("").contains("Only oil was found")
   expect not sitting.after(left + ctrl_t + "x\r" + delete).contains("!")
   expect sitting.after(shift_tab + "salt").contains("You haven't read any group that way")
@@ -124,13 +114,13 @@ test "a guess that's set aside doesn't spread, warn or find a group, and no key 
   cells = sitting.state.game.readings()[3].cells()
   sitting.state.cursor =
     (cells.first_where(cell => cell.group == ending) else panic("it's there")).spot
-  _ = sitting.after("bale" + ctrl_e + shift_tab.repeat(3) + to_oil_sign + ctrl_u)
+  _ = sitting.after("bale" + ctrl_e + shift_tab.repeat(3) + to_oil + ctrl_u)
   expect sitting.shows("1.2", "ink salt") and sitting.shows("1.3", "draft bale")
 }
 
 test "an empty guess that's open doesn't erase one that comes back" {
   var sitting = sit_unspaced()
-  _ = sitting.after(to_oil_sign + "oil\r" + ctrl_t + "\r" + ctrl_u + right + left)
+  _ = sitting.after(to_oil + "oil\r" + ctrl_t + "\r" + ctrl_u + right + left)
   expect sitting.state.gloss() == :ink("oil")
 }
 
@@ -138,8 +128,8 @@ table Futile      | keys: Text              | key: Str | reason: Str {
   round           | down                    | ctrl_t   | "Round signs can't be tied"
   before_round    | down.repeat(3) + right  | ctrl_t   | "Round signs can't be tied"
   last_on_line    | right + right           | ctrl_t   | "the end of a line"
-  not_tied        | to_oil_sign             | ctrl_u   | "no ties to undo"
-  half_typed      | to_oil_sign + "oi"      | ctrl_u   | "no ties to undo"
+  not_tied        | to_oil                  | ctrl_u   | "no ties to undo"
+  half_typed      | to_oil + "oi"           | ctrl_u   | "no ties to undo"
   before_gap      | shift_tab + down + left | ctrl_t   | "the edge of the break"
   tie_in_gap      | shift_tab + "xyz"       | ctrl_t   | "in a gap"
   untie_in_gap    | shift_tab + "xyz"       | ctrl_u   | "in a gap"
@@ -160,12 +150,12 @@ test "a group that's seen once says so, and Ctrl-F stays on it" {
 
   // "from" is tied to the sign after it everywhere but at the edge of the break.
   screen = sitting.after(down + right.repeat(3) + ctrl_t + shift_tab + down + left)
-  expect view.side(screen) == " Seen once, on tablet 11." and sitting.after(ctrl_f) == screen
+  expect side(screen) == " Seen once, on tablet 11." and sitting.after(ctrl_f) == screen
 }
 
 test "an ordinary game ignores the keys for ties" {
   var sitting = sit_down()
-  before = sitting.after(each("", to_oil_sign, to_oil_sign + "oi", shift_tab + "xyz"))
+  before = sitting.after(each("", to_oil, to_oil + "oi", shift_tab + "xyz"))
   expect sitting.after(each(ctrl_t, ctrl_u)) == before and sitting.state.game.ties.is_empty()
 }
 
@@ -192,9 +182,6 @@ fn sit_with_scribes_words(number: BoxNumber = 1) -> Sitting {
   sitting
 }
 
-const restoring =
-  shift_tab + "to ferryman\r" + down + "potter\r" + down + "54 18 18 wool from weaver\r"
-
 test "with the scribes' words tied, any box looks as it does in the ordinary game" (
   number: BoxNumber,
 ) {
@@ -210,8 +197,7 @@ test "with the scribes' words tied, any box looks as it does in the ordinary gam
 
 test "she can restore the tablet by typing her words" {
   var sitting = sit_with_scribes_words()
-  typed = shift_tab + "to ferryman" + down + "potter" + down + "54 18 18 wool from weaver"
-  expect sitting.after(typed + ctrl_r).contains("in 1 try")
+  expect sitting.after(answer_typed + ctrl_r).contains("in 1 try")
 }
 
 // Presses signs into the gap at the cursor, one at a time, from the tray.
@@ -237,13 +223,13 @@ test "the missing signs win with no ties or guesses, but not with two of them sw
   _ = sitting.after(backspace.repeat(5))
   sitting.press_signs(copy missing[2][3..])
   ending = sitting.after(ctrl_r)
-  expect ending.contains("in 2 tries") and ending.contains("54 18 18 wool from weaver")
+  expect ending.contains("in 2 tries") and ending.contains(bottom_line)
 }
 
 // The tablet is restored, and then the oil is tied on to "from" and the person after it.
 fn sit_with_long_groups() -> Sitting {
   var sitting = sit_with_scribes_words()
-  _ = sitting.after(restoring + "\t" + to_oil_sign + ctrl_t + ctrl_t)
+  _ = sitting.after(answer_pressed + "\t" + to_oil + ctrl_t + ctrl_t)
   sitting
 }
 
@@ -256,10 +242,10 @@ test "pressed signs are regrouped, but never across the break, and still win" {
   expect sizes(sitting.state.game.restoration[2]) == [1, 1, 1, 5]
 
   screen = sitting.after(shift_tab + down + left)
-  expect view.side(screen).starts_with(" Seen once, on tablet 11.")
+  expect side(screen).starts_with(" Seen once, on tablet 11.")
   expect sitting.state.game.readings()[10].lines[1].cells.last_items(2).map(cell => cell.group.size)
     == [1, 2]
-  expect sitting.after(ctrl_r).contains("54 18 18 wool from weaver")
+  expect sitting.after(ctrl_r).contains(bottom_line)
 }
 
 test "Backspace takes out the last group as it's shown" {
@@ -281,8 +267,8 @@ test "a group that's pressed in joins the one before it, and the line has room f
 
 test "after a win she can still tie and untie, and the ending stays the same" {
   var sitting = sit_with_scribes_words()
-  ending = sitting.after(restoring + ctrl_r)
-  _ = sitting.after("\r\t" + to_oil_sign + each(ctrl_t + ctrl_t, ctrl_t + ctrl_t + ctrl_u))
+  ending = sitting.after(answer_pressed + ctrl_r)
+  _ = sitting.after("\r\t" + to_oil + each(ctrl_t + ctrl_t, ctrl_t + ctrl_t + ctrl_u))
   expect sitting.group_counts(0)[1] != 4 and sitting.after(ctrl_r) == ending
 }
 
@@ -310,12 +296,6 @@ fn Sitting.chips(edit self, first_row: Int) -> List<(Group, Text)> {
   }
 
   found
-}
-
-fn sign_at(text: [List<Char>], column: Int, row: Int) -> Sign {
-  halves = text[row..row + 2].map(cells => cells[column..column + 3].map(c => "{c}").join(""))
-  Sign.all.first_where(sign => sign.top == halves[0] and sign.bottom == halves[1])
-    else panic("{halves} isn't a sign")
 }
 
 fn words_under(runs: [Run], column: Int) -> Text {
@@ -350,11 +330,11 @@ fn Sitting.offered(edit self) -> List<Group> {
 }
 
 fn Sitting.expect_every_group_whole(edit self) {
-  cells = @state.game.readings().flat_map(read_as => read_as.cells())
-  groups = Set.of(cells.filter(cell => not cell.is_restored).map(cell => cell.group)).keys()
+  groups =
+    Set.of(@state.game.cells().filter(cell => not cell.is_restored).map(cell => cell.group)).keys()
   _ = @after(ctrl_g)
   expect @listed() == groups
-  @state.cursor = Spot { tablet: 10, line: 0, position: 0 }
+  @state.cursor = top_gap
   _ = @after("\r\r")
   expect @offered() == groups
 }
@@ -372,7 +352,7 @@ test "the tray and Ctrl-G have 22 groups at first, and 31 once the oil is tied o
 test "they show every group whole, whatever she has tied" (number: BoxNumber, density: u8) {
   var sitting = sit_unspaced(number), rng = random.new(number)
   for _ in 0..2 * Int(density) {
-    cells = sitting.state.game.readings().flat_map(read_as => read_as.cells())
+    cells = sitting.state.game.cells()
     _ = sitting.state.game.tie(cells[rng.below(cells.size)].spot) catch _ { 0 }
   }
 
@@ -410,7 +390,7 @@ test "with no file, Ctrl-Q asks before it drops a tie or a guess that's set asid
   var sitting = sit_unspaced()
   (typed, is_asked) =
     each((ctrl_t, true), (ctrl_t + "oil\r" + ctrl_u, true), (ctrl_t + ctrl_u, false))
-  expect sitting.after(to_oil_sign + typed + ctrl_q).contains("lose your guesses?") == is_asked
+  expect sitting.after(to_oil + typed + ctrl_q).contains("lose your guesses?") == is_asked
   expect sitting.session.has_quit() != is_asked
 }
 
@@ -424,7 +404,8 @@ test "only an unspaced game's letter explains ties, and the whole of it fits" {
 
 test "only an ordinary game's ending mentions the option" {
   var unspaced = sit_with_scribes_words(), ordinary = sit_with_right_reading()
-  (ending, usual) = (unspaced.after(restoring + ctrl_r), ordinary.after(restoring + ctrl_r))
+  (ending, usual) =
+    (unspaced.after(answer_pressed + ctrl_r), ordinary.after(answer_pressed + ctrl_r))
   expect usual.contains("--unspaced") and not usual.contains("…")
   expect ending.lines()[..18] == usual.lines()[..18] and not ending.contains("--unspaced")
 }

@@ -1,11 +1,6 @@
-// These tests type into the view, with no terminal. In box 1, the first tablet says:
-//
-//     to baker
-//     1 oil from priest
-//     1 1 oil from potter
-//     total 1 1 1
-import unicode
+// These tests type into the view, with no terminal, in box 1.
 import ./box { BoxNumber }
+import ./box_1 { answer_pressed, bottom_line, in_gaps, oil_spot, top_gap }
 import ./game { Game }
 import ./harness {
   Press, Sitting, backspace, ctrl_e, ctrl_f, ctrl_g, ctrl_h, ctrl_l, ctrl_q, ctrl_r, ctrl_u, delete,
@@ -13,6 +8,7 @@ import ./harness {
   sit_with_right_reading, up,
 }
 import ./notebook { Spot }
+import ./on_screen { highlighted, side, tab_marks, tray_words }
 import ./save
 import ./scholar
 
@@ -119,7 +115,7 @@ test "Ctrl-F follows a group through the tablets that have it" {
   _ = sitting.after(ctrl_f)
   expect sitting.state.cursor == Spot { tablet: 2, line: 1, position: 3 }
   _ = sitting.after(ctrl_f.repeat(3))
-  expect sitting.state.cursor == Spot { tablet: 0, line: 1, position: 1 }
+  expect sitting.state.cursor == oil_spot
 }
 
 test "a wrong number is flagged on a tablet that she hasn't opened, until it's mended" {
@@ -155,8 +151,7 @@ test "guesses that differ only in how they're typed don't disagree, and stay as 
   screen = sitting.after(down + right + first + down + right + second + "\r")
   expect screen.contains("!") != do_agree
   expect screen.contains(" {first} ") and screen.contains(" {second} ")
-  saved = save.decode(save.encode(sitting.state))
-  expect saved.game.notebook.guesses.map(guess => guess.words) == [first, second]
+  expect save.words_in(save.encode(sitting.state)) == [first, second]
 }
 
 // Types the right word under each group that's still blank, and ends on the broken tablet.
@@ -186,7 +181,7 @@ test "a whole game, in which a wrong restoration is exposed and mended" {
     .contains("goods before a number")
   expect sitting.after(backspace.repeat(4) + "18 wool from weaver\r").contains(" 11✓")
   ending = sitting.after(ctrl_r)
-  expect ending.contains("54 18 18 wool from weaver") and ending.contains("in 2 tries")
+  expect ending.contains(bottom_line) and ending.contains("in 2 tries")
   expect sitting.after(ctrl_g).count("ferryman") == 2
   expect sitting.after("\r" + backspace).contains("already restored")
   expect sitting.after(ctrl_r) == ending
@@ -237,7 +232,7 @@ test "a slip stays in the gap, and Backspace mends it" {
   expect sitting.pressed_in() == "54 18 18 wool"
   expect screen.contains("frm weaver")
   _ = sitting.after(backspace.repeat(10) + "from weaver\r")
-  expect sitting.pressed_in() == "54 18 18 wool from weaver"
+  expect sitting.pressed_in() == bottom_line
 }
 
 test "a paste of several words stays in the gap" {
@@ -251,13 +246,13 @@ test "a paste of several words stays in the gap" {
 test "a number or a known word finds the guess that means the same" {
   var sitting = sit_at_gap()
   _ = sitting.after("fifty-four eighteen 18 fleece from Weaver?\r")
-  expect sitting.pressed_in() == "54 18 18 wool from weaver"
+  expect sitting.pressed_in() == bottom_line
 }
 
 test "a phrase of hers is found by any part of it, but not by more than it" {
   var sitting = sit_at_gap()
-  cells = sitting.state.game.readings().flat_map(read_as => read_as.cells())
-  wool = cells.first_where(cell => cell.gloss == :ink("wool")) else panic("she has read wool")
+  wool = sitting.state.game.cells().first_where(cell => cell.gloss == :ink("wool"))
+    else panic("she has read wool")
   sitting.state.game.write(wool.spot, "bales of wool")
 
   _ = sitting.after(each("wool ", "bales of wool ", "bal\r", "Of wool?\r"))
@@ -315,9 +310,6 @@ test "text finds a guess that has a question mark in the middle" {
   expect sitting.state.gap_text(0) == ""
 }
 
-// Returns the words under the groups in the tray, in a window of 80 by 24.
-fn tray_words(screen: Str) -> Text { screen.lines()[22].words().list().join(" ") }
-
 test "a gap finds a group by an older guess that's still in ink" {
   var sitting = sit_with_right_reading()
   [from] = sitting.state.game.notebook.guesses.filter(guess => guess.words == "from")
@@ -354,17 +346,12 @@ test "Space waits for a phrase that goes on in an older guess" {
   expect sitting.state.game.restoration[0] == [sitting.state.game.vocabulary()[0]]
 }
 
-// Returns the words under the group that the tray highlights.
-fn Sitting.highlighted(edit self) -> List<Text> {
-  @frame().runs()[22].filter(run => run.style.reverse).map(run => "{run.text.trim()}")
-}
-
 test "leaving a gap keeps its text, but not the group that she had highlighted" {
   var sitting = sit_down()
   _ = sitting.after("to" + down.repeat(3) + "total" + shift_tab + "to" + right)
-  expect sitting.highlighted() == ["total"]
+  expect highlighted(sitting.frame()) == ["total"]
   _ = sitting.after(down + up)
-  expect sitting.state.gap_text(0) == "to" and sitting.highlighted() == ["to"]
+  expect sitting.state.gap_text(0) == "to" and highlighted(sitting.frame()) == ["to"]
   _ = sitting.after("\r")
   expect sitting.state.game.restoration[0] == [sitting.state.game.vocabulary()[0]]
 }
@@ -464,24 +451,18 @@ test "Delete clears the text in a gap before it takes a group out" {
 }
 
 const will_wait = "The curator will wait until you press this text in or clear it."
-const top_gap = Spot { tablet: 10, line: 0, position: 0 }
-
-// Returns the keys that type into the three gaps, from the first tablet.
-fn in_gaps(top: Str, middle: Str, bottom: Str) -> Text {
-  shift_tab + top + down + middle + down + bottom
-}
 
 test "Ctrl-R presses in the last word of each gap, from any tablet" {
   var sitting = sit_with_right_reading()
   middle = each("potter\r", "potter")
-  screen = sitting.after(in_gaps("to ferryman", middle, "54 18 18 wool from weaver"))
+  screen = sitting.after(in_gaps("to ferryman", middle, bottom_line))
   expect not screen.contains("11✓")
   expect sitting.after(each("\t", "") + ctrl_r).contains("in 1 try")
 }
 
 test "the curator waits at the topmost gap whose text isn't a whole word" {
   var sitting = sit_with_right_reading()
-  screen = sitting.after(in_gaps("to ferry", "potter", "54 18 18 wool from weaver") + "\t" + ctrl_r)
+  screen = sitting.after(in_gaps("to ferry", "potter", bottom_line) + "\t" + ctrl_r)
   expect screen.contains(will_wait) and sitting.state.game.attempts == 0
   expect sitting.state.game.restoration[1..] == box.missing_text(sitting.state.game.box)[1..]
   expect sitting.state.cursor == top_gap and sitting.state.gap_text(0) == "ferry"
@@ -490,7 +471,7 @@ test "the curator waits at the topmost gap whose text isn't a whole word" {
 
 test "stray text holds up the tick and the verdict, but a space doesn't, and a win stays won" {
   var sitting = sit_with_right_reading()
-  _ = sitting.after(in_gaps("to ferryman\r", "potter\r", "54 18 18 wool from weaver\r"))
+  _ = sitting.after(answer_pressed)
   expect not sitting.after("xyz").contains("11✓")
   screen = sitting.after(ctrl_r)
   expect screen.contains(will_wait) and screen.contains("xyz")
@@ -564,7 +545,7 @@ test "Ctrl-Q doesn't ask if there's no work left" {
 
 test "once she has won she can still change a guess, and Ctrl-Q doesn't ask" {
   var sitting = sit_down()
-  sitting.press_all(box.missing_text(sitting.state.game.box))
+  game.press_answer(edit sitting.state.game)
   expect sitting.after(ctrl_r + "\roil\r").contains("You wrote “oil”")
   _ = sitting.after(ctrl_q)
   expect sitting.state.game.key is not none and sitting.session.has_quit()
@@ -573,31 +554,21 @@ test "once she has won she can still change a guess, and Ctrl-Q doesn't ask" {
 test "with a file, Ctrl-Q asks about a slip even after a win, a failed save or a resize" {
   var sitting = sit_down()
   sitting.state.storage = each(desk.Storage.file, :failing("the disk is full"))
-  sitting.press_all(box.missing_text(sitting.state.game.box))
+  game.press_answer(edit sitting.state.game)
   _ = sitting.after(each("", ctrl_r + "\r") + "to\r" + each("To", "to?"))
   sitting.session.resize(each((80, 24), (60, 20)))
   expect sitting.after(ctrl_q).contains("lose what you're typing?")
     and not sitting.session.has_quit()
 }
 
-// Returns the text under "This group" on a screen of 80 columns, unwrapped.
-pub fn side(screen: Str) -> Text {
-  rows =
-    screen.lines()[2..20].map(row => "{row[unicode.truncate(row, 80 - side_width, "").size..]}")
-  text = rows.join(" ").words().list().join(" ")
-  text.cut_text("This group").1 else ""
-}
-
-fn marked_tabs(screen: Str) -> Int { screen.lines()[0].count("!") }
-
 const unknown = "Not a word that the curator knows."
 
 test "the side says which word of a phrase the warnings went by" {
   var sitting = sit_with_right_reading()
   misread = sitting.after(down.repeat(3) + "adds up to\r")
-  expect side(misread).contains("Taken as “to”.") and marked_tabs(misread) == 11
+  expect side(misread).contains("Taken as “to”.") and tab_marks(misread).all(mark => mark == "!")
   mended = sitting.after("in all\r")
-  expect side(mended).contains("Taken as “total”.") and marked_tabs(mended) == 0
+  expect side(mended).contains("Taken as “total”.") and not tab_marks(mended).has("!")
 }
 
 test "the side says that a word is unknown, in ink and as a draft" {
@@ -609,7 +580,7 @@ test "the side says that a word is unknown, in ink and as a draft" {
   expect draft.contains(unknown) and draft.contains("“discarded” is a draft from tablet 5.")
 
   ink = sitting.after("\t".repeat(4) + to_tablet_5 + "minus\r")
-  expect side(ink).contains("Taken as “less”.") and marked_tabs(ink) == 0
+  expect side(ink).contains("Taken as “less”.") and not tab_marks(ink).has("!")
   expect side(sitting.after(to_tablet_8)).contains("Taken as “less”.")
 }
 
@@ -646,7 +617,7 @@ test "any guess is explained in full, wherever it shows, as the warnings take it
   padding: u8,
 ) {
   var sitting = sit_with_right_reading(number)
-  cells = sitting.state.game.readings().flat_map(read_as => read_as.cells())
+  cells = sitting.state.game.cells()
   spot = cells[place % cells.size].spot
   sitting.state.game.write(spot, wording.words + "?".repeat(3 * Int(padding)))
 
@@ -668,7 +639,7 @@ test "any guess is explained in full, wherever it shows, as the warnings take it
 // The last tablet has the longest note, and its commonest group has the longest list of tablets.
 test "the sentence fits on the fullest side, however long the guess is" (number: BoxNumber) {
   var sitting = sit_with_right_reading(number)
-  cells = sitting.state.game.readings().flat_map(read_as => read_as.cells())
+  cells = sitting.state.game.cells()
   commonest = cells
       .filter(cell => cell.spot.tablet == 10)
       .max_by(cell => cells.count(other => other.group == cell.group))
@@ -701,7 +672,7 @@ test "F1 shows the letter, and keeps a half-typed guess" {
 
 test "? and F1 do nothing in the list of signs or the ending" {
   var sitting = sit_down()
-  sitting.press_all(box.missing_text(sitting.state.game.box))
+  game.press_answer(edit sitting.state.game)
   screen = sitting.after(each(ctrl_g, ctrl_r))
   expect sitting.after(each("?", f1)) == screen
 }
@@ -754,7 +725,7 @@ type Progress = untouched | read | restored_blind | restored | one_short
 fn expect_answer_hidden(number: BoxNumber, progress: Progress, keys_typed: [Text]) {
   var real = sit_with_right_reading(number), twin = sit_down()
   if progress is :untouched | :restored_blind { real.state.game = Game.new(number) }
-  if progress is not :untouched | :read { real.press_all(box.missing_text(real.state.game.box)) }
+  if progress is not :untouched | :read { game.press_answer(edit real.state.game) }
   if progress is :one_short { real.state.game.smooth(2) }
   twin.state.game = game.with_other_answer(real.state.game)
 

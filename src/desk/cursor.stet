@@ -42,8 +42,9 @@ fn last_position(line: Line) -> Size {
 
 // Returns every spot where the surviving signs make the group under the cursor.
 pub fn Desk.copies(self) -> List<Spot> {
-  cells = @game.readings().flat_map(read_as => read_as.cells())
-  cells.filter(cell => cell.group == @group() and not cell.is_restored).map(cell => cell.spot)
+  @game.cells()
+    .filter(cell => cell.group == @group() and not cell.is_restored)
+    .map(cell => cell.spot)
 }
 
 // Goes to the next tablet that has this group, and wraps around.
