@@ -1,5 +1,6 @@
 import ./conflicts
 import ./harness { down, pasted, right, shift_tab, sit_down }
+import ./save
 
 test "a guess is taken as it's typed, even where it agrees with a known word" {
   (typed, known) = each(("o?il", "oil"), ("1?8", "18"), ("twenty? four", "twenty four"))
@@ -13,6 +14,22 @@ test "guesses agree if they read alike or mean the same" {
 
 test "any text agrees with itself, whichever comes first" (a: Text, b: Text) {
   expect agree(a, a) and agree(a, b) == agree(b, a)
+}
+
+test "guesses that differ only in how they're typed don't disagree, and stay as they were typed" {
+  var sitting = sit_down()
+  (first, second, do_agree) = each(
+    ("big? jar", "Big jar", true),
+    ("big jar", "big  jar", true),
+    ("caf\u{e9}", "cafe\u{301}", true),
+    ("caf\u{e9}", "cafe", false),
+    ("big jar", "bigjar", false),
+  )
+
+  screen = sitting.after(down + right + first + down + right + second + "\r")
+  expect screen.contains("!") != do_agree
+  expect screen.contains(" {first} ") and screen.contains(" {second} ")
+  expect save.words_in(save.encode(sitting.state)) == [first, second]
 }
 
 // The next tests draw a guess, and type it in two ways. In box 1, the word for oil is in lines 2
@@ -68,13 +85,15 @@ test "two ways of typing one guess never draw a warning about each other" (parts
   expect not are_marked_as_rivals(first, second)
 }
 
-test "a letter, an accent or a space more does draw one" (parts: List<Part>) {
+test "two guesses that differ by a letter, an accent or a space do draw a warning" (
+  parts: List<Part>,
+) {
   // With oil in them, they could agree by their meaning.
   (first, second) = both_ways(parts.filter(part => part.piece is not :oil))
   expect are_marked_as_rivals("az" + first, each("aze", "az\u{301}", "a z") + second)
 }
 
-test "in a gap, either way finds the other, though its first word is a guess too" (
+test "in a gap, either way of typing a guess finds it, though its first word is a guess too" (
   parts: List<Part>,
 ) {
   (first, second) = both_ways(parts)

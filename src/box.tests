@@ -155,7 +155,7 @@ test "the evidence is enough to work out every word, and the ending" (number: Bo
   expect is_won_by_deduction(number)
 }
 
-test "that holds for each of the first thousand boxes" {
+test "the evidence is enough to win each of the first thousand boxes" {
   for number in 1..=1000 { expect is_won_by_deduction(number) }
 }
 
@@ -198,7 +198,7 @@ fn fingerprint(numbers: [BoxNumber]) -> Text {
 
 // One box can't show two choices being swapped, if it happens to make both the same way. If this
 // fails, mend the code: a new hash would spoil the games that players have saved.
-test "nor does any other box, or its notes" {
+test "no box ever changes, and nor do its notes" {
   first_thousand = List.filled_by(1000, index => BoxNumber(index + 1))
   far_apart = List.filled_by(200, index => BoxNumber(max_number - 4999 * index))
   expect fingerprint(first_thousand + far_apart) == "f7a7e4bf020cb209"

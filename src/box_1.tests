@@ -5,7 +5,7 @@
 //     1 oil from priest
 //     1 1 oil from potter
 //     total 1 1 1
-import ./harness { down, right, shift_tab }
+import ./harness { Sitting, down, right, shift_tab, sit_with_right_reading }
 import ./notebook { Spot }
 
 pub const first_spot = Spot { tablet: 0, line: 0, position: 0 }
@@ -30,3 +30,20 @@ pub const answer_typed = in_gaps("to ferryman", "potter", bottom_line)
 
 // These press the last words in too.
 pub const answer_pressed = in_gaps("to ferryman\r", "potter\r", bottom_line + "\r")
+
+// The cursor is in the last tablet's third line, which is all gap.
+pub fn sit_at_gap() -> Sitting {
+  var sitting = sit_with_right_reading()
+  _ = sitting.after(shift_tab + down + down)
+  sitting
+}
+
+// Returns her words for the groups that she has pressed into that line.
+pub fn pressed_in(sitting: Sitting) -> Text {
+  sitting.state.game.restoration[2]
+    .map(group => "{sitting.state.game.notebook.draft(group).words()}")
+    .join(" ")
+}
+
+pub const will_wait = "The curator will wait until you press this text in or clear it."
+pub const not_found = "You haven't read any group that way. A number goes in one sign at a time."

@@ -94,14 +94,14 @@ test "a note about one lot is contradicted only when no line is left for it" {
     == ["1 As you read it, no line can be the note's 2 jars of oil from the baker."]
 }
 
-test "so is a note about goods that couldn't be counted" {
+test "a note about uncounted goods is contradicted only when no line is left for it" {
   noted = [clay("hut; comb pin pin net; tree pin fork; pin pin pin", [:lot(:oil, none, :baker)])]
   expect warnings(noted, each("pin=9", "net=salt", "net=salt tree=baker"), :note) == []
   expect warnings(noted, "net=salt tree=potter", :note)
     == ["1 As you read it, no line can be the note's oil from the baker."]
 }
 
-test "so is a note about spoiled goods" {
+test "a note about spoiled goods is contradicted only when no line is left for it" {
   noted = [clay("hut; pin pin pin net; flag pin net; pin pin", [:spoiled(:oil, 1)])]
   expect warnings(noted, "pin=1 net=oil", :note) == []
   expect warnings(noted, "net=wool", :note)

@@ -243,11 +243,11 @@ test "the margins and the tabs follow her own reading, right or wrong" (
 }
 
 // A drawn reading is seldom right enough for a tick.
-test "they follow a right reading, whichever gaps are filled" {
+test "the margins and the tabs follow a right reading, whichever gaps are filled" {
   expect_margins_and_tabs(1, [], [each(false, true), each(false, true), each(false, true)])
 }
 
-test "they follow a right reading, whichever gap has text left in it" {
+test "the margins and the tabs follow a right reading, whichever gap has text left in it" {
   waiting = Map.of_pairs([(Size(each(0..3)), Text(each("x", " ", " 18")))])
   expect_margins_and_tabs(1, [], [true, true, true], waiting)
 }

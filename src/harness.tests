@@ -1,4 +1,5 @@
 // Types into the view and reads its screen, with no terminal.
+import random
 import extra/term_ui as ui
 import extra/tui
 import ./box { BoxNumber }
@@ -63,6 +64,16 @@ pub table Press | keys: Str {
   fill_gap      | "\r\r\r\r\r\r\r\r\r\r"
 }
 
+// Returns some keys for the whole program, of which about a third tie or untie.
+pub fn any_keys(seed: Int) -> List<Text> {
+  var rng = random.new(seed)
+  choices =
+    Press.all.map(press => "{press.keys}") + List.filled(6, Text(ctrl_t)) + [ctrl_u, ctrl_u, "?"]
+  var typed: List<Text> = [if rng.below(2) == 0 { shift_tab } else { "" }]
+  for _ in 0..30 { typed.push(choices[rng.below(choices.size)]) }
+  typed
+}
+
 pub data Sitting { state: Desk, session: ui.Session }
 
 pub fn sit_down(size: (Int, Int) = (80, 24)) -> Sitting {
@@ -95,3 +106,8 @@ pub fn sit_with_right_reading(number: BoxNumber = 1) -> Sitting {
 
 // Returns the words of all her guesses, with the oldest first.
 pub fn Sitting.words(self) -> List<Text> { game.guessed_words(@state.game) }
+
+// Returns how many groups each line of a tablet has.
+pub fn Sitting.group_counts(self, index: Size) -> List<Int> {
+  @state.game.readings()[index].lines.map(line => line.cells.size)
+}

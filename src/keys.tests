@@ -1,258 +1,74 @@
-// These tests press keys in the gaps of box 1, and follow what becomes of the player's text.
-import unicode
+// These tests press keys that have no job of their own, and any keys at all.
+import ./box { BoxNumber }
+import ./box_1 { to_oil }
 import ./game { Game }
-import ./notebook { Spot }
-import ./scholar
-import ./script { Group }
-import ./tray { Tray }
+import ./harness {
+  Press, any_keys, ctrl_h, ctrl_l, ctrl_t, ctrl_u, end_key, escape, shift_tab, sit_down,
+}
+import ./save
 
-// Every group is read rightly, some in a phrase, except that the baker is left unread. The group
-// for "from" has a later guess as well.
-fn deciphered() -> Game {
-  var current = scholar.read_rightly(1)
-  for guess in copy current.notebook.guesses {
-    match guess.words {
-      "baker" => current.write(guess.spot, "")
-      "wool" => current.write(guess.spot, "Bales of wool")
-      "total" => current.write(guess.spot, "in all")
-      else => {}
+// End, Ctrl-U and Ctrl-L are keys that a player's hands bring from a shell.
+test "a key that the game has no use for leaves a half-typed guess open" {
+  var sitting = sit_down()
+  stray = each(end_key, ctrl_u, ctrl_l)
+  expect sitting.after("jars of" + stray + " oil\r").contains("You wrote “jars of oil”")
+  expect sitting.after("x" + stray + escape).contains("You wrote “jars of oil”")
+}
+
+test "Ctrl-H is Backspace, under a group and in a gap" {
+  var sitting = sit_down()
+  expect sitting.after("oils\r" + ctrl_h + "\r").contains("You wrote “oil”")
+  _ = sitting.after(shift_tab + "oil ")
+  expect sitting.state.game.restoration[0] == [sitting.state.game.vocabulary()[0]]
+  _ = sitting.after(ctrl_h)
+  expect sitting.state.game.restoration[0].is_empty()
+}
+
+test "an ordinary game ignores the keys for ties" {
+  var sitting = sit_down()
+  before = sitting.after(each("", to_oil, to_oil + "oi", shift_tab + "xyz"))
+  expect sitting.after(each(ctrl_t, ctrl_u)) == before and sitting.state.game.ties.is_empty()
+}
+
+test "no keys at any size lose the cursor, or a game that can be saved" (
+  presses: List<Press>,
+  columns: u8,
+  rows: u8,
+  starts_at_end: Bool,
+) {
+  var sitting = sit_down((60 + columns % 80, 20 + rows % 20))
+  if starts_at_end { _ = sitting.after(shift_tab) }
+  for press in presses.first_items(40) {
+    _ = sitting.after(press.keys)
+    cursor = sitting.state.cursor
+    line = sitting.state.game.box.tablets()[cursor.tablet].lines[cursor.line]
+    expect cursor.position < line.groups.size + if line.is_broken { 1 } else { 0 }
+    if sitting.state.open_guess is not none { expect sitting.state.group() is not none }
+
+    // Only the gap that she's in can have an empty tray, or a highlight that has moved.
+    for row, open in sitting.state.trays {
+      is_there = sitting.state.group() is none and cursor.line == row
+      expect is_there or (not open.query.is_empty() and open.index == 0)
     }
   }
 
-  from = current.cells().first_where(cell => cell.gloss == :draft("from"))
-    else panic("she has read from")
-  current.write(from.spot, "via")
-  current
+  expect save.decode(save.encode(sitting.state)).game == sitting.state.game
 }
 
-table Word | text: Str {
-  sign     | "18"
-  signless | "90"
-  spelled  | "fifty-four"
-  goods    | "wool"
-  synonym  | "Fleece"
-  phrase   | "bales of"
-  link     | "from"
-  slip     | "frm"
-  unread   | "baker"
-  dash     | "-"
-  doubt    | "?"
-  wide     | "漢"
-}
-
-// Returns the guess that a number or a single known word means the same as.
-table same_as(word: Str) -> Str? {
-  "fifty-four" => "54"
-  "fleece"     => "bales of wool"
-  "-"          => "less"
-  else         => none
-}
-
-// Returns true if a guess accounts for all of the text, so that its group can take the text's
-// place.
-fn covers(guess: Str, text: Str) -> Bool {
-  (words, bare) = (guess.lower_ascii(), text.lower_ascii().trim_chars(ascii_set("? ")))
-  if bare.is_empty() {
-    words.contains(text)
-  } else {
-    is_whole = bare.replace("?", "").words().list().join(" ") == words
-    is_whole or words.contains(bare) or same_as(bare) == words
-  }
-}
-
-fn is_covered(state: Desk, group: Group, text: Str) -> Bool {
-  state.game.notebook.guesses.any(guess => guess.group == group and covers(guess.words, text))
-}
-
-table Command | key: Key   | mods: Mods {
-  up          | :up        | :plain
-  down        | :down      | :plain
-  left        | :left      | :plain
-  right       | :right     | :plain
-  home        | :home      | :plain
-  list        | :char('g') | :ctrl
-  submit      | :char('r') | :ctrl
-  everywhere  | :char('e') | :ctrl
-  take_back   | :char('o') | :ctrl
-  quit        | :char('q') | :ctrl
-}
-
-type Step =
-  | keyed(Word)
-  | pasted(Word)
-  | space
-  | enter
-  | backspace
-  | escape
-  | delete
-  | fill_line
-  | command(Command)
-  | visit_tablet
-  | read_letter
-
-fn keystrokes(text: Str) -> List<Event> { text.char_list().map(c => Event.key(:char(c), :plain)) }
-
-fn Step.events(self) -> List<Event> {
-  match self {
-    :keyed(word) => keystrokes(word.text)
-    :pasted(word) => [:paste(" {word.text}")]
-    :space => keystrokes(" ")
-    :enter => [:key(:enter, :plain)]
-    :backspace => [:key(:backspace, :plain)]
-    :escape => [:key(:escape, :plain)]
-    :delete => [:key(:delete, :plain)]
-    :fill_line => keystrokes("1 ".repeat(9))
-    :command(which) => [:key(which.key, which.mods)]
-    :visit_tablet => [:key(:tab, :plain), :key(:tab, :shift)]
-    :read_letter => [:key(:function(1), :plain), :key(:escape, :plain)]
-  }
-}
-
-fn is_in_gap(state: Desk) -> Bool { state.page is :tablets and state.group() is none }
-
-fn typed_in_gap(state: Desk) -> Text {
-  if state.tray() is some(open) { open.query } else { "" }
-}
-
-// Returns what a gap should hold after an event that presses no group in.
-fn edited(text: Str, event: Event) -> Text {
-  match event {
-    :key(:char(c), :plain) => "{text}{c}"
-    :paste(more) => text + more
-    :key(:backspace, _) => unicode.first_graphemes(text, text.char_count() - 1)
-    :key(:escape | :delete, _) => ""
-    else => text
-  }
-}
-
-// Sends an event to the gap under the cursor, which should hold `text`, and brings that up to date.
-fn handle_in_gap(edit state: Desk, event: Event, edit text: Text) {
-  // The tray is opened first, since a closed one ignores a space and takes ? as a call for help.
-  if state.is_browsing() { _ = handle(edit state, :key(:enter, :plain)) }
-  row = state.cursor.line
-  before = copy state.game.restoration[row]
-  _ = handle(edit state, event)
-
-  after = state.game.restoration[row]
-  if after.size > before.size {
-    expect after[..after.size - 1] == before
-    expect text.is_empty() or is_covered(state, after[before.size], text)
-    text = ""
-  } else {
-    expect after == before or (text.is_empty() and event is :key(:backspace | :delete, _))
-    text = edited(text, event)
-  }
-}
-
-fn go_to_gap(edit state: Desk, row: Size) {
-  state.keep_typed_text()
-  state.cursor = Spot {
-    tablet: 10,
-    line: row,
-    position: state.game.box.broken.lines[row].groups.size,
-  }
-}
-
-// Returns the groups that a gap would have if she went there and pressed Space.
-fn after_space(take state: Desk, row: Size) -> List<Group> {
-  if not is_in_gap(state) or state.cursor.line != row { go_to_gap(edit state, row) }
-  _ = handle(edit state, :key(:char(' '), :plain))
-  state.game.restoration[row]
-}
-
-// Presses Ctrl-R when the gaps hold `texts`, checks the reply, and brings those up to date.
-fn ask_curator(edit state: Desk, edit texts: List<Text>) {
-  before = copy state
-  _ = handle(edit state, :key(:char('r'), :ctrl))
-  restored = state.game.restoration
-  for row, edit text in texts {
-    expect restored[row] == after_space(before, row)
-    if restored[row] != before.game.restoration[row] {
-      expect is_covered(state, restored[row][restored[row].size - 1], text)
-      text = ""
-    }
-
-    expect state.gap_text(row) == text
+test "no keys at any size lose the cursor, or an unspaced game that can be saved" (
+  number: BoxNumber,
+  seed: Int,
+  columns: u8,
+  rows: u8,
+) {
+  var sitting = sit_down((80 + columns % 60, 24 + rows % 16))
+  sitting.state.game = Game.new(number, is_unspaced: true)
+  for typed in any_keys(seed) {
+    _ = sitting.after(typed)
+    cursor = sitting.state.cursor
+    line = sitting.state.game.line_at(cursor)
+    expect cursor.position < line.groups.size + if line.is_broken { 1 } else { 0 }
   }
 
-  unfinished = texts.find_where(text => not text.is_blank())
-  is_judged = unfinished is none and restored[..3].all(groups => not groups.is_empty())
-  is_won = is_judged and restored == box.missing_text(state.game.box)
-  expect state.game.attempts == before.game.attempts + if is_judged { 1 } else { 0 }
-  expect (state.game.key is not none) == is_won
-  expect state.notice.contains("doesn't fit") == (is_judged and not is_won)
-  expect state.notice.contains("will wait") == (unfinished is not none)
-  if unfinished is some(row) {
-    expect is_in_gap(state) and state.cursor.line == row
-  } else {
-    expect state.cursor == before.cursor
-  }
-}
-
-test "text leaves a gap only if she erases it, or for a guess that covers it" (steps: List<Step>) {
-  var texts = List.filled(3, Text())
-  var state = Desk {
-    game: deciphered(),
-    page: :tablets,
-    cursor: Spot { tablet: 10, line: 2, position: 0 },
-  }
-
-  for step in steps.first_items(40) {
-    // Anywhere else, typing would change her guesses.
-    if not is_in_gap(state) and step is not :command(_) { continue }
-    for event in step.events() {
-      row = state.cursor.line
-      if state.page is :tablets and event is :key(:char('r'), :ctrl) {
-        ask_curator(edit state, edit texts)
-      } else if is_in_gap(state) {
-        handle_in_gap(edit state, event, edit texts[row])
-      } else {
-        _ = handle(edit state, event)
-      }
-
-      if is_in_gap(state) { expect typed_in_gap(state) == texts[state.cursor.line] }
-    }
-  }
-}
-
-// The ways in which she may leave a gap.
-type Leftover = untouched | right | last_word | half_word | extra_word | slip | spaces | no_room
-
-// Fills a gap, and returns the text that's left in it.
-fn leave_gap(edit state: Desk, row: Size, leftover: Leftover) -> Text {
-  missing = box.missing_text(state.game.box)[row]
-  last_word = box.meaning(state.game.box, missing[missing.size - 1])
-  (count, text) = match leftover {
-    :untouched => (0, Text())
-    :right => (missing.size, "")
-    :last_word => (missing.size - 1, last_word)
-    :half_word => (missing.size - 1, last_word.first_bytes(4))
-    :extra_word | :no_room => (missing.size, "18")
-    :slip => (missing.size, "frm")
-    :spaces => (missing.size, "  ")
-  }
-
-  for group in missing[..count] { state.game.press(row, group) }
-  while leftover is :no_room {
-    state.game.press(row, state.game.vocabulary()[0]) catch :no_room { break }
-  }
-
-  go_to_gap(edit state, row)
-  state.trays[row] = Tray { query: text }
-  text
-}
-
-test "however she leaves the gaps, the curator judges all that's in them, or waits" {
-  read = scholar.read_rightly(1)
-  top = each(Leftover.all)
-  for middle in Leftover.all {
-    for bottom in Leftover.all {
-      var state = Desk { game: read, page: :tablets }, texts = List<Text>()
-      for row, leftover in [top, middle, bottom] {
-        texts.push(leave_gap(edit state, row, leftover))
-      }
-
-      ask_curator(edit state, edit texts)
-    }
-  }
+  expect save.decode(save.encode(sitting.state)).game == sitting.state.game
 }

@@ -104,7 +104,7 @@ test "the tray and Space go by all of her ink, and by nothing else" (moves: List
   expect_tray_follows_ink(moves)
 }
 
-test "they do for any two guesses for one group, beside an older and a latest for others" {
+test "the tray and Space go by any two guesses for one group, beside guesses for others" {
   first = each(Wording.all)
   for second in Wording.all {
     expect_tray_follows_ink([

@@ -1,24 +1,17 @@
-// These tests type into an unspaced game, in box 1.
+// These tests play unspaced games through to the ending. desk/grouping.tests has the two keys for
+// ties, and unspaced_model.tests has long random games.
 import random
 import extra/tui { Run }
 import ./box { BoxNumber }
 import ./box_1 { answer_pressed, answer_typed, bottom_line, to_oil, top_gap }
-import ./desk { Desk }
 import ./game { Game }
 import ./harness {
   Press, Sitting, backspace, ctrl_e, ctrl_f, ctrl_g, ctrl_q, ctrl_r, ctrl_t, ctrl_u, delete, down,
   escape, left, page_down, page_up, right, shift_tab, sit_down, sit_unspaced,
   sit_with_right_reading, up,
 }
-import ./notebook { Gloss, Spot }
 import ./on_screen { side, sign_at }
-import ./save
 import ./script { Group, Sign }
-
-// Returns how many groups each line of a tablet has.
-fn Sitting.group_counts(self, index: Size) -> List<Int> {
-  @state.game.readings()[index].lines.map(line => line.cells.size)
-}
 
 test "at first every sign is a group of its own" {
   var sitting = sit_unspaced()
@@ -44,119 +37,6 @@ test "only an unspaced game's title bar says so, and it still has room for every
   expect title.contains("box 999999, unspaced")
     and title.ends_with(" 1  2  3  4  5  6  7  8  9  10  11")
   expect not ordinary.after("").contains("unspaced")
-}
-
-// Returns what shows under each group that isn't blank, after its tablet and line.
-fn Sitting.glosses(self) -> List<Text> {
-  @state.game.cells().filter(cell => cell.gloss is not :blank).map(cell => {
-    kind = if cell.gloss is :ink(_) { "ink" } else { "draft" }
-    "{cell.spot.tablet + 1}.{cell.spot.line + 1} {kind} {cell.gloss.words()}"
-  })
-}
-
-fn Sitting.shows(self, start: Str, words: Str) -> Bool {
-  @glosses().any(gloss => gloss.starts_with(start) and gloss.ends_with(words))
-}
-
-test "a tie spreads to every tablet, and a half-typed guess stays open" {
-  var sitting = sit_unspaced()
-  screen = sitting.after(to_oil + "oi" + ctrl_t + "l\r")
-  expect sitting.group_counts(0) == [3, 5, 6, 5]
-  expect side(screen).contains("Seen 5 times, on tablets 1, 3, 7, 9.")
-  expect sitting.glosses().map(gloss => "{gloss.cut('.').0} {gloss.cut(' ').1 else ""}")
-    == ["1 ink oil", "1 draft oil", "3 draft oil", "7 draft oil", "9 draft oil"]
-
-  opened = sitting.state.game.box
-  some([_, ending]) = sitting.state.group() else panic("oil has two signs")
-  wool = opened.intact[3].lines
-      .flat_map(line => line.groups)
-      .first_where(word => box.meaning(opened, word) == "wool")
-    else panic("tablet 4 has wool")
-  expect wool[1] == ending
-  expect sitting.state.game.tablets[3].lines.any(line => line.groups.has([wool[0]]))
-}
-
-test "a guess is set aside while its signs aren't one group, and then comes back" {
-  var sitting = sit_unspaced()
-  apart = sitting.after(to_oil + "oil" + right + "jar" + left)
-  expect sitting.shows("4.", "draft jar")
-
-  expect sitting.after(ctrl_t).contains("2 guesses are set aside") and sitting.glosses() == []
-  joined = sitting.after("olive oil\r")
-  expect sitting.after(ctrl_u).contains("1 guess is set aside")
-  expect sitting.after(right + left) == apart and sitting.shows("4.", "draft jar")
-  expect sitting.after(ctrl_t + right + left) == joined
-}
-
-test "the count leaves out guesses that were aside already, and isn't given if it's none" {
-  var sitting = sit_unspaced()
-  expect not sitting.after(to_oil + ctrl_t + ctrl_u).contains("aside")
-  expect sitting.after("oil\r" + ctrl_t + "olive oil\r" + ctrl_t).contains("1 guess is set aside")
-}
-
-test "a guess stays under its own signs when a tie before it changes the line" {
-  var sitting = sit_unspaced()
-  _ = sitting.after(down + right.repeat(3) + "from" + left + left + ctrl_t + right)
-  expect sitting.state.cursor == Spot { tablet: 0, line: 1, position: 2 }
-  expect sitting.state.gloss() == :ink("from")
-}
-
-test "a guess that's set aside doesn't spread, warn or find a group, and no key changes it" {
-  var sitting = sit_unspaced()
-  _ = sitting.after(to_oil + right + "salt\r")
-  expect sitting.after("").contains("Only oil was found")
-  expect not sitting.after(left + ctrl_t + "x\r" + delete).contains("!")
-  expect sitting.after(shift_tab + "salt").contains("You haven't read any group that way")
-
-  // The same sign is still a group on tablet 4, at the end of the word for wool.
-  _ = sitting.after(escape + "\t")
-  ending = sitting.state.game.notebook.guesses[0].group
-  cells = sitting.state.game.readings()[3].cells()
-  sitting.state.cursor =
-    (cells.first_where(cell => cell.group == ending) else panic("it's there")).spot
-  _ = sitting.after("bale" + ctrl_e + shift_tab.repeat(3) + to_oil + ctrl_u)
-  expect sitting.shows("1.2", "ink salt") and sitting.shows("1.3", "draft bale")
-}
-
-test "an empty guess that's open doesn't erase one that comes back" {
-  var sitting = sit_unspaced()
-  _ = sitting.after(to_oil + "oil\r" + ctrl_t + "\r" + ctrl_u + right + left)
-  expect sitting.state.gloss() == :ink("oil")
-}
-
-table Futile      | keys: Text              | key: Str | reason: Str {
-  round           | down                    | ctrl_t   | "Round signs can't be tied"
-  before_round    | down.repeat(3) + right  | ctrl_t   | "Round signs can't be tied"
-  last_on_line    | right + right           | ctrl_t   | "the end of a line"
-  not_tied        | to_oil                  | ctrl_u   | "no ties to undo"
-  half_typed      | to_oil + "oi"           | ctrl_u   | "no ties to undo"
-  before_gap      | shift_tab + down + left | ctrl_t   | "the edge of the break"
-  tie_in_gap      | shift_tab + "xyz"       | ctrl_t   | "in a gap"
-  untie_in_gap    | shift_tab + "xyz"       | ctrl_u   | "in a gap"
-  in_an_empty_gap | shift_tab + down        | ctrl_t   | "in a gap"
-}
-
-test "a key that can do nothing changes nothing, and says why" {
-  var sitting = sit_unspaced()
-  futile = each(Futile.all)
-  _ = sitting.after(futile.keys)
-  before = copy sitting.state
-  expect sitting.after(futile.key).contains(futile.reason)
-  expect Desk { ..sitting.state, notice: "" } == before
-}
-
-test "a group that's seen once says so, and Ctrl-F stays on it" {
-  var sitting = sit_unspaced()
-
-  // "from" is tied to the sign after it everywhere but at the edge of the break.
-  screen = sitting.after(down + right.repeat(3) + ctrl_t + shift_tab + down + left)
-  expect side(screen) == " Seen once, on tablet 11." and sitting.after(ctrl_f) == screen
-}
-
-test "an ordinary game ignores the keys for ties" {
-  var sitting = sit_down()
-  before = sitting.after(each("", to_oil, to_oil + "oi", shift_tab + "xyz"))
-  expect sitting.after(each(ctrl_t, ctrl_u)) == before and sitting.state.game.ties.is_empty()
 }
 
 // Ties each of the scribes' words and inks its meaning where it first appears, all by keys. It ends
@@ -349,7 +229,10 @@ test "the tray and Ctrl-G have 22 groups at first, and 31 once the oil is tied o
   later.expect_every_group_whole()
 }
 
-test "they show every group whole, whatever she has tied" (number: BoxNumber, density: u8) {
+test "the tray and Ctrl-G show every group whole, whatever she has tied" (
+  number: BoxNumber,
+  density: u8,
+) {
   var sitting = sit_unspaced(number), rng = random.new(number)
   for _ in 0..2 * Int(density) {
     cells = sitting.state.game.cells()
@@ -386,76 +269,10 @@ test "after a win, Ctrl-G has the scribes' words, and her guess if it's for exac
   }
 }
 
-test "with no file, Ctrl-Q asks before it drops a tie or a guess that's set aside" {
-  var sitting = sit_unspaced()
-  (typed, is_asked) =
-    each((ctrl_t, true), (ctrl_t + "oil\r" + ctrl_u, true), (ctrl_t + ctrl_u, false))
-  expect sitting.after(to_oil + typed + ctrl_q).contains("lose your guesses?") == is_asked
-  expect sitting.session.has_quit() != is_asked
-}
-
-test "only an unspaced game's letter explains ties, and the whole of it fits" {
-  var unspaced = sit_unspaced(), ordinary = sit_down()
-  (letter, usual) = (unspaced.after("?"), ordinary.after("?"))
-  expect letter.contains("Ctrl-T") and letter.contains("Ctrl-U") and letter.contains("one group.")
-  expect usual.words().all(word => letter.contains(word)) and not letter.contains("…")
-  expect letter.contains("Ctrl-Q  quit") and not usual.contains("Ctrl-T")
-}
-
 test "only an ordinary game's ending mentions the option" {
   var unspaced = sit_with_scribes_words(), ordinary = sit_with_right_reading()
   (ending, usual) =
     (unspaced.after(answer_pressed + ctrl_r), ordinary.after(answer_pressed + ctrl_r))
   expect usual.contains("--unspaced") and not usual.contains("…")
   expect ending.lines()[..18] == usual.lines()[..18] and not ending.contains("--unspaced")
-}
-
-// Returns some keys for the whole program, of which about a third tie or untie.
-fn any_keys(seed: Int) -> List<Text> {
-  var rng = random.new(seed)
-  choices =
-    Press.all.map(press => "{press.keys}") + List.filled(6, Text(ctrl_t)) + [ctrl_u, ctrl_u, "?"]
-  var typed: List<Text> = [if rng.below(2) == 0 { shift_tab } else { "" }]
-  for _ in 0..30 { typed.push(choices[rng.below(choices.size)]) }
-  typed
-}
-
-// Types the same keys in two games that differ only in where the scribes' words end.
-fn expect_word_ends_hidden(number: BoxNumber, keys_typed: [Text]) {
-  var real = sit_unspaced(number), twin = sit_down()
-  twin.state.game = game.with_other_words(real.state.game)
-  for typed in keys_typed {
-    _ = real.after(typed)
-    _ = twin.after(typed)
-    expect real.frame().runs() == twin.frame().runs()
-    expect save.encode(real.state) == save.encode(twin.state)
-  }
-}
-
-test "until she wins, no page, tablet or file depends on where the words end, and nor does a no" {
-  tour = List.filled(10, down + right + ctrl_t + "x" + down + "\t")
-  gaps: List<Text> = ["\r", "\r", down, "\r\r", down, "x ", ctrl_r, up, left, ctrl_t, ctrl_u]
-  expect_word_ends_hidden(1, tour + gaps + [ctrl_f, ctrl_g, right, "\r", "?"])
-}
-
-test "that holds in any box, for any keys" (number: BoxNumber, seed: Int) {
-  expect_word_ends_hidden(number, any_keys(seed).first_items(16))
-}
-
-test "no keys at any size lose the cursor, or an unspaced game that can be saved" (
-  number: BoxNumber,
-  seed: Int,
-  columns: u8,
-  rows: u8,
-) {
-  var sitting = sit_down((80 + columns % 60, 24 + rows % 16))
-  sitting.state.game = Game.new(number, is_unspaced: true)
-  for typed in any_keys(seed) {
-    _ = sitting.after(typed)
-    cursor = sitting.state.cursor
-    line = sitting.state.game.line_at(cursor)
-    expect cursor.position < line.groups.size + if line.is_broken { 1 } else { 0 }
-  }
-
-  expect save.decode(save.encode(sitting.state)).game == sitting.state.game
 }

@@ -1,12 +1,9 @@
 // These tests press Ctrl-O, in box 1.
-import ./box
-import ./box_1 { answer_typed, bottom_line, first_spot, oil_spot, to_oil }
-import ./desk { Desk }
-import ./harness {
+import ../box_1 { answer_typed, bottom_line, first_spot, oil_spot, to_oil }
+import ../harness {
   Press, Sitting, backspace, ctrl_e, ctrl_f, ctrl_g, ctrl_o, ctrl_q, ctrl_r, ctrl_t, ctrl_u, delete,
   down, escape, f1, left, page_down, right, shift_tab, sit_down, sit_unspaced,
 }
-import ./notebook { Gloss, Notebook, Spot }
 
 const taken_back = "Taken back."
 const nothing_left = "Nothing to take back."
@@ -99,20 +96,14 @@ test "the ending ignores Ctrl-O, and a guess that's taken back after a win leave
   expect sitting.after(ctrl_r) == ending
 }
 
-test "the letter, Ctrl-G and the question about quitting ignore it too" {
+test "the letter, Ctrl-G and the question about quitting ignore Ctrl-O" {
   var sitting = sit_down()
   screen = sitting.after("to\r" + each("?", ctrl_g, ctrl_q))
   before = copy sitting.state
   expect sitting.after(ctrl_o) == screen and sitting.state == before
 }
 
-test "the letter lists it, and still fits, in both kinds of game" {
-  var sitting = if each(false, true) { sit_unspaced() } else { sit_down() }
-  letter = sitting.after("?")
-  expect letter.contains("Ctrl-O  take back a slip    Ctrl-Q  quit\n") and not letter.contains("…")
-}
-
-test "it cancels any guess that's open just as Esc does, even a blank or unedited one" {
+test "Ctrl-O cancels any guess that's open just as Esc does, even a blank or unedited one" {
   var sitting = sit_down(), escaping = sit_down()
   typed = "to\r" + each("x", "\r", backspace.repeat(2), right + "\r")
   expect sitting.after(typed + ctrl_o) == escaping.after(typed + escape)
