@@ -1,4 +1,4 @@
-import ./notebook { Guess, Notebook, Spot }
+import ./notebook { Guess, Notebook }
 import ./script { Group, Sign }
 import ./tablet { Line, Tablet }
 

@@ -7,7 +7,7 @@ import ./game { Game }
 import ./harness { Sitting, ctrl_g, ctrl_r, down, right, shift_tab }
 import ./harness { sit_down, sit_with_right_reading }
 import ./on_screen { highlighted, sign_at, tab_marks, text_of }
-import ./script { Group, Sign }
+import ./script { Group }
 import ./tray { Tray }
 
 type English = List<List<Text>>

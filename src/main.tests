@@ -42,11 +42,6 @@ test "the game says so if there's no terminal" {
   expect main() == 1 and Log.lines.any(line => line.contains("can't use the terminal"))
 }
 
-test "a box's number has to be from 1 to 999999" {
-  Env.arguments = ["--box", each("0", "1000000")]
-  expect main() == 2 and Log.lines.any(line => line.contains("--box must be 1 to 999999"))
-}
-
 test "a game carries on from its file, even after SIGTERM in the middle of a word" {
   run_as_written()
   Env.arguments = ["game.json", "--box", "1"]

@@ -6,12 +6,11 @@ import ./box { BoxNumber }
 import ./box_1 { answer_pressed, answer_typed, bottom_line, to_oil, top_gap }
 import ./game { Game }
 import ./harness {
-  Press, Sitting, backspace, ctrl_e, ctrl_f, ctrl_g, ctrl_q, ctrl_r, ctrl_t, ctrl_u, delete, down,
-  escape, left, page_down, page_up, right, shift_tab, sit_down, sit_unspaced,
-  sit_with_right_reading, up,
+  Sitting, backspace, ctrl_g, ctrl_r, ctrl_t, ctrl_u, down, escape, left, page_down, page_up, right,
+  shift_tab, sit_down, sit_unspaced, sit_with_right_reading, up,
 }
 import ./on_screen { side, sign_at }
-import ./script { Group, Sign }
+import ./script { Group }
 
 test "at first every sign is a group of its own" {
   var sitting = sit_unspaced()

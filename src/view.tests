@@ -1,12 +1,8 @@
 // These tests read what the view draws: the window, the guesses, the warnings and the side.
 import ./box { BoxNumber }
 import ./game { Game }
-import ./harness {
-  Press, Sitting, backspace, ctrl_e, ctrl_f, ctrl_g, ctrl_h, ctrl_l, ctrl_q, ctrl_r, ctrl_u, delete,
-  down, end_key, escape, f1, home, left, page_down, page_up, pasted, right, shift_tab, sit_down,
-  sit_with_right_reading, up,
-}
-import ./on_screen { highlighted, side, tab_marks, tray_words }
+import ./harness { Sitting, delete, down, right, shift_tab, sit_down, sit_with_right_reading, up }
+import ./on_screen { side, tab_marks }
 
 test "a tablet is shown with its note" {
   var sitting = sit_down()
