@@ -30,6 +30,7 @@ pub type TabletBox {
   // A line shows a gap just where something is missing.
   claim has_gaps_for(@broken, @missing)
   claim every line in @missing { has_signs(line) }
+  claim @broken.has_no_empty_group() and every whole in @intact { whole.has_no_empty_group() }
 
   // **Every total is right,** when the signs on the clay are read with the one key to the box.
   claim every whole in @intact { @key.adds_up(text_of(whole)) }
@@ -123,7 +124,7 @@ fn break_corner(take whole: Tablet) -> (Tablet, Restoration) {
   claim mended(result.0, result.1) == text_of(old whole)
   claim has_gaps_for(result.0, result.1)
   claim if every line in (old whole).lines { has_signs(line.groups) } {
-    every line in result.1 { has_signs(line) }
+    result.0.has_no_empty_group() and every line in result.1 { has_signs(line) }
   }
 
   var missing = Restoration()

@@ -2,6 +2,7 @@ import codec
 import sha256
 import ./conflicts
 import ./notebook { Guess, Notebook }
+import ./places
 import ./reading
 import ./scholar
 import ./ties
@@ -130,8 +131,9 @@ test "right guesses draw no warning, in whatever order they're made" (number: Bo
   var cells = reading.all_cells(reading.read_all(box.tablets(), book, box.missing))
   rng.shuffle(edit cells)
   for cell in cells {
-    if cell.is_restored or book.latest_for(cell.group) is not none { continue }
-    book.write(Guess { spot: cell.spot, group: cell.group, words: meaning(box, cell.group) })
+    if book.latest_for(cell.group) is not none { continue }
+    anchor = places.anchor_of(box.tablets(), cell.spot) else continue
+    book.write(Guess { anchor, group: cell.group, words: meaning(box, cell.group) })
     readings = reading.read_all(box.tablets(), book, box.missing)
     for conflict in conflicts.find(readings) {
       expect conflict.ground is :total

@@ -6,7 +6,7 @@
 //     1 1 oil from potter
 //     total 1 1 1
 import ./harness { Sitting, down, right, shift_tab, sit_with_right_reading }
-import ./notebook { Spot }
+import ./places { Spot }
 
 pub const first_spot = Spot { tablet: 0, line: 0, position: 0 }
 

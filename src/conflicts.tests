@@ -1,6 +1,7 @@
 import ./notebook { Guess, Notebook }
 import ./script { Group, Sign }
 import ./tablet { Line, Tablet }
+import ./places
 
 // Makes a tablet of one-sign groups from the signs' names, with a semicolon between lines. A line
 // that ends in # is broken.
@@ -24,7 +25,8 @@ fn guessed(tablets: [Tablet], guesses: Str) -> List<Reading> {
     cells = reading.all_cells(reading.read_all(tablets, book, nothing_restored))
     cell = cells.first_where(cell => cell.group == group_named(name) and cell.gloss is not :ink(_))
       else panic("there's no free {name}")
-    book.write(Guess { spot: cell.spot, group: cell.group, words })
+    anchor = places.anchor_of(tablets, cell.spot) else panic("nothing is restored")
+    book.write(Guess { anchor, group: cell.group, words })
   }
 
   reading.read_all(tablets, book, nothing_restored)

@@ -4,8 +4,9 @@ part desk/quitting
 
 import unicode
 import ./box { Key }
-import ./game { Game }
-import ./notebook { Gloss, Notebook, Spot }
+import ./game { Game, Refusal }
+import ./notebook { Gloss, Notebook }
+import ./places { Anchor, Spot }
 import ./script { Group }
 import ./tablet { Line, Tablet }
 import ./tray { Tray }

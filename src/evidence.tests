@@ -180,7 +180,7 @@ fn sit_with_slips(number: BoxNumber, slips: [(u8, Slip)]) -> (Sitting, Map<Group
   var her_words = Map.of(guesses, guess => (guess.group, guess.words))
   for (choice, slip) in slips.first_items(3) {
     guess = guesses[choice % guesses.size]
-    sitting.state.game.write(guess.spot, slip.words)
+    sitting.state.game.write(sitting.state.game.spot_of(guess.anchor), slip.words)
     her_words[guess.group] = slip.words
   }
 
@@ -302,7 +302,7 @@ test "a warning that can't tell which line is at fault is put down to the note" 
   var sitting = sit_with_right_reading()
   honey = sitting.state.game.notebook.guesses.first_where(guess => guess.words == "honey")
     else panic("she has read honey")
-  sitting.state.game.write(honey.spot, "oil")
+  sitting.state.game.write(sitting.state.game.spot_of(honey.anchor), "oil")
 
   // While the third line is empty, it could be the one that the note means.
   screen = sitting.after(shift_tab + down + down + "1\r")

@@ -125,7 +125,7 @@ test "a gap finds a group by an older guess that's still in ink" {
   var sitting = sit_with_right_reading()
   [from] = sitting.state.game.notebook.guesses.filter(guess => guess.words == "from")
     else panic("she has read from once")
-  sitting.state.cursor = from.spot
+  sitting.state.cursor = sitting.state.game.spot_of(from.anchor)
   expect sitting.after(ctrl_f + "via\r").contains("“from” on tablet 1")
   expect tray_words(sitting.after(shift_tab + shift_tab + "from")) == "via"
   _ = sitting.after(each(" ", "\r", ctrl_r))

@@ -1,7 +1,8 @@
 // One game: a box, and the player's work on it. This module knows nothing about the screen.
 import unicode
 import ./box { BoxNumber, Key, TabletBox }
-import ./notebook { Gloss, Guess, Notebook, Spot }
+import ./notebook { Gloss, Guess, Notebook }
+import ./places { Anchor, Spot }
 import ./reading { Cell, Reading }
 import ./script { Group, signs_of }
 import ./tablet { Line, Restoration, Tablet }
@@ -28,6 +29,9 @@ pub type Game {
   }
   claim @tablets == shown_tablets(@box, @is_unspaced, @ties)
 
+  // No group is empty, so no two begin at the same sign.
+  claim every whole in @tablets { whole.has_no_empty_group() }
+
   // **A game is won only by the missing text.**
   claim @key is none or @box.is_mended_by(@restoration, @is_unspaced)
   claim every method { old @key is none or @key is not none }
@@ -49,9 +53,14 @@ pub type Game {
     if @is_unspaced { guess.group.size > 0 } else { not guess.is_set_aside }
   }
 
-  // Any other guess is for the group at its spot.
+  // Any other guess is for the group that begins at its anchor.
   claim every guess in @notebook.guesses {
-    guess.is_set_aside or group_in(@tablets, guess.spot) == guess.group
+    guess.is_set_aside or every spot: Spot {
+      if places.group_at(@tablets, spot) is some(group)
+          and guess.anchor.is_start_of(@tablets, spot) {
+        group == guess.group
+      }
+    }
   }
 
 pub table Refusal | message: LogLine {
@@ -73,13 +82,13 @@ pub Refusal is Shown {
   fn text(self) -> LogLine { "{@message}" }
 }
 
-// The refusal to change a guess that's set aside on this line.
-pub data StillAside { tablet: Size, line: Size }
+// The refusal to change the guess that's set aside here.
+pub data StillAside { anchor: Anchor }
 
 pub StillAside is Shown {
   fn text(self) -> Text {
-    "That would change a guess that's set aside, in line {@line + 1} of tablet {@tablet + 1}. "
-      + "Make its signs one group again first."
+    "That would change a guess that's set aside, in line {@anchor.line + 1} of tablet "
+      + "{@anchor.tablet + 1}. Make its signs one group again first."
   }
 }
 
@@ -121,7 +130,7 @@ pub fn Game.readings(self) -> List<Reading> {
 
   claim every read_as in result {
     every line in read_as.lines {
-      every cell in line.cells { reading.is_faithful(cell, @notebook) }
+      every cell in line.cells { reading.is_faithful(cell, @tablets, @notebook) }
     }
   }
 
@@ -143,30 +152,24 @@ pub fn Game.vocabulary(self) -> List<Group> {
 pub fn Game.line_at(self, spot: Spot) -> read Line { @tablets[spot.tablet].lines[spot.line] }
 
 // Returns none in a gap.
-pub fn Game.group_at(self, spot: Spot) -> Group? { group_in(@tablets, spot) }
+pub fn Game.group_at(self, spot: Spot) -> Group? { places.group_at(@tablets, spot) }
 
-fn group_in(tablets: [Tablet], spot: Spot) -> Group? {
-  // The claims about spreading rely on this to find every group.
-  claim match tablets.get(spot.tablet) {
-    some(whole) if spot.line < whole.lines.size =>
-      result == whole.lines[spot.line].groups.get(spot.position)
-    else => result is none
-  }
+pub fn Game.anchor_of(self, spot: Spot) -> Anchor? { places.anchor_of(@tablets, spot) }
 
-  line = try (try tablets.get(spot.tablet)).lines.get(spot.line)
-  line.groups.get(spot.position)
-}
+pub fn Game.spot_of(self, anchor: Anchor) -> Spot { places.spot_of(@tablets, anchor) }
+
+pub fn Game.ink_at(self, spot: Spot) -> Text? { @notebook.ink_at(try @anchor_of(spot)) }
 
 // Returns what shows under the group at a spot.
 pub fn Game.gloss_at(self, spot: Spot) -> Gloss {
-  if @group_at(spot) is some(group) { @notebook.gloss(spot, group) } else { :blank }
+  if @group_at(spot) is some(group) { @notebook.gloss(@anchor_of(spot), group) } else { :blank }
 }
 
 // True if these words are in ink at the spot, and a draft under each copy of its group without ink.
 pub spec fn Game.has_spread(self, spot: Spot, words: Str) -> Bool {
   @gloss_at(spot) is :ink(inked) and inked == words and every other: Spot {
-    if @group_at(other) == @group_at(spot) and @notebook.ink_at(other) is none {
-      @gloss_at(other) is :draft(drafted) and drafted == words
+    if @group_at(other) == @group_at(spot) and @ink_at(other) is none {
+      if @gloss_at(other) returns shown { shown is :draft(drafted) and drafted == words }
     }
   }
 }
@@ -183,16 +186,14 @@ pub fn Game.write(edit self, spot: Spot, words: Str) {
     @has_spread(spot, unicode.trim(words))
   }
 
-  claim if succeeds and unicode.trim(words).is_empty() { @notebook.ink_at(spot) is none }
-  claim every other: Spot {
-    other == spot or @notebook.ink_at(other) == (old @notebook).ink_at(other)
-  }
+  claim if succeeds and unicode.trim(words).is_empty() { @ink_at(spot) is none }
+  claim every other: Spot { other == spot or @ink_at(other) == (old self).ink_at(other) }
 
-  group = @group_at(spot) else fail Refusal.no_group
+  (some(group), some(anchor)) = (@group_at(spot), @anchor_of(spot)) else fail Refusal.no_group
+  proof places.anchors_differ(@tablets, spot, anchor)
   trimmed = unicode.trim(words)
-  if trimmed.is_empty() { return @notebook.erase(spot) }
-  first_sign = @line_at(spot).first_sign(spot.position)
-  @notebook.write(Guess { spot, group, words: trimmed, first_sign })
+  if trimmed.is_empty() { return @notebook.erase(anchor) }
+  @notebook.write(Guess { anchor, group, words: trimmed })
 }
 
 // Makes what shows at this spot her reading of that group on every tablet.
@@ -203,20 +204,22 @@ pub fn Game.use_everywhere(edit self, spot: Spot) {
 
   // **Every copy shows those words,** and no other group changes.
   claim every other: Spot {
-    if @group_at(other) == @group_at(spot) {
-      @gloss_at(other).words() == (old self).gloss_at(spot).words()
-    } else {
-      @gloss_at(other) == (old self).gloss_at(other)
+    if @gloss_at(other) returns shown and (old self).gloss_at(other) returns earlier {
+      if @group_at(other) == @group_at(spot) {
+        shown.words() == (old self).gloss_at(spot).words()
+      } else {
+        shown == earlier
+      }
     }
   }
 
   // No ink is added or lost.
   claim every other: Spot {
-    (@notebook.ink_at(other) is none) == ((old @notebook).ink_at(other) is none)
+    (@ink_at(other) is none) == ((old self).ink_at(other) is none)
   }
 
   group = @group_at(spot) else fail Refusal.no_group
-  gloss = @notebook.gloss(spot, group)
+  gloss = @gloss_at(spot)
   if gloss is not :blank { @notebook.revise(group, gloss.words()) }
 }
 
@@ -237,7 +240,7 @@ pub fn Game.put_back(edit self, take earlier: Notebook) {
   }
 
   if @notebook.aside_missing_from(earlier) is some(guess) {
-    fail StillAside { tablet: guess.spot.tablet, line: guess.spot.line }
+    fail StillAside { anchor: guess.anchor }
   }
 
   @notebook = earlier

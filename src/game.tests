@@ -108,6 +108,6 @@ test "a notebook isn't put back if that would remove or reword a guess that's se
   game.write(oil_spot, "oil")
   _ = game.tie(oil_spot)
   before = copy game
-  expect game.put_back(earlier) fails StillAside { tablet: 0, line: 1 }
+  expect game.put_back(earlier) fails StillAside { anchor: Anchor { tablet: 0, line: 1, sign: 1 } }
   expect game == before
 }

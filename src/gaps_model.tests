@@ -5,7 +5,7 @@ import ./box
 import ./desk { Desk }
 import ./game { Game }
 import ./keys { handle }
-import ./notebook { Spot }
+import ./places { Spot }
 import ./scholar
 import ./script { Group }
 import ./tray { Tray }
@@ -15,10 +15,11 @@ import ./tray { Tray }
 fn deciphered() -> Game {
   var current = scholar.read_rightly(1)
   for guess in copy current.notebook.guesses {
+    spot = current.spot_of(guess.anchor)
     match guess.words {
-      "baker" => current.write(guess.spot, "")
-      "wool" => current.write(guess.spot, "Bales of wool")
-      "total" => current.write(guess.spot, "in all")
+      "baker" => current.write(spot, "")
+      "wool" => current.write(spot, "Bales of wool")
+      "total" => current.write(spot, "in all")
       else => {}
     }
   }

@@ -3,7 +3,7 @@ import unicode
 import extra/tui { Event, Key, Mods }
 import ./box { TabletBox }
 import ./desk { Desk, Page }
-import ./notebook { Spot }
+import ./places { Spot }
 
 // Returns false for an event that it has no use for.
 pub fn handle(edit state: Desk, event: Event) -> Bool {
@@ -114,7 +114,7 @@ pub fn handle(edit state: Desk, event: Event) -> Bool {
       or is_taking_back
       or spot == before.cursor
       or (is_ctrl_e and before.game.group_at(spot) == before.group())
-      or state.game.notebook.ink_at(spot) == before.game.notebook.ink_at(spot)
+      or state.game.ink_at(spot) == before.game.ink_at(spot)
   }
 
   spec is_erasing = event is :key(:backspace | :delete | :escape, _) | :key(:char('h'), :ctrl)

@@ -1,49 +1,35 @@
 // The player's guesses. What she writes stays where she wrote it, in ink, and her latest guess for
 // a group shows as a draft wherever that group has no ink.
+import ./places { Anchor }
 import ./script { Group }
 import ./tablet { Line, Tablet }
 
-// A place under one group of signs. Each part counts from 0.
-pub data Spot { tablet: Size, line: Size, position: Size }
+// A guess belongs to its signs, which are `group`, and begin at `anchor`. It's set aside while her
+// ties don't make exactly that group of them.
+pub data Guess { anchor: Anchor, group: Group, words: Text, is_set_aside: Bool = false }
 
-// A guess belongs to its signs, which are `group`, and come after `first_sign` others on their
-// line. Her ties can move its spot, which is that of the group with its first sign, and can set it
-// aside.
-pub data Guess {
-  spot: Spot,
-  group: Group,
-  words: Text,
-  first_sign: Size = 0,
-  is_set_aside: Bool = false,
-}
-
-fn Guess.is_at(self, spot: Spot) -> Bool { not @is_set_aside and @spot == spot }
+fn Guess.is_at(self, anchor: Anchor) -> Bool { not @is_set_aside and @anchor == anchor }
 
 pub fn Guess.is_for(self, group: Group) -> Bool { not @is_set_aside and @group == group }
 
 // True if both have the same words, for the same signs in the same place.
 pub spec fn Guess.is_same_as(self, other: Guess) -> Bool {
-  @words == other.words
-    and @group == other.group
-    and @first_sign == other.first_sign
-    and @spot.tablet == other.spot.tablet
-    and @spot.line == other.spot.line
+  @words == other.words and @group == other.group and @anchor == other.anchor
 }
 
-// True if the guess is under the group that its signs make, or is set aside because they make none.
+// True if its signs are on their line, and it's set aside just when they aren't exactly one group.
 pub spec fn Guess.is_placed_on(self, tablets: [Tablet]) -> Bool {
-  whole = tablets.get(@spot.tablet) else return false
-  line = whole.lines.get(@spot.line) else return false
+  line = @anchor.line_on(tablets) else return false
   if @is_set_aside {
-    line.has_sign_at(@first_sign, @spot.position)
+    (any position in 0..line.groups.size { line.has_sign_at(@anchor.sign, position) })
       and every position in 0..line.groups.size { not @is_exactly(line, position) }
   } else {
-    @is_exactly(line, @spot.position)
+    any position in 0..line.groups.size { @is_exactly(line, position) }
   }
 }
 
 spec fn Guess.is_exactly(self, line: Line, position: Int) -> Bool {
-  line.groups.get(position) == @group and line.signs_before(position) == @first_sign
+  line.groups.get(position) == @group and line.signs_before(position) == @anchor.sign
 }
 
 pub type Gloss = blank | draft(Text) | ink(Text)
@@ -68,7 +54,7 @@ pub spec fn Notebook.has_kept_aside(self, before: Notebook) -> Bool {
   every guess in before.guesses { not guess.is_set_aside or @guesses.has(guess) }
 }
 
-// True if the other notebook has each guess that's set aside here, wherever her ties then put it.
+// True if the other notebook has each guess that's set aside here, even if it isn't aside there.
 pub spec fn Notebook.has_all_aside_in(self, other: Notebook) -> Bool {
   every guess in @guesses {
     not guess.is_set_aside or any earlier in other.guesses { earlier.is_same_as(guess) }
@@ -77,8 +63,8 @@ pub spec fn Notebook.has_all_aside_in(self, other: Notebook) -> Bool {
 
 pub fn Notebook.new() -> Notebook { Notebook {} }
 
-pub fn Notebook.ink_at(self, spot: Spot) -> Text? {
-  @guesses.last_where(guess => guess.is_at(spot))?.words
+pub fn Notebook.ink_at(self, anchor: Anchor) -> Text? {
+  @guesses.last_where(guess => guess.is_at(anchor))?.words
 }
 
 pub fn Notebook.latest_for(self, group: Group) -> Guess? {
@@ -90,9 +76,9 @@ pub fn Notebook.aside_missing_from(self, other: Notebook) -> Guess? {
   @guesses.first_where(guess => guess.is_set_aside and not other.guesses.has(guess))
 }
 
-// Returns what shows under a group at this spot.
-pub fn Notebook.gloss(self, spot: Spot, group: Group) -> Gloss {
-  if @ink_at(spot) is some(words) { :ink(words) } else { @draft(group) }
+// Returns what shows under a group. One that she has pressed into a gap has no anchor, and no ink.
+pub fn Notebook.gloss(self, anchor: Anchor?, group: Group) -> Gloss {
+  if anchor is some(start) and @ink_at(start) is some(words) { :ink(words) } else { @draft(group) }
 }
 
 pub fn Notebook.draft(self, group: Group) -> Gloss {
@@ -102,30 +88,32 @@ pub fn Notebook.draft(self, group: Group) -> Gloss {
 pub fn Notebook.write(edit self, guess: Guess) {
   require not guess.is_set_aside
 
-  claim @gloss(guess.spot, guess.group) == :ink(guess.words)
+  claim @gloss(guess.anchor, guess.group) == :ink(guess.words)
 
-  // **It spreads** to every spot that has the same group and no ink.
-  claim every spot: Spot {
-    if @ink_at(spot) is none { @gloss(spot, guess.group) == :draft(guess.words) }
+  // **It spreads** to every copy of its group that has no ink.
+  claim every anchor: Anchor {
+    if @ink_at(anchor) is none { @gloss(anchor, guess.group) == :draft(guess.words) }
   }
 
   // **Nothing else is lost,** and nothing else is inked.
-  claim every other in (old self).guesses { other.is_at(guess.spot) or @guesses.has(other) }
+  claim every other in (old self).guesses { other.is_at(guess.anchor) or @guesses.has(other) }
   claim every kept in @guesses { kept == guess or (old self).guesses.has(kept) }
-  claim every spot: Spot {
-    spot == guess.spot or @ink_at(spot) == (old self).ink_at(spot)
+  claim every anchor: Anchor {
+    anchor == guess.anchor or @ink_at(anchor) == (old self).ink_at(anchor)
   }
 
-  @erase(guess.spot)
+  @erase(guess.anchor)
   @guesses.push(guess)
 }
 
-pub fn Notebook.erase(edit self, spot: Spot) {
-  claim @ink_at(spot) is none
-  claim @guesses == (old self).guesses.filter(guess => not guess.is_at(spot))
-  claim every other: Spot { other == spot or @ink_at(other) == (old self).ink_at(other) }
+pub fn Notebook.erase(edit self, anchor: Anchor) {
+  claim @ink_at(anchor) is none
+  claim @guesses == (old self).guesses.filter(guess => not guess.is_at(anchor))
+  claim every other: Anchor {
+    other == anchor or @ink_at(other) == (old self).ink_at(other)
+  }
 
-  @guesses.retain(guess => not guess.is_at(spot))
+  @guesses.retain(guess => not guess.is_at(anchor))
 }
 
 // Rewrites all the ink for a group, for when she has changed her mind.
@@ -147,12 +135,10 @@ pub fn Notebook.lay_on(edit self, tablets: [Tablet]) -> Size {
 
   var count: Size = 0
   for edit guess in @guesses {
-    line = tablets[guess.spot.tablet].lines[guess.spot.line]
-    position = line.position_of(guess.first_sign)
-    is_one_group =
-      line.first_sign(position) == guess.first_sign and line.groups[position] == guess.group
+    spot = places.spot_of(tablets, guess.anchor)
+    is_one_group = places.anchor_of(tablets, spot) == guess.anchor
+      and places.group_at(tablets, spot) == guess.group
     if not is_one_group and not guess.is_set_aside { count += 1 }
-    guess.spot.position = position
     guess.is_set_aside = not is_one_group
   }
 

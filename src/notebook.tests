@@ -1,13 +1,13 @@
-const here = Spot { tablet: 0, line: 1, position: 2 }
-const there = Spot { tablet: 3, line: 1, position: 0 }
-const yonder = Spot { tablet: 5, line: 0, position: 1 }
+const here = Anchor { tablet: 0, line: 1, sign: 2 }
+const there = Anchor { tablet: 3, line: 1, sign: 0 }
+const yonder = Anchor { tablet: 5, line: 0, sign: 1 }
 const hut: Group = [:hut]
 const net: Group = [:net]
 
 fn two_minds() -> Notebook {
   var book = Notebook.new()
-  book.write(Guess { spot: here, group: hut, words: "oil" })
-  book.write(Guess { spot: there, group: hut, words: "salt" })
+  book.write(Guess { anchor: here, group: hut, words: "oil" })
+  book.write(Guess { anchor: there, group: hut, words: "salt" })
   book
 }
 
@@ -19,7 +19,7 @@ test "ink stays where it was written, and the latest guess is the draft" {
 
 test "writing over an old guess makes it the latest" {
   var book = two_minds()
-  book.write(Guess { spot: here, group: hut, words: "wool" })
+  book.write(Guess { anchor: here, group: hut, words: "wool" })
   expect book.gloss(yonder, hut) == :draft("wool") and book.guesses.size == 2
 }
 
@@ -33,7 +33,7 @@ test "erasing a guess brings back the one before, and then nothing" {
 
 test "revising a group leaves the others alone" {
   var book = two_minds()
-  book.write(Guess { spot: yonder, group: net, words: "from" })
+  book.write(Guess { anchor: yonder, group: net, words: "from" })
   book.revise(hut, "honey")
   expect book.guesses.map(guess => guess.words).join(" ") == "honey honey from"
 }

@@ -1,5 +1,6 @@
 // The tablets as the player reads them: the evidence, with her guesses laid under it.
-import ./notebook { Gloss, Notebook, Spot }
+import ./notebook { Gloss, Notebook }
+import ./places { Spot }
 import ./script { Group }
 import ./sense { Sense }
 import ./tablet { Clue, Restoration, Tablet }
@@ -12,8 +13,8 @@ pub data ReadLine { cells: List<Cell>, is_broken: Bool }
 pub data Reading { lines: List<ReadLine>, clues: List<Clue> }
 
 // True if the cell has the notebook's guess for its place, and the sense of those words alone.
-pub spec fn is_faithful(cell: Cell, book: Notebook) -> Bool {
-  cell.gloss == book.gloss(cell.spot, cell.group)
+pub spec fn is_faithful(cell: Cell, tablets: [Tablet], book: Notebook) -> Bool {
+  cell.gloss == book.gloss(places.anchor_of(tablets, cell.spot), cell.group)
     and cell.sense == if cell.gloss is :blank { none } else { sense.of(cell.gloss.words()) }
 }
 
@@ -22,32 +23,30 @@ pub fn read_all(tablets: [Tablet], book: Notebook, restoration: Restoration) -> 
   // **What a guess is taken to mean depends only on its words.**
   claim every read_as in result {
     every line in read_as.lines {
-      every cell in line.cells { is_faithful(cell, book) }
+      every cell in line.cells { is_faithful(cell, tablets, book) }
     }
   }
 
   // A guess may show in dozens of places, so it's only made sense of once.
   senses = Map.of(book.guesses, guess => (guess.words, sense.of(guess.words)))
-  List.filled_by(
-    tablets.size,
-    index => read_tablet(tablets[index], index, book, senses, restoration),
-  )
+  List.filled_by(tablets.size, index => read_tablet(tablets, index, book, senses, restoration))
 }
 
 fn read_tablet(
-  source: Tablet,
+  tablets: [Tablet],
   index: Size,
   book: Notebook,
   senses: Map<Text, Sense?>,
   restoration: Restoration,
 ) -> Reading {
+  source = tablets[index]
   var lines = List<ReadLine>()
   for row, line in source.lines {
     groups = if line.is_broken { line.groups + restoration[row] } else { line.groups }
     var cells = List<Cell>()
     for position, group in groups {
       spot = Spot { tablet: index, line: row, position }
-      gloss = book.gloss(spot, group)
+      gloss = book.gloss(places.anchor_of(tablets, spot), group)
       is_restored = position >= line.groups.size
       meant = if gloss is :blank { none } else { senses[gloss.words()] }
       cells.push(Cell { spot, group, gloss, sense: meant, is_restored })

@@ -4,13 +4,14 @@ import json { Json }
 import ./box { BoxNumber }
 import ./desk { Desk }
 import ./game { Game, Refusal }
-import ./notebook { Guess, Spot }
+import ./notebook { Guess }
+import ./places { Spot }
 import ./tablet { Restoration }
 import ./ties { Tie }
 import ./tray { Tray }
 
-// In an unspaced game, `spot` is where the guess would start if there were no ties, and `signs` is
-// how many it's for.
+// `spot` is on the tablets as they were before any tie, and `signs` is how many of those groups
+// have to be tied to make the guess's own.
 data SavedGuess { spot: Spot, words: Text, signs: Int where it >= 1 = 1 }
 
 data GapText { line: Size, text: Text }
@@ -47,7 +48,7 @@ pub fn encode(state: Desk) -> Text {
 
   json.encode(Saved {
     box: current.box.number,
-    guesses: current.notebook.guesses.map(guess => saved_guess(guess, current.is_unspaced)),
+    guesses: current.notebook.guesses.map(guess => saved_guess(current, guess)),
     restoration: current.restoration,
     attempts: current.attempts,
     is_won: current.key is not none,
@@ -57,11 +58,12 @@ pub fn encode(state: Desk) -> Text {
   })
 }
 
-fn saved_guess(guess: Guess, is_unspaced: Bool) -> SavedGuess {
-  if not is_unspaced { return SavedGuess { spot: guess.spot, words: guess.words } }
-
-  spot = Spot { ..guess.spot, position: guess.first_sign }
-  SavedGuess { spot, words: guess.words, signs: guess.group.size }
+fn saved_guess(current: Game, guess: Guess) -> SavedGuess {
+  if current.is_unspaced {
+    SavedGuess { spot: guess.anchor.untied_spot(), words: guess.words, signs: guess.group.size }
+  } else {
+    SavedGuess { spot: current.spot_of(guess.anchor), words: guess.words }
+  }
 }
 
 // The file may have been edited, so each move in it is played again under the usual rules.

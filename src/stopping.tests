@@ -97,15 +97,16 @@ test "however the game stops, after any keys, the file has all her ink in its or
 
 fn expect_ink_kept(keys: [Text], is_unspaced: Bool, departure: Departure) {
   last = desk_after(keys, is_unspaced)
-  var expected = last.game.notebook.guesses.map(guess => (guess.spot, guess.words))
+  var expected = last.game.notebook.guesses.map(guess => (guess.anchor, guess.words))
   if last.open_guess is some(words) and not words.is_blank() and last.gloss() is not :ink(_) {
-    expected.push((last.cursor, words.trim()))
+    anchor = last.game.anchor_of(last.cursor) else panic("she writes only under a group")
+    expected.push((anchor, words.trim()))
   }
 
   app = start_box_1(is_unspaced)
   type_each(app, keys)
   depart(app, departure)
-  expect save.decode(saved_file()).game.notebook.guesses.map(guess => (guess.spot, guess.words))
+  expect save.decode(saved_file()).game.notebook.guesses.map(guess => (guess.anchor, guess.words))
     == expected
   scenarios.remove_file("game.json")
 }

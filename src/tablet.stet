@@ -52,6 +52,12 @@ pub fn Line.position_of(self, sign: Size) -> Size {
   panic("the line doesn't have that many signs")
 }
 
+pub spec fn Tablet.has_no_empty_group(self) -> Bool {
+  every line in @lines {
+    every group in line.groups { group.size > 0 }
+  }
+}
+
 pub fn Tablet.is_intact(self) -> Bool { not @lines.any(line => line.is_broken) }
 
 // Returns each group once, in the order that they first appear.

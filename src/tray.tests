@@ -1,6 +1,6 @@
 // These tests compare the tray with a plain list of what she has in ink, in box 1.
 import ./box_1 { first_spot }
-import ./notebook { Spot }
+import ./places { Spot }
 
 table Wording | words: Str     | means: Str? {
   to          | "to"           | "to"

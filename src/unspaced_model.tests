@@ -6,7 +6,8 @@ import ./box { BoxNumber }
 import ./desk { Desk }
 import ./game { Game }
 import ./keys
-import ./notebook { Gloss, Spot }
+import ./notebook { Gloss }
+import ./places { Spot }
 import ./save
 import ./script { Group, Sign }
 import ./tray { Tray }

@@ -218,7 +218,7 @@ fn concordance(state: Desk, read_as: Reading) {
       :blank => {}
       :ink(words) => ui.text("You wrote “{words}”.")
       :draft(words) => if state.game.notebook.latest_for(group) is some(source) {
-        ui.text("“{words}” is a draft from tablet {source.spot.tablet + 1}.", style: muted)
+        ui.text("“{words}” is a draft from tablet {source.anchor.tablet + 1}.", style: muted)
       }
     }
   })

@@ -41,14 +41,12 @@ fn last_position(line: Line) -> Size {
 }
 
 // Returns every spot where the surviving signs make the group under the cursor.
-pub fn Desk.copies(self) -> List<Spot> {
-  @game.cells()
-    .filter(cell => cell.group == @group() and not cell.is_restored)
-    .map(cell => cell.spot)
-}
+pub fn Desk.copies(self) -> List<Spot> { places.spots_with(@game.tablets, @group() else return []) }
 
 // Goes to the next tablet that has this group, and wraps around.
 pub fn Desk.follow(edit self) {
+  claim identical(self, Desk { ..old self, cursor: @cursor })
+
   copies = @copies()
   @cursor = copies.first_where(spot => spot.tablet > @cursor.tablet) else copies.first() else return
 }

@@ -9,13 +9,13 @@ pub fn Desk.change_ties(edit self, change: TieChange) {
   claim if fails { identical(self, old self) }
   claim @has_same_gap_texts(old self)
 
-  first_sign = @game.line_at(@cursor).first_sign(@cursor.position)
+  anchor = @game.anchor_of(@cursor) else fail Refusal.in_gap
   count = match change {
     :tie => @game.tie(@cursor)
     :untie => @game.untie(@cursor)
   }
 
-  @cursor.position = @game.line_at(@cursor).position_of(first_sign)
+  @cursor = @game.spot_of(anchor)
   if count > 0 {
     @notice = "{count.with_noun("guess is", "guesses are")} set aside. "
       + "A guess comes back when its signs are one group again."
