@@ -8,6 +8,8 @@ import ./paints { Paints }
 import ./reading { Cell, ReadLine, Reading }
 import ./script { Group }
 
+pub const chip_height = 3
+
 const sign_width = 3
 const space_width = 2
 const left_margin = 3
@@ -34,7 +36,9 @@ pub fn draw(
 
     draw_line(edit frame, paints, state, line, row, top)
     draw_amount(edit frame, paints, read_as, row, top + 1)
-    if warnings.any(warning => warning.line == row) { frame.put(1, top + 2, "!", paints.alarm) }
+    if warnings.any(warning => warning.line == row) {
+      frame.put(1, top + 2, "!", paints.warning_mark)
+    }
   }
 }
 
@@ -142,7 +146,7 @@ pub fn chip_width(groups: [Group], at_least: Int) -> Int {
   max(groups.map(group => signs_width(group)).max() else 0, at_least)
 }
 
-// Draws one group on a chip of clay that's three rows high, with her words under it.
+// Draws one group on a chip of clay, with her words under it.
 pub fn draw_chip(
   edit frame: Frame,
   paints: Paints,
@@ -154,7 +158,7 @@ pub fn draw_chip(
 ) {
   (left, top) = at
   ground = if is_chosen { paints.lit_clay } else { paints.clay }
-  for row in top..top + 3 {
+  for row in top..top + chip_height {
     frame.put(left, row, " ".repeat(width), on(ground, Style {}))
   }
 

@@ -2,6 +2,8 @@
 import unicode
 import extra/tui { Frame }
 import ./script { Sign }
+import ./view
+import ./window
 
 pub fn text_of(chars: [Char]) -> Text { chars.map(c => "{c}").join("") }
 
@@ -19,7 +21,7 @@ pub fn tab_marks(screen: Str) -> List<Text> {
   tabs.map(tab => "{tab.trim_chars(ascii_set("0123456789")).pad_end(1)}")
 }
 
-const side_left = 55
+const side_left = window.min_columns - view.side_width
 
 // Returns the text under "This group" on a screen of 80 columns, unwrapped.
 pub fn side(screen: Str) -> Text {

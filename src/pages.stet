@@ -8,11 +8,17 @@ import ./paints { Paints }
 import ./script { Group }
 import ./styles { heading, muted }
 import ./tablet
+import ./window
 
-// The room for the list of signs in the smallest window, counting the space after the last chip.
-const list_columns = 80
-const list_rows = 21
-const min_chip_width = 11
+// The list of signs has the smallest window, less its title, the row after that and the hint.
+const list_rows = window.min_rows - 3
+const min_list_chip_width = 11
+const chip_spacing = 2
+
+// Her own groups may be many, so they have just one row between them. The scribes' 18 words fit on
+// one sheet, with a row for each one's meaning and two to spare.
+const tight_row_height = clay.chip_height + 1
+const roomy_row_height = clay.chip_height + 3
 
 // The warnings rely on what this says about receipts, so it's part of the evidence.
 const letter_paragraphs: List<Text> = [
@@ -56,9 +62,9 @@ pub fn letter(is_unspaced: Bool) {
 pub fn sign_list(current: Game, paints: Paints, turns: Int) {
   is_won = current.key is not none
   groups = if is_won { tablet.distinct_groups(current.box.intact) } else { current.vocabulary() }
-  chip_width = clay.chip_width(groups, min_chip_width)
-  per_row = list_columns / (chip_width + 2)
-  row_height = if current.is_unspaced and not is_won { 4 } else { 6 }
+  chip_width = clay.chip_width(groups, min_list_chip_width)
+  per_row = window.min_columns / (chip_width + chip_spacing)
+  row_height = if current.is_unspaced and not is_won { tight_row_height } else { roomy_row_height }
   per_sheet = per_row * (list_rows / row_height)
   sheet_count = groups.size.ceil_div(per_sheet)
   sheet = turns.floor_mod(sheet_count)
@@ -73,7 +79,7 @@ pub fn sign_list(current: Game, paints: Paints, turns: Int) {
 
   ui.canvas((edit frame) => {
     for index, group in groups[sheet * per_sheet..].first_items(per_sheet) {
-      left = index % per_row * (chip_width + 2)
+      left = index % per_row * (chip_width + chip_spacing)
       top = index / per_row * row_height
       clay.draw_chip(
         edit frame,
@@ -85,7 +91,12 @@ pub fn sign_list(current: Game, paints: Paints, turns: Int) {
         false,
       )
       if current.key is some(key) {
-        frame.put(left, top + 3, unicode.center(meaning(key, group), chip_width), heading)
+        frame.put(
+          left,
+          top + clay.chip_height,
+          unicode.center(meaning(key, group), chip_width),
+          heading,
+        )
       }
     }
   })

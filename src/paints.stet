@@ -11,7 +11,7 @@ pub data Paints {
   faint: Style,
   // The color of a draft or a blank under the cursor, where it's in reverse.
   lit_faint: Color,
-  alarm: Style,
+  warning_mark: Style,
 }
 
 const rich = Paints {
@@ -22,7 +22,7 @@ const rich = Paints {
   inked: Style { color: :numbered(18), bold: true },
   faint: Style { color: :numbered(235), dim: true, italic: true },
   lit_faint: :numbered(18),
-  alarm: Style { color: :numbered(231), background: :numbered(160), bold: true },
+  warning_mark: Style { color: :numbered(231), background: :numbered(160), bold: true },
 }
 
 // Left to itself, a 16-color terminal would show most of those as reds. Ink isn't bold here, since
@@ -36,7 +36,7 @@ const sixteen = Paints {
   inked: Style { color: :blue },
   faint: Style { color: :black, dim: true, italic: true },
   lit_faint: :black,
-  alarm: Style { color: :numbered(15), background: :red, bold: true },
+  warning_mark: Style { color: :numbered(15), background: :red, bold: true },
 }
 
 pub fn Paints.new(support: ColorSupport) -> Paints {

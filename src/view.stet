@@ -4,7 +4,7 @@ import extra/tui { Run, Style }
 import ./box { TabletBox }
 import ./clay
 import ./conflicts { Conflict }
-import ./desk { Desk }
+import ./desk { Desk, Storage }
 import ./keys
 import ./pages
 import ./paints { Paints }
@@ -12,12 +12,11 @@ import ./reading { Reading }
 import ./sense { Sense }
 import ./styles { alarm, heading, muted }
 import ./tray { Tray }
+import ./window { min_columns, min_rows }
 
-const min_columns = 80
-const min_rows = 24
 const max_columns = 104
-const side_width = 25
-const min_chip_width = 9
+pub const side_width = 25
+const min_tray_chip_width = 9
 
 pub fn show(edit state: Desk, paints: Paints) {
   // **Drawing never consults the answer,** even through a copy of the game.
@@ -28,25 +27,31 @@ pub fn show(edit state: Desk, paints: Paints) {
     if not state.is_asked_to_quit { ui.quit() }
   }
 
+  unsaved = save_warning(state.storage)
   ui.with_size((columns, rows) => {
     if columns < min_columns or rows < min_rows {
       ui.text("The tablets need a window of {min_columns} by {min_rows}. Ctrl-Q quits.")
-      if state.storage is :failing(_) { save_warning(state) }
+      if unsaved is some(warning) { ui.label(warning, style: alarm) }
     } else {
       take_keys(edit state)
       margin = max(columns - max_columns, 0) / 2
       ui.column(height: :fill, padding: (margin, 0), () => {
         match state.page {
-          :tablets => workbench(state, paints)
-          :letter => page(state, () => pages.letter(state.game.is_unspaced))
-          :signs(turns) => page(state, () => pages.sign_list(state.game, paints, turns))
-          :ending(key) => page(state, () => pages.ending(state.game, key))
+          :tablets => workbench(state, paints, unsaved)
+          :letter => page(unsaved, () => pages.letter(state.game.is_unspaced))
+          :signs(turns) => page(unsaved, () => pages.sign_list(state.game, paints, turns))
+          :ending(key) => page(unsaved, () => pages.ending(state.game, key))
         }
       })
     }
   })
 
   if state.is_asked_to_quit { quit_dialog(edit state) }
+}
+
+// Every screen shows this, wherever it has room.
+fn save_warning(storage: Storage) -> Text? {
+  if storage is :failing(reason) { "Not saved: {reason}" } else { none }
 }
 
 fn take_keys(edit state: Desk) {
@@ -68,29 +73,24 @@ fn quit_dialog(edit state: Desk) {
   })
 }
 
-fn page(state: Desk, contents: fn()) {
+fn page(unsaved: Text?, contents: fn()) {
   ui.column(width: :fixed(min_columns), height: :fill, gap: 1, padding: (1, 0), () => contents())
-  hint = " Press Enter for the tablets, or Ctrl-Q to quit."
-  if state.storage is not :failing(_) { return ui.label(hint, style: muted) }
-
   ui.row(gap: 2, () => {
-    ui.label(hint, style: muted, width: :fixed(hint.size))
-    save_warning(state)
+    // The hint has the whole row, unless it has to leave room for the warning.
+    hint = " Press Enter for the tablets, or Ctrl-Q to quit."
+    ui.label(hint, style: muted, width: if unsaved is none { :fill } else { :fixed(hint.size) })
+    if unsaved is some(warning) { ui.label(warning, style: alarm) }
   })
 }
 
-fn save_warning(state: Desk) {
-  ui.label(if state.storage is :failing(reason) { "Not saved: {reason}" } else { "" }, style: alarm)
-}
-
-fn workbench(state: Desk, paints: Paints) {
+fn workbench(state: Desk, paints: Paints, unsaved: Text?) {
   readings = state.game.readings()
   current = readings[state.cursor.tablet]
   all_warnings = conflicts.find(readings)
   warnings = all_warnings.filter(warning => warning.tablet == state.cursor.tablet)
 
   title_bar(state, readings, all_warnings)
-  save_warning(state)
+  ui.label(unsaved else "", style: alarm)
   ui.row(height: :fill, gap: 2, () => {
     ui.canvas((edit frame) => clay.draw(edit frame, paints, state, current, warnings))
     ui.column(width: :fixed(side_width), padding: (0, 1), () => {
@@ -137,7 +137,7 @@ fn tray_strip(state: Desk, paints: Paints, open: Tray) {
   }
 
   ui.canvas((edit frame) => {
-    chip_width = clay.chip_width(groups, min_chip_width)
+    chip_width = clay.chip_width(groups, min_tray_chip_width)
     per_page = max((frame.columns - 1) / (chip_width + 1), 1)
     first = open.index / per_page * per_page
     for slot, group in groups[first..].first_items(per_page) {
