@@ -4,8 +4,10 @@ import extra/term_ui as ui
 import ./box { Key }
 import ./clay
 import ./game { Game }
+import ./line_layout { Slot }
 import ./paints { Paints }
 import ./script { Group }
+import ./sketching
 import ./styles { heading, muted }
 import ./tablet
 import ./window
@@ -77,26 +79,14 @@ pub fn sign_list(current: Game, paints: Paints, turns: Int) {
     }
   })
 
-  ui.canvas((edit frame) => {
+  sketching.canvas(paints, (edit sketch) => {
     for index, group in groups[sheet * per_sheet..].first_items(per_sheet) {
-      left = index % per_row * (chip_width + chip_spacing)
+      slot = Slot { left: index % per_row * (chip_width + chip_spacing), width: chip_width }
       top = index / per_row * row_height
-      clay.draw_chip(
-        edit frame,
-        paints,
-        (left, top),
-        chip_width,
-        group,
-        current.notebook.draft(group),
-        false,
-      )
+      clay.draw_chip(edit sketch, slot, top, group, current.notebook.draft(group))
       if current.key is some(key) {
-        frame.put(
-          left,
-          top + clay.chip_height,
-          unicode.center(meaning(key, group), chip_width),
-          heading,
-        )
+        caption = unicode.center(meaning(key, group), chip_width)
+        sketch.put(slot.left, top + clay.chip_height, caption, :caption)
       }
     }
   })

@@ -1,8 +1,24 @@
 // The colors of the clay, and of all that's drawn on it.
 import colors { ColorSupport }
 import extra/tui { Color, Style }
+import ./styles
 
-pub data Paints {
+pub type Ground = clay | lit_clay | plaster
+
+// What something is, for choosing its colors.
+pub type Look =
+  | bare(Ground)
+  | impressed(Ground)
+  | inked(Ground)
+  | faint(Ground)
+  | highlighted_ink
+  | highlighted_faint
+  | plaster_grain
+  | tablet_edge
+  | warning_mark
+  | caption  // beside the clay, and not on it
+
+pub type Paints {
   clay: Color,
   lit_clay: Color,
   plaster: Color,
@@ -41,4 +57,31 @@ const sixteen = Paints {
 
 pub fn Paints.new(support: ColorSupport) -> Paints {
   if support is :ansi16 { sixteen } else { rich }
+}
+
+pub fn Paints.style(self, look: Look) -> Style {
+  match look {
+    :bare(ground) => @on(ground, Style {})
+    :impressed(ground) => @on(ground, @impressed)
+    :inked(ground) => @on(ground, @inked)
+    :faint(ground) => @on(ground, @faint)
+    :highlighted_ink => @on(:lit_clay, Style { ..@inked, reverse: true })
+    // A draft is still in italics under the cursor.
+    :highlighted_faint =>
+      @on(:lit_clay, Style { ..@faint, color: @lit_faint, dim: false, reverse: true })
+    :plaster_grain => @on(:plaster, Style { color: @clay })
+    :tablet_edge => Style { color: @clay }
+    :warning_mark => @warning_mark
+    :caption => styles.heading
+  }
+}
+
+fn Paints.on(self, ground: Ground, style: Style) -> Style {
+  background = match ground {
+    :clay => @clay
+    :lit_clay => @lit_clay
+    :plaster => @plaster
+  }
+
+  Style { ..style, background }
 }

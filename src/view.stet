@@ -6,10 +6,12 @@ import ./clay
 import ./conflicts { Conflict }
 import ./desk { Desk, Storage }
 import ./keys
+import ./line_layout { Slot }
 import ./pages
 import ./paints { Paints }
 import ./reading { Reading }
 import ./sense { Sense }
+import ./sketching
 import ./styles { alarm, heading, muted }
 import ./tray { Tray }
 import ./window { min_columns, min_rows }
@@ -92,7 +94,7 @@ fn workbench(state: Desk, paints: Paints, unsaved: Text?) {
   title_bar(state, readings, all_warnings)
   ui.label(unsaved else "", style: alarm)
   ui.row(height: :fill, gap: 2, () => {
-    ui.canvas((edit frame) => clay.draw(edit frame, paints, state, current, warnings))
+    sketching.canvas(paints, (edit sketch) => clay.draw(edit sketch, state, current, warnings))
     ui.column(width: :fixed(side_width), padding: (0, 1), () => {
       note(current)
       ui.label("")
@@ -136,18 +138,18 @@ fn tray_strip(state: Desk, paints: Paints, open: Tray) {
     return ui.text("You haven't read any group that way. A number goes in one sign at a time.")
   }
 
-  ui.canvas((edit frame) => {
-    chip_width = clay.chip_width(groups, min_tray_chip_width)
-    per_page = max((frame.columns - 1) / (chip_width + 1), 1)
+  sketching.canvas(paints, (edit sketch) => {
+    width = clay.chip_width(groups, min_tray_chip_width)
+    per_page = max((sketch.columns - 1) / (width + 1), 1)
     first = open.index / per_page * per_page
-    for slot, group in groups[first..].first_items(per_page) {
+    for index, group in groups[first..].first_items(per_page) {
+      slot = Slot { left: 1 + index * (width + 1), width }
       gloss = state.game.notebook.draft(group)
-      at = (1 + slot * (chip_width + 1), 0)
-      clay.draw_chip(edit frame, paints, at, chip_width, group, gloss, first + slot == open.index)
+      clay.draw_chip(edit sketch, slot, 0, group, gloss, is_chosen: first + index == open.index)
     }
 
-    if first > 0 { frame.put(0, 1, "‹", heading) }
-    if first + per_page < groups.size { frame.put(per_page * (chip_width + 1), 1, "›", heading) }
+    if first > 0 { sketch.put(0, 1, "‹", :caption) }
+    if first + per_page < groups.size { sketch.put(per_page * (width + 1), 1, "›", :caption) }
   })
 }
 
