@@ -13,5 +13,6 @@ limits src/main.stet
   only src/keys may use src/desk.Desk.submit
   only src/save_file may use src/save.decode
   // These can replace her ink, so nothing that stops or saves the game may call them.
-  only src/desk, src/keys may use src/desk.Desk.keep_typed_text
+  only src/desk may use src/desk.Desk.keep_typed_text
+  only src/keys may use src/desk.Desk.go, src/desk.Desk.use_everywhere
   only src/desk, src/save may use src/game.Game.write

@@ -178,7 +178,7 @@ pub spec fn Game.has_spread(self, spot: Spot, words: Str) -> Bool {
 pub fn Game.write(edit self, spot: Spot, words: Str) {
   claim fails == (@group_at(spot) is none)
   claim if fails { identical(self, old self) }
-  claim identical(@restoration, old @restoration) and identical(@key, old @key)
+  claim identical(self, Game { ..old self, notebook: @notebook })
   claim @notebook.has_kept_aside(old @notebook)
 
   // **Her guess spreads,** and all her other ink stays as it was.
@@ -199,7 +199,7 @@ pub fn Game.write(edit self, spot: Spot, words: Str) {
 // Makes what shows at this spot her reading of that group on every tablet.
 pub fn Game.use_everywhere(edit self, spot: Spot) {
   claim fails == (@group_at(spot) is none)
-  claim identical(@restoration, old @restoration) and identical(@key, old @key)
+  claim identical(self, Game { ..old self, notebook: @notebook })
   claim @notebook.has_kept_aside(old @notebook)
 
   // **Every copy shows those words,** and no other group changes.

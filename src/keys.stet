@@ -1,8 +1,12 @@
-// What each key does.
+// What each key does. A few are dealt with elsewhere:
+// - Ctrl-Q is in `view.show`, since it has to work in a window that's too small to play in. The
+//   answers to its question are in `view.quit_dialog`.
+// - Ctrl-Z is in `main.autosave`, since it saves the file first.
+// - Ctrl-C ends `ui.run`.
 import unicode
 import extra/tui { Event, Key, Mods }
 import ./box { TabletBox }
-import ./desk { Desk, Page }
+import ./desk { Desk, Move }
 import ./places { Spot }
 
 // Returns false for an event that it has no use for.
@@ -149,19 +153,48 @@ pub fn handle(edit state: Desk, event: Event) -> Bool {
   state.notice.clear()
   if state.page is not :tablets { return on_page(edit state, event) }
 
-  (earlier, place) = (state.game.notebook, state.cursor)
-  is_handled = on_tablet(edit state, event) catch refusal {
+  on_tablet(edit state, event) catch refusal {
     state.notice = "{refusal}"
     true
   }
-
-  // All that one key does to the ink is one change, even if the key was then refused. There's no
-  // redo, and ties move guesses without changing them.
-  if event is not :key(:char('o' | 't' | 'u'), :ctrl) { state.note_change(earlier, place) }
-
-  is_handled
 }
 
+fn on_tablet(edit state: Desk, event: Event) -> Bool {
+  match event {
+    :key(:char('?'), :plain) if state.is_browsing() => state.page = :letter
+    :key(:char(c), :plain) => state.type_text("{c}")
+    :paste(text) => state.type_text(text)
+    :key(:enter, _) => state.enter()
+    :key(:backspace, _) | :key(:char('h'), :ctrl) => state.backspace()
+    :key(:delete, _) => state.erase()
+    :key(:escape, _) => state.cancel()
+    :key(:char('e'), :ctrl) => state.use_everywhere()
+    :key(:char('o'), :ctrl) => state.take_back()
+    :key(:char('r'), :ctrl) => state.submit()
+    :key(:char('t'), :ctrl) if state.game.is_unspaced => state.change_ties(:tie)
+    :key(:char('u'), :ctrl) if state.game.is_unspaced => state.change_ties(:untie)
+    :key(key, mods) => state.go(move_for(key, mods) else return false)
+    else => return false
+  }
+
+  true
+}
+
+table move_for(key: Key, mods: Mods) -> Move? {
+  :left              | _      => :sideways(-1)
+  :right             | _      => :sideways(1)
+  :up                | _      => :by_line(-1)
+  :down              | _      => :by_line(1)
+  :tab               | :shift => :by_tablet(-1)
+  :page_up           | _      => :by_tablet(-1)
+  :tab or :page_down | _      => :by_tablet(1)
+  :char('f')         | :ctrl  => :to_next_copy
+  :char('g')         | :ctrl  => :to_page(:signs(0))
+  :function(1)       | _      => :to_page(:letter)
+  _                  | _      => none
+}
+
+// The letter, the list of signs and the ending.
 fn on_page(edit state: Desk, event: Event) -> Bool {
   match event {
     :key(:char('g'), :ctrl) if state.page is not :signs(_) => state.page = :signs(0)
@@ -182,58 +215,4 @@ table sheet_step(key: Key, mods: Mods) -> Int? {
   :tab                                  | :shift => -1
   :right or :down or :page_down or :tab | _      => 1
   _                                     | _      => none
-}
-
-fn on_tablet(edit state: Desk, event: Event) -> Bool {
-  match event {
-    :paste(text) => state.type_text(text)
-    :key(:char('?'), :plain) if state.is_browsing() => state.page = :letter
-    :key(:char(c), :plain) => state.type_text("{c}")
-    :key(:backspace, _) | :key(:char('h'), :ctrl) => state.backspace()
-    :key(:delete, _) => state.erase()
-    :key(:escape, _) => state.cancel()
-    :key(:enter, _) => state.enter()
-    :key(:left, _) => state.move_sideways(-1)
-    :key(:right, _) => state.move_sideways(1)
-    :key(:char('o'), :ctrl) => state.take_back()
-    :key(:char('r'), :ctrl) => state.submit()
-    :key(:char('t'), :ctrl) if state.game.is_unspaced => state.change_ties(:tie)
-    :key(:char('u'), :ctrl) if state.game.is_unspaced => state.change_ties(:untie)
-    :key(key, mods) => {
-      action = action_for(key, mods) else return false
-      state.keep_typed_text()
-      perform(edit state, action)
-    }
-    else => return false
-  }
-
-  true
-}
-
-// Each of these keeps what she was typing before it does anything else.
-type Action = move_by_line(Int) | turn(Int) | follow | use_everywhere | open(Page)
-
-table action_for(key: Key, mods: Mods) -> Action? {
-  :up                | _      => :move_by_line(-1)
-  :down              | _      => :move_by_line(1)
-  :tab               | :shift => :turn(-1)
-  :page_up           | _      => :turn(-1)
-  :tab or :page_down | _      => :turn(1)
-  :char('f')         | :ctrl  => :follow
-  :char('e')         | :ctrl  => :use_everywhere
-  :char('g')         | :ctrl  => :open(:signs(0))
-  :function(1)       | _      => :open(:letter)
-  _                  | _      => none
-}
-
-fn perform(edit state: Desk, action: Action) {
-  claim state.open_guess == old state.open_guess and identical(state.trays, old state.trays)
-
-  match action {
-    :move_by_line(step) => state.move_by_line(step)
-    :turn(step) => state.turn(step)
-    :follow => state.follow()
-    :use_everywhere => state.game.use_everywhere(state.cursor)
-    :open(page) => state.page = page
-  }
 }

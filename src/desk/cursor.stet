@@ -1,37 +1,54 @@
-// Moving the cursor among the groups, the gaps and the tablets.
+// Moving among the groups, the gaps, the tablets and the pages.
 part of desk
 
-// Goes forward or back through the tablets, and wraps around.
-pub fn Desk.turn(edit self, step: Int) {
-  count = @game.tablets.size
-  @cursor = Spot { tablet: (@cursor.tablet + step).floor_mod(count), line: 0, position: 0 }
-}
+// A step is 1 to go forward, or -1 to go back.
+pub type Move = sideways(Int) | by_line(Int) | by_tablet(Int) | to_next_copy | to_page(Page)
 
-// Moves up or down, and stops at the tablet's edge. From a gap, it goes to the end of the line.
-pub fn Desk.move_by_line(edit self, step: Int) {
-  row = @cursor.line + step
-  line = @tablet().lines.get(row) else return
-  end = last_position(line)
-  position = if @is_in_gap() { end } else { min(@cursor.position, end) }
-  @cursor = Spot { ..@cursor, line: row, position }
-}
+// Keeps what she was typing, and then moves. While a tray is open, sideways is through the tray.
+pub fn Desk.go(edit self, move: Move) {
+  if move is :sideways(step) and @is_in_gap() and edit @trays.get(@cursor.line) is some(open) {
+    return open.move(@game, step)
+  }
 
-// Left and Right move through the tray while it's open.
-pub fn Desk.move_sideways(edit self, step: Int) {
-  if @is_in_gap() and edit @trays.get(@cursor.line) is some(open) { return open.move(@game, step) }
   @keep_typed_text()
-  @move_by_group(step)
+  match move {
+    :sideways(step) => @cursor = @spot_beside(step)
+    :by_line(step) => @cursor = @spot_on_next_line(step)
+    :by_tablet(step) => @cursor = @top_of_next_tablet(step)
+    :to_next_copy => @cursor = @next_copy()
+    :to_page(page) => @page = page
+  }
 }
 
-// Moves through the groups in reading order, and stops at the tablet's first and last.
-fn Desk.move_by_group(edit self, step: Int) {
+// Goes through the groups in reading order, and stops at the tablet's first and last.
+fn Desk.spot_beside(self, step: Int) -> Spot {
   var stops = List<Spot>()
   for row, line in @tablet().lines {
     for position in 0..=last_position(line) { stops.push(Spot { ..@cursor, line: row, position }) }
   }
 
   here = stops.find(@cursor) else panic("the cursor is off the tablet")
-  if stops.get(here + step) is some(next) { @cursor = next }
+  stops.get(here + step) else @cursor
+}
+
+// Stops at the tablet's edge. From a gap, it goes to the end of the line.
+fn Desk.spot_on_next_line(self, step: Int) -> Spot {
+  row = @cursor.line + step
+  line = @tablet().lines.get(row) else return @cursor
+  end = last_position(line)
+  position = if @is_in_gap() { end } else { min(@cursor.position, end) }
+  Spot { ..@cursor, line: row, position }
+}
+
+// Wraps around.
+fn Desk.top_of_next_tablet(self, step: Int) -> Spot {
+  Spot { tablet: (@cursor.tablet + step).floor_mod(@game.tablets.size), line: 0, position: 0 }
+}
+
+// Finds the group on the next tablet that has it, and wraps around. In a gap, the cursor stays.
+fn Desk.next_copy(self) -> Spot {
+  copies = @copies()
+  copies.first_where(spot => spot.tablet > @cursor.tablet) else copies.first() else @cursor
 }
 
 fn Desk.tablet(self) -> Tablet { @game.tablets[@cursor.tablet] }
@@ -42,11 +59,3 @@ fn last_position(line: Line) -> Size {
 
 // Returns every spot where the surviving signs make the group under the cursor.
 pub fn Desk.copies(self) -> List<Spot> { places.spots_with(@game.tablets, @group() else return []) }
-
-// Goes to the next tablet that has this group, and wraps around.
-pub fn Desk.follow(edit self) {
-  claim identical(self, Desk { ..old self, cursor: @cursor })
-
-  copies = @copies()
-  @cursor = copies.first_where(spot => spot.tablet > @cursor.tablet) else copies.first() else return
-}

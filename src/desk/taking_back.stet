@@ -4,11 +4,11 @@ part of desk
 // A change to the ink: the notebook as it was before, and where she made it.
 pub data Change { earlier: Frozen<Notebook>, anchor: Anchor }
 
-// Notes what a key did at this spot, unless it left the notebook as it was.
-pub fn Desk.note_change(edit self, take earlier: Notebook, spot: Spot) {
+// Notes what she has just done at the cursor, unless it left the notebook as it was.
+fn Desk.note_change(edit self, take earlier: Notebook) {
   if @game.notebook == earlier { return }
 
-  anchor = @game.anchor_of(spot) else panic("no key changes the ink from a gap")
+  anchor = @game.anchor_of(@cursor) else panic("no key changes the ink from a gap")
   @changes.push(Change { earlier: Frozen.of(earlier), anchor })
 }
 

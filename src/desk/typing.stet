@@ -40,7 +40,7 @@ pub fn Desk.erase(edit self) {
     @notice = "That's only a draft. Type over it, or erase it where it's in ink."
   }
 
-  @game.write(@cursor, "")
+  @ink("")
 }
 
 // Drops whatever she was typing.
@@ -56,7 +56,27 @@ pub fn Desk.keep_typed_text(edit self) {
 }
 
 fn Desk.keep_guess(edit self) {
+  if @open_guess.take() is some(words) { @ink(words) }
+}
+
+fn Desk.ink(edit self, words: Str) {
+  earlier = @game.notebook
+  @game.write(@cursor, words)
+  @note_change(earlier)
+}
+
+// Makes the words at the cursor her reading of its group everywhere. With any guess that this
+// keeps, it's one change.
+pub fn Desk.use_everywhere(edit self) {
+  if @is_in_gap() {
+    @keep_typed_text()
+    fail Refusal.no_group
+  }
+
+  earlier = @game.notebook
   if @open_guess.take() is some(words) { @game.write(@cursor, words) }
+  @game.use_everywhere(@cursor)
+  @note_change(earlier)
 }
 
 fn on_one_line(text: Str) -> Text {
