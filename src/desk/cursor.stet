@@ -6,6 +6,11 @@ pub type Move = sideways(Int) | by_line(Int) | by_tablet(Int) | to_next_copy | t
 
 // Keeps what she was typing, and then moves. While a tray is open, sideways is through the tray.
 pub fn Desk.go(edit self, move: Move) {
+  claim @has_inked_only_at_cursor(old self)
+  claim @has_spread_guess(old self)
+  claim (old self).is_in_gap() or @open_guess is none
+  claim @has_same_gap_texts(old self)
+
   if move is :sideways(step) and @is_in_gap() and edit @trays.get(@cursor.line) is some(open) {
     return open.move(@game, step)
   }

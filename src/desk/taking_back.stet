@@ -32,8 +32,11 @@ pub fn Desk.take_back(edit self) {
   @notice = "Taken back."
 }
 
-// True if the only new change has the notebook and the place of `before`.
-pub spec fn Desk.has_noted(self, before: Desk) -> Bool {
+// True if there's a new change just when the notebook differs, with the notebook and the place of
+// `before`.
+pub spec fn Desk.has_noted_any_change(self, before: Desk) -> Bool {
+  if @game.notebook == before.game.notebook { return @changes == before.changes }
+
   change = @changes.last() else return false
   @changes[..@changes.size - 1] == before.changes
     and change.earlier.value == before.game.notebook

@@ -21,6 +21,8 @@ pub fn Desk.type_text(edit self, text: Str) {
 
 // Opens the words that already show, or the tray, or else accepts what's open.
 pub fn Desk.enter(edit self) {
+  claim @has_inked_only_at_cursor(old self)
+  claim @has_spread_guess(old self)
   claim every row: Size { @has_kept_text(old self, row) }
 
   if @is_in_gap() { return @enter_in_gap() }
@@ -33,6 +35,8 @@ pub fn Desk.backspace(edit self) {
 }
 
 pub fn Desk.erase(edit self) {
+  claim @has_inked_only_at_cursor(old self)
+
   if @is_in_gap() { return @erase_in_gap() }
 
   @open_guess = none
@@ -50,6 +54,9 @@ pub fn Desk.cancel(edit self) {
 
 // Inks her open guess, or leaves her text in its gap, so that the cursor can move.
 pub fn Desk.keep_typed_text(edit self) {
+  claim @has_inked_only_at_cursor(old self)
+  claim @has_spread_guess(old self)
+  claim (old self).is_in_gap() or @open_guess is none
   claim @has_same_gap_texts(old self)
 
   if @is_in_gap() { @leave_text(@gap_text(@cursor.line)) } else { @keep_guess() }
@@ -68,6 +75,10 @@ fn Desk.ink(edit self, words: Str) {
 // Makes the words at the cursor her reading of its group everywhere. With any guess that this
 // keeps, it's one change.
 pub fn Desk.use_everywhere(edit self) {
+  claim @has_spread_guess(old self)
+  claim @has_same_gap_texts(old self) and @has_noted_any_change(old self)
+  claim @game.notebook.has_kept_aside(old @game.notebook)
+
   if @is_in_gap() {
     @keep_typed_text()
     fail Refusal.no_group
@@ -90,4 +101,20 @@ fn on_one_line(text: Str) -> Text {
 
 fn without_last(text: Str) -> Text {
   unicode.first_graphemes(text, unicode.grapheme_count(text) - 1)
+}
+
+// True if the only ink that differs is where the cursor was, and that's noted as a change.
+pub spec fn Desk.has_inked_only_at_cursor(self, before: Desk) -> Bool {
+  @game.notebook.has_kept_aside(before.game.notebook)
+    and @has_noted_any_change(before)
+    and every spot: Spot {
+      spot == before.cursor or @game.ink_at(spot) == before.game.ink_at(spot)
+    }
+}
+
+// True if the guess that was open under a group is in ink there, and has spread.
+pub spec fn Desk.has_spread_guess(self, before: Desk) -> Bool {
+  if not before.is_in_gap() and before.open_guess is some(words) {
+    unicode.trim(words).is_empty() or @game.has_spread(before.cursor, unicode.trim(words))
+  }
 }

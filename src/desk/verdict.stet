@@ -4,6 +4,8 @@ part of desk
 // Asks for the verdict, unless there's text in a gap that Space wouldn't press in. After she has
 // won, this shows the ending again.
 pub fn Desk.submit(edit self) {
+  claim @has_inked_only_at_cursor(old self)
+  claim (old self).is_in_gap() or @open_guess is none
   claim if old @game.key is none {
     (@game.key is not none)
       == (@game.box.is_mended_by(@game.restoration, @game.is_unspaced) and @has_clear_gaps())
