@@ -1,24 +1,48 @@
 # Tablets From Nowhere
 
-A game of decipherment for the terminal. You're a museum's cataloger, with a box of eleven clay receipts in a language that was generated for you, and a few notes on what was found beside them. Type a guess under a group of signs, and it shows as a faint draft on every other tablet, where a total, a note or the word order may expose it. You win by restoring the broken last tablet.
+This is a game of decipherment for the terminal. You're a museum's cataloger, with a box of eleven clay receipts in a language that was generated for you, and a few notes on what was found beside them. When you type a guess under a group of signs, it shows as a faint draft wherever else that group appears, and there a total, a note or the word order may expose it. You win by restoring the missing text of the broken last tablet.
 
-      ┌─  ═╤═▼ ▼                                         The excavators' note
-     ─┘   ◄┴►│ │                                         Found in the priest's
-     to   ······                                         shrine. Beside it, 7
-     ╭─●  ╭─●  ╭─●  ┌┬┐└┬┘  ►─◄   ═╤═├─►                 cakes of salt.
-     ●─╯  ●─╯  ●─╯  └┴┘ ▼   ═══   ◄┴►├─►             3
-     1    1    1    ······  from  ······
+## Your first guesses
 
-## Playing
-
-It needs a UTF-8 terminal of at least 80 by 24. It looks best with 256 colors, has plainer ones for a terminal with 16, and uses none with NO_COLOR.
+The game needs a UTF-8 terminal of at least 80 by 24. Build it, and open box 1, which is the same for everyone:
 
     stet build
-    tmp/main game.json   # a random box, which is kept in game.json and carries on from there
-    tmp/main --box 1     # box 1, which is the same for everyone; with no file, nothing is kept
-    tmp/main --unspaced  # a box without the spaces between its words; this goes with either of those
+    tmp/main --box 1
 
-The curator's letter explains the rest, and `?` or F1 brings it back from the tablets. To begin a guess with a question mark, press Enter first.
+1. Read the curator's letter, and press Enter to see tablet 1. Each group of signs is one word, and the dots under it are waiting for your guess.
+2. Round signs are numbers. The note counts 3 jars of oil, and the total under the ruled line has one round sign three times, so that sign may be 1. Press Down, and type `1`.
+3. The group after it may be the oil. Press Right, type `oil`, and press Enter. Your two guesses are now in ink where you wrote them, and are drafts everywhere else. The margin does the sums, and ticks the total:
+
+```
+    ┌─  ═╤═┌─◄                                         The excavators' note
+   ─┘   ◄┴►└─┐                                         Found in the baker's
+   ···  ······                                         kitchen. Beside it, 3
+   ╭─●  ◄┼►╥─╥  ►─◄  ═╤═▼ ▼                            jars of oil.
+   ●─╯   │ ║ ║  ═══  ◄┴►│ │                        1
+   1    oil     ···  ······                            This group
+   ╭─●  ╭─●  ◄┼►╥─╥  ►─◄  ═╤═►──                       Seen 5 times, on tablets
+   ●─╯  ●─╯   │ ║ ║  ═══  ◄┴►►──                   2   1, 3, 7, 9.
+   1    1    oil     ···  ······                       Taken as “oil”.
+  ─────────────────────────────────────────────────    You wrote “oil”.
+   ┌─┐►┬─  ╭─●  ╭─●  ╭─●
+   ┴─┴ │   ●─╯  ●─╯  ●─╯                           3✓
+   ······  1    1    1
+```
+
+4. Now try a wrong guess. Press Tab twice and then Down, to reach a new round sign on tablet 3. Type `10`, and press Enter. The tabs of three other tablets get a `!`.
+5. Press Shift-Tab to see why. Tablet 2 says "As you read it, 3 + 4 = 7, but the total is 11." Press Ctrl-O to take the guess back, and then find a better one.
+
+## Filling the gaps
+
+Tablet 11 has three gaps, which the museum has filled with plaster. Its note, its total and the wording of the other receipts tell you what they said.
+
+In a gap, type one of your own words and then Space or Enter, and its signs are pressed in. To try it, press Shift-Tab on tablet 1, type `oil`, and press Space. That isn't the answer, so press Backspace to take the group out again. You can also press Enter to open a tray of all the groups, choose one with Left and Right, and press Enter again. A number goes in one sign at a time.
+
+When the gaps are full, press Ctrl-R to show the curator, who says whether your restoration fits. Ctrl-R first presses in any word that Space would, in every gap. If other text is left, the curator waits until you press it in or clear it, and doesn't count a try.
+
+Text in a gap finds a group only if the whole of it is one of your guesses for that group, a part of that guess from the start of a word, or a number or single known word that means the same, as "fifty-four" does for 54 and "fleece" for wool. A word starts where the guess does, or after a space or punctuation, so `5` finds 54, but `4` doesn't. Every guess that's still in ink finds its group, though the tray shows only the latest. Any other text stays in the gap, even while you look elsewhere. Backspace mends it, and Esc clears it.
+
+## The keys
 
 | Key | What it does |
 |-|-|
@@ -26,6 +50,7 @@ The curator's letter explains the rest, and `?` or F1 brings it back from the ta
 | Tab, Shift-Tab | Go to the next or the previous tablet, as Page Down and Page Up do |
 | Any text | Write a guess. Enter or an arrow keeps it, and Esc cancels it |
 | Enter, Backspace, Delete | Edit or erase a guess |
+| `?`, F1 | Read the curator's letter again. To begin a guess with a question mark, press Enter first |
 | Ctrl-O | Take back your latest change to the ink, and then the one before |
 | Ctrl-F | Find this group on the next tablet that has it |
 | Ctrl-E | Use this reading everywhere, in place of your other guesses for the group |
@@ -37,21 +62,25 @@ The curator's letter explains the rest, and `?` or F1 brings it back from the ta
 
 Ctrl-O takes back a guess that you inked, typed over or erased, or a Ctrl-E, and moves the cursor to where you did it. It goes back as far as when you opened the game, and there's no redo. If you're partway through a guess, it only cancels that. It leaves ties, pressed signs, text in a gap and tries alone.
 
-However the game stops, a half-typed guess, even an emptied one, leaves the ink under it as it was. With a file, if its words differ from that ink, Ctrl-Q first asks whether to quit and lose what you're typing: `y` quits, and Esc plays on with it still open. Ctrl-C never asks. Where there's only a draft or nothing under it, it's saved at exit.
+## Keeping a game
 
-With a file, Ctrl-Z saves every change, including text in a gap, before it suspends the game. If that fails, it still suspends, and says "Not saved" when you return. A half-typed guess stays open, and isn't inked.
+A game is kept only if you name a file for it. Without `--box`, a new game gets a random box.
 
-In a gap of the broken tablet, type your own words to press in their signs, or press Enter to choose from a tray. Backspace takes the last group out.
+    tmp/main game.json             # keeps the game in game.json, and carries on from there
+    tmp/main seven.json --box 7    # does the same for box 7
+    tmp/main hard.json --unspaced  # takes away the spaces between the words
 
-Text in a gap finds a group only if the whole of it is one of your guesses for that group, a part of that guess from the start of a word, or a number or single known word that means the same, as "fifty-four" does for 54 and "fleece" for wool. A word starts where the guess does, or after a space or punctuation, so `5` finds 54, but `4` doesn't. Any other text stays in the gap, even while you look elsewhere, and is saved with the game. Backspace mends it, and Esc clears it. A number goes in one sign at a time.
+The file has your guesses, your restoration and any text in a gap. With no file, Ctrl-Q asks before it drops your work. Ctrl-C never asks.
 
-Every guess that's still in ink finds its group, though the tray shows only the latest.
+However the game stops, a half-typed guess, even an emptied one, leaves the ink under it as it was. With a file, if its words differ from that ink, Ctrl-Q first asks whether to quit and lose what you're typing. Press `y` to quit, or Esc to play on with the guess still open. Where there's only a draft or nothing under it, a half-typed guess is saved at exit.
 
-Ctrl-R first presses in any word that Space would, in every gap. If other text is left, the curator waits until you press it in or clear it, and doesn't count a try.
+With a file, Ctrl-Z saves every change before it suspends the game. If that fails, it still suspends, and says "Not saved" when you return. A half-typed guess stays open, and isn't inked.
+
+The game looks best with 256 colors. It has plainer ones for a terminal with 16, and uses none if NO_COLOR is set.
 
 ## Finding where the words end
 
-`--unspaced` opens any box with its usual signs, notes and missing text, but every sign starts as a group of its own, and you decide which belong together. A file remembers that its game is unspaced, with your ties and all your guesses, so it reopens without the option. The option is refused with an ordinary game's file.
+In an ordinary game the scribe has left a space around each word, and that decides what a group is. For a harder game, `--unspaced` opens any box with its usual signs, notes and missing text, but every sign starts as a group of its own, and you decide which belong together. A file remembers that its game is unspaced, with your ties and all your guesses, so it reopens without the option. The option is refused with an ordinary game's file.
 
 - **Ctrl-T ties** the last sign of the group at the cursor to the next sign on its line. Wherever those two stand side by side in that order, on any tablet, they're now in one group. Press it again for a longer group.
 - **Ctrl-U undoes** each tie within the group at the cursor, everywhere.
@@ -85,6 +114,13 @@ Case doesn't matter, and nor does a question mark at either end. A number has to
 When guesses are compared, case, every question mark and the way that an accent is encoded are ignored, and a run of spaces counts as one. So "big? jar" agrees with "Big jar", and either finds the other from a gap. Your words stay as you typed them, and that's how they're taken: "o?il" agrees with "oil", but isn't understood.
 
 Under "This group", the game says how it has taken the guess at the cursor: `Taken as “to”.`, `Taken as 24.` or `Not a word that the curator knows.` A full, right reading gets no warning only if its words are taken as you meant them. "discarded" is a fair reading of the word for less, but its line won't be subtracted. So look at that sentence before you give up a guess that's marked.
+
+## Running the checks
+
+    stet prove --thorough           # proves the claims
+    stet test --thorough --scripts  # runs the tests, and the scripts in test/
+
+Each takes a minute or two. The scripts play the built game on a real terminal, and one of them needs python3. While you work, `stet test` is quicker, and leaves the scripts out.
 
 ## What's proved
 
@@ -130,17 +166,19 @@ Each time a box is made, the program checks that every missing group is on an in
 
 ## What's only tested
 
+The tests try each of these on chosen or random input, but no proof covers them.
+
 - The notes are true, the word order is the same on every tablet, and each sign is drawn where it belongs. The tests read the signs and the notes off the screen, and check each sentence against its tablet.
 - A box's number gives the same box in every release. The first thousand boxes and 200 others are pinned, with their notes, and so is one saved game.
 - The evidence is enough. A simulated player who sees only the tablets and the notes works out every word and wins, in the first thousand boxes and in random others. Another finds where the words end from the signs alone, in random boxes. She's told how the words are built, which you'd have to notice.
 - Until you win, nothing on the screen or in the save depends on the answer. The tests type the same keys into two games that differ only in their missing text and meanings.
 - Until you win an unspaced game, nothing on the screen or in the save depends on where the scribes' words end. The tests type the same keys into two games that have the same signs, divided differently. Both do give the box's number, so you could look by opening it as an ordinary game.
 - Long unspaced games follow a plain model of ties, guesses, pressed signs and Ctrl-O, and the tray and Ctrl-G show every group whole at 80 by 24.
-- The warnings. Their code is given only the tablets, the notes and the player's work, and never the language. Right guesses that are taken as they were meant draw none, apart from a total whose word for "less" is still unread.
+- The warnings give nothing away. Their code is given only the tablets, the notes and the player's work, and never the language. Right guesses that are taken as they were meant draw none, apart from a total whose word for "less" is still unread.
 - Two guesses that differ only in case, question marks, extra spaces or an accent's encoding don't disagree, and each finds the other from a gap.
 - The curator knows every word in the table above. What the game says it has taken a guess to mean is what the warnings use, and it's in full view at 80 by 24.
 - The drafts, the sums in the margin, the ticks and the marks on the screen follow your reading, right or wrong.
 - The tray finds a group by each guess that's in ink, from the start of a word, and by none that you've erased or typed over. The tests check its order, and what Space would do, against a plain list of your ink.
 - With 16 colors, signs and ink have a contrast of at least 4.5 to 1 in xterm's usual palette, and the lit group, drafts and warnings stand out. The tests read the colors that the game sends.
-- The rest of the screen and the keys, including a whole game.
-- Saving and loading, including Ctrl-Z on any page, a kill, a full or failing disk, a file that's removed or replaced, and two sittings with one file. Whatever keys you've pressed, you come back to the tablets that you left, less any guess that was half-typed over ink.
+- The rest of the screen and the keys work as this page says. The tests play a whole game, and the first guesses above.
+- A game is saved and comes back. The tests try Ctrl-Z on any page, a kill, a full or failing disk, a file that's removed or replaced, and two sittings with one file. Whatever keys you've pressed, you come back to the tablets that you left, less any guess that was half-typed over ink.
