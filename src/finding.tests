@@ -5,6 +5,7 @@ import ./harness {
   sit_with_right_reading,
 }
 import ./on_screen { tray_words }
+import ./game
 
 test "a group that she hasn't read can be chosen from the tray" {
   var sitting = sit_down()
@@ -45,7 +46,7 @@ test "a number or a known word finds the guess that means the same" {
 
 test "a phrase of hers is found by any part of it, but not by more than it" {
   var sitting = sit_at_gap()
-  wool = sitting.state.game.cells().first_where(cell => cell.gloss == :ink("wool"))
+  wool = game.every_cell(sitting.state.game).first_where(cell => cell.gloss == :ink("wool"))
     else panic("she has read wool")
   sitting.state.game.write(wool.spot, "bales of wool")
 

@@ -3,7 +3,7 @@ import unicode
 import ./box { BoxNumber, Key, TabletBox }
 import ./notebook { Gloss, Guess, Notebook }
 import ./places { Anchor, Spot }
-import ./reading { Cell, Reading }
+import ./reading { Reading }
 import ./script { Group, signs_of }
 import ./tablet { Line, Restoration, Tablet }
 import ./ties { Tie }
@@ -136,9 +136,6 @@ pub fn Game.readings(self) -> List<Reading> {
 
   reading.read_all(@tablets, @notebook, @restoration)
 }
-
-// Returns every group on every tablet, as she reads it.
-pub fn Game.cells(self) -> List<Cell> { reading.all_cells(@readings()) }
 
 // Returns each group that the surviving signs make.
 pub fn Game.vocabulary(self) -> List<Group> {

@@ -9,6 +9,9 @@ pub fn press_answer(edit game: Game, is_filled: [Bool; 3] = [true; 3]) {
   }
 }
 
+// Returns every group on every tablet, as she reads it.
+pub fn every_cell(game: Game) -> List<reading.Cell> { reading.all_cells(game.readings()) }
+
 // Returns the words of all her guesses, with the oldest first.
 pub fn guessed_words(game: Game) -> List<Text> { game.notebook.guesses.map(guess => guess.words) }
 
@@ -25,7 +28,7 @@ pub fn with_other_words(game: Game) -> Game {
 test "a guess is ink in one place, and a draft under every other copy" (number: BoxNumber) {
   var game = Game.new(number)
   game.write(first_spot, "  my guess ")
-  for cell in game.cells() {
+  for cell in every_cell(game) {
     is_copy = cell.group == game.group_at(first_spot)
     expect cell.gloss
       == if cell.spot == first_spot {

@@ -24,7 +24,7 @@ fn deciphered() -> Game {
     }
   }
 
-  from = current.cells().first_where(cell => cell.gloss == :draft("from"))
+  from = game.every_cell(current).first_where(cell => cell.gloss == :draft("from"))
     else panic("she has read from")
   current.write(from.spot, "via")
   current

@@ -8,7 +8,7 @@ pub fn words_in(contents: [u8]) -> List<Text> { game.guessed_words(decode(conten
 
 test "guesses come back as they were, and in order" (number: BoxNumber, guesses: List<(u8, Text)>) {
   var current = Game.new(number)
-  spots = current.cells().map(cell => cell.spot)
+  spots = game.every_cell(current).map(cell => cell.spot)
   for (choice, words) in guesses { current.write(spots[choice % spots.size], words) }
   expect reloaded(current) == current
 }

@@ -31,7 +31,7 @@ pub fn Scholar.words_for(self, group: Group) -> Text {
 pub fn read_rightly(number: BoxNumber) -> Game {
   var current = Game.new(number)
   player = decipher(current.box.intact)
-  for cell in current.cells() {
+  for cell in game.every_cell(current) {
     if current.notebook.latest_for(cell.group) is none {
       current.write(cell.spot, player.words_for(cell.group))
     }

@@ -47,7 +47,7 @@ data Ink { place: Place, wording: Wording }
 // Returns the game after these moves, and the ink that's left, with the oldest first.
 fn played(moves: [Move]) -> (Game, List<Ink>) {
   var current = Game.new(1), inks = List<Ink>()
-  cells = current.cells()
+  cells = game.every_cell(current)
   spots: List<List<Spot>> = current.vocabulary().map(group => {
     cells.filter(cell => cell.group == group).map(cell => cell.spot)
   })

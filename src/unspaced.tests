@@ -209,8 +209,9 @@ fn Sitting.offered(edit self) -> List<Group> {
 }
 
 fn Sitting.expect_every_group_whole(edit self) {
-  groups =
-    Set.of(@state.game.cells().filter(cell => not cell.is_restored).map(cell => cell.group)).keys()
+  groups = Set.of(
+    game.every_cell(@state.game).filter(cell => not cell.is_restored).map(cell => cell.group)
+  ).keys()
   _ = @after(ctrl_g)
   expect @listed() == groups
   @state.cursor = top_gap
@@ -234,7 +235,7 @@ test "the tray and Ctrl-G show every group whole, whatever she has tied" (
 ) {
   var sitting = sit_unspaced(number), rng = random.new(number)
   for _ in 0..2 * Int(density) {
-    cells = sitting.state.game.cells()
+    cells = game.every_cell(sitting.state.game)
     _ = sitting.state.game.tie(cells[rng.below(cells.size)].spot) catch _ { 0 }
   }
 

@@ -246,5 +246,5 @@ test "if she only changes her ties, and then changes them back, all is as it was
 }
 
 fn surviving_spots(current: Game) -> List<Spot> {
-  current.cells().filter(cell => not cell.is_restored).map(cell => cell.spot)
+  game.every_cell(current).filter(cell => not cell.is_restored).map(cell => cell.spot)
 }

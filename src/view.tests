@@ -122,7 +122,7 @@ test "any guess is explained in full, wherever it shows, as the warnings take it
   padding: u8,
 ) {
   var sitting = sit_with_right_reading(number)
-  cells = sitting.state.game.cells()
+  cells = game.every_cell(sitting.state.game)
   spot = cells[place % cells.size].spot
   sitting.state.game.write(spot, wording.words + "?".repeat(3 * Int(padding)))
 
@@ -144,7 +144,7 @@ test "any guess is explained in full, wherever it shows, as the warnings take it
 // The last tablet has the longest note, and its commonest group has the longest list of tablets.
 test "the sentence fits on the fullest side, however long the guess is" (number: BoxNumber) {
   var sitting = sit_with_right_reading(number)
-  cells = sitting.state.game.cells()
+  cells = game.every_cell(sitting.state.game)
   commonest = cells
       .filter(cell => cell.spot.tablet == 10)
       .max_by(cell => cells.count(other => other.group == cell.group))

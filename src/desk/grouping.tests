@@ -8,7 +8,7 @@ import ../on_screen { side }
 
 // Returns what shows under each group that isn't blank, after its tablet and line.
 fn Sitting.glosses(self) -> List<Text> {
-  @state.game.cells().filter(cell => cell.gloss is not :blank).map(cell => {
+  game.every_cell(@state.game).filter(cell => cell.gloss is not :blank).map(cell => {
     kind = if cell.gloss is :ink(_) { "ink" } else { "draft" }
     "{cell.spot.tablet + 1}.{cell.spot.line + 1} {kind} {cell.gloss.words()}"
   })

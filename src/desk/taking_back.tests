@@ -79,7 +79,7 @@ test "a tie is passed over, and stays" {
 test "the ending ignores Ctrl-O, and a guess that's taken back after a win leaves it won" {
   var sitting = sit_down()
   opened = copy sitting.state.game.box
-  cells = sitting.state.game.cells()
+  cells = game.every_cell(sitting.state.game)
   for group in sitting.state.game.vocabulary()
       .sorted_by(word => box.meaning(opened, word) == "54") {
     sitting.state.cursor =
